@@ -1,0 +1,185 @@
+// All that the designer enters: the movements, which of them cross, and the signal plans.
+import json { Json }
+import unicode
+import ./movement { Id, Kind, Movement, Name }
+
+// The spec gives no range. An hour is far longer than any real stage.
+pub type StageSeconds = Int where 1 <= it <= 3600
+
+// A part of the cycle in which these movements have green. Its seconds don't include the clearance.
+pub data Stage is Json { seconds: StageSeconds, green: List<Id> }
+
+pub type Stages = List<Stage> where it.size > 0, "a plan needs a stage"
+
+// A plan's name goes into the name of its file.
+pub type PlanName = Name where not it.contains("/"), "can't have a / in it"
+
+pub data Plan is Json { name: PlanName, stages: Stages }
+
+pub type Junction {
+  pub readonly movements: List<Movement>,
+  // The pairs of movements that cross, in either order.
+  pub readonly conflicts: List<(Id, Id)>,
+  pub readonly plans: List<Plan>,
+}
+  claim @plans.size > 0, "a junction needs a plan"
+  // allow(slow-guard): a junction is typed in by hand, so it stays small.
+  claim every plan in @plans {
+    every stage in plan.stages {
+      every pair in @conflicts { not (stage.green.has(pair.0) and stage.green.has(pair.1)) }
+    }
+  },
+    "two movements that cross have green in the same stage"
+  // allow(slow-guard): as above.
+  claim every i, later in @movements {
+    every j in 0..i { @movements[j].id != later.id }
+  },
+    "two movements have the same id"
+  // allow(slow-guard): as above.
+  claim every pair in @conflicts {
+    pair.0 != pair.1 and has_id(@movements, pair.0) and has_id(@movements, pair.1)
+  },
+    "a conflict needs the ids of two different movements"
+  // allow(slow-guard): as above.
+  claim every plan in @plans {
+    every stage in plan.stages {
+      every id in stage.green { has_id(@movements, id) }
+    }
+  },
+    "a stage gives green to an id that no movement has"
+
+pub Junction is Json
+
+pub type Refusal =
+  | name_is_taken(Text)
+  | crosses_itself
+  | green_together(plan: Text, stage: Size)
+  | crosses_green(other: Text)
+  | last_stage
+  | last_plan
+
+const new_stage = Stage { seconds: 20, green: [] }
+
+fn has_id(movements: [Movement], id: Id) -> Bool { movements.any(each => each.id == id) }
+
+pub fn Junction.new() -> Junction {
+  Junction { movements: [], conflicts: [], plans: [Plan { name: "Main", stages: [new_stage] }] }
+}
+
+pub fn Junction.crosses(self, a: Id, b: Id) -> Bool {
+  @conflicts.has((a, b)) or @conflicts.has((b, a))
+}
+
+pub fn Junction.movement(self, id: Id) -> read Movement {
+  @movements.first_where(each => each.id == id) else panic("an id belongs to a movement")
+}
+
+fn is_same_name(a: Str, b: Str) -> Bool { unicode.name_key(a) == unicode.name_key(b) }
+
+pub fn Junction.add_movement(edit self, name: Name, kind: Kind) {
+  if @movements.any(other => is_same_name(other.name, name)) { fail Refusal.name_is_taken(name) }
+
+  var id = 1
+  while has_id(@movements, id) { id += 1 }
+  @movements.push(Movement(id, name, kind))
+}
+
+// Changes a movement's name or measurements.
+pub fn Junction.replace_movement(edit self, at: Size, take changed: Movement) {
+  require at < @movements.size and @movements[at].id == changed.id
+
+  if @movements.any(other => other.id != changed.id and is_same_name(other.name, changed.name)) {
+    fail Refusal.name_is_taken(changed.name)
+  }
+
+  @movements[at] = changed
+}
+
+fn Plan.without(self, id: Id) -> Plan {
+  claim result.stages.size == @stages.size
+  claim every i, stage in result.stages {
+    every kept in stage.green { kept != id and @stages[i].green.has(kept) }
+  }
+
+  stages = @stages.map(stage => Stage { ..stage, green: stage.green.filter(other => other != id) })
+  Plan { name: @name, stages }
+}
+
+pub fn Junction.remove_movement(edit self, at: Size) {
+  id = @movements[at].id
+  @plans = @plans.map(plan => plan.without(id))
+  @conflicts.retain(pair => pair.0 != id and pair.1 != id)
+  _ = @movements.remove(at)
+}
+
+// Marks two movements as crossing, or takes the mark away.
+pub fn Junction.toggle_conflict(edit self, a: Id, b: Id) {
+  require has_id(@movements, a) and has_id(@movements, b)
+  claim if succeeds { @crosses(a, b) != (old self).crosses(a, b) } else { self == old self }
+
+  if a == b { fail Refusal.crosses_itself }
+  if @crosses(a, b) {
+    return @conflicts.retain(pair => pair != (a, b) and pair != (b, a))
+  }
+
+  for plan in @plans {
+    if plan.stages.find_where(stage => stage.green.has(a) and stage.green.has(b)) is some(at) {
+      fail Refusal.green_together(plan: plan.name, stage: at)
+    }
+  }
+
+  @conflicts.push((a, b))
+}
+
+// Gives a movement green in a stage, or takes it away.
+pub fn Junction.toggle_green(edit self, plan: Size, stage: Size, id: Id) {
+  require has_id(@movements, id)
+
+  edit green = @plans[plan].stages[stage].green
+  if green.has(id) { return green.retain(other => other != id) }
+
+  for pair in @conflicts {
+    if pair.0 != id and pair.1 != id { continue }
+    other = if pair.0 == id { pair.1 } else { pair.0 }
+    if green.has(other) { fail Refusal.crosses_green(other: @movement(other).name) }
+  }
+
+  green.push(id)
+}
+
+pub fn Junction.set_seconds(edit self, plan: Size, stage: Size, seconds: StageSeconds) {
+  @plans[plan].stages[stage].seconds = seconds
+}
+
+// Inserts a stage in which nothing has green yet.
+pub fn Junction.insert_stage(edit self, plan: Size, at: Size) {
+  @plans[plan].stages.insert(at, new_stage)
+}
+
+pub fn Junction.remove_stage(edit self, plan: Size, at: Size) {
+  if @plans[plan].stages.size == 1 { fail Refusal.last_stage }
+  _ = @plans[plan].stages.remove(at)
+}
+
+pub fn Junction.swap_stages(edit self, plan: Size, a: Size, b: Size) {
+  @plans[plan].stages.swap(a, b)
+}
+
+// Adds a copy of a plan after the last one.
+pub fn Junction.copy_plan(edit self, plan: Size, name: PlanName) {
+  if @plans.any(other => is_same_name(other.name, name)) { fail Refusal.name_is_taken(name) }
+  @plans.push(Plan { name, stages: @plans[plan].stages })
+}
+
+pub fn Junction.rename_plan(edit self, plan: Size, name: PlanName) {
+  for at, other in @plans {
+    if at != plan and is_same_name(other.name, name) { fail Refusal.name_is_taken(name) }
+  }
+
+  @plans[plan].name = name
+}
+
+pub fn Junction.remove_plan(edit self, plan: Size) {
+  if @plans.size == 1 { fail Refusal.last_plan }
+  _ = @plans.remove(plan)
+}

@@ -1,0 +1,64 @@
+// North (1) crosses East (2), and has green in the first stage. South (3) crosses nothing.
+fn three_roads() -> Junction {
+  var junction = Junction()
+  for name in ["North", "East", "South"] { junction.add_movement(name, :vehicle) }
+  junction.toggle_conflict(1, 2)
+  junction.toggle_green(0, 0, 1)
+  junction
+}
+
+test "green is refused only beside a movement that crosses" {
+  var junction = three_roads()
+  expect junction.toggle_green(0, 0, 2) fails Refusal.crosses_green(other: "North")
+  junction.toggle_green(0, 0, 3)
+  expect junction.plans[0].stages[0].green == [1, 3]
+
+  junction.toggle_green(0, 0, 1)
+  junction.toggle_green(0, 0, 2)
+  expect junction.plans[0].stages[0].green == [3, 2]
+}
+
+test "a conflict is refused while any plan has both movements in one stage" {
+  var junction = three_roads()
+  junction.copy_plan(0, "Night")
+  junction.insert_stage(1, 0)
+  junction.toggle_green(1, 1, 3)
+  expect junction.toggle_conflict(3, 1) fails Refusal.green_together(plan: "Night", stage: 1)
+
+  junction.remove_plan(1)
+  junction.toggle_conflict(3, 1)
+  expect junction.crosses(1, 3) and junction.crosses(3, 1)
+}
+
+test "a conflict is taken away from either side, and nothing crosses itself" {
+  var junction = three_roads()
+  junction.toggle_conflict(2, 1)
+  expect junction.conflicts.is_empty()
+  expect junction.toggle_conflict(2, 2) fails Refusal.crosses_itself
+}
+
+test "a new movement inherits nothing from one that was removed" {
+  var junction = three_roads()
+  junction.remove_movement(0)
+  junction.add_movement("West", :vehicle)
+  expect junction.movement(1).name == "West"
+  expect junction.conflicts.is_empty() and junction.plans[0].stages[0].green.is_empty()
+}
+
+test "names differ by more than their case" {
+  var junction = three_roads()
+  expect junction.add_movement("north", :pedestrian) fails Refusal.name_is_taken("north")
+  expect junction.replace_movement(1, Movement(2, "NORTH", :vehicle)) fails Refusal.name_is_taken(_)
+  junction.replace_movement(0, Movement(1, "NORTH", :vehicle))
+
+  expect junction.copy_plan(0, "main") fails Refusal.name_is_taken("main")
+  junction.copy_plan(0, "Night")
+  expect junction.rename_plan(1, "MAIN") fails Refusal.name_is_taken("MAIN")
+  junction.rename_plan(0, "MAIN")
+}
+
+test "the last stage and the last plan stay" {
+  var junction = three_roads()
+  expect junction.remove_stage(0, 0) fails Refusal.last_stage
+  expect junction.remove_plan(0) fails Refusal.last_plan
+}
