@@ -20,6 +20,28 @@ pub fn Timing.new(junction: Junction, stages: Stages) -> Timing {
   Clearances(junction, stages).timing(stages.map(stage => stage.seconds))
 }
 
+// A second of the cycle, as a stage and the time since that began.
+pub data Place { stage: Size, offset: Size }
+
+pub fn Timing.place(self, second: Int) -> Place {
+  require 0 <= second < @cycle
+  claim result.stage < @steps.size and result.offset < @steps[result.stage].length()
+  claim second
+    == result.offset + @steps[..result.stage].sum(step => step.seconds + step.amber + step.all_red)
+
+  var offset = second
+  for stage, step in @steps {
+    invariant offset >= 0
+    invariant second
+      == offset + @steps[..stage].sum(done => done.seconds + done.amber + done.all_red)
+
+    if offset < step.length() { return Place { stage, offset } }
+    offset -= step.length()
+  }
+
+  panic("the steps add up to the cycle")
+}
+
 // Stage `to` may not start until this long after the end of stage `from`.
 data Wait { from: Size, to: Size, seconds: Int }
 

@@ -1,0 +1,118 @@
+import ./samples { Sketch, junction_of }
+
+fn lights(letters: Str) -> List<Light> {
+  letters.char_list().map(letter => match letter {
+    'G' => :green
+    'A' => :amber
+    else => :red
+  })
+}
+
+test "the check refuses a shared green, and a green that comes too soon" {
+  expect is_clear(lights("GG......"), lights("....GG.."), 2)
+  expect not is_clear(lights("GG......"), lights("....GG.."), 3)
+  expect not is_clear(lights("GGG....."), lights(".G......"), 0)
+}
+
+test "the check looks past the end of the cycle" {
+  expect is_clear(lights("....GGA."), lights("GG......"), 2)
+  expect not is_clear(lights("....GGA."), lights("GG......"), 3)
+}
+
+test "the simulator gets a row for each second" {
+  var junction = junction_of([:vehicle, :vehicle], [(1, 2)], [(2, [1]), (1, [2])])
+  junction.replace_movement(1, Movement { ..junction.movements[1], name: "Left, then on" })
+  expect Schedule(junction, junction.plans[0].stages).to_csv() == """
+    second,stage,M1,"Left, then on"
+    0,1,green,red
+    1,1,green,red
+    2,1>2,amber,red
+    3,1>2,amber,red
+    4,1>2,amber,red
+    5,1>2,red,red
+    6,1>2,red,red
+    7,2,red,green
+    8,2>1,red,amber
+    9,2>1,red,amber
+    10,2>1,red,amber
+    11,2>1,red,red
+    12,2>1,red,red
+
+    """
+}
+
+// Plays three cycles of the rows, with someone entering at every second of green or amber. Returns
+// whether a green ever shows while a movement that it crosses is still in the junction.
+fn has_collision(junction: Junction, rows: [List<Text>]) -> Bool {
+  // The distance that each movement's last entrant has left, in 1/36 of a metre.
+  var left = List.filled(junction.movements.size, 0)
+  for second in 0..3 * rows.size {
+    row = rows[second % rows.size]
+    for at, movement in junction.movements {
+      if row[at + 2] != "red" { left[at] = movement.metres.units * 36 / 10 }
+    }
+
+    for at, movement in junction.movements {
+      for other_at, other in junction.movements {
+        is_entering = row[at + 2] == "green" and junction.crosses(movement.id, other.id)
+        if is_entering and left[other_at] > 0 { return true }
+      }
+    }
+
+    for at, movement in junction.movements {
+      if row[at + 2] == "red" { left[at] -= movement.km_per_hour.units }
+    }
+  }
+
+  false
+}
+
+fn saved_rows(junction: Junction) -> List<List<Text>> {
+  copy csv.rows(Schedule(junction, junction.plans[0].stages).to_csv(), ',')[1..]
+}
+
+test "nobody meets crossing traffic in a saved plan" (sketch: Sketch) {
+  junction = sketch.junction()
+  expect not has_collision(junction, saved_rows(junction))
+}
+
+test "no second of all-red could be left out" (sketch: Sketch) {
+  junction = sketch.junction()
+  rows = saved_rows(junction)
+  for at, row in rows {
+    is_last_of_change = row[1].contains(">") and rows[(at + 1) % rows.size][1] != row[1]
+    if is_last_of_change and not row.has("amber") {
+      expect has_collision(junction, rows[..at] + rows[at + 1..])
+    }
+  }
+}
+
+test "each stage is saved with its own seconds and its own greens" (sketch: Sketch) {
+  junction = sketch.junction()
+  rows = saved_rows(junction)
+  expect rows.size == Timing(junction, junction.plans[0].stages).cycle
+  for at, stage in junction.plans[0].stages {
+    own = rows.filter(row => row[1] == "{at + 1}")
+    expect own.size == stage.seconds
+    for column, movement in junction.movements {
+      expected = if stage.green.has(movement.id) { "green" } else { "red" }
+      expect own.all(row => row[column + 2] == expected)
+    }
+  }
+}
+
+test "every green ends with the movement's whole amber, and then red" (sketch: Sketch) {
+  junction = sketch.junction()
+  for signal in Schedule(junction, junction.plans[0].stages).signals {
+    twice = signal.lights + signal.lights
+    amber = signal.movement.amber_seconds()
+    var ends = 0
+    for second, light in signal.lights {
+      if light is not :green or twice[second + 1] is :green { continue }
+      expect twice[second + 1..second + 2 + amber] == lights("A".repeat(amber) + ".")
+      ends += 1
+    }
+
+    expect signal.lights.count(light => light is :amber) == ends * amber
+  }
+}
