@@ -42,6 +42,46 @@ pub fn Timing.place(self, second: Int) -> Place {
   panic("the steps add up to the cycle")
 }
 
+// One unbroken green, which may span several stages and the end of the cycle. `after` is how long
+// the movement has been without green before it, which is 0 only for a green that never ends.
+pub data Green { after: Int, seconds: Int }
+
+// A movement's greens, given whether it's in each stage.
+pub fn Timing.greens(self, is_in_stage: [Bool]) -> List<Green> {
+  require is_in_stage.size == @steps.size
+
+  if not is_in_stage.has(false) { return [Green { after: 0, seconds: @cycle }] }
+  count = @steps.size
+  var greens = List<Green>(), current = Green { after: 0, seconds: 0 }
+
+  // Go round once from the end of a green, so that none is cut in two.
+  first = first_ending(is_in_stage) else return []
+  current.after = @steps[first].change()
+  for distance in 1..=count {
+    at = (first + distance) % count
+    step = @steps[at]
+    if not is_in_stage[at] {
+      current.after += step.length()
+    } else if is_in_stage[(at + 1) % count] {
+      current.seconds += step.length()
+    } else {
+      greens.push(Green { ..current, seconds: current.seconds + step.seconds })
+      current = Green { after: step.change(), seconds: 0 }
+    }
+  }
+
+  greens
+}
+
+// The first stage at whose end the movement loses green.
+fn first_ending(is_in_stage: [Bool]) -> Size? {
+  for at, is_in in is_in_stage {
+    if is_in and not is_in_stage[(at + 1) % is_in_stage.size] { return at }
+  }
+
+  none
+}
+
 // Stage `to` may not start until this long after the end of stage `from`.
 data Wait { from: Size, to: Size, seconds: Int }
 
@@ -87,6 +127,10 @@ fn clearance_between_stages(junction: Junction, stages: [Stage]) -> List<List<In
   }
 
   needs
+}
+
+pub fn membership(stages: [Stage], id: Id) -> List<Bool> {
+  stages.map(stage => stage.green.has(id))
 }
 
 // The positions of the stages in which a movement has green.

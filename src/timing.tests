@@ -41,3 +41,14 @@ test "all-red that a later wait makes unnecessary is taken back" {
   )
   expect changes(junction) == [(0, 7), (3, 0), (3, 0), (0, 0)]
 }
+
+test "a green carries on through a change, and over the end of the cycle" {
+  junction = junction_of([:vehicle, :vehicle], [], [(10, [1]), (20, [2]), (30, [1, 2]), (7, [1])])
+  timing = Timing(junction, junction.plans[0].stages)
+  expect timing.cycle == 73
+  expect timing.greens([true, false, true, true])
+    == [Green { after: 3 + 20, seconds: 30 + 3 + 7 + 10 }]
+  expect timing.greens([true, false, true, false]).map(green => green.seconds) == [30, 10]
+  expect timing.greens([true; 4]) == [Green { after: 0, seconds: 73 }]
+  expect timing.greens([false; 4]).is_empty()
+}

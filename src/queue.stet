@@ -1,0 +1,108 @@
+// Estimates the queue that a movement has under a plan.
+import ./junction { Junction, Stages }
+import ./movement { Movement }
+import ./timing { Green, Timing, membership }
+
+// Averages over an hour that starts with no backlog.
+pub data Service {
+  // The arrivals as a share of what the green can let through, rounded up.
+  load_percent: Int,
+  // The queue at the end of the longest red.
+  length: F64,
+  wait_seconds: F64,
+}
+
+pub data Queue {
+  // How many more are left waiting after each hour, rounded up.
+  growth_per_hour: Int,
+  // This is none for a movement that never has green.
+  service: Service?,
+  // A crossing's shortest green, if that's less than its walking time.
+  too_short_to_cross: Int?,
+}
+
+pub fn Queue.grows(self) -> Bool { @growth_per_hour > 0 }
+
+// The queue of each of the junction's movements.
+pub fn queues(junction: Junction, stages: Stages, timing: Timing) -> List<Queue> {
+  junction.movements.map(movement => {
+    estimate(movement, timing.greens(membership(stages, movement.id)), timing.cycle)
+  })
+}
+
+pub fn estimate(movement: Movement, greens: [Green], cycle: Int) -> Queue {
+  require cycle > 0
+  claim result.grows()
+    == (movement.arrivals_per_hour * cycle
+      > movement.flow_per_hour() * greens.sum(green => green.seconds))
+
+  // Both are for one cycle, and count in 3600ths, so that they're exact.
+  arriving = movement.arrivals_per_hour * cycle
+  capacity = movement.flow_per_hour() * greens.sum(green => green.seconds)
+
+  Queue {
+    growth_per_hour: max(arriving - capacity, 0).ceil_div(cycle),
+    service: if capacity > 0 { service(movement, greens, cycle, capacity) } else { none },
+    too_short_to_cross: too_short_to_cross(movement, greens),
+  }
+}
+
+fn too_short_to_cross(movement: Movement, greens: [Green]) -> Int? {
+  if movement.kind is not :pedestrian { return none }
+  shortest = try greens.min_by(green => green.seconds)
+  if shortest.after > 0 and shortest.seconds < movement.travel_seconds() {
+    shortest.seconds
+  } else {
+    none
+  }
+}
+
+// The queue has two parts, as in the Highway Capacity Manual. One is what even arrivals build up in
+// each red. The other is left over from earlier cycles, since arrivals come in bunches or are more
+// than the capacity.
+fn service(movement: Movement, greens: [Green], cycle: Int, capacity: Int) -> Service {
+  if movement.arrivals_per_hour == 0 {
+    return Service { load_percent: 0, length: 0, wait_seconds: 0 }
+  }
+
+  arrivals_per_hour = F64(movement.arrivals_per_hour)
+  capacity_per_hour = F64(capacity) / F64(cycle)
+  served_per_second = min(arrivals_per_hour, capacity_per_hour) / 3600
+  even = even_queue(greens, served_per_second, F64(movement.flow_per_hour()) / 3600)
+
+  load = arrivals_per_hour / capacity_per_hour
+  excess = load - 1
+  left_over =
+    capacity_per_hour / 4 * (excess + (excess * excess + 4 * load / capacity_per_hour).sqrt())
+
+  Service {
+    load_percent: (100 * movement.arrivals_per_hour * cycle).ceil_div(capacity),
+    length: even.longest + left_over,
+    wait_seconds: even.waited / (served_per_second * F64(cycle))
+      + 3600 * left_over / capacity_per_hour,
+  }
+}
+
+// `waited` is the seconds that everyone together waits in one cycle.
+data EvenQueue { longest: F64 = 0, waited: F64 = 0 }
+
+// The rates are per second. The queue empties at least once in each cycle, so from the second cycle
+// on they're all alike.
+fn even_queue(greens: [Green], arriving: F64, leaving: F64) -> EvenQueue {
+  var length = 0.0, even = EvenQueue {}
+  for _ in 0..2 {
+    even = EvenQueue {}
+    for green in greens {
+      (red, seconds) = (F64(green.after), F64(green.seconds))
+      peak = length + arriving * red
+      even.longest = max(even.longest, peak)
+      even.waited += (length + peak) / 2 * red
+
+      length = max(peak - (leaving - arriving) * seconds, 0)
+      draining = if length > 0 or peak == 0 { seconds } else { peak / (leaving - arriving) }
+      even.waited += (peak + length) / 2 * draining
+    }
+  }
+
+  even
+}

@@ -1,0 +1,73 @@
+import ./movement { PerHour }
+import ./samples { Sketch }
+import ./schedule { Schedule }
+
+// One lane, which can take 900 an hour in its 30 s of each minute.
+fn half_green(arrivals_per_hour: PerHour) -> Queue {
+  road = Movement { ..Movement(1, "Road", :vehicle), arrivals_per_hour }
+  estimate(road, [Green { after: 30, seconds: 30 }], 60)
+}
+
+fn figures(queue: Queue) -> Text {
+  found = queue.service else return "never green"
+  "{found.load_percent}% {found.length.to_fixed(1)} {found.wait_seconds.to_fixed(1)} s"
+}
+
+test "a queue grows from the first arrival that the green can't take" {
+  expect not half_green(900).grows() and figures(half_green(900)).starts_with("100%")
+  expect half_green(901).growth_per_hour == 1 and figures(half_green(901)).starts_with("101%")
+  expect half_green(1200).growth_per_hour == 300
+}
+
+test "the figures match the manual's formulas, worked by hand" {
+  // 11.25 s for even arrivals, and 900 × (-1/3 + √(1/9 + 4 × (2/3) / 900)) = 3.97 s for the rest.
+  expect figures(half_green(600)) == "67% 6.0 15.2 s"
+  expect figures(half_green(1200)) == "134% 159.5 622.9 s"
+  expect figures(half_green(0)) == "0% 0.0 0.0 s"
+}
+
+test "with no green, everyone who arrives stays" {
+  queue = estimate(Movement(1, "Road", :vehicle), [], 60)
+  expect queue.growth_per_hour == 300 and queue.service is none
+}
+
+test "a green that never ends has figures, even when it's overloaded" {
+  road = Movement { ..Movement(1, "Road", :vehicle), arrivals_per_hour: 3600 }
+  expect figures(estimate(road, [Green { after: 0, seconds: 60 }], 60)) == "200% 901.0 1802.0 s"
+}
+
+test "each of a crossing's greens has to last for its walking time" {
+  crossing = Movement(1, "Crossing", :pedestrian)
+  long = Green { after: 20, seconds: 9 }
+  expect estimate(crossing, [long], 29).too_short_to_cross is none
+  expect estimate(crossing, [long, Green { after: 20, seconds: 8 }], 57).too_short_to_cross == 8
+  expect estimate(crossing, [Green { after: 0, seconds: 5 }], 5).too_short_to_cross is none
+}
+
+test "the estimates match a queue that's played second by second" (sketch: Sketch) {
+  junction = sketch.junction()
+  schedule = Schedule(junction, junction.plans[0].stages)
+  cycle = schedule.timing.cycle
+  for at, queue in queues(junction, junction.plans[0].stages, schedule.timing) {
+    signal = schedule.signals[at]
+
+    // These count in 3600ths of a vehicle or a person.
+    var waiting = 0, before = 0, longest = 0
+    for _ in 0..3 {
+      (before, longest) = (waiting, 0)
+      for light in signal.lights {
+        waiting += signal.movement.arrivals_per_hour
+        if light is :green { waiting = max(waiting - signal.movement.flow_per_hour(), 0) }
+        longest = max(longest, waiting)
+      }
+    }
+
+    expect queue.growth_per_hour == (waiting - before).ceil_div(cycle)
+    if not queue.grows() {
+      greens = schedule.timing.greens(membership(junction.plans[0].stages, signal.movement.id))
+      arriving = F64(signal.movement.arrivals_per_hour)
+      even = even_queue(greens, arriving, F64(signal.movement.flow_per_hour()))
+      expect even.longest == F64(longest)
+    }
+  }
+}
