@@ -39,22 +39,19 @@ pub fn estimate(movement: Movement, greens: [Green], cycle: Int) -> Queue {
   // Both are for one cycle, and count in 3600ths, so that they're exact.
   arriving = movement.arrivals_per_hour * cycle
   capacity = movement.flow_per_hour() * greens.sum(green => green.seconds)
+  short_greens = greens.filter(green => walking_shortfall(movement, green) > 0)
 
   Queue {
     growth_per_hour: max(arriving - capacity, 0).ceil_div(cycle),
     service: if capacity > 0 { service(movement, greens, cycle, capacity) } else { none },
-    too_short_to_cross: too_short_to_cross(movement, greens),
+    too_short_to_cross: short_greens.map(green => green.seconds).min(),
   }
 }
 
-fn too_short_to_cross(movement: Movement, greens: [Green]) -> Int? {
-  if movement.kind is not :pedestrian { return none }
-  shortest = try greens.min_by(green => green.seconds)
-  if shortest.after > 0 and shortest.seconds < movement.travel_seconds() {
-    shortest.seconds
-  } else {
-    none
-  }
+// How much longer a crossing's green has to be to last for its walking time.
+pub fn walking_shortfall(movement: Movement, green: Green) -> Int {
+  if movement.kind is not :pedestrian or green.after == 0 { return 0 }
+  max(movement.travel_seconds() - green.seconds, 0)
 }
 
 // The queue has two parts, as in the Highway Capacity Manual. One is what even arrivals build up in

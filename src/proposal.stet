@@ -1,0 +1,170 @@
+// Searches for a better division of a cycle's green time.
+import ./junction { Junction, Stage, StageSeconds, Stages }
+import ./movement { Movement }
+import ./queue
+import ./schedule { Light, Schedule, is_green }
+import ./timing { Clearances, membership }
+
+// A proposal doesn't shorten a stage below this.
+const least_stage = 5
+
+// Seconds are moved in large amounts first, and then in smaller ones.
+const amounts = [2048, 1024, 512, 256, 128, 64, 32, 16, 8, 4, 2, 1]
+
+// No division was found for that cycle. `nearest` is the closest one that has a division.
+pub data NoFit { nearest: Int }
+
+// Each time that the light turns green, it stays green for this long.
+pub spec fn greens_last(lights: [Light], seconds: Int) -> Bool {
+  every start in 0..lights.size {
+    if is_green(lights, start) and not is_green(lights, start - 1) {
+      every later in 0..seconds { is_green(lights, start + later) }
+    }
+  }
+}
+
+// Returns the same stages with new lengths, which with their clearance fill the cycle.
+pub fn propose(junction: Junction, stages: Stages, cycle: Size) -> Stages {
+  claim if succeeds { result.size == stages.size }
+  claim if succeeds {
+    every at, stage in stages { result[at].green == stage.green }
+  }
+
+  claim if succeeds { Schedule(junction, result).timing.cycle == cycle }
+  claim if succeeds {
+    every signal in Schedule(junction, result).signals {
+      if signal.movement.kind is :pedestrian {
+        greens_last(signal.lights, signal.movement.travel_seconds())
+      }
+    }
+  }
+
+  seconds = Search(junction, stages, cycle).best_from(stages.map(stage => stage.seconds))
+  proposed: Stages = List.filled_by(stages.size, at => Stage { ..stages[at], seconds: seconds[at] })
+
+  // The search works on whole stages. This checks the lights that they would really show.
+  schedule = Schedule(junction, proposed)
+  if schedule.timing.cycle != cycle { fail NoFit { nearest: schedule.timing.cycle } }
+  for signal in schedule.signals {
+    if signal.movement.kind is not :pedestrian { continue }
+    if not has_lasting_greens(signal.lights, signal.movement.travel_seconds()) {
+      panic("the search gives every crossing its walking time")
+    }
+  }
+
+  proposed
+}
+
+fn has_lasting_greens(lights: [Light], seconds: Size) -> Bool {
+  claim result == greens_last(lights, seconds)
+
+  for start, light in lights {
+    if light is not :green or lights[(start - 1).floor_mod(lights.size)] is :green { continue }
+    for later in 0..seconds {
+      if lights[(start + later) % lights.size] is not :green {
+        prove is_green(lights, start)
+          and not is_green(lights, start - 1)
+          and not is_green(lights, start + later)
+        return false
+      }
+    }
+  }
+
+  true
+}
+
+// How bad a division is. An earlier field outweighs all of the later ones.
+data Cost {
+  walking_shortfall: Int = 0,
+  cycle_error: Int = 0,
+  // While the cycle is too long, this draws time to the stages that serve the most crossings, so
+  // that others can be shortened.
+  crossings_red: Int = 0,
+  growth_per_hour: Int = 0,
+  waiting_per_hour: F64 = 0,
+}
+
+fn Cost.is_below(self, other: Cost) -> Bool {
+  mine = (@walking_shortfall, @cycle_error, @crossings_red, @growth_per_hour)
+  theirs = (other.walking_shortfall, other.cycle_error, other.crossings_red, other.growth_per_hour)
+  if mine == theirs { @waiting_per_hour < other.waiting_per_hour } else { mine < theirs }
+}
+
+data Member { movement: Movement, is_in_stage: List<Bool> }
+
+type Search { members: List<Member>, clearances: Clearances, least: List<Int>, cycle: Size }
+
+fn Search.new(junction: Junction, stages: Stages, cycle: Size) -> Search {
+  Search {
+    members: junction.movements.map(movement => {
+      Member { movement, is_in_stage: membership(stages, movement.id) }
+    }),
+    clearances: Clearances(junction, stages),
+    least: stages.map(stage => min(stage.seconds, least_stage)),
+    cycle,
+  }
+}
+
+fn Search.cost(self, seconds: [StageSeconds]) -> Cost {
+  timing = @clearances.timing(seconds)
+  var cost = Cost { cycle_error: (timing.cycle - @cycle).abs() }
+  for member in @members {
+    movement = member.movement
+    greens = timing.greens(member.is_in_stage)
+    cost.walking_shortfall += greens.sum(green => queue.walking_shortfall(movement, green))
+    if timing.cycle > @cycle and movement.kind is :pedestrian {
+      cost.crossings_red += greens.sum(green => green.after)
+    }
+
+    estimate = queue.estimate(movement, greens, timing.cycle)
+    cost.growth_per_hour += estimate.growth_per_hour
+    if estimate.service is some(service) {
+      cost.waiting_per_hour += F64(movement.arrivals_per_hour) * service.wait_seconds
+    }
+  }
+
+  cost
+}
+
+// Makes every move that lowers the cost, until there's none left.
+fn Search.best_from(self, take seconds: List<StageSeconds>) -> List<StageSeconds> {
+  // A move may also add time to the cycle or take time out of it, and then one end is none.
+  var ends: List<Size?> = [none]
+  for stage in 0..seconds.size { ends.push(stage) }
+
+  var best = @cost(seconds)
+  loop {
+    before = best
+    for amount in amounts {
+      for from in ends {
+        for to in ends {
+          while from != to and @moved(seconds, from, to, amount) is some(candidate) {
+            cost = @cost(candidate)
+            if not cost.is_below(best) { break }
+            (seconds, best) = (candidate, cost)
+          }
+        }
+      }
+    }
+
+    if not best.is_below(before) { return seconds }
+  }
+}
+
+// Returns none if the move would make a stage too short or too long.
+fn Search.moved(
+  self,
+  seconds: [StageSeconds],
+  from: Size?,
+  to: Size?,
+  amount: Int,
+) -> List<StageSeconds>? {
+  var moved = copy seconds
+  if from is some(at) {
+    if moved[at] - amount < @least[at] { return none }
+    moved[at] -= amount
+  }
+
+  if to is some(at) { moved[at] = try StageSeconds.of(moved[at] + amount) }
+  moved
+}

@@ -1,0 +1,93 @@
+import ./movement { PerHour }
+import ./samples { Sketch, crossroads, junction_of }
+import ./timing { Timing }
+
+fn proposed_seconds(junction: Junction, cycle: Size) -> List<Int> {
+  propose(junction, junction.plans[0].stages, cycle).map(stage => stage.seconds)
+}
+
+fn growth(junction: Junction, stages: Stages) -> Int {
+  queue.queues(junction, stages, Timing(junction, stages)).sum(each => each.growth_per_hour)
+}
+
+// The changes take 5 s and 9 s, and the crossing needs 9 s.
+fn road_and_crossing(arrivals_per_hour: PerHour, crossing_seconds: Int) -> Junction {
+  var made = junction_of([:vehicle, :pedestrian], [(1, 2)], [(20, [1]), (crossing_seconds, [2])])
+  made.replace_movement(0, Movement { ..made.movements[0], arrivals_per_hour })
+  made
+}
+
+test "at the crossroads, no queue grows any more" {
+  junction = crossroads()
+  expect growth(junction, junction.plans[0].stages) > 0
+  expect growth(junction, propose(junction, junction.plans[0].stages, 120)) == 0
+}
+
+test "however busy the road is, the crossing keeps its walking time" {
+  expect proposed_seconds(road_and_crossing(100_000, 26), 60) == [37, 9]
+}
+
+test "a crossing that was too short is lengthened" {
+  expect proposed_seconds(road_and_crossing(100_000, 2), 36) == [13, 9]
+}
+
+test "a cycle that's too short or too long is refused, with the nearest that fits" {
+  junction = road_and_crossing(300, 20)
+  expect proposed_seconds(junction, 28) == [5, 9]
+  expect proposed_seconds(junction, each(0, 27)) fails NoFit { nearest: 28 }
+  expect proposed_seconds(junction, Size.largest()) fails NoFit { nearest: 7214 }
+}
+
+test "crossings that share a stage get their walking time from it together" {
+  junction = junction_of([:pedestrian, :pedestrian], [], [(8, [1]), (1, [1, 2]), (8, [2]), (1, [])])
+  expect proposed_seconds(junction, 15) == [5, 4, 5, 1]
+}
+
+test "a junction with no movements is left as it is" {
+  expect proposed_seconds(Junction(), 20) == [20]
+}
+
+test "the check refuses a short green, also over the end of the cycle" {
+  lights: List<Light> = [:green, :red, :green, :green, :green, :red, :green]
+  expect has_lasting_greens(lights, 2) and not has_lasting_greens(lights, 3)
+}
+
+test "a proposal fits the cycle, and makes a sound plan no worse" (sketch: Sketch) {
+  junction = sketch.junction()
+  stages = junction.plans[0].stages
+  timing = Timing(junction, stages)
+  is_sound = queue.queues(junction, stages, timing).all(each => each.too_short_to_cross is none)
+  proposed = propose(junction, stages, timing.cycle) catch refusal {
+    expect not is_sound and refusal.nearest > timing.cycle
+    return
+  }
+
+  expect Timing(junction, proposed).cycle == timing.cycle
+  if is_sound {
+    expect growth(junction, proposed) <= growth(junction, stages)
+  }
+}
+
+test "the nearest cycle that a refusal names can be had" (sketch: Sketch) {
+  junction = sketch.junction()
+  _ = proposed_seconds(junction, 0) catch refusal {
+    _ = proposed_seconds(junction, refusal.nearest + each(0, 1, 30))
+    return
+  }
+
+  panic("no cycle takes no time")
+}
+
+test "at the crossroads, no division of the cycle is better" {
+  junction = crossroads()
+  cycle = each(61, 75, 92, 120)
+  search = Search(junction, junction.plans[0].stages, cycle)
+  found = search.cost(proposed_seconds(junction, cycle).map(seconds => StageSeconds(seconds)))
+
+  green = cycle - 32  // Its changes take 32 s.
+  for first in 5..=green - 10 {
+    for second in 5..=green - 5 - first {
+      expect not search.cost([first, second, green - first - second]).is_below(found)
+    }
+  }
+}
