@@ -6,6 +6,8 @@ import io
 import screen_io { ScreenIo }
 import terminal
 import extra/term_ui as ui
+import ./app { App }
+import ./junction { Junction }
 import ./view
 
 // Times the traffic lights of a junction.
@@ -15,9 +17,11 @@ data Options is cli.Cli {}
 const time_to_stop = 5s
 
 // Takes over the terminal, runs the view until it ends, and then puts the terminal back.
-fn run_on_screen() -> ui.Ending {
+fn run_on_screen(edit app: App) -> ui.Ending {
   (ending, received) = terminal.full_screen(time_to_stop, screen => with ScreenIo = screen.io() {
-    ui.run_without_undo((edit provider) => with ui.View = edit provider { view.show() })
+    ui.run(edit app, (edit draft, edit provider) => with ui.View = edit provider {
+      view.show(edit draft)
+    })
   })
 
   // If a signal stopped the program, it exits by that signal once main has returned.
@@ -27,7 +31,10 @@ fn run_on_screen() -> ui.Ending {
 
 fn main() -> u8 {
   _ = cli.read<Options>("signals") catch e { return cli.report(e) }
-  ending = run_on_screen() catch e { return io.report(1, "signals: can't use the terminal: {e}") }
+  var app = App(Junction())
+  ending = run_on_screen(edit app) catch e {
+    return io.report(1, "signals: can't use the terminal: {e}")
+  }
 
   match ending {
     :quit => 0

@@ -1,9 +1,52 @@
-// What the screen shows, and what each key does.
+// What's around every screen, and the keys that work on all of them.
 import extra/term_ui as ui
+import extra/tui { Run, Style }
+import ./app { App, Screen }
+import ./prompt
+import ./screens/movements
 
-pub fn show() {
-  ui.label("Green, Amber and Red")
-  ui.spacer()
-  if ui.is_pressed(:char('q'), help: "quit") { ui.quit() }
-  ui.key_help()
+// This runs again after every key or timer, so change the state only inside a handler.
+pub fn show(edit app: App) {
+  ui.intercept_keys(_ => {
+    app.notice = none
+    false
+  })
+
+  ui.column(height: :fill, padding: (1, 0), () => {
+    tabs(edit app)
+    ui.separator()
+    match app.selection.screen {
+      :movements => movements.show(edit app)
+    }
+
+    match app.notice {
+      some(:done(message)) => ui.text(message, style: Style { color: :green })
+      some(:refused(message)) => ui.text(message, style: Style { color: :red, bold: true })
+      none => ui.label("")
+    }
+
+    ui.separator()
+    if ui.is_pressed(:char('u'), help: "undo") { app.undo() }
+    if ui.is_pressed(:char('r'), help: "redo") { app.redo() }
+    if ui.is_pressed(:char('q'), help: "quit") { ui.quit() }
+    ui.key_help()
+  })
+
+  match copy app.dialog {
+    some(:prompt(asked)) => prompt.show(edit app, asked)
+    none => {}
+  }
+}
+
+fn tabs(edit app: App) {
+  var runs = List<Run>()
+  for at, screen in Screen.all {
+    style = Style { reverse: screen == app.selection.screen }
+    runs.push(Run { text: " {at + 1} {screen.title} ", style })
+    if ui.is_pressed(:char(Char(u8(Int('1') + at)))) { app.selection.screen = screen }
+  }
+
+  next = Screen.all[(Int(app.selection.screen) + 1) % Screen.all.size]
+  if ui.is_pressed(:tab) { app.selection.screen = next }
+  ui.styled_text(runs, wraps: false)
 }

@@ -1,0 +1,92 @@
+// The state of the interface: the junction, its history, and where the designer is in it.
+import ./junction { Junction, Refusal }
+import ./prompt { Prompt, Question }
+import ./sheet { stepped }
+
+pub table Screen | title: Str {
+  movements      | "Movements"
+}
+
+// Each screen has its own column, and they share the movement and the plan.
+pub data Selection { screen: Screen = :movements, movement: Size = 0, field: Size = 0 }
+
+pub type Dialog = prompt(Prompt)
+
+// A message that stays until the next key.
+pub type Notice = done(Text) | refused(Text)
+
+data Version { junction: Junction, selection: Selection }
+
+pub type App {
+  pub readonly junction: Junction,
+  pub selection: Selection = Selection {},
+  pub dialog: Dialog? = none,
+  pub notice: Notice? = none,
+  undos: List<Frozen<Version>> = [],
+  redos: List<Frozen<Version>> = [],
+}
+
+pub fn App.new(take junction: Junction) -> App { App { junction } }
+
+// Every edit goes through here, so that it can be undone, and changes nothing if it fails.
+pub fn App.change<E>(edit self, apply: fn(edit Junction, edit Selection) fails E) fails E {
+  claim if fails { @junction == old @junction }
+
+  var junction = copy @junction, selection = @selection
+  apply(edit junction, edit selection)
+  if junction == @junction { return }
+
+  @undos.push(@version())
+  @redos.clear()
+  @restore(Version { junction, selection })
+}
+
+// Like `change`, but shows a refusal as a notice.
+pub fn App.attempt(edit self, apply: fn(edit Junction, edit Selection) fails Refusal) {
+  @change(apply) catch refusal { @notice = :refused(explain(refusal)) }
+}
+
+pub fn App.undo(edit self) {
+  version = @undos.pop() else return @refuse("There's nothing to undo.")
+  @redos.push(Frozen.of(Version { junction: @junction, selection: version.selection }))
+  @restore(version.value)
+}
+
+pub fn App.redo(edit self) {
+  version = @redos.pop() else return @refuse("There's nothing to redo.")
+  @undos.push(Frozen.of(Version { junction: @junction, selection: version.selection }))
+  @restore(version.value)
+}
+
+fn App.version(self) -> Frozen<Version> {
+  Frozen.of(Version { junction: @junction, selection: @selection })
+}
+
+// What was selected may be gone, so this selects the nearest that's left.
+fn App.restore(edit self, take version: Version) {
+  Version { junction, selection } = take version
+  @selection = Selection {
+    ..selection,
+    movement: stepped(selection.movement, 0, junction.movements.size),
+  }
+
+  @junction = junction
+}
+
+pub fn App.refuse(edit self, message: Str) { @notice = :refused(message) }
+
+pub fn App.ask(edit self, question: Question, typed: Str = "") {
+  @dialog = :prompt(Prompt { question, typed })
+}
+
+pub fn explain(refusal: Refusal) -> Text {
+  match refusal {
+    :name_is_taken(name) => "The name {name} is taken."
+    :crosses_itself => "A movement doesn't cross itself."
+    :green_together(plan, stage) =>
+      "Both have green in stage {stage + 1} of {plan}. Take one out of that stage first."
+    :crosses_green(other) => "It crosses {other}, which has green in this stage."
+    :last_stage => "A plan needs at least one stage."
+    :last_plan => "A junction needs at least one plan."
+  }
+}

@@ -1,0 +1,24 @@
+// Types into the view with no terminal, for the tests of the screens.
+import extra/term_ui as ui
+import ./app { App }
+import ./junction { Junction }
+import ./view
+
+pub const up = "\x1b[A"
+pub const down = "\x1b[B"
+pub const right = "\x1b[C"
+pub const left = "\x1b[D"
+pub const escape = "\x1b"
+pub const clear_line = "\x15"
+
+pub data Outcome { app: App, screen: Text }
+
+pub fn after_keys(junction: Junction, keys: Str, size: (Int, Int) = (80, 24)) -> Outcome {
+  var app = App(junction), session = ui.Session.new(size)
+  session.send_keys(keys, uses_alt: false)
+  frame = session.render((edit provider) => with ui.View = edit provider { view.show(edit app) })
+  Outcome { app, screen: frame.text() }
+}
+
+// Whether the screen has this text, however it's spaced or wrapped.
+pub fn Outcome.shows(self, text: Str) -> Bool { @screen.words().list().join(" ").contains(text) }
