@@ -22,6 +22,8 @@ pub type App {
   pub selection: Selection = Selection {},
   pub dialog: Dialog? = none,
   pub notice: Notice? = none,
+  // Why the latest changes aren't in the file yet.
+  pub save_failure: Text? = none,
   undos: List<Frozen<Version>> = [],
   redos: List<Frozen<Version>> = [],
 }

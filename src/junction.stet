@@ -24,13 +24,6 @@ pub type Junction {
 }
   claim @plans.size > 0, "a junction needs a plan"
   // allow(slow-guard): a junction is typed in by hand, so it stays small.
-  claim every plan in @plans {
-    every stage in plan.stages {
-      every pair in @conflicts { not (stage.green.has(pair.0) and stage.green.has(pair.1)) }
-    }
-  },
-    "two movements that cross have green in the same stage"
-  // allow(slow-guard): as above.
   claim every i, later in @movements {
     every j in 0..i { @movements[j].id != later.id }
   },
@@ -47,8 +40,15 @@ pub type Junction {
     }
   },
     "a stage gives green to an id that no movement has"
+  // allow(slow-guard): as above.
+  claim every plan in @plans {
+    every stage in plan.stages {
+      every pair in @conflicts { not (stage.green.has(pair.0) and stage.green.has(pair.1)) }
+    }
+  },
+    "two movements that cross have green in the same stage"
 
-pub Junction is Json
+pub Junction is Json { is_saved = true }
 
 pub type Refusal =
   | name_is_taken(Text)

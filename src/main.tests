@@ -1,37 +1,148 @@
-// These tests run the real main on a fake terminal. Time is simulated, so waiting takes no time.
-import sockets { FakeSignals }
-import system { FakeEnv, FakeLog, FakeStdin, FakeStdout }
-import unix { FakeTerminal }
+// These tests run the real main on a simulated machine.
+import json
+import extra/tui
+import server/scenarios {
+  HostProcess, becomes_true, power_loss, read_file, remove_file, run_command, set_disk_fault,
+  start_command, wait, write_file,
+}
+import ./junction { Junction }
+import ./samples { crossroads, crossroads_json }
 
-with Env = FakeEnv.new(),
-  Log = FakeLog.new(),
-  Signals = FakeSignals.new(),
-  Stdin = FakeStdin { input: [], stays_open: true },
-  Stdout, Console = FakeStdout.new(),
-  Terminal = FakeTerminal.new()
-
-test "q quits, and the terminal is put back" {
-  // If the q were lost, the program would rightly keep running.
-  run_as_written()
-  Stdin.after(2s, "q")
-  expect main() == 0 and Terminal.mode is :normal
-  expect Stdout.out.contains("Movements")
+fn screen(program: HostProcess) -> Text {
+  var pane = tui.Pane.new(80, 24, 0)
+  _ = pane.push(program.terminal_output().bytes)
+  pane.frame(0).text()
 }
 
-test "Ctrl-C isn't a success" {
-  run_as_written()
-  Stdin.after(1s, "\x03")
-  expect main() == 130
+// Types the keys, and waits for the screen to show the text.
+fn press(program: HostProcess, keys: Str, expected: Str) {
+  program.type_text(keys)
+  expect becomes_true(2s, () => screen(program).contains(expected))
 }
 
-test "the terminal is put back after SIGTERM" {
-  run_as_written()  // If the signal were lost, the program would rightly keep running.
-  Signals.after(1s, :term)
-  _ = main()
-  expect Terminal.mode is :normal and Signals.exit_signal == :term
+fn open(arguments: Str = "j.json") -> HostProcess {
+  program = start_command(arguments, has_terminal: true)
+  press(program, "", "1 Movements")
+  program
 }
 
-test "it says so if there's no terminal" {
-  Terminal.attached = false
-  expect main() == 1 and Log.lines.any(line => line.contains("can't use the terminal"))
+fn saved_names() -> List<Text> {
+  saved = read_file("j.json") else return []
+  json.decode<Junction>(saved).movements.map(movement => movement.name)
+}
+
+test "the work is saved however the program ends, and is there the next time" with scenarios {
+  scenarios.run(main, autostart: false, () => {
+    program = open()
+    press(program, "vQuay\r", "Metres")
+    match each(0..3) {
+      0 => {
+        program.type_text("q")
+        expect program.wait_for_exit(1s) == 0
+      }
+      1 => {
+        program.type_text("\x03")
+        expect program.wait_for_exit(1s) == 130
+      }
+      else => {
+        program.signal(:term)
+        expect program.wait_for_exit(1s) == 143
+      }
+    }
+
+    expect saved_names() == ["Quay"]
+    press(open(), "1", "Quay")
+  })
+}
+
+test "a change survives a power cut a second later" with scenarios {
+  scenarios.run(main, autostart: false, () => {
+    press(open(), "vQuay\r", "Metres")
+    wait(1s)
+    power_loss()
+    expect saved_names() == ["Quay"]
+  })
+}
+
+test "a power cut during a save leaves the old junction or the new one" with scenarios {
+  scenarios.run(main, autostart: false, () => {
+    write_file("j.json", crossroads_json)
+    program = open()
+    simulate(() => {
+      program.type_text("1vQuay\r")
+      wait(1s)
+    })
+
+    power_loss()
+    before = crossroads().movements.map(movement => movement.name)
+    expect saved_names() == before or saved_names() == before + ["Quay"]
+  })
+}
+
+test "two copies don't overwrite each other" with scenarios {
+  scenarios.run(main, autostart: false, () => {
+    (first, second) = (open(), open())
+    first.type_text("vQuay\rq")
+    second.type_text("vMill\rq")
+    codes = (first.wait_for_exit(5s), second.wait_for_exit(5s))
+
+    (kept, loser, printed) = if codes.0 == 0 {
+      ("Quay", second, "Mill")
+    } else {
+      ("Mill", first, "Quay")
+    }
+
+    expect saved_names() == [kept] and loser.exit_code() == 1
+    expect loser.terminal_output().contains(`"name": "` + printed)
+  })
+}
+
+test "a file that was changed elsewhere is left alone until it's moved away" with scenarios {
+  scenarios.run(main, autostart: false, () => {
+    program = open()
+    write_file("j.json", "mine")
+    press(program, "vQuay\r", "Not saved: another program has changed the file")
+    expect read_file("j.json") == "mine"
+
+    remove_file("j.json")
+    expect becomes_true(1s, () => saved_names() == ["Quay"])
+  })
+}
+
+test "a full disk is reported, and the save is tried again" with scenarios {
+  scenarios.run(main, autostart: false, () => {
+    program = open()
+    set_disk_fault(:full)
+    press(program, "vQuay\r", "Not saved")
+    set_disk_fault(:ok)
+    expect becomes_true(1s, () => not screen(program).contains("Not saved"))
+    expect saved_names() == ["Quay"]
+  })
+}
+
+test "a file that isn't a sound junction is refused and left alone" with scenarios {
+  (sound, damaged, reason) = each(
+    (`"plans"`, "shopping list", "can't read a junction"),
+    ("[1, 3]}", "[1, 4]}", "two movements that cross have green"),
+    ("[1, 3]}", "[1, 9]}", "an id that no movement has"),
+    ("[5, 7]", "[5, 5]", "two different movements"),
+    (`"id": 7`, `"id": 6`, "the same id"),
+    (`"metres": 9`, `"metres": 0`, "metres"),
+    (`"Short"`, `"../Short"`, "can't have a /"),
+    (`"lanes"`, `"lines"`, "movements[0]"),
+  )
+  scenarios.run(main, autostart: false, () => {
+    contents = crossroads_json.utf8_lossy().replace(sound, damaged)
+    write_file("j.json", contents)
+    outcome = run_command("j.json")
+    expect outcome.exit_code == 1 and outcome.stderr.contains(reason)
+    expect read_file("j.json") == contents
+  })
+}
+
+test "it says so if there's no terminal" with scenarios {
+  scenarios.run(main, autostart: false, () => {
+    outcome = run_command("j.json")
+    expect outcome.exit_code == 1 and outcome.stderr.contains("can't use the terminal")
+  })
 }

@@ -5,6 +5,8 @@ import ./app { App, Screen }
 import ./prompt
 import ./screens/movements
 
+const alarm = Style { color: :red, bold: true }
+
 // This runs again after every key or timer, so change the state only inside a handler.
 pub fn show(edit app: App) {
   ui.intercept_keys(_ => {
@@ -21,10 +23,11 @@ pub fn show(edit app: App) {
 
     match app.notice {
       some(:done(message)) => ui.text(message, style: Style { color: :green })
-      some(:refused(message)) => ui.text(message, style: Style { color: :red, bold: true })
+      some(:refused(message)) => ui.text(message, style: alarm)
       none => ui.label("")
     }
 
+    if app.save_failure is some(reason) { ui.text("Not saved: {reason}", style: alarm) }
     ui.separator()
     if ui.is_pressed(:char('u'), help: "undo") { app.undo() }
     if ui.is_pressed(:char('r'), help: "redo") { app.redo() }

@@ -1,0 +1,45 @@
+// The files that the program reads and writes.
+import file_changes
+import json
+import ./junction { Junction }
+
+pub type JunctionFile {
+  path: Path,
+  // What the file holds, or none while there isn't one.
+  known: List<u8>?,
+  // A save that fails may still have replaced the file, and that isn't someone else's change.
+  attempted: List<u8>? = none,
+  pub readonly saved: Junction,
+}
+
+pub data ChangedElsewhere {}
+
+ChangedElsewhere is Shown {
+  fn text(self) -> LogLine { "another program has changed the file" }
+}
+
+// A missing file stands for a new junction.
+pub fn JunctionFile.open(path: Path) -> JunctionFile {
+  known = file_changes.snapshot(path).bytes
+  saved = if known is some(bytes) { json.decode_saved<Junction>(bytes) } else { Junction() }
+  JunctionFile { path, known, saved }
+}
+
+pub fn to_json(junction: Junction) -> Text { json.pretty(json.encode(junction)) + "\n" }
+
+pub fn JunctionFile.is_behind(self, junction: Junction) -> Bool {
+  junction != @saved or @attempted is not none
+}
+
+pub fn JunctionFile.save(edit self, junction: Junction) {
+  current = file_changes.snapshot(@path)
+  is_ours = current.bytes == @known or (@attempted is not none and current.bytes == @attempted)
+
+  // If the file is gone, there's nothing to overwrite.
+  if not is_ours and current.bytes is not none { fail ChangedElsewhere {} }
+
+  bytes = to_json(junction).into_bytes()
+  (@known, @attempted) = (current.bytes, bytes)
+  current.replace_if_unchanged(@path, bytes)
+  (@known, @attempted, @saved) = (bytes, none, junction)
+}
