@@ -1,14 +1,22 @@
 // The state of the interface: the junction, its history, and where the designer is in it.
-import ./junction { Junction, Refusal }
+import ./junction { Junction, Plan, Refusal }
 import ./prompt { Prompt, Question }
 import ./sheet { stepped }
+import ./timing { Timing }
 
 pub table Screen | title: Str {
   movements      | "Movements"
+  conflicts      | "Conflicts"
 }
 
 // Each screen has its own column, and they share the movement and the plan.
-pub data Selection { screen: Screen = :movements, movement: Size = 0, field: Size = 0 }
+pub data Selection {
+  screen: Screen = :movements,
+  movement: Size = 0,
+  field: Size = 0,
+  other: Size = 0,
+  plan: Size = 0,
+}
 
 pub type Dialog = prompt(Prompt)
 
@@ -29,6 +37,9 @@ pub type App {
 }
 
 pub fn App.new(take junction: Junction) -> App { App { junction } }
+
+pub fn App.plan(self) -> read Plan { @junction.plans[@selection.plan] }
+pub fn App.timing(self) -> Timing { Timing(@junction, @plan().stages) }
 
 // Every edit goes through here, so that it can be undone, and changes nothing if it fails.
 pub fn App.change<E>(edit self, apply: fn(edit Junction, edit Selection) fails E) fails E {
@@ -70,6 +81,7 @@ fn App.restore(edit self, take version: Version) {
   @selection = Selection {
     ..selection,
     movement: stepped(selection.movement, 0, junction.movements.size),
+    other: stepped(selection.other, 0, junction.movements.size),
   }
 
   @junction = junction

@@ -3,6 +3,7 @@ import extra/term_ui as ui
 import extra/tui { Run, Style }
 import ./app { App, Screen }
 import ./prompt
+import ./screens/conflicts
 import ./screens/movements
 
 const alarm = Style { color: :red, bold: true }
@@ -19,6 +20,7 @@ pub fn show(edit app: App) {
     ui.separator()
     match app.selection.screen {
       :movements => movements.show(edit app)
+      :conflicts => conflicts.show(edit app)
     }
 
     match app.notice {
