@@ -1,5 +1,5 @@
 // The state of the interface: the junction, its history, and where the designer is in it.
-import ./junction { Junction, Plan, Refusal }
+import ./junction { Junction, Plan, Refusal, Stage }
 import ./prompt { Prompt, Question }
 import ./sheet { stepped }
 import ./timing { Timing }
@@ -7,6 +7,7 @@ import ./timing { Timing }
 pub table Screen | title: Str {
   movements      | "Movements"
   conflicts      | "Conflicts"
+  stages         | "Stages"
 }
 
 // Each screen has its own column, and they share the movement and the plan.
@@ -16,6 +17,7 @@ pub data Selection {
   field: Size = 0,
   other: Size = 0,
   plan: Size = 0,
+  stage: Size = 0,
 }
 
 pub type Dialog = prompt(Prompt)
@@ -39,6 +41,7 @@ pub type App {
 pub fn App.new(take junction: Junction) -> App { App { junction } }
 
 pub fn App.plan(self) -> read Plan { @junction.plans[@selection.plan] }
+pub fn App.stage(self) -> read Stage { @junction.plans[@selection.plan].stages[@selection.stage] }
 pub fn App.timing(self) -> Timing { Timing(@junction, @plan().stages) }
 
 // Every edit goes through here, so that it can be undone, and changes nothing if it fails.
@@ -47,10 +50,11 @@ pub fn App.change<E>(edit self, apply: fn(edit Junction, edit Selection) fails E
 
   var junction = copy @junction, selection = @selection
   apply(edit junction, edit selection)
-  if junction == @junction { return }
+  if junction != @junction {
+    @undos.push(@version())
+    @redos.clear()
+  }
 
-  @undos.push(@version())
-  @redos.clear()
   @restore(Version { junction, selection })
 }
 
@@ -82,6 +86,7 @@ fn App.restore(edit self, take version: Version) {
     ..selection,
     movement: stepped(selection.movement, 0, junction.movements.size),
     other: stepped(selection.other, 0, junction.movements.size),
+    stage: stepped(selection.stage, 0, junction.plans[selection.plan].stages.size),
   }
 
   @junction = junction

@@ -2,7 +2,7 @@
 import unicode
 import extra/term_ui as ui
 import ./app { App, explain }
-import ./junction { Refusal }
+import ./junction { Refusal, StageSeconds }
 import ./movement { Kind, KmPerHour, Lanes, Metres, Movement, Name, PerHour, Tenths }
 
 pub table Field | heading: Str | meaning: Str                             | range: Str {
@@ -32,7 +32,7 @@ fn Field.set(self, movement: Movement, typed: Str) -> Movement? {
 }
 
 // Each is about what's selected.
-pub type Question = new_movement(Kind) | movement_name | field(Field)
+pub type Question = new_movement(Kind) | movement_name | field(Field) | stage_seconds
 
 pub data Prompt { question: Question, typed: Text, problem: Text? = none }
 
@@ -60,6 +60,8 @@ fn wording(app: App, question: Question) -> (Text, Text) {
       movement = app.junction.movements[app.selection.movement]
       ("{movement.name}: {field.meaning}", field.text_of(movement))
     }
+    :stage_seconds =>
+      ("Seconds of green in stage {app.selection.stage + 1}", "{app.stage().seconds}")
   }
 }
 
@@ -92,5 +94,11 @@ fn answer(edit app: App, question: Question, typed: Name) {
         else fail Expected { what: field.range }
       junction.replace_movement(selected.movement, changed)
     })
+    :stage_seconds => app.change((edit junction, edit selected) => {
+      seconds = read_seconds(typed) else fail Expected { what: "a whole number from 1 to 3600" }
+      junction.set_seconds(selected.plan, selected.stage, seconds)
+    })
   }
 }
+
+fn read_seconds(typed: Str) -> StageSeconds? { StageSeconds.of(try typed.to_int()) }

@@ -5,6 +5,7 @@ import ./app { App, Screen }
 import ./prompt
 import ./screens/conflicts
 import ./screens/movements
+import ./screens/stages
 
 const alarm = Style { color: :red, bold: true }
 
@@ -21,6 +22,7 @@ pub fn show(edit app: App) {
     match app.selection.screen {
       :movements => movements.show(edit app)
       :conflicts => conflicts.show(edit app)
+      :stages => stages.show(edit app)
     }
 
     match app.notice {

@@ -1,0 +1,137 @@
+// The table of movements against stages, with the clearance and the queues that result.
+import extra/term_ui as ui
+import extra/tui { Run }
+import ../app { App }
+import ../junction { StageSeconds }
+import ../movement { Movement }
+import ../queue { Queue, queues }
+import ../sheet { Line, Row, Sheet }
+import ../styles { colored, heading, movement_label, muted, plain, queue_color, verdict }
+import ../timing { Timing }
+
+pub fn show(edit app: App) {
+  movements = app.junction.movements
+  if movements.is_empty() {
+    ui.text("There's nothing to give green to yet. Press 1 to add movements.")
+    return ui.spacer()
+  }
+
+  timing = app.timing()
+  estimates = queues(app.junction, app.plan().stages, timing)
+  table = Sheet {
+    head: [Line { label: heading("Stage"), remarks: [heading(columns("Load", "Queue", "Wait"))] }],
+    body: List.filled_by(movements.size, at => {
+      Line { label: movement_label(movements[at]), remarks: figures(estimates[at]) }
+    }),
+    foot: [
+      total("Green", timing.steps.sum(step => step.seconds)),
+      total("then amber", timing.steps.sum(step => step.amber)),
+      total("then all-red", timing.steps.sum(step => step.all_red)),
+      total("Cycle", timing.cycle),
+    ],
+    columns: timing.steps.size,
+    cell_width: 6,
+  }
+
+  stages = app.plan().stages
+  sheet.show(table, edit app.selection.movement, edit app.selection.stage, (row, stage) => {
+    :body(at) = row else return margin_cell(timing, row, stage)
+    if stages[stage].green.has(movements[at].id) { colored(" ██", :green) } else { muted("·") }
+  })
+
+  ui.text(describe(movements[app.selection.movement], estimates[app.selection.movement]))
+  handle_keys(edit app)
+}
+
+fn margin_cell(timing: Timing, row: Row, stage: Size) -> Run {
+  step = timing.steps[stage]
+  match row {
+    :foot(0) => colored("{step.seconds}", :green)
+    :foot(1) => colored("{step.amber}", :yellow)
+    :foot(2) => colored("{step.all_red}", :red)
+    :foot(_) => plain("{step.length()}")
+    else => heading("{stage + 1}")
+  }
+}
+
+fn total(label: Str, seconds: Int) -> Line {
+  Line { label: heading(label), remarks: [plain("= {"{seconds}".pad_start(3)} s")] }
+}
+
+fn columns(load: Str, length: Str, wait: Str) -> Text {
+  "{load.pad_start(5)} {length.pad_start(5)} {wait.pad_start(6)}  "
+}
+
+fn figures(queue: Queue) -> List<Run> {
+  numbers = if queue.service is some(service) {
+    columns(
+      "{service.load_percent}%",
+      service.length.to_fixed(0),
+      "{service.wait_seconds.to_fixed(0)} s",
+    )
+  } else {
+    columns("", "", "")
+  }
+
+  [colored(numbers + verdict(queue), queue_color(queue))]
+}
+
+fn describe(movement: Movement, queue: Queue) -> Text {
+  if queue.service is none {
+    return "{movement.name} never has green. Press Space to give it some."
+  }
+
+  var text = if queue.grows() {
+    "The queue at {movement.name} grows by {queue.growth_per_hour} an hour."
+  } else {
+    "The queue at {movement.name} doesn't grow."
+  }
+
+  if queue.too_short_to_cross is some(seconds) {
+    text.add(" It has a green of {seconds} s, but takes {movement.travel_seconds()} s to walk.")
+  }
+
+  text
+}
+
+fn handle_keys(edit app: App) {
+  if ui.is_pressed(:char(' '), help: "green") {
+    app.attempt((edit junction, edit at) => {
+      junction.toggle_green(at.plan, at.stage, junction.movements[at.movement].id)
+    })
+  }
+
+  if ui.is_pressed(:enter, help: "seconds") { app.ask(:stage_seconds) }
+  if ui.is_pressed(:char('+'), help: "1 s more") or ui.is_pressed(:char('=')) {
+    lengthen(edit app, 1)
+  }
+
+  if ui.is_pressed(:char('-'), help: "less") { lengthen(edit app, -1) }
+  if ui.is_pressed(:char('a'), help: "add stage") {
+    app.attempt((edit junction, edit at) => {
+      at.stage += 1
+      junction.insert_stage(at.plan, at.stage)
+    })
+  }
+
+  if ui.is_pressed(:char('d'), help: "delete") {
+    app.attempt((edit junction, edit at) => junction.remove_stage(at.plan, at.stage))
+  }
+
+  if ui.is_pressed(:char('<'), help: "earlier") { shift(edit app, -1) }
+  if ui.is_pressed(:char('>'), help: "later") { shift(edit app, 1) }
+}
+
+fn lengthen(edit app: App, by_seconds: Int) {
+  seconds = StageSeconds.of(app.stage().seconds + by_seconds)
+    else return app.refuse("A stage lasts from 1 to 3600 seconds.")
+  app.attempt((edit junction, edit at) => junction.set_seconds(at.plan, at.stage, seconds))
+}
+
+fn shift(edit app: App, distance: Int) {
+  app.attempt((edit junction, edit at) => {
+    to = sheet.stepped(at.stage, distance, junction.plans[at.plan].stages.size)
+    junction.swap_stages(at.plan, at.stage, to)
+    at.stage = to
+  })
+}
