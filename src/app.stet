@@ -1,5 +1,5 @@
 // The state of the interface: the junction, its history, and where the designer is in it.
-import ./junction { Junction, Plan, Refusal, Stage }
+import ./junction { Junction, Plan, Refusal, Stage, Stages }
 import ./prompt { Prompt, Question }
 import ./sheet { stepped }
 import ./timing { Timing }
@@ -20,7 +20,7 @@ pub data Selection {
   stage: Size = 0,
 }
 
-pub type Dialog = prompt(Prompt)
+pub type Dialog = prompt(Prompt) | offer(Stages)
 
 // A message that stays until the next key.
 pub type Notice = done(Text) | refused(Text)

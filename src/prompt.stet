@@ -4,6 +4,8 @@ import extra/term_ui as ui
 import ./app { App, explain }
 import ./junction { Refusal, StageSeconds }
 import ./movement { Kind, KmPerHour, Lanes, Metres, Movement, Name, PerHour, Tenths }
+import ./proposal { NoFit }
+import ./screens/offer
 
 pub table Field | heading: Str | meaning: Str                             | range: Str {
   metres        | "Metres"     | "Metres to travel until clear"           | "a number from 0.1 to 1000, with one decimal at most"
@@ -32,7 +34,7 @@ fn Field.set(self, movement: Movement, typed: Str) -> Movement? {
 }
 
 // Each is about what's selected.
-pub type Question = new_movement(Kind) | movement_name | field(Field) | stage_seconds
+pub type Question = new_movement(Kind) | movement_name | field(Field) | stage_seconds | cycle
 
 pub data Prompt { question: Question, typed: Text, problem: Text? = none }
 
@@ -60,6 +62,7 @@ fn wording(app: App, question: Question) -> (Text, Text) {
       movement = app.junction.movements[app.selection.movement]
       ("{movement.name}: {field.meaning}", field.text_of(movement))
     }
+    :cycle => ("Seconds in the cycle to propose for", "{app.timing().cycle}")
     :stage_seconds =>
       ("Seconds of green in stage {app.selection.stage + 1}", "{app.stage().seconds}")
   }
@@ -73,6 +76,7 @@ fn submit(edit app: App, prompt: Prompt) {
     problem = match e {
       Expected(expected) => "That isn't {expected.what}."
       Refusal(refusal) => explain(refusal)
+      NoFit(refusal) => offer.explain_no_fit(refusal)
     }
 
     app.dialog = :prompt(Prompt { ..prompt, problem })
@@ -98,7 +102,12 @@ fn answer(edit app: App, question: Question, typed: Name) {
       seconds = read_seconds(typed) else fail Expected { what: "a whole number from 1 to 3600" }
       junction.set_seconds(selected.plan, selected.stage, seconds)
     })
+    :cycle => {
+      cycle = read_cycle(typed) else fail Expected { what: "a whole number of seconds" }
+      offer.open(edit app, cycle)
+    }
   }
 }
 
 fn read_seconds(typed: Str) -> StageSeconds? { StageSeconds.of(try typed.to_int()) }
+fn read_cycle(typed: Str) -> Size? { Size.of(try typed.to_int()) }

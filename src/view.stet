@@ -5,6 +5,7 @@ import ./app { App, Screen }
 import ./prompt
 import ./screens/conflicts
 import ./screens/movements
+import ./screens/offer
 import ./screens/stages
 
 const alarm = Style { color: :red, bold: true }
@@ -41,6 +42,7 @@ pub fn show(edit app: App) {
 
   match copy app.dialog {
     some(:prompt(asked)) => prompt.show(edit app, asked)
+    some(:offer(proposed)) => offer.show(edit app, proposed)
     none => {}
   }
 }

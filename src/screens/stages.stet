@@ -1,6 +1,7 @@
 // The table of movements against stages, with the clearance and the queues that result.
 import extra/term_ui as ui
 import extra/tui { Run }
+import ./offer
 import ../app { App }
 import ../junction { StageSeconds }
 import ../movement { Movement }
@@ -120,6 +121,11 @@ fn handle_keys(edit app: App) {
 
   if ui.is_pressed(:char('<'), help: "earlier") { shift(edit app, -1) }
   if ui.is_pressed(:char('>'), help: "later") { shift(edit app, 1) }
+  if ui.is_pressed(:char('p'), help: "propose") {
+    offer.open(edit app, app.timing().cycle) catch e { app.refuse(offer.explain_no_fit(e)) }
+  }
+
+  if ui.is_pressed(:char('c'), help: "propose for another cycle") { app.ask(:cycle) }
 }
 
 fn lengthen(edit app: App, by_seconds: Int) {
