@@ -8,6 +8,7 @@ pub table Screen | title: Str {
   movements      | "Movements"
   conflicts      | "Conflicts"
   stages         | "Stages"
+  lights         | "Lights"
 }
 
 // Each screen has its own column, and they share the movement and the plan.
@@ -18,6 +19,7 @@ pub data Selection {
   other: Size = 0,
   plan: Size = 0,
   stage: Size = 0,
+  second: Size = 0,
 }
 
 pub type Dialog = prompt(Prompt) | offer(Stages)
@@ -79,17 +81,18 @@ fn App.version(self) -> Frozen<Version> {
   Frozen.of(Version { junction: @junction, selection: @selection })
 }
 
-// What was selected may be gone, so this selects the nearest that's left.
 fn App.restore(edit self, take version: Version) {
   Version { junction, selection } = take version
-  @selection = Selection {
-    ..selection,
-    movement: stepped(selection.movement, 0, junction.movements.size),
-    other: stepped(selection.other, 0, junction.movements.size),
-    stage: stepped(selection.stage, 0, junction.plans[selection.plan].stages.size),
-  }
+  (@junction, @selection) = (junction, selection)
+  @mend_selection()
+}
 
-  @junction = junction
+// What was selected may be gone, so this selects the nearest that's left.
+fn App.mend_selection(edit self) {
+  @selection.movement = stepped(@selection.movement, 0, @junction.movements.size)
+  @selection.other = stepped(@selection.other, 0, @junction.movements.size)
+  @selection.stage = stepped(@selection.stage, 0, @plan().stages.size)
+  @selection.second = stepped(@selection.second, 0, @timing().cycle)
 }
 
 pub fn App.refuse(edit self, message: Str) { @notice = :refused(message) }

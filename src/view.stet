@@ -4,6 +4,7 @@ import extra/tui { Run, Style }
 import ./app { App, Screen }
 import ./prompt
 import ./screens/conflicts
+import ./screens/lights
 import ./screens/movements
 import ./screens/offer
 import ./screens/stages
@@ -24,6 +25,7 @@ pub fn show(edit app: App) {
       :movements => movements.show(edit app)
       :conflicts => conflicts.show(edit app)
       :stages => stages.show(edit app)
+      :lights => lights.show(edit app)
     }
 
     match app.notice {

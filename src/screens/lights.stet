@@ -1,0 +1,71 @@
+// The plan second by second, as the simulator will get it.
+import extra/term_ui as ui
+import extra/tui { Run }
+import ../app { App }
+import ../schedule { Light, light_at, stage_label }
+import ../sheet { Line, Sheet, stepped }
+import ../styles { colored, heading, movement_label, muted, plain }
+import ../timing { Timing }
+
+// The ruler has a mark this often.
+const mark_seconds = 10
+
+table glyph(light: Light) -> Run {
+  :green => colored("█", :green)
+  :amber => colored("▒", :yellow)
+  :red   => colored("─", :red)
+}
+
+pub fn show(edit app: App) {
+  movements = app.junction.movements
+  if movements.is_empty() {
+    ui.text("There are no lights yet. Press 1 to add movements.")
+    return ui.spacer()
+  }
+
+  stages = app.plan().stages
+  timing = app.timing()
+  now = timing.place(app.selection.second)
+  table = Sheet {
+    head: [Line { label: heading("Second") }, Line { label: heading("Stage") }],
+    body: movements.map(movement => {
+      light = light_at(movement, stages, timing, now)
+      Line {
+        label: movement_label(movement),
+        remarks: [colored(light.name.pad_end(5), glyph(light).style.color)],
+      }
+    }),
+    columns: timing.cycle,
+    cell_width: 1,
+  }
+
+  sheet.show(table, edit app.selection.movement, edit app.selection.second, (row, second) => {
+    match row {
+      :body(at) => glyph(light_at(movements[at], stages, timing, timing.place(second)))
+      :head(0) => muted(letter_at("|{second - second % mark_seconds}", second % mark_seconds))
+      else => stage_mark(timing, second)
+    }
+  })
+
+  ui.text(
+    "Second {app.selection.second} of a cycle of {timing.cycle}, in stage {stage_label(timing, now)}."
+  )
+  if ui.is_pressed(:char('<'), help: "10 s back") {
+    app.selection.second = stepped(app.selection.second, -mark_seconds, timing.cycle)
+  }
+
+  if ui.is_pressed(:char('>'), help: "10 s on") {
+    app.selection.second = stepped(app.selection.second, mark_seconds, timing.cycle)
+  }
+}
+
+// A stage's number, and then a line for as long as its green lasts.
+fn stage_mark(timing: Timing, second: Size) -> Run {
+  place = timing.place(second)
+  if place.offset >= timing.steps[place.stage].seconds { return plain(" ") }
+  plain(letter_at("{place.stage + 1}", place.offset, past_end: "━"))
+}
+
+fn letter_at(digits: Str, at: Size, past_end: Str = " ") -> Text {
+  if at < digits.size { digits[at..at + 1] } else { past_end }
+}
