@@ -1,4 +1,4 @@
-// signals FILE
+// signals FILE [--out FOLDER]
 //
 // A timing table for the traffic lights of one road junction.
 import cli
@@ -7,21 +7,52 @@ import screen_io { ScreenIo }
 import terminal
 import extra/term_ui as ui
 import ./app { App }
-import ./storage { JunctionFile }
+import ./queue { queues }
+import ./storage { JunctionFile, PlanFolder }
 import ./view
 
 // Times the traffic lights of the junction in FILE, and saves each change there. If there's no such
 // file, it starts a new junction.
-data Options { file: cli.File }
+data Options {
+  file: cli.File,
+  out: cli.File?,  // where to save plans for the simulator, in place of ./plans
+}
 
-Options is cli.Cli { file as "FILE" }
+Options is cli.Cli { file as "FILE", out as "--out FOLDER" }
 
 // How long the program has to finish after a signal such as SIGTERM.
 const time_to_stop = 5s
 
 const save_interval = 250ms
 
-type State { app: App, file: JunctionFile }
+type State { app: App, file: JunctionFile, plans: PlanFolder }
+
+fn plan_folder(options: Options) -> PlanFolder {
+  (whole, last_part) = options.file.text().cut_last('/')
+  PlanFolder {
+    path: if options.out is some(folder) { folder.path() } else { "plans" },
+    junction_name: (last_part else whole).trim_suffix(".json"),
+  }
+}
+
+fn save_for_simulator(edit state: State) {
+  edit app = state.app
+  if app.junction.movements.is_empty() { return app.refuse("There are no lights to save yet.") }
+
+  path = state.plans.save(app.junction, app.plan()) catch e {
+    return app.refuse("The plan wasn't saved: {e}")
+  }
+
+  timing = app.timing()
+  var message = "Saved {timing.cycle} s in {path.display()}."
+  for at, queue in queues(app.junction, app.plan().stages, timing) {
+    name = app.junction.movements[at].name
+    if queue.service is none { message.add(" {name} never has green.") }
+    if queue.too_short_to_cross is not none { message.add(" {name} has too short a green.") }
+  }
+
+  app.notice = :done(message)
+}
 
 // The designer can carry on after a failure, and the save is tried again.
 fn autosave(edit state: State) {
@@ -39,6 +70,10 @@ fn run_on_screen(edit state: State) -> ui.Ending {
   (ending, received) = terminal.full_screen(time_to_stop, screen => with ScreenIo = screen.io() {
     ui.run(edit state, options, (edit draft, edit provider) => with ui.View = edit provider {
       view.show(edit draft.app)
+      if ui.is_pressed(:char('s'), help: "save for the simulator") {
+        save_for_simulator(edit draft)
+      }
+
       autosave(edit draft)
     })
   })
@@ -54,7 +89,7 @@ fn main() -> u8 {
     return io.report(1, "signals: can't read a junction from {options.file}: {e}")
   }
 
-  var state = State { app: App(file.saved), file }
+  var state = State { app: App(file.saved), file, plans: plan_folder(options) }
   ending = run_on_screen(edit state) catch e {
     return io.report(1, "signals: can't use the terminal: {e}")
   }

@@ -7,6 +7,7 @@ import server/scenarios {
 }
 import ./junction { Junction }
 import ./samples { crossroads, crossroads_json }
+import ./schedule { Schedule }
 
 fn screen(program: HostProcess) -> Text {
   var pane = tui.Pane.new(80, 24, 0)
@@ -144,5 +145,38 @@ test "it says so if there's no terminal" with scenarios {
   scenarios.run(main, autostart: false, () => {
     outcome = run_command("j.json")
     expect outcome.exit_code == 1 and outcome.stderr.contains("can't use the terminal")
+  })
+}
+
+test "s saves the plan as it is now, for the simulator" with scenarios {
+  (arguments, saved) =
+    each(("j.json", "plans/j-Even.csv"), ("./j.json --out a/b", "a/b/j-Even.csv"))
+  scenarios.run(main, autostart: false, () => {
+    write_file("j.json", crossroads_json)
+    press(open(arguments), "3+s", "Saved 93 s in {saved}.")
+
+    var junction = crossroads()
+    junction.set_seconds(0, 0, 21)
+    expect read_file(saved) == Schedule(junction, junction.plans[0].stages).to_csv()
+  })
+}
+
+test "an s that's typed in a dialog saves nothing, and nor does an empty junction" with scenarios {
+  scenarios.run(main, autostart: false, () => {
+    program = open()
+    press(program, "s", "no lights to save")
+    press(program, "vQuay\rvStairs\r", "Stairs")
+    expect read_file("plans/j-Main.csv") is none
+    press(program, "s", "Quay never has green.")
+  })
+}
+
+test "a plan that can't be saved is reported" with scenarios {
+  scenarios.run(main, autostart: false, () => {
+    write_file("j.json", crossroads_json)
+    program = open()
+    set_disk_fault(:full)
+    press(program, "s", "The plan wasn't saved")
+    expect read_file("plans/j-Even.csv") is none
   })
 }

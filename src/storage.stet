@@ -1,7 +1,9 @@
 // The files that the program reads and writes.
 import file_changes
+import io
 import json
-import ./junction { Junction }
+import ./junction { Junction, Plan }
+import ./schedule { Schedule }
 
 pub type JunctionFile {
   path: Path,
@@ -42,4 +44,17 @@ pub fn JunctionFile.save(edit self, junction: Junction) {
   (@known, @attempted) = (current.bytes, bytes)
   current.replace_if_unchanged(@path, bytes)
   (@known, @attempted, @saved) = (bytes, none, junction)
+}
+
+// Where the simulator's plans go. Each is named after its junction and its plan.
+pub data PlanFolder { path: Path, junction_name: Text }
+
+// Returns the path that it saved.
+pub fn PlanFolder.save(self, junction: Junction, plan: Plan) -> Path {
+  contents = Schedule(junction, plan.stages).to_csv()
+  file_name = "{@junction_name}-{plan.name}.csv"
+  path: Path = "{@path}/{file_name}"
+  io.make_folders(@path)
+  io.save(path, contents)
+  path
 }
