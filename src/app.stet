@@ -9,6 +9,7 @@ pub table Screen | title: Str {
   conflicts      | "Conflicts"
   stages         | "Stages"
   lights         | "Lights"
+  plans          | "Plans"
 }
 
 // Each screen has its own column, and they share the movement and the plan.
@@ -87,8 +88,14 @@ fn App.restore(edit self, take version: Version) {
   @mend_selection()
 }
 
+pub fn App.choose_plan(edit self, plan: Size) {
+  @selection.plan = plan
+  @mend_selection()
+}
+
 // What was selected may be gone, so this selects the nearest that's left.
 fn App.mend_selection(edit self) {
+  @selection.plan = stepped(@selection.plan, 0, @junction.plans.size)
   @selection.movement = stepped(@selection.movement, 0, @junction.movements.size)
   @selection.other = stepped(@selection.other, 0, @junction.movements.size)
   @selection.stage = stepped(@selection.stage, 0, @plan().stages.size)

@@ -2,7 +2,7 @@
 import unicode
 import extra/term_ui as ui
 import ./app { App, explain }
-import ./junction { Refusal, StageSeconds }
+import ./junction { PlanName, Refusal, StageSeconds, Stages }
 import ./movement { Kind, KmPerHour, Lanes, Metres, Movement, Name, PerHour, Tenths }
 import ./proposal { NoFit }
 import ./screens/offer
@@ -34,7 +34,14 @@ fn Field.set(self, movement: Movement, typed: Str) -> Movement? {
 }
 
 // Each is about what's selected.
-pub type Question = new_movement(Kind) | movement_name | field(Field) | stage_seconds | cycle
+pub type Question =
+  | new_movement(Kind)
+  | movement_name
+  | field(Field)
+  | stage_seconds
+  | cycle
+  | new_plan(Stages)
+  | plan_name
 
 pub data Prompt { question: Question, typed: Text, problem: Text? = none }
 
@@ -62,6 +69,8 @@ fn wording(app: App, question: Question) -> (Text, Text) {
       movement = app.junction.movements[app.selection.movement]
       ("{movement.name}: {field.meaning}", field.text_of(movement))
     }
+    :new_plan(_) => ("Name of the new plan", "")
+    :plan_name => ("Name of the plan", "")
     :cycle => ("Seconds in the cycle to propose for", "{app.timing().cycle}")
     :stage_seconds =>
       ("Seconds of green in stage {app.selection.stage + 1}", "{app.stage().seconds}")
@@ -106,8 +115,20 @@ fn answer(edit app: App, question: Question, typed: Name) {
       cycle = read_cycle(typed) else fail Expected { what: "a whole number of seconds" }
       offer.open(edit app, cycle)
     }
+    :new_plan(stages) => app.change((edit junction, edit selected) => {
+      junction.copy_plan(selected.plan, read_plan_name(typed))
+      selected.plan = junction.plans.size - 1
+      offer.retime(edit junction, selected.plan, stages)
+    })
+    :plan_name => app.change((edit junction, edit selected) => {
+      junction.rename_plan(selected.plan, read_plan_name(typed))
+    })
   }
 }
 
 fn read_seconds(typed: Str) -> StageSeconds? { StageSeconds.of(try typed.to_int()) }
 fn read_cycle(typed: Str) -> Size? { Size.of(try typed.to_int()) }
+
+fn read_plan_name(typed: Name) -> PlanName {
+  PlanName.of(typed) else fail Expected { what: "a name that a file can have, since it has a /" }
+}

@@ -7,6 +7,7 @@ import ./screens/conflicts
 import ./screens/lights
 import ./screens/movements
 import ./screens/offer
+import ./screens/plans
 import ./screens/stages
 
 const alarm = Style { color: :red, bold: true }
@@ -19,13 +20,18 @@ pub fn show(edit app: App) {
   })
 
   ui.column(height: :fill, padding: (1, 0), () => {
-    tabs(edit app)
+    ui.row(gap: 1, () => {
+      tabs(edit app)
+      plan_switch(edit app)
+    })
+
     ui.separator()
     match app.selection.screen {
       :movements => movements.show(edit app)
       :conflicts => conflicts.show(edit app)
       :stages => stages.show(edit app)
       :lights => lights.show(edit app)
+      :plans => plans.show(edit app)
     }
 
     match app.notice {
@@ -60,4 +66,11 @@ fn tabs(edit app: App) {
   next = Screen.all[(Int(app.selection.screen) + 1) % Screen.all.size]
   if ui.is_pressed(:tab) { app.selection.screen = next }
   ui.styled_text(runs, wraps: false)
+}
+
+fn plan_switch(edit app: App) {
+  ui.label("Plan {app.plan().name}, {app.timing().cycle} s", align: :right, width: :fill)
+  (plan, count) = (app.selection.plan, app.junction.plans.size)
+  if ui.is_pressed(:char('[')) { app.choose_plan((plan + count - 1) % count) }
+  if ui.is_pressed(:char(']')) { app.choose_plan((plan + 1) % count) }
 }

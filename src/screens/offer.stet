@@ -53,6 +53,7 @@ pub fn show(edit app: App, proposed: Stages) {
       app.attempt((edit junction, edit selected) => retime(edit junction, selected.plan, proposed))
     }
 
+    if ui.is_pressed(:char('a'), help: "add it as a new plan") { app.ask(:new_plan(proposed)) }
     ui.label("")
     ui.key_help()
   })

@@ -1,0 +1,44 @@
+import ../driver { after_keys, clear_line, right }
+import ../samples { crossroads }
+
+fn names_after(keys: Str) -> List<Text> {
+  after_keys(crossroads(), keys).app.junction.plans.map(plan => copy plan.name)
+}
+
+test "it shows whose queue grows under each plan" {
+  outcome = after_keys(crossroads(), "5")
+  expect outcome.shows("South ahead 147% grows 368/h 127% grows 238/h")
+  expect outcome.shows("Cycle 92 s 71 s")
+  expect outcome.shows("Under Even, 2 queues grow: South ahead, East ahead.")
+  expect after_keys(crossroads(), "5{right}").shows("Under Short, 3 queues grow")
+}
+
+test "the average wait counts everyone who arrives" {
+  // 3310 arrive in an hour, and wait for 1,150,000 s in all.
+  expect after_keys(crossroads(), "5").shows("Average wait 349 s")
+  expect after_keys(crossroads(), "3{driver.down} 5").shows("Average wait endless")
+}
+
+test "a proposal is kept as a new plan, beside the one that it came from" {
+  outcome = after_keys(crossroads(), "3c110\raPeak\r5")
+  expect outcome.shows("Cycle 92 s 71 s 110 s") and outcome.shows("No queue grows under Peak.")
+  expect outcome.app.junction.plans[..2] == crossroads().plans
+}
+
+test "plans are copied, renamed and deleted, apart from the last" {
+  expect names_after("5aNight\r") == ["Even", "Short", "Night"]
+  expect names_after("5{right}ner\r") == ["Even", "Shorter"]
+  expect names_after("5{right}dd") == ["Even"]
+  expect after_keys(crossroads(), "5dd").shows("needs at least one plan")
+}
+
+test "a plan's name has to be its own, and fit in a file's name" {
+  keys = each("5ashort\r", "5a../x\r", "5n{clear_line}SHORT\r", "5n/\r")
+  expect names_after(keys) == ["Even", "Short"]
+}
+
+test "the brackets change plan on any screen, and the selection fits the new plan" {
+  outcome = after_keys(crossroads(), "3\x1b[Fa]+")
+  expect outcome.shows("Plan Short, 72 s") and outcome.shows("Green 18 6 16")
+  expect after_keys(crossroads(), "1][").shows("Plan Even, 92 s")
+}
