@@ -70,9 +70,7 @@ fn run_on_screen(edit state: State) -> ui.Ending {
   (ending, received) = terminal.full_screen(time_to_stop, screen => with ScreenIo = screen.io() {
     ui.run(edit state, options, (edit draft, edit provider) => with ui.View = edit provider {
       view.show(edit draft.app)
-      if ui.is_pressed(:char('s'), help: "save for the simulator") {
-        save_for_simulator(edit draft)
-      }
+      if ui.is_pressed(:char('s')) { save_for_simulator(edit draft) }
 
       autosave(edit draft)
     })

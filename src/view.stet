@@ -9,8 +9,19 @@ import ./screens/movements
 import ./screens/offer
 import ./screens/plans
 import ./screens/stages
+import ./styles { muted, plain }
 
 const alarm = Style { color: :red, bold: true }
+
+// main.stet handles s, since that writes a file.
+const common_keys: [(Str, Str)] = [
+  ("1-5 tab", "screen"),
+  ("[ ]", "plan"),
+  ("s", "save for the simulator"),
+  ("u", "undo"),
+  ("r", "redo"),
+  ("q", "quit"),
+]
 
 // This runs again after every key or timer, so change the state only inside a handler.
 pub fn show(edit app: App) {
@@ -42,10 +53,11 @@ pub fn show(edit app: App) {
 
     if app.save_failure is some(reason) { ui.text("Not saved: {reason}", style: alarm) }
     ui.separator()
-    if ui.is_pressed(:char('u'), help: "undo") { app.undo() }
-    if ui.is_pressed(:char('r'), help: "redo") { app.redo() }
-    if ui.is_pressed(:char('q'), help: "quit") { ui.quit() }
-    ui.key_help()
+    if ui.is_pressed(:char('u')) { app.undo() }
+    if ui.is_pressed(:char('r')) { app.redo() }
+    if ui.is_pressed(:char('q')) { ui.quit() }
+    hints(app, keys_of(app.selection.screen))
+    hints(app, common_keys)
   })
 
   match copy app.dialog {
@@ -73,4 +85,25 @@ fn plan_switch(edit app: App) {
   (plan, count) = (app.selection.plan, app.junction.plans.size)
   if ui.is_pressed(:char('[')) { app.choose_plan((plan + count - 1) % count) }
   if ui.is_pressed(:char(']')) { app.choose_plan((plan + 1) % count) }
+}
+
+table keys_of(screen: Screen) -> [(Str, Str)] {
+  :movements => movements.keys
+  :conflicts => conflicts.keys
+  :stages    => stages.keys
+  :lights    => lights.keys
+  :plans     => plans.keys
+}
+
+// A dialog has keys of its own, and these don't work while it's open.
+fn hints(app: App, keys: [(Str, Str)]) {
+  if app.dialog is not none { return ui.label("") }
+
+  var runs = List<Run>()
+  for (key, meaning) in keys {
+    runs.push(plain(if runs.is_empty() { key } else { "  {key}" }))
+    runs.push(muted(" {meaning}"))
+  }
+
+  ui.styled_text(runs)
 }

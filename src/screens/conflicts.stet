@@ -6,6 +6,11 @@ import ../sheet { Line, Sheet }
 import ../styles { colored, heading, movement_label, muted }
 import ../timing { stages_with, time_between }
 
+pub const keys: [(Str, Str)] = [
+  ("arrows", "choose two movements"),
+  ("space", "they cross, or don't"),
+]
+
 pub fn show(edit app: App) {
   movements = app.junction.movements
   if movements.size < 2 {
@@ -32,7 +37,7 @@ pub fn show(edit app: App) {
 
   (leaving, entering) = (movements[app.selection.movement], movements[app.selection.other])
   ui.text(describe(app, leaving, entering))
-  if ui.is_pressed(:char(' '), help: "crosses or not") {
+  if ui.is_pressed(:char(' ')) {
     app.attempt((edit junction, edit _) => junction.toggle_conflict(leaving.id, entering.id))
   }
 }

@@ -16,6 +16,12 @@ table glyph(light: Light) -> Run {
   :red   => colored("─", :red)
 }
 
+pub const keys: [(Str, Str)] = [
+  ("← →", "one second"),
+  ("< >", "ten seconds"),
+  ("home end", "first and last"),
+]
+
 pub fn show(edit app: App) {
   movements = app.junction.movements
   if movements.is_empty() {
@@ -50,11 +56,11 @@ pub fn show(edit app: App) {
   ui.text(
     "Second {app.selection.second} of a cycle of {timing.cycle}, in stage {stage_label(timing, now)}."
   )
-  if ui.is_pressed(:char('<'), help: "10 s back") {
+  if ui.is_pressed(:char('<')) {
     app.selection.second = stepped(app.selection.second, -mark_seconds, timing.cycle)
   }
 
-  if ui.is_pressed(:char('>'), help: "10 s on") {
+  if ui.is_pressed(:char('>')) {
     app.selection.second = stepped(app.selection.second, mark_seconds, timing.cycle)
   }
 }

@@ -7,9 +7,17 @@ import ../prompt { Field }
 import ../sheet { Line, Sheet }
 import ../styles { heading, movement_label, plain }
 
+pub const keys: [(Str, Str)] = [
+  ("v", "add vehicles"),
+  ("c", "add crossing"),
+  ("enter", "edit"),
+  ("n", "rename"),
+  ("d", "delete"),
+]
+
 pub fn show(edit app: App) {
-  if ui.is_pressed(:char('v'), help: "add vehicles") { app.ask(:new_movement(:vehicle)) }
-  if ui.is_pressed(:char('c'), help: "add crossing") { app.ask(:new_movement(:pedestrian)) }
+  if ui.is_pressed(:char('v')) { app.ask(:new_movement(:vehicle)) }
+  if ui.is_pressed(:char('c')) { app.ask(:new_movement(:pedestrian)) }
   if app.junction.movements.is_empty() {
     ui.text("Start with the movements. Press v to add a stream of vehicles, or c for a crossing.")
     return ui.spacer()
@@ -34,9 +42,9 @@ pub fn show(edit app: App) {
   field = Field.all[app.selection.field]
   name = copy movements[app.selection.movement].name
   ui.text("{field.meaning}.")
-  if ui.is_pressed(:enter, help: "edit") { app.ask(:field(field)) }
-  if ui.is_pressed(:char('n'), help: "rename") { app.ask(:movement_name, typed: name) }
-  if ui.is_pressed(:char('d'), help: "delete") {
+  if ui.is_pressed(:enter) { app.ask(:field(field)) }
+  if ui.is_pressed(:char('n')) { app.ask(:movement_name, typed: name) }
+  if ui.is_pressed(:char('d')) {
     app.attempt((edit junction, edit selected) => junction.remove_movement(selected.movement))
     app.notice = :done("Deleted {name}. Press u to get it back.")
   }

@@ -13,6 +13,14 @@ const cell_width = 19
 
 data Column { cycle: Int, queues: List<Queue> }
 
+pub const keys: [(Str, Str)] = [
+  ("← →", "choose"),
+  ("enter", "open"),
+  ("a", "add a copy"),
+  ("n", "rename"),
+  ("d", "delete"),
+]
+
 pub fn show(edit app: App) {
   movements = app.junction.movements
   plans = app.junction.plans
@@ -42,10 +50,10 @@ pub fn show(edit app: App) {
   if plan != app.selection.plan { app.choose_plan(plan) }
 
   name = copy app.plan().name
-  if ui.is_pressed(:enter, help: "open") { app.selection.screen = :stages }
-  if ui.is_pressed(:char('a'), help: "add a copy") { app.ask(:new_plan(app.plan().stages)) }
-  if ui.is_pressed(:char('n'), help: "rename") { app.ask(:plan_name, typed: name) }
-  if ui.is_pressed(:char('d'), help: "delete") {
+  if ui.is_pressed(:enter) { app.selection.screen = :stages }
+  if ui.is_pressed(:char('a')) { app.ask(:new_plan(app.plan().stages)) }
+  if ui.is_pressed(:char('n')) { app.ask(:plan_name, typed: name) }
+  if ui.is_pressed(:char('d')) {
     app.notice = :done("Deleted {name}. Press u to get it back.")
     app.attempt((edit junction, edit selected) => junction.remove_plan(selected.plan))
   }

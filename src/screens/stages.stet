@@ -10,6 +10,16 @@ import ../sheet { Line, Row, Sheet }
 import ../styles { colored, heading, movement_label, muted, plain, queue_color, verdict }
 import ../timing { Timing }
 
+pub const keys: [(Str, Str)] = [
+  ("space", "green"),
+  ("enter + -", "seconds"),
+  ("a", "add"),
+  ("d", "delete"),
+  ("< >", "move"),
+  ("p", "propose"),
+  ("c", "cycle"),
+]
+
 pub fn show(edit app: App) {
   movements = app.junction.movements
   if movements.is_empty() {
@@ -28,16 +38,16 @@ pub fn show(edit app: App) {
       total("Green", timing.steps.sum(step => step.seconds)),
       total("then amber", timing.steps.sum(step => step.amber)),
       total("then all-red", timing.steps.sum(step => step.all_red)),
-      total("Cycle", timing.cycle),
+      total("Whole cycle", timing.cycle),
     ],
     columns: timing.steps.size,
-    cell_width: 6,
+    cell_width: 7,
   }
 
   stages = app.plan().stages
   sheet.show(table, edit app.selection.movement, edit app.selection.stage, (row, stage) => {
     :body(at) = row else return margin_cell(timing, row, stage)
-    if stages[stage].green.has(movements[at].id) { colored(" ██", :green) } else { muted("·") }
+    if stages[stage].green.has(movements[at].id) { colored("green", :green) } else { muted("·") }
   })
 
   ui.text(describe(movements[app.selection.movement], estimates[app.selection.movement]))
@@ -96,36 +106,34 @@ fn describe(movement: Movement, queue: Queue) -> Text {
 }
 
 fn handle_keys(edit app: App) {
-  if ui.is_pressed(:char(' '), help: "green") {
+  if ui.is_pressed(:char(' ')) {
     app.attempt((edit junction, edit at) => {
       junction.toggle_green(at.plan, at.stage, junction.movements[at.movement].id)
     })
   }
 
-  if ui.is_pressed(:enter, help: "seconds") { app.ask(:stage_seconds) }
-  if ui.is_pressed(:char('+'), help: "1 s more") or ui.is_pressed(:char('=')) {
-    lengthen(edit app, 1)
-  }
+  if ui.is_pressed(:enter) { app.ask(:stage_seconds) }
+  if ui.is_pressed(:char('+')) or ui.is_pressed(:char('=')) { lengthen(edit app, 1) }
 
-  if ui.is_pressed(:char('-'), help: "less") { lengthen(edit app, -1) }
-  if ui.is_pressed(:char('a'), help: "add stage") {
+  if ui.is_pressed(:char('-')) { lengthen(edit app, -1) }
+  if ui.is_pressed(:char('a')) {
     app.attempt((edit junction, edit at) => {
       at.stage += 1
       junction.insert_stage(at.plan, at.stage)
     })
   }
 
-  if ui.is_pressed(:char('d'), help: "delete") {
+  if ui.is_pressed(:char('d')) {
     app.attempt((edit junction, edit at) => junction.remove_stage(at.plan, at.stage))
   }
 
-  if ui.is_pressed(:char('<'), help: "earlier") { shift(edit app, -1) }
-  if ui.is_pressed(:char('>'), help: "later") { shift(edit app, 1) }
-  if ui.is_pressed(:char('p'), help: "propose") {
+  if ui.is_pressed(:char('<')) { shift(edit app, -1) }
+  if ui.is_pressed(:char('>')) { shift(edit app, 1) }
+  if ui.is_pressed(:char('p')) {
     offer.open(edit app, app.timing().cycle) catch e { app.refuse(offer.explain_no_fit(e)) }
   }
 
-  if ui.is_pressed(:char('c'), help: "propose for another cycle") { app.ask(:cycle) }
+  if ui.is_pressed(:char('c')) { app.ask(:cycle) }
 }
 
 fn lengthen(edit app: App, by_seconds: Int) {

@@ -9,7 +9,7 @@ fn seconds_after(keys: Str) -> List<Int> {
 test "the table shows the clearance, the cycle and whose queue grows" {
   outcome = after_keys(crossroads(), "3{down}")
   expect outcome.shows("Green 20 20 20 = 60 s then amber 3 3 3 = 9 s then all-red 6 5 12 = 23 s")
-  expect outcome.shows("Cycle 29 28 35 = 92 s")
+  expect outcome.shows("Whole cycle 29 28 35 = 92 s")
   expect outcome.shows("grows 368/h") and outcome.shows("South ahead grows by 368 an hour.")
   expect after_keys(crossroads(), "3").shows("The queue at North ahead doesn't grow.")
 }
@@ -17,7 +17,7 @@ test "the table shows the clearance, the cycle and whose queue grows" {
 test "a plan is built from nothing" {
   outcome = after_keys(Junction(), "vRoad\rcZebra\r2 3a {up}\x1b[H ")
   expect outcome.app.plan().stages.map(stage => stage.green) == [[1], [2]]
-  expect outcome.shows("Cycle 25 29 = 54 s")
+  expect outcome.shows("Whole cycle 25 29 = 54 s")
 }
 
 test "green is refused beside a movement that crosses" {
