@@ -76,6 +76,21 @@ pub fn Junction.movement(self, id: Id) -> read Movement {
 
 fn is_same_name(a: Str, b: Str) -> Bool { unicode.name_key(a) == unicode.name_key(b) }
 
+// The edits never repeat a name, but a file that was written by hand may.
+pub fn Junction.repeated_name(self) -> Text? {
+  for names in [
+    @movements.map(each => copy each.name[..]),
+    @plans.map(each => copy each.name[..]),
+  ] {
+    var seen = Set<Text>()
+    for name in names {
+      if not seen.add(unicode.name_key(name)) { return name }
+    }
+  }
+
+  none
+}
+
 pub fn Junction.add_movement(edit self, name: Name, kind: Kind) {
   if @movements.any(other => is_same_name(other.name, name)) { fail Refusal.name_is_taken(name) }
 

@@ -130,6 +130,8 @@ test "a file that isn't a sound junction is refused and left alone" with scenari
     (`"id": 7`, `"id": 6`, "the same id"),
     (`"metres": 9`, `"metres": 0`, "metres"),
     (`"Short"`, `"../Short"`, "can't have a /"),
+    (`"Short"`, `"even"`, "even is used twice"),
+    ("West ahead", "East ahead", "is used twice"),
     (`"lanes"`, `"lines"`, "movements[0]"),
   )
   scenarios.run(main, autostart: false, () => {

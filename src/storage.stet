@@ -20,10 +20,17 @@ ChangedElsewhere is Shown {
   fn text(self) -> LogLine { "another program has changed the file" }
 }
 
+pub data RepeatedName { name: Text }
+
+RepeatedName is Shown {
+  fn text(self) -> LogLine { "the name {@name} is used twice" }
+}
+
 // A missing file stands for a new junction.
 pub fn JunctionFile.open(path: Path) -> JunctionFile {
   known = file_changes.snapshot(path).bytes
   saved = if known is some(bytes) { json.decode_saved<Junction>(bytes) } else { Junction() }
+  if saved.repeated_name() is some(name) { fail RepeatedName { name } }
   JunctionFile { path, known, saved }
 }
 
