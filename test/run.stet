@@ -1,21 +1,16 @@
-// Types into the built program, PROGRAM, on a terminal of its own, and checks what it draws.
-//
-// Keep this to starting, a key or two and quitting. Test whole screens with a ui.Session.
+// Types into the built program, PROGRAM, on a terminal of its own, and checks the files it saves.
 import exec
+import io
 import net
 import settings
 import tasks
 import extra/tui
+import /src/junction { Junction, StageSeconds }
+import /src/movement { Kind, Movement }
+import /src/storage
 
-// Plays the program's output on `screen`, which is a terminal emulator, until that shows `text`.
-fn wait_for(terminal: net.Conn, edit screen: tui.Pane, text: Str) {
-  while not screen.frame(0).text().contains(text) {
-    output = tasks.limit_waits(10s, () => terminal.next()) catch _ { none }
-    _ = screen.push(output else panic("it didn't show {text}, but {screen.frame(0).text()}"))
-  }
-}
-
-fn main() {
+// Types each group of keys, waits for the text that goes with it, and then quits.
+fn play(steps: [(Str, Str)]) {
   program = settings.program("PROGRAM") else panic("PROGRAM isn't set")
   options = exec.Start {
     input: :terminal,
@@ -29,9 +24,87 @@ fn main() {
   terminal = Exec.stream(child, :input) else panic("it has no terminal")
   var screen = tui.Pane.new(80, 24, 0)
   wait_for(terminal, edit screen, "1 Movements")
-  terminal.add("q".bytes)
+  for (keys, text) in steps {
+    terminal.add(keys.bytes)
+    wait_for(terminal, edit screen, text)
+  }
 
   // Read to the end, since it can't end while the terminal's buffer is full.
+  terminal.add("q".bytes)
   while tasks.limit_waits(10s, () => terminal.next()) is not none {}
   if not exec.wait_for_end(child) is :exited(0) { panic("it didn't end cleanly") }
+}
+
+// Plays the program's output on `screen`, which is a terminal emulator, until that shows `text`.
+fn wait_for(terminal: net.Conn, edit screen: tui.Pane, text: Str) {
+  while not screen.frame(0).text().contains(text) {
+    output = tasks.limit_waits(60s, () => terminal.next()) catch _ { none }
+    _ = screen.push(output else panic("it didn't show {text}, but {screen.frame(0).text()}"))
+  }
+}
+
+fn check_seconds(cycle: Int) {
+  seconds = io.read_text("plans/junction-Main.csv").lines().size - 1
+  if seconds != cycle { panic("the plan has {seconds} seconds, and not {cycle}") }
+}
+
+fn design_from_nothing() {
+  play([
+    ("vRoad\rcZebra\r2 ", "Road has to wait 9 s"),
+    ("3a \x1b[A\x1b[H ", "Plan Main, 54 s"),
+    ("p", "Proposal for Main"),
+    ("\r", "Whole cycle"),
+  ])
+  play([("s", "Saved 54 s")])
+  check_seconds(54)
+}
+
+// Sixty copies of a movement in twelve stages. Each crosses all of those in other stages.
+fn large_junction(model: Movement, seconds: StageSeconds) -> Junction {
+  var made = Junction()
+  for stage in 0..12 {
+    if stage > 0 { made.insert_stage(0, stage) }
+    made.set_seconds(0, stage, seconds)
+  }
+
+  for id in 1..=60 {
+    kind: Kind = if id % 7 == 0 { :pedestrian } else { :vehicle }
+    made.add_movement("M{id}", kind)
+    made.replace_movement(id - 1, Movement { ..model, id, name: "M{id}", kind })
+    made.toggle_green(0, id % 12, id)
+    for other in 1..id {
+      if other % 12 != id % 12 { made.toggle_conflict(id, other) }
+    }
+  }
+
+  made
+}
+
+fn use_every_screen(large: Junction, cycle: Int) {
+  io.save("junction.json", storage.to_json(large))
+  play([
+    ("2", "Clears before"),
+    ("4\x1b[F", "Second {cycle - 1} of"),
+    ("5", "Load under"),
+    ("3c{cycle - 1}\r", "Proposal for Main"),
+    ("\rs", "Saved {cycle - 1} s"),
+  ])
+  check_seconds(cycle - 1)
+}
+
+fn main() {
+  design_from_nothing()
+
+  usual = Movement(0, "Usual", :vehicle)
+  use_every_screen(large_junction(usual, 20), 12 * (20 + 5))
+
+  extreme = Movement {
+    ..usual,
+    metres: 1000,
+    km_per_hour: 1,
+    lanes: 100,
+    arrivals_per_hour: 100_000,
+  }
+
+  use_every_screen(large_junction(extreme, 3600), 12 * (3600 + 3603))
 }
