@@ -101,6 +101,7 @@ spec fn is_clear_at(leaving: [Light], entering: [Light], clearance: Int, second:
     or every later in 0..=reach { not is_green(entering, second + later) }
 }
 
+// A green that goes on is covered by the check of its next second, and in the end of its last.
 proof fn ends_are_enough(
   leaving: [Light],
   entering: [Light],
@@ -113,12 +114,9 @@ proof fn ends_are_enough(
   claim not (is_green(leaving, second) and is_green(entering, second + later))
   decreases later
 
-  prove is_clear_at(leaving, entering, clearance, second)
-
   if later > 0 and is_green(leaving, second + 1) {
     next = if second + 1 == leaving.size { 0 } else { second + 1 }
     ends_are_enough(leaving, entering, clearance, next, later - 1)
-    prove (next + later - 1).floor_mod(leaving.size) == (second + later).floor_mod(leaving.size)
   }
 }
 

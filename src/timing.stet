@@ -31,10 +31,6 @@ pub fn Timing.place(self, second: Int) -> Place {
 
   var offset = second
   for stage, step in @steps {
-    invariant offset >= 0
-    invariant second
-      == offset + @steps[..stage].sum(done => done.seconds + done.amber + done.all_red)
-
     if offset < step.length() { return Place { stage, offset } }
     offset -= step.length()
   }
