@@ -20,3 +20,28 @@
 5. I'm told that a queue grows exactly when more arrives in a cycle than its green can let through.
 6. My work isn't lost, and a file that the program can't read, or that someone else has changed, is
    never overwritten.
+
+## Other rules
+- Amber is 1 s and another for each 25.2 km/h or part of that, and at least 3 s. A crossing has none.
+- A vehicle's clearance is its amber and then its distance at its speed. Its length isn't added.
+- A change lasts at least for the longest amber that starts in it. Movements that are in both stages
+  keep their green through it, and all others of the next stage start together when it ends.
+- A stage in between counts toward a clearance, so shortening it can lengthen an all-red.
+- Green for a movement is refused while one that it crosses has green in that stage. A conflict is
+  refused while any plan has both movements in one stage.
+- A lane lets 1800 vehicles through in an hour of green, and a metre of crossing 3600 people. Nobody
+  is counted as leaving during amber. A load above 90% is marked as busy.
+- A proposal first gives crossings their walking time, then has the queues grow as little as it can in
+  all, and then cuts the total wait. A vehicle and a pedestrian count the same. If the junction is
+  overloaded, a queue that didn't grow may start to.
+- A proposal is the best that moving seconds between two stages at a time finds, which needn't be the
+  best of all. It shortens no stage to less than 5 s. If nothing fits, it names the nearest cycle.
+- A plan in which a movement never has green can be saved, with a warning.
+- Distances are 0.1 to 1000 m, speeds 1 to 200 km/h, lanes 1 to 100, arrivals 0 to 100,000 an hour
+  and stages 1 to 3600 s. There's no limit on the number of movements, stages or plans.
+- Two movements, or two plans, can't have names that differ only in case. A plan's name has no `/`.
+- The simulator's file is written only by `s`, which replaces it. Later edits don't change or remove it.
+- If the junction can't be saved, the screen says so and it's tried again. If another program changed
+  the file, saving resumes once that's moved away. If it still fails at the end, the junction is
+  printed and the exit code is 1.
+- Undo goes back to the start of the session, and returns to the screen where the change was made.

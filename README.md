@@ -1,4 +1,85 @@
 # Green, Amber and Red
 
-A timing table for one simulated road junction, in a full-screen terminal program. SPEC.md says what
-it's for.
+A timing table for one simulated road junction, in a full-screen terminal program. You say which
+movements cross, how far each travels to clear and how much traffic arrives, and then give them green
+in stages. The program inserts the amber and all-red, shows whose queue grows, proposes a better
+division of green, and saves a second-by-second plan for the simulator.
+
+    Stage             1      2      3     Load Queue   Wait
+    North ahead     green  green    ·      47%    11   14 s
+    South ahead     green    ·      ·     147%   201  888 s  grows 368/h
+    North turn        ·    green    ·      46%     4   35 s
+    East ahead        ·      ·    green   108%    28  217 s  grows 29/h
+    West ahead        ·      ·    green    77%     8   48 s
+    North crossing    ·      ·    green    11%     5   29 s
+    East crossing   green    ·      ·       8%     2   29 s
+    Green            20     20     20    =  60 s
+    then amber        3      3      3    =   9 s
+    then all-red      6      5     12    =  23 s
+    Whole cycle      29     28     35    =  92 s
+
+## Running it
+
+    stet build
+    cp examples/crossroads.json tmp/crossroads.json
+    tmp/main tmp/crossroads.json --out tmp/plans
+
+Press `3` for the table above. Press `c`, type `110` and press Enter for a proposal with a longer
+cycle, and Enter again to take it. No queue grows now. `s` saves the plan, and `q` quits.
+
+To start a new junction, name a file that isn't there. Each change is saved in it as you work.
+
+| Screen | Keys, beside the arrows |
+|-|-|
+| `1` Movements | `v` adds vehicles, `c` adds a crossing, Enter edits a number, `n` renames, `d` deletes |
+| `2` Conflicts | Space says that two movements cross, or that they don't |
+| `3` Stages | Space gives or takes green. Enter, `+` and `-` set the seconds. `a` adds a stage, `d` deletes it, `<` and `>` move it. `p` proposes a division of this cycle, and `c` of one that you type |
+| `4` Lights | Shows every second of the cycle. `<` and `>` move by ten |
+| `5` Plans | Compares the plans' queues. `a` adds a copy, `n` renames, `d` deletes, Enter opens |
+| All | Tab changes screen, `[` and `]` change plan, `s` saves it for the simulator, `u` undoes, `r` redoes, `q` quits |
+
+**Load** is the arrivals as a share of what the green can let through. **Queue** is how many are
+waiting when the longest red ends, and **Wait** is for how long, both averaged over an hour.
+
+## The simulator's file
+
+`s` writes JUNCTION-PLAN.csv in the `--out` folder, or else in ./plans. It has a row for each second
+of one cycle, and after the last row comes the first. `1>2` is the change from stage 1 to stage 2.
+
+    second,stage,North ahead,South ahead,North turn,East ahead,West ahead,North crossing,East crossing
+    0,1,green,green,red,red,red,red,green
+    …
+    38,1>2,green,amber,red,red,red,red,red
+
+## How sure it is
+
+**Proved**
+- No edit can put two movements that cross in one stage. A file that does so is refused.
+- A movement's travel time is the fewest whole seconds that cover its distance, and its clearance
+  leaves that much time after its amber.
+- The stages, amber and all-red add up exactly to the cycle, each stage keeps the seconds it was
+  given, and each movement has one light for each second of the cycle.
+- A queue is said to grow exactly when more arrives in a cycle than its greens can let through.
+  Finding those greens is only tested.
+- A proposal changes nothing but the stages' seconds.
+
+**Checked on every call,** by checks that are proved to mean just this. That the timing and the search
+pass them is only tested, and if one failed, nothing would be saved or proposed.
+- In a plan for the simulator, nothing has green together with a movement that it crosses, or until
+  that movement's clearance is over, also across the end of the cycle.
+- A proposal fills exactly the cycle that was asked for, and each of a crossing's greens lasts for at
+  least its walking time.
+
+**Only tested**
+- The CSV has the right lights, with a whole amber after each vehicle green. Generated junctions are
+  played from it with someone entering at every second, and nobody meets.
+- No second of all-red could be left out.
+- The queue lengths and waits, and that a proposal for the same cycle makes the queues grow no more in
+  all, unless it has to lengthen a crossing.
+- The screens, undo, and saving through signals, power cuts, a full disk and a second copy.
+
+## The code
+
+In src/, movement and junction hold what the designer enters. timing inserts the clearance, schedule
+checks and writes the seconds, queue estimates, and proposal searches. None of those knows about the
+screen, which is in app, view, prompt, sheet, styles and screens/. Only storage uses files.
