@@ -39,7 +39,7 @@ pub fn propose(junction: Junction, stages: Stages, cycle: Size) -> Stages {
     }
   }
 
-  seconds = Search(junction, stages, cycle).best_from(stages.map(stage => stage.seconds))
+  seconds = Search(junction, stages, cycle).best(stages.map(stage => stage.seconds))
   proposed: Stages = List.filled_by(stages.size, at => Stage { ..stages[at], seconds: seconds[at] })
 
   // The search works on whole stages. This checks the lights that they would really show.
@@ -124,6 +124,27 @@ fn Search.cost(self, seconds: [StageSeconds]) -> Cost {
   }
 
   cost
+}
+
+// Lengthening one crossing's stage can take as much all-red out of the green of others, and then no
+// single move helps. The search starts again from stages that are each long enough by themselves.
+fn Search.best(self, take seconds: List<StageSeconds>) -> List<StageSeconds> {
+  found = @best_from(seconds)
+  if @cost(found).walking_shortfall == 0 { found } else { @best_from(@long_enough_to_walk(found)) }
+}
+
+fn Search.long_enough_to_walk(self, seconds: [StageSeconds]) -> List<StageSeconds> {
+  var longer = copy seconds
+  for member in @members {
+    if member.movement.kind is not :pedestrian { continue }
+    for at, is_in in member.is_in_stage {
+      if is_in {
+        longer[at] = max(longer[at], member.movement.travel_seconds())
+      }
+    }
+  }
+
+  longer
 }
 
 // Makes every move that lowers the cost, until there's none left.

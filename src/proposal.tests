@@ -43,6 +43,23 @@ test "crossings that share a stage get their walking time from it together" {
   expect proposed_seconds(junction, 15) == [5, 4, 5, 1]
 }
 
+test "a crossing is lengthened even where that takes all-red out of the green of others" {
+  // M3 and M4 get 16 of their 18 s from the all-red in which M1 clears. Each second that's added to
+  // M2's stage takes one from both of them.
+  var junction = junction_of(
+    [:pedestrian, :pedestrian, :pedestrian, :pedestrian, :vehicle],
+    [(1, 5)],
+    [(18, [1]), (1, [2]), (1, [3, 4]), (1, [3, 4, 5])],
+  )
+  for at in [0, 2, 3] {
+    junction.replace_movement(at, Movement { ..junction.movements[at], metres: 20 })
+  }
+
+  expect Timing(junction, junction.plans[0].stages).cycle == 42
+  expect proposed_seconds(junction, 42) fails NoFit { nearest: 50 }
+  expect proposed_seconds(junction, 50)[..2] == [18, 9]
+}
+
 test "a junction with no movements is left as it is" {
   expect proposed_seconds(Junction(), 20) == [20]
 }
