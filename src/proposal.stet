@@ -8,6 +8,8 @@ import ./timing { Clearances, membership }
 // A proposal doesn't shorten a stage below this.
 const least_stage = 5
 
+const longest_stage: StageSeconds = 3600
+
 // Seconds are moved in large amounts first, and then in smaller ones.
 const amounts = [2048, 1024, 512, 256, 128, 64, 32, 16, 8, 4, 2, 1]
 
@@ -90,9 +92,17 @@ fn Cost.is_below(self, other: Cost) -> Bool {
   if mine == theirs { @waiting_per_hour < other.waiting_per_hour } else { mine < theirs }
 }
 
+fn Cost.fits(self) -> Bool { @walking_shortfall == 0 and @cycle_error == 0 }
+
 data Member { movement: Movement, is_in_stage: List<Bool> }
 
-type Search { members: List<Member>, clearances: Clearances, least: List<Int>, cycle: Size }
+type Search {
+  members: List<Member>,
+  clearances: Clearances,
+  least: List<StageSeconds>,
+  cycle: Size,
+  weighs_queues: Bool = true,
+}
 
 fn Search.new(junction: Junction, stages: Stages, cycle: Size) -> Search {
   Search {
@@ -116,6 +126,7 @@ fn Search.cost(self, seconds: [StageSeconds]) -> Cost {
       cost.crossings_red += greens.sum(green => green.after)
     }
 
+    if not @weighs_queues { continue }
     estimate = queue.estimate(movement, greens, timing.cycle)
     cost.growth_per_hour += estimate.growth_per_hour
     if estimate.service is some(service) {
@@ -126,25 +137,38 @@ fn Search.cost(self, seconds: [StageSeconds]) -> Cost {
   cost
 }
 
-// Lengthening one crossing's stage can take as much all-red out of the green of others, and then no
-// single move helps. The search starts again from stages that are each long enough by themselves.
-fn Search.best(self, take seconds: List<StageSeconds>) -> List<StageSeconds> {
-  found = @best_from(seconds)
-  if @cost(found).walking_shortfall == 0 { found } else { @best_from(@long_enough_to_walk(found)) }
+// The search can get stuck short of a division that fits. So before a cycle is refused, it's also
+// approached from the shortest one that a refusal would name.
+fn Search.best(self, seconds: [StageSeconds]) -> List<StageSeconds> {
+  found = @best_of_three_starts(seconds)
+  if @cost(found).fits() { return found }
+
+  shortest = Search { ..self, cycle: 0 }.best_of_three_starts(seconds)
+  @better(found, @best_from(shortest))
 }
 
-fn Search.long_enough_to_walk(self, seconds: [StageSeconds]) -> List<StageSeconds> {
-  var longer = copy seconds
-  for member in @members {
-    if member.movement.kind is not :pedestrian { continue }
-    for at, is_in in member.is_in_stage {
-      if is_in {
-        longer[at] = max(longer[at], member.movement.travel_seconds())
-      }
-    }
-  }
+// Lengthening one crossing's stage can take as much all-red out of the green of others, and then no
+// single move helps. The longest stages give every crossing its walking time, and no move undoes
+// that.
+fn Search.best_of_three_starts(self, seconds: [StageSeconds]) -> List<StageSeconds> {
+  found = @best_from(seconds)
+  if @cost(found).fits() { return found }
 
-  longer
+  longest = List.filled(seconds.size, longest_stage)
+  @better(found, @better(@fitted_first(@least), @fitted_first(longest)))
+}
+
+// Moves that only help the queues can lead away from the cycle, so this leaves them until last.
+fn Search.fitted_first(self, seconds: [StageSeconds]) -> List<StageSeconds> {
+  @best_from(Search { ..self, weighs_queues: false }.best_from(seconds))
+}
+
+fn Search.better(
+  self,
+  take first: List<StageSeconds>,
+  take second: List<StageSeconds>,
+) -> List<StageSeconds> {
+  if @cost(second).is_below(@cost(first)) { second } else { first }
 }
 
 // Makes every move that lowers the cost, until there's none left.

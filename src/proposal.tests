@@ -1,4 +1,4 @@
-import ./movement { PerHour }
+import ./movement { Kind, KmPerHour, Metres, PerHour }
 import ./samples { Sketch, crossroads, junction_of }
 import ./timing { Timing }
 
@@ -60,6 +60,52 @@ test "a crossing is lengthened even where that takes all-red out of the green of
   expect proposed_seconds(junction, 50)[..2] == [18, 9]
 }
 
+test "the shortest cycle is found again when it's asked for by name" {
+  var junction = junction_of(
+    [:vehicle, :pedestrian, :pedestrian, :vehicle],
+    [(2, 3), (1, 4)],
+    [(1, [4]), (1, [2]), (1, [1]), (17, [3]), (1, [1])],
+  )
+  distances: List<Metres> = [0.1, 0.1, 997.8, 1.7]
+  for at, metres in distances {
+    junction.replace_movement(at, Movement {
+      ..junction.movements[at],
+      metres,
+      km_per_hour: 1,
+      arrivals_per_hour: if at == 3 { 1 } else { 0 },
+    })
+  }
+
+  expect proposed_seconds(junction, 0) fails NoFit { nearest: 7191 }
+  expect proposed_seconds(junction, 7191) succeeds
+}
+
+test "a cycle is found even where the moves that help the queues lead away from it" {
+  var junction = junction_of(
+    [Kind.vehicle; 5],
+    [(4, 5), (1, 3)],
+    [(6, [1]), (17, [4]), (149, [2]), (253, [3]), (6, [5, 2])],
+  )
+  measurements: List<(Metres, KmPerHour)> = [
+    (0.1, 1),
+    (0.1, 1),
+    (421.8, 1.3),
+    (14.8, 1),
+    (452.7, 1.4),
+  ]
+  for at, (metres, km_per_hour) in measurements {
+    junction.replace_movement(at, Movement {
+      ..junction.movements[at],
+      metres,
+      km_per_hour,
+      arrivals_per_hour: if at == 1 { 1 } else { 0 },
+    })
+  }
+
+  expect proposed_seconds(junction, 0) fails NoFit { nearest: 1235 }
+  expect proposed_seconds(junction, each(1235..1240)) succeeds
+}
+
 test "a junction with no movements is left as it is" {
   expect proposed_seconds(Junction(), 20) == [20]
 }
@@ -87,12 +133,28 @@ test "a proposal fits the cycle, and makes a sound plan no worse" (sketch: Sketc
 
 test "the nearest cycle that a refusal names can be had" (sketch: Sketch) {
   junction = sketch.junction()
+  longest: Stages = junction.plans[0].stages.map(stage => Stage { ..stage, seconds: 3600 })
   _ = proposed_seconds(junction, 0) catch refusal {
-    _ = proposed_seconds(junction, refusal.nearest + each(0, 1, 30))
+    _ = proposed_seconds(junction, refusal.nearest)
+    _ = proposed_seconds(
+      junction,
+      min(refusal.nearest + each(1, 30), Timing(junction, longest).cycle),
+    )
     return
   }
 
   panic("no cycle takes no time")
+}
+
+test "no stage is shortened to less than 5 s, even for the shortest cycle" (sketch: Sketch) {
+  junction = sketch.junction()
+  stages = junction.plans[0].stages
+  cycle = each(0, Timing(junction, stages).cycle)
+  proposed = proposed_seconds(junction, cycle) catch refusal {
+    proposed_seconds(junction, refusal.nearest)
+  }
+
+  for at, stage in stages { expect proposed[at] >= 5 or proposed[at] >= stage.seconds }
 }
 
 test "at the crossroads, no division of the cycle is better" {

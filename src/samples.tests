@@ -1,7 +1,7 @@
 // Junctions for the tests of several modules.
 import json
-import ./junction { Junction }
-import ./movement { Kind, Movement }
+import ./junction { Junction, StageSeconds }
+import ./movement { Id, Kind, KmPerHour, Lanes, Metres, Movement, PerHour, Tenths }
 
 pub const crossroads_json: [u8] = embed "../examples/crossroads.json"
 
@@ -21,51 +21,106 @@ pub fn junction_of(kinds: [Kind], conflicts: [(Int, Int)], stages: [(Int, List<I
   made
 }
 
+// Two junctions to generate, one of each sort.
+pub data Sketch { crowded: Crowded, wide: Wide }
+
+// The test that calls this runs once with each of the two.
+pub fn Sketch.junction(self) -> Junction {
+  if each(true, false) { @crowded.junction() } else { @wide.junction() }
+}
+
 type Slot = Int where 0 <= it < 6
 type Short = Int where 1 <= it <= 25
 type Length = Int where 1 <= it <= 40
 type Speed = Int where 5 <= it <= 90
 type Demand = Int where 0 <= it <= 1500
 
-pub data MovementSketch { kind: Kind, metres: Length, km_per_hour: Speed, arrivals: Demand }
-pub data StageSketch { seconds: Short, green: [Slot; 3], is_used: Bool }
+data CrowdedMovement { kind: Kind, metres: Length, km_per_hour: Speed, arrivals: Demand }
+data CrowdedStage { seconds: Short, green: [Slot; 3], is_used: Bool }
 
-// A junction to generate. It's small and crowded, with short stages and long clearances, so that
-// those often reach past a stage and past the end of the cycle.
-pub data Sketch {
-  movements: [MovementSketch; 6],
+// It's small, with short stages and long clearances, so that those often reach past a stage and
+// past the end of the cycle.
+data Crowded {
+  movements: [CrowdedMovement; 6],
   conflicts: [(Slot, Slot); 8],
-  stages: [StageSketch; 6],
+  stages: [CrowdedStage; 6],
 }
 
-pub fn Sketch.junction(self) -> Junction {
+fn Crowded.junction(self) -> Junction {
   var made = Junction()
-  for at, sketch in @movements {
-    made.add_movement("M{at + 1}", sketch.kind)
-    made.replace_movement(at, Movement {
-      ..made.movements[at],
-      metres: movement.Tenths.units(sketch.metres * 10),
-      km_per_hour: if sketch.kind is :vehicle {
-        movement.Tenths.units(sketch.km_per_hour * 10)
-      } else {
-        4
-      },
+  for sketch in @movements {
+    add_like(edit made, Movement {
+      ..Movement(0, "Like", sketch.kind),
+      metres: Tenths.units(sketch.metres * 10),
+      km_per_hour: if sketch.kind is :vehicle { Tenths.units(sketch.km_per_hour * 10) } else { 4 },
       arrivals_per_hour: sketch.arrivals,
     })
   }
 
-  for (a, b) in @conflicts {
-    if a != b and not made.crosses(a + 1, b + 1) { made.toggle_conflict(a + 1, b + 1) }
-  }
-
+  for (a, b) in @conflicts { add_conflict(edit made, a + 1, b + 1) }
   for at, sketch in @stages {
     if at > 0 and not sketch.is_used { continue }
     if at > 0 { made.insert_stage(0, 0) }
-    made.set_seconds(0, 0, sketch.seconds)
-    for slot in sketch.green {
-      made.toggle_green(0, 0, slot + 1) catch :crosses_green(_) {}
-    }
+    fill_first_stage(edit made, sketch.seconds, sketch.green.map(slot => slot + 1))
   }
 
   made
+}
+
+type WideSlot = Int where 0 <= it < 8
+
+data WideMovement {
+  kind: Kind,
+  metres: Metres,
+  km_per_hour: KmPerHour,
+  lanes: Lanes,
+  arrivals: PerHour,
+}
+
+data WideStage { seconds: StageSeconds, green: [WideSlot; 5], is_used: Bool }
+
+// It has up to twelve stages, and any number that the designer may enter.
+data Wide {
+  movements: [WideMovement; 8],
+  conflicts: [(WideSlot, WideSlot); 8],
+  stages: [WideStage; 12],
+}
+
+fn Wide.junction(self) -> Junction {
+  var made = Junction()
+  for sketch in @movements {
+    add_like(edit made, Movement {
+      ..Movement(0, "Like", sketch.kind),
+      metres: sketch.metres,
+      km_per_hour: sketch.km_per_hour,
+      lanes: sketch.lanes,
+      arrivals_per_hour: sketch.arrivals,
+    })
+  }
+
+  for (a, b) in @conflicts { add_conflict(edit made, a + 1, b + 1) }
+  for at, sketch in @stages {
+    if at > 0 and not sketch.is_used { continue }
+    if at > 0 { made.insert_stage(0, 0) }
+    fill_first_stage(edit made, sketch.seconds, sketch.green.map(slot => slot + 1))
+  }
+
+  made
+}
+
+fn add_like(edit made: Junction, model: Movement) {
+  id = made.movements.size + 1
+  made.add_movement("M{id}", model.kind)
+  made.replace_movement(id - 1, Movement { ..model, id, name: "M{id}" })
+}
+
+fn add_conflict(edit made: Junction, a: Id, b: Id) {
+  if a != b and not made.crosses(a, b) { made.toggle_conflict(a, b) }
+}
+
+fn fill_first_stage(edit made: Junction, seconds: StageSeconds, green: [Id]) {
+  made.set_seconds(0, 0, seconds)
+  for id in green {
+    made.toggle_green(0, 0, id) catch :crosses_green(_) {}
+  }
 }

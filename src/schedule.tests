@@ -44,12 +44,12 @@ test "the simulator gets a row for each second" {
 // Plays three cycles of the rows, with someone entering at every second of green or amber. Returns
 // whether a green ever shows while a movement that it crosses is still in the junction.
 fn has_collision(junction: Junction, rows: [List<Text>]) -> Bool {
-  // The distance that each movement's last entrant has left, in 1/36 of a metre.
+  // The distance that each movement's last entrant has left, in 1/360 of a metre.
   var left = List.filled(junction.movements.size, 0)
   for second in 0..3 * rows.size {
     row = rows[second % rows.size]
     for at, movement in junction.movements {
-      if row[at + 2] != "red" { left[at] = movement.metres.units * 36 / 10 }
+      if row[at + 2] != "red" { left[at] = movement.metres.units * 36 }
     }
 
     for at, movement in junction.movements {
@@ -60,7 +60,7 @@ fn has_collision(junction: Junction, rows: [List<Text>]) -> Bool {
     }
 
     for at, movement in junction.movements {
-      if row[at + 2] == "red" { left[at] -= movement.km_per_hour.units }
+      if row[at + 2] == "red" { left[at] -= movement.km_per_hour.units * 10 }
     }
   }
 
