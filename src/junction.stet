@@ -71,6 +71,8 @@ pub fn Junction.crosses(self, a: Id, b: Id) -> Bool {
 }
 
 pub fn Junction.movement(self, id: Id) -> read Movement {
+  claim every each in @movements { (each.id == id) == (each == result) }
+
   @movements.first_where(each => each.id == id) else panic("an id belongs to a movement")
 }
 

@@ -3,7 +3,7 @@ import ./junction { Junction, Stage, StageSeconds, Stages }
 import ./movement { Movement }
 import ./queue
 import ./schedule { Light, Schedule, is_green }
-import ./timing { Clearances, membership }
+import ./timing { Clearances, lineups, membership }
 
 // A proposal doesn't shorten a stage below this.
 const least_stage = 5
@@ -109,7 +109,7 @@ fn Search.new(junction: Junction, stages: Stages, cycle: Size) -> Search {
     members: junction.movements.map(movement => {
       Member { movement, is_in_stage: membership(stages, movement.id) }
     }),
-    clearances: Clearances(junction, stages),
+    clearances: Clearances(junction, lineups(stages)),
     least: stages.map(stage => min(stage.seconds, least_stage)),
     cycle,
   }

@@ -1,4 +1,6 @@
 // Inserts amber and all-red between a plan's stages.
+part proofs/timing
+
 import ./junction { Junction, Stage, StageSeconds, Stages }
 import ./movement { Id }
 
@@ -13,11 +15,65 @@ pub type Timing { pub readonly steps: List<Step>, pub readonly cycle: Int }
   claim @steps.size > 0 and @cycle > 0
   claim @cycle == @steps.sum(step => step.seconds + step.amber + step.all_red)
 
+// The second of the cycle in which a stage starts. The one after the last starts the next cycle.
+pub spec fn start_of(steps: [Step], stage: Int) -> Int {
+  require 0 <= stage <= steps.size
+
+  steps[..stage].sum(step => step.seconds + step.amber + step.all_red)
+}
+
+// From the end of one stage's green until another next starts, which may be in the next cycle.
+pub spec fn gap(steps: [Step], from: Int, to: Int) -> Int {
+  require 0 <= from < steps.size, 0 <= to < steps.size
+
+  next_start = start_of(steps, to) + if to <= from { start_of(steps, steps.size) } else { 0 }
+  next_start - (start_of(steps, from) + steps[from].seconds)
+}
+
+pub spec fn next_of(stage: Int, count: Int) -> Int {
+  if stage + 1 == count { 0 } else { stage + 1 }
+}
+
+// Each of `leaving` that crosses one of `entering` clears in this many seconds.
+pub spec fn clear_in(junction: Junction, leaving: [Id], entering: [Id], seconds: Int) -> Bool {
+  every movement in junction.movements {
+    every other in entering {
+      if leaving.has(movement.id) and junction.crosses(movement.id, other) {
+        movement.clearance_seconds() <= seconds
+      }
+    }
+  }
+}
+
+// Each of `leaving` that isn't in `next` can show its amber in this many seconds.
+pub spec fn amber_fits(junction: Junction, leaving: [Id], next: [Id], seconds: Int) -> Bool {
+  every movement in junction.movements {
+    if leaving.has(movement.id) and not next.has(movement.id) {
+      movement.amber_seconds() <= seconds
+    }
+  }
+}
+
 pub fn Timing.new(junction: Junction, stages: Stages) -> Timing {
   claim result.steps.size == stages.size
   claim every at, stage in stages { result.steps[at].seconds == stage.seconds }
+  claim every at, stage in stages {
+    amber_fits(
+      junction,
+      stage.green,
+      stages[next_of(at, stages.size)].green,
+      result.steps[at].amber,
+    )
+  }
 
-  Clearances(junction, stages).timing(stages.map(stage => stage.seconds))
+  // There's time to clear between any two stages, however far apart they are.
+  claim every from, leaving in stages {
+    every to, entering in stages {
+      from == to or clear_in(junction, leaving.green, entering.green, gap(result.steps, from, to))
+    }
+  }
+
+  Clearances(junction, lineups(stages)).timing(stages.map(stage => stage.seconds))
 }
 
 // A second of the cycle, as a stage and the time since that began.
@@ -26,8 +82,7 @@ pub data Place { stage: Size, offset: Size }
 pub fn Timing.place(self, second: Int) -> Place {
   require 0 <= second < @cycle
   claim result.stage < @steps.size and result.offset < @steps[result.stage].length()
-  claim second
-    == result.offset + @steps[..result.stage].sum(step => step.seconds + step.amber + step.all_red)
+  claim second == start_of(@steps, result.stage) + result.offset
 
   var offset = second
   for stage, step in @steps {
@@ -83,57 +138,150 @@ data Wait { from: Size, to: Size, seconds: Int }
 
 // What the order of a plan's stages asks for, however long each of them is.
 pub type Clearances { ambers: List<Size>, waits: List<Wait> }
+  claim every wait in @waits { wait.is_between(@ambers.size) }
 
-pub fn Clearances.new(junction: Junction, stages: Stages) -> Clearances {
+spec fn Wait.is_between(self, count: Int) -> Bool { @from < count and @to < count and @from != @to }
+
+spec fn Wait.is_met(self, steps: [Step]) -> Bool {
+  @is_between(steps.size) and gap(steps, @from, @to) >= @seconds
+}
+
+pub fn Clearances.new(junction: Junction, stages: [List<Id>]) -> Clearances {
+  claim result.ambers.size == stages.size
+  claim every at, stage in stages {
+    amber_fits(junction, stage, stages[next_of(at, stages.size)], result.ambers[at])
+  }
+
+  claim every from, leaving in stages {
+    every to, entering in stages {
+      from == to or clear_in(junction, leaving, entering, 0) or any wait in result.waits {
+        wait.from == from and wait.to == to and clear_in(junction, leaving, entering, wait.seconds)
+      }
+    }
+  }
+
   count = stages.size
   ambers: List<Size> = List.filled_by(count, at => {
     longest_amber(junction, stages[at], stages[(at + 1) % count])
   })
 
-  // The nearer stages come first, since time that's added for them counts for later ones too.
-  needs = clearance_between_stages(junction, stages)
-  var waits = List<Wait>()
-  for distance in 1..count {
-    for from in 0..count {
-      to = (from + distance) % count
-      if needs[from][to] > 0 { waits.push(Wait { from, to, seconds: needs[from][to] }) }
-    }
-  }
-
-  Clearances { ambers, waits }
+  Clearances { ambers, waits: nearest_first(clearance_between_stages(junction, stages)) }
 }
 
-fn longest_amber(junction: Junction, stage: Stage, next: Stage) -> Size {
-  ending = stage.green.filter(id => not next.green.has(id))
+fn longest_amber(junction: Junction, stage: [Id], next: [Id]) -> Size {
+  claim amber_fits(junction, stage, next, result)
+
+  ending = stage.filter(id => not next.has(id))
   ending.map(id => junction.movement(id).amber_seconds()).max() else 0
 }
 
 // For each two stages, the longest clearance of a movement in the first that crosses one in the
 // second.
-fn clearance_between_stages(junction: Junction, stages: [Stage]) -> List<List<Int>> {
+fn clearance_between_stages(junction: Junction, stages: [List<Id>]) -> List<List<Int>> {
+  claim is_square(result, stages.size)
+  claim every from, leaving in stages {
+    every to, entering in stages { clear_in(junction, leaving, entering, result[from][to]) }
+  }
+
   var needs = List.filled(stages.size, List.filled(stages.size, 0))
-  for (a, b) in junction.conflicts {
-    for (leaving, entering) in [(a, b), (b, a)] {
-      clearance = junction.movement(leaving).clearance_seconds()
-      entries = stages_with(stages, entering)
-      for from in stages_with(stages, leaving) {
-        for to in entries { needs[from][to] = max(needs[from][to], clearance) }
-      }
+  for at, (a, b) in junction.conflicts {
+    invariant is_square(needs, stages.size)
+    invariant every done in 0..at {
+      covers(needs, junction, stages, junction.conflicts[done].0, junction.conflicts[done].1)
+        and covers(needs, junction, stages, junction.conflicts[done].1, junction.conflicts[done].0)
     }
+
+    add_need(edit needs, junction, stages, a, b)
+    add_need(edit needs, junction, stages, b, a)
   }
 
   needs
 }
+
+fn add_need(
+  edit needs: List<List<Int>>,
+  junction: Junction,
+  stages: [List<Id>],
+  leaving: Id,
+  entering: Id,
+) {
+  proved require is_square(needs, stages.size)
+  claim is_no_less(needs, old needs, stages.size)
+    and covers(needs, junction, stages, leaving, entering)
+
+  clearance = junction.movement(leaving).clearance_seconds()
+  (exits, entries) = (stages_with(stages, leaving), stages_with(stages, entering))
+  for i, from in exits {
+    invariant is_no_less(needs, old needs, stages.size)
+    invariant every done in 0..i {
+      every to in entries { needs[exits[done]][to] >= clearance }
+    }
+
+    spec before = needs
+    for j, to in entries {
+      invariant is_no_less(needs, before, stages.size)
+      invariant every done in 0..j { needs[from][entries[done]] >= clearance }
+
+      needs[from][to] = max(needs[from][to], clearance)
+    }
+  }
+}
+
+// The nearer stages come first, since time that's added for them counts for later ones too.
+fn nearest_first(needs: [List<Int>]) -> List<Wait> {
+  proved require is_square(needs, needs.size)
+  claim every wait in result { wait.is_between(needs.size) }
+  claim every from in 0..needs.size {
+    every to in 0..needs.size { from == to or is_listed(result, needs, from, to) }
+  }
+
+  count = needs.size
+  var waits = List<Wait>()
+  for distance in 1..count {
+    invariant every wait in waits { wait.is_between(count) }
+    invariant every a in 0..count {
+      every b in 0..count {
+        if 0 < stages_on(a, b, count) < distance { is_listed(waits, needs, a, b) }
+      }
+    }
+
+    for from in 0..count {
+      invariant every wait in waits { wait.is_between(count) }
+      invariant every a in 0..count {
+        every b in 0..count {
+          if 0 < stages_on(a, b, count) < distance
+              or (stages_on(a, b, count) == distance and a < from) {
+            is_listed(waits, needs, a, b)
+          }
+        }
+      }
+
+      to = (from + distance) % count
+      prove stages_on(from, to, count) == distance
+      if needs[from][to] > 0 { waits.push(Wait { from, to, seconds: needs[from][to] }) }
+    }
+  }
+
+  waits
+}
+
+// The movements that have green in each stage.
+pub fn lineups(stages: [Stage]) -> List<List<Id>> { stages.map(stage => stage.green) }
 
 pub fn membership(stages: [Stage], id: Id) -> List<Bool> {
   stages.map(stage => stage.green.has(id))
 }
 
 // The positions of the stages in which a movement has green.
-pub fn stages_with(stages: [Stage], id: Id) -> List<Size> {
+pub fn stages_with(stages: [List<Id>], id: Id) -> List<Size> {
+  claim every at in result { at < stages.size }
+  claim every at, stage in stages {
+    if stage.has(id) { result.has(at) }
+  }
+
   var found = List<Size>()
   for at, stage in stages {
-    if stage.green.has(id) { found.push(at) }
+    if stage.has(id) { found.push(at) }
   }
 
   found
@@ -142,54 +290,110 @@ pub fn stages_with(stages: [Stage], id: Id) -> List<Size> {
 // Times the stages with these lengths. A movement may go on clearing through stages that don't
 // cross it, so the all-red depends on how long those are.
 pub fn Clearances.timing(self, seconds: [StageSeconds]) -> Timing {
-  require seconds.size > 0
+  require seconds.size > 0 and seconds.size == @ambers.size
   claim result.steps.size == seconds.size
   claim every at, given in seconds { result.steps[at].seconds == given }
+  claim every at, amber in @ambers { result.steps[at].amber == amber }
+  claim every wait in @waits { wait.is_met(result.steps) }
 
-  all_reds = @all_reds(seconds)
-  steps = List.filled_by(seconds.size, at => {
-    Step { seconds: seconds[at], amber: @ambers[at], all_red: all_reds[at] }
+  var steps = List.filled_by(seconds.size, at => {
+    Step { seconds: seconds[at], amber: @ambers[at], all_red: 0 }
   })
+
+  spec bare = steps
+  unmet = @waits.filter(wait => wait.spare(steps) < 0)
+  hold_back(edit steps, unmet)
+  take_back(edit steps, unmet)
+  prove every wait in @waits {
+    gap(steps, wait.from, wait.to) >= gap(bare, wait.from, wait.to)
+  } by {
+    all_red_only_widens(bare, steps, wait.from, wait.to)
+  }
 
   Timing { steps, cycle: steps.sum(step => step.seconds + step.amber + step.all_red) }
 }
 
-fn Clearances.all_reds(self, seconds: [StageSeconds]) -> List<Size> {
-  count = seconds.size
-  var steps = List.filled_by(count, at => {
-    Step { seconds: seconds[at], amber: @ambers[at], all_red: 0 }
-  })
+// Holds each stage back for as long as it has to wait.
+fn hold_back(edit steps: List<Step>, waits: [Wait]) {
+  proved require every wait in waits { wait.is_between(steps.size) }
+  claim differ_only_in_all_red(steps, old steps)
+  claim every wait in waits { wait.is_met(steps) }
 
-  // Hold each stage back for as long as it has to wait.
-  unmet = @waits.filter(wait => wait.spare(steps) < 0)
-  for wait in unmet {
+  for at, wait in waits {
+    invariant differ_only_in_all_red(steps, old steps)
+    invariant every done in 0..at { waits[done].is_met(steps) }
+
     missing = -wait.spare(steps)
-    if missing > 0 { steps[(wait.to + count - 1) % count].all_red += missing }
+    if missing > 0 {
+      add_all_red(edit steps, (wait.to + steps.size - 1) % steps.size, missing)
+    }
   }
+}
 
-  // A later wait may have added time inside an earlier one, so take back what's no longer needed.
+// A later wait may have added time inside an earlier one, so this takes back what's no longer
+// needed.
+fn take_back(edit steps: List<Step>, waits: [Wait]) {
+  proved require every wait in waits { wait.is_met(steps) }
+  claim differ_only_in_all_red(steps, old steps)
+  claim every wait in waits { wait.is_met(steps) }
+
+  count = steps.size
   for at in 0..count {
-    var spare = steps[at].all_red
-    for wait in unmet {
+    invariant differ_only_in_all_red(steps, old steps)
+    invariant every wait in waits { wait.is_met(steps) }
+
+    var spare: Int = steps[at].all_red
+    for i, wait in waits {
+      invariant every done in 0..i {
+        if is_inside(at, waits[done].from, waits[done].to) {
+          spare <= gap(steps, waits[done].from, waits[done].to) - waits[done].seconds
+        }
+      }
+
       if wait.includes_change(at, count) { spare = min(spare, wait.spare(steps)) }
     }
 
-    steps[at].all_red -= spare
+    add_all_red(edit steps, at, -spare)
+  }
+}
+
+fn add_all_red(edit steps: List<Step>, at: Size, seconds: Int) {
+  claim differ_only_in_all_red(steps, old steps)
+  claim every from in 0..steps.size {
+    every to in 0..steps.size {
+      gap(steps, from, to)
+        == gap(old steps, from, to) + if is_inside(at, from, to) { seconds } else { 0 }
+    }
   }
 
-  steps.map(step => step.all_red)
+  steps[at].all_red += seconds
+  prove every stage in 0..=steps.size {
+    start_of(steps, stage) == start_of(old steps, stage) + if at < stage { seconds } else { 0 }
+  }
 }
 
 fn Wait.spare(self, steps: [Step]) -> Int { time_between(steps, @from, @to) - @seconds }
 
 fn Wait.includes_change(self, after_stage: Size, count: Size) -> Bool {
+  claim if @is_between(count) and after_stage < count {
+    result == is_inside(after_stage, @from, @to)
+  }
+
   (after_stage - @from).floor_mod(count) < (@to - @from).floor_mod(count)
 }
 
-// From the end of one stage's green until another next starts, which may be in the next cycle.
 pub fn time_between(steps: [Step], from: Size, to: Size) -> Int {
+  require from < steps.size and to < steps.size
+  claim result == gap(steps, from, to)
+
   var total = steps[from].change(), at = (from + 1) % steps.size
   while at != to {
+    invariant 0 <= at < steps.size and total == gap(steps, from, at)
+    invariant at == to or is_inside(at, from, to)
+
+    prove start_of(steps, at + 1) == start_of(steps, at) + steps[at].length()
+    prove (at + 1) % steps.size == next_of(at, steps.size)
+    prove gap(steps, from, next_of(at, steps.size)) == total + steps[at].length()
     total += steps[at].length()
     at = (at + 1) % steps.size
   }

@@ -4,7 +4,7 @@ import ../app { App }
 import ../movement { Movement }
 import ../sheet { Line, Sheet }
 import ../styles { colored, heading, movement_label, muted }
-import ../timing { stages_with, time_between }
+import ../timing { lineups, stages_with, time_between }
 
 pub const keys: [(Str, Str)] = [
   ("arrows", "choose two movements"),
@@ -59,7 +59,7 @@ fn describe(app: App, leaving: Movement, entering: Movement) -> Text {
 
 // Returns none unless both have green at some time.
 fn shortest_wait(app: App, leaving: Movement, entering: Movement) -> Int? {
-  stages = app.plan().stages
+  stages = lineups(app.plan().stages)
   timing = app.timing()
   entries = stages_with(stages, entering.id)
   stages_with(stages, leaving.id)

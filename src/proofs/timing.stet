@@ -1,0 +1,74 @@
+// The terms and lemmas that only timing's own proofs use.
+part of timing
+
+spec fn is_square(table: [List<Int>], count: Int) -> Bool {
+  table.size == count and every row in table { row.size == count }
+}
+
+spec fn is_no_less(table: [List<Int>], before: [List<Int>], count: Int) -> Bool {
+  is_square(table, count) and is_square(before, count) and every from in 0..count {
+    every to in 0..count { table[from][to] >= before[from][to] }
+  }
+}
+
+// The table has the clearance of `leaving` from each of its stages to each of those of `entering`.
+spec fn covers(
+  needs: [List<Int>],
+  junction: Junction,
+  stages: [List<Id>],
+  leaving: Id,
+  entering: Id,
+) -> Bool {
+  is_square(needs, stages.size) and every movement in junction.movements {
+    every from in 0..stages.size {
+      every to in 0..stages.size {
+        if movement.id == leaving and stages[from].has(leaving) and stages[to].has(entering) {
+          movement.clearance_seconds() <= needs[from][to]
+        }
+      }
+    }
+  }
+}
+
+// How many stages after `from` the stage `to` comes.
+spec fn stages_on(from: Int, to: Int, count: Int) -> Int {
+  if from <= to { to - from } else { to + count - from }
+}
+
+spec fn is_listed(waits: [Wait], needs: [List<Int>], from: Int, to: Int) -> Bool {
+  require is_square(needs, needs.size), 0 <= from < needs.size, 0 <= to < needs.size
+
+  needs[from][to] <= 0 or any wait in waits {
+    wait.from == from and wait.to == to and wait.seconds == needs[from][to]
+  }
+}
+
+// Whether the change after a stage comes between the end of `from` and the next start of `to`.
+spec fn is_inside(stage: Int, from: Int, to: Int) -> Bool {
+  if from < to { from <= stage < to } else { from <= stage or stage < to }
+}
+
+spec fn differ_only_in_all_red(a: [Step], b: [Step]) -> Bool {
+  a.size == b.size and every at in 0..a.size {
+    a[at].seconds == b[at].seconds and a[at].amber == b[at].amber
+  }
+}
+
+proof fn all_red_only_widens(bare: [Step], steps: [Step], from: Int, to: Int) {
+  require differ_only_in_all_red(steps, bare), every step in bare { step.all_red == 0 }
+  require 0 <= from < steps.size, 0 <= to < steps.size
+  claim gap(steps, from, to) >= gap(bare, from, to)
+
+  if from < to { delay_only_grows(bare, steps, from, to) }
+  delay_only_grows(bare, steps, from, steps.size)
+  delay_only_grows(bare, steps, 0, to)
+}
+
+proof fn delay_only_grows(bare: [Step], steps: [Step], from: Int, to: Int) {
+  require differ_only_in_all_red(steps, bare), every step in bare { step.all_red == 0 }
+  require 0 <= from <= to <= steps.size
+  claim start_of(steps, to) - start_of(steps, from) >= start_of(bare, to) - start_of(bare, from)
+  decreases to
+
+  if from < to { delay_only_grows(bare, steps, from, to - 1) }
+}
