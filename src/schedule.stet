@@ -1,12 +1,20 @@
 // A plan second by second, and the check that it has to pass before the simulator gets it.
+part proofs/schedule
+
 import csv
 import ./junction { Junction, Stage, Stages }
 import ./movement { Movement }
-import ./timing { Place, Timing }
+import ./timing {
+  Place, Step, Timing, amber_fits, next_of, stage_of, stages_are_in_order, start_of,
+}
 
 pub type Light = green | amber | red
 
 pub fn light_at(movement: Movement, stages: [Stage], timing: Timing, place: Place) -> Light {
+  require place.stage < stages.size and stages.size == timing.steps.size
+  claim result
+    == light_due(movement, stages, place.stage, place.offset - timing.steps[place.stage].seconds)
+
   if not stages[place.stage].green.has(movement.id) { return :red }
 
   since_stage_ended = place.offset - timing.steps[place.stage].seconds
@@ -35,10 +43,61 @@ pub spec fn stays_clear(leaving: [Light], entering: [Light], clearance: Int) -> 
   }
 }
 
+// A movement has green in its own stages, and through the change between two of them. Any other
+// change after one of its stages starts with its amber. The rest is red.
+pub spec fn follows_stages(signal: Signal, stages: [Stage], steps: [Step]) -> Bool {
+  stages.size == steps.size
+    and signal.lights.size == start_of(steps, steps.size)
+    and every at in 0..steps.size {
+      every second in 0..signal.lights.size {
+        if start_of(steps, at) <= second < start_of(steps, at + 1) {
+          signal.lights[second] == light_due(
+            signal.movement,
+            stages,
+            at,
+            second - start_of(steps, at) - steps[at].seconds,
+          )
+        }
+      }
+    }
+}
+
+spec fn light_due(movement: Movement, stages: [Stage], at: Int, into_change: Int) -> Light {
+  require 0 <= at < stages.size
+
+  match (
+    stages[at].green.has(movement.id),
+    stages[next_of(at, stages.size)].green.has(movement.id),
+  ) {
+    (false, _) => :red
+    (true, true) => :green
+    (true, false) if into_change < 0 => :green
+    (true, false) => if into_change < movement.amber_seconds() { :amber } else { :red }
+  }
+}
+
+// Every green that ends is followed by exactly this much amber, and then by red.
+pub spec fn ends_with_amber(lights: [Light], amber: Int) -> Bool {
+  every last in 0..lights.size {
+    if is_green(lights, last) and not is_green(lights, last + 1) {
+      every later in 1..=amber + 1 {
+        lights[(last + later).floor_mod(lights.size)]
+          == if later <= amber { Light.amber } else { Light.red }
+      }
+    }
+  }
+}
+
 pub fn Schedule.new(junction: Junction, stages: Stages) -> Schedule {
   claim result.signals.size == junction.movements.size
   claim every at, signal in result.signals { signal.movement == junction.movements[at] }
+  claim result.timing == Timing(junction, stages)
   claim every at, stage in stages { result.timing.steps[at].seconds == stage.seconds }
+  claim every signal in result.signals { follows_stages(signal, stages, result.timing.steps) }
+  claim every signal in result.signals {
+    ends_with_amber(signal.lights, signal.movement.amber_seconds())
+  }
+
   claim every leaving in result.signals {
     every entering in result.signals {
       if junction.crosses(leaving.movement.id, entering.movement.id) {
@@ -48,10 +107,12 @@ pub fn Schedule.new(junction: Junction, stages: Stages) -> Schedule {
   }
 
   timing = Timing(junction, stages)
-  places = List.filled_by(timing.cycle, second => timing.place(second))
-  signals = junction.movements.map(movement => {
-    Signal { movement, lights: places.map(place => light_at(movement, stages, timing, place)) }
-  })
+  signals = signals_of(junction.movements, stages, timing)
+  prove every signal in signals {
+    ends_with_amber(signal.lights, signal.movement.amber_seconds())
+  } by {
+    amber_is_whole(signal, stages, timing.steps)
+  }
 
   for leaving in signals {
     for entering in signals {
@@ -63,6 +124,32 @@ pub fn Schedule.new(junction: Junction, stages: Stages) -> Schedule {
   }
 
   Schedule { timing, signals }
+}
+
+fn signals_of(movements: [Movement], stages: [Stage], timing: Timing) -> List<Signal> {
+  require stages.size == timing.steps.size
+  claim result.size == movements.size
+  claim every at, signal in result { signal.movement == movements[at] }
+  claim every signal in result { follows_stages(signal, stages, timing.steps) }
+
+  places = List.filled_by(timing.cycle, second => timing.place(second))
+  movements.map(movement => signal_of(movement, stages, timing, places))
+}
+
+fn signal_of(movement: Movement, stages: [Stage], timing: Timing, places: [Place]) -> Signal {
+  proved require stages.size == timing.steps.size and places.size == timing.cycle
+  proved require every second, place in places { place.is_at(timing.steps, second) }
+  claim result.movement == movement and follows_stages(result, stages, timing.steps)
+
+  prove every at in 0..stages.size {
+    every second, place in places {
+      if start_of(timing.steps, at) <= second < start_of(timing.steps, at + 1) { place.stage == at }
+    }
+  } by {
+    stages_are_in_order(timing.steps)
+  }
+
+  Signal { movement, lights: places.map(place => light_at(movement, stages, timing, place)) }
 }
 
 // This looks ahead only from the last second of each green.

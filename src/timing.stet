@@ -79,10 +79,15 @@ pub fn Timing.new(junction: Junction, stages: Stages) -> Timing {
 // A second of the cycle, as a stage and the time since that began.
 pub data Place { stage: Size, offset: Size }
 
+pub spec fn Place.is_at(self, steps: [Step], second: Int) -> Bool {
+  @stage < steps.size
+    and second == start_of(steps, @stage) + @offset
+    and second < start_of(steps, @stage + 1)
+}
+
 pub fn Timing.place(self, second: Int) -> Place {
   require 0 <= second < @cycle
-  claim result.stage < @steps.size and result.offset < @steps[result.stage].length()
-  claim second == start_of(@steps, result.stage) + result.offset
+  claim result.is_at(@steps, second)
 
   var offset = second
   for stage, step in @steps {

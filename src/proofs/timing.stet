@@ -1,4 +1,4 @@
-// The terms and lemmas that only timing's own proofs use.
+// The terms and lemmas that the proofs about timing use.
 part of timing
 
 spec fn is_square(table: [List<Int>], count: Int) -> Bool {
@@ -71,4 +71,30 @@ proof fn delay_only_grows(bare: [Step], steps: [Step], from: Int, to: Int) {
   decreases to
 
   if from < to { delay_only_grows(bare, steps, from, to - 1) }
+}
+
+pub proof fn stages_are_in_order(steps: [Step]) {
+  claim start_of(steps, 0) == 0
+  claim every at in 0..steps.size {
+    start_of(steps, at + 1)
+      == start_of(steps, at) + steps[at].seconds + steps[at].amber + steps[at].all_red
+  }
+
+  claim every a in 0..=steps.size {
+    every b in a..=steps.size { start_of(steps, a) <= start_of(steps, b) }
+  }
+}
+
+// The stage that a second of the cycle is in, counting the change after it.
+pub spec fn stage_of(steps: [Step], second: Int) -> Int {
+  require 0 <= second < start_of(steps, steps.size)
+  claim 0 <= result < steps.size and start_of(steps, result) <= second < start_of(steps, result + 1)
+
+  for at in 0..steps.size {
+    invariant start_of(steps, at) <= second
+
+    if second < start_of(steps, at + 1) { return at }
+  }
+
+  never
 }
