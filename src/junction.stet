@@ -70,6 +70,13 @@ pub fn Junction.crosses(self, a: Id, b: Id) -> Bool {
   @conflicts.has((a, b)) or @conflicts.has((b, a))
 }
 
+// No stage has two movements that cross. That's so in each of the junction's own plans.
+pub spec fn Junction.keeps_apart(self, stages: [Stage]) -> Bool {
+  every stage in stages {
+    every pair in @conflicts { not (stage.green.has(pair.0) and stage.green.has(pair.1)) }
+  }
+}
+
 pub fn Junction.movement(self, id: Id) -> read Movement {
   claim every each in @movements { (each.id == id) == (each == result) }
 

@@ -27,6 +27,7 @@ pub spec fn greens_last(lights: [Light], seconds: Int) -> Bool {
 
 // Returns the same stages with new lengths, which with their clearance fill the cycle.
 pub fn propose(junction: Junction, stages: Stages, cycle: Size) -> Stages {
+  proved require junction.keeps_apart(stages)
   claim if succeeds { result.size == stages.size }
   claim if succeeds {
     every at, stage in stages { result[at].green == stage.green }

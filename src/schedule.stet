@@ -5,7 +5,7 @@ import csv
 import ./junction { Junction, Stage, Stages }
 import ./movement { Movement }
 import ./timing {
-  Place, Step, Timing, amber_fits, next_of, stage_of, stages_are_in_order, start_of,
+  Place, Step, Timing, amber_fits, clear_in, gap, next_of, stage_of, stages_are_in_order, start_of,
 }
 
 pub type Light = green | amber | red
@@ -89,6 +89,7 @@ pub spec fn ends_with_amber(lights: [Light], amber: Int) -> Bool {
 }
 
 pub fn Schedule.new(junction: Junction, stages: Stages) -> Schedule {
+  proved require junction.keeps_apart(stages)
   claim result.signals.size == junction.movements.size
   claim every at, signal in result.signals { signal.movement == junction.movements[at] }
   claim result.timing == Timing(junction, stages)
@@ -118,6 +119,11 @@ pub fn Schedule.new(junction: Junction, stages: Stages) -> Schedule {
     for entering in signals {
       if not junction.crosses(leaving.movement.id, entering.movement.id) { continue }
       if not is_clear(leaving.lights, entering.lights, leaving.movement.clearance_seconds()) {
+        // The check is proved never to fail. It stays for a build that's made without the proofs.
+        prove false by {
+          clearance_is_kept(junction, stages, timing.steps, leaving, entering)
+        }
+
         panic("the timing leaves every movement time to clear")
       }
     }

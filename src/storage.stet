@@ -58,6 +58,8 @@ pub data PlanFolder { path: Path, junction_name: Text }
 
 // Returns the path that it saved.
 pub fn PlanFolder.save(self, junction: Junction, plan: Plan) -> Path {
+  proved require junction.plans.has(plan)
+
   contents = Schedule(junction, plan.stages).to_csv()
   file_name = "{@junction_name}-{plan.name}.csv"
   path: Path = "{@path}/{file_name}"

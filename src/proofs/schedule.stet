@@ -39,6 +39,55 @@ proof fn amber_is_whole(signal: Signal, stages: [Stage], steps: [Step]) {
   }
 }
 
+proof fn clearance_is_kept(
+  junction: Junction,
+  stages: [Stage],
+  steps: [Step],
+  leaving: Signal,
+  entering: Signal,
+) {
+  require follows_stages(leaving, stages, steps), follows_stages(entering, stages, steps)
+  require junction.keeps_apart(stages), junction.movements.has(leaving.movement)
+  require junction.crosses(leaving.movement.id, entering.movement.id)
+  require every from, a in stages {
+    every to, b in stages {
+      from == to or clear_in(junction, a.green, b.green, gap(steps, from, to))
+    }
+  }
+
+  claim stays_clear(leaving.lights, entering.lights, leaving.movement.clearance_seconds())
+
+  clearance = leaving.movement.clearance_seconds()
+  cycle = leaving.lights.size
+  prove every second in 0..cycle {
+    every later in 0..=clearance {
+      not (is_green(leaving.lights, second) and is_green(entering.lights, second + later))
+    }
+  } by {
+    if is_green(leaving.lights, second) and is_green(entering.lights, second + later) {
+      stages_are_in_order(steps)
+      entry = (second + later).floor_mod(cycle)
+      prove second + later == entry or second + later >= entry + cycle
+      (at, to) = (stage_of(steps, second), stage_of(steps, entry))
+      light_is_due(leaving, stages, steps, at, second)
+      light_is_due(entering, stages, steps, to, entry)
+      prove stages[to].green.has(entering.movement.id) and stages[at].green.has(leaving.movement.id)
+
+      // A green that's in a change goes on at least to the end of the next stage.
+      from = if second < start_of(steps, at) + steps[at].seconds {
+        at
+      } else {
+        next_of(at, steps.size)
+      }
+
+      prove stages[from].green.has(leaving.movement.id) and from != to and at != to
+      prove clear_in(junction, stages[from].green, stages[to].green, gap(steps, from, to))
+      prove clearance <= gap(steps, from, to)
+      prove gap(steps, from, to) < later
+    }
+  }
+}
+
 // The light in any second from a stage's start, up to and including the first of the next stage.
 proof fn light_is_due(signal: Signal, stages: [Stage], steps: [Step], at: Int, second: Int) {
   require follows_stages(signal, stages, steps), 0 <= at < steps.size
