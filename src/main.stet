@@ -36,6 +36,11 @@ fn plan_folder(options: Options) -> PlanFolder {
 }
 
 fn save_for_simulator(edit state: State) {
+  // What's saved is the plan that's on the screen.
+  claim before PlanFolder.save(_, junction, plan) {
+    junction == old state.app.junction and plan == (old state.app).plan()
+  }
+
   edit app = state.app
   if app.junction.movements.is_empty() { return app.refuse("There are no lights to save yet.") }
 

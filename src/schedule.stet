@@ -220,19 +220,66 @@ pub fn stage_label(timing: Timing, place: Place) -> Text {
   "{number}>{number % timing.steps.size + 1}"
 }
 
+// The first row names the movements, from its third cell on. Each second then has a row, with its
+// number first and each movement's light under its name.
+pub spec fn Schedule.is_written_in(self, rows: [List<Text>]) -> Bool {
+  rows.size == @timing.cycle + 1
+    and @is_heading(rows[0])
+    and every second in 0..@timing.cycle { @is_row_of(second, rows[second + 1]) }
+}
+
+spec fn Schedule.is_heading(self, row: [Text]) -> Bool {
+  row.size == @signals.size + 2
+    and every at, signal in @signals { row[at + 2] == signal.movement.name }
+}
+
+spec fn Schedule.is_row_of(self, second: Int, row: [Text]) -> Bool {
+  row.size == @signals.size + 2
+    and row[0] == signed_decimal(second)
+    and every at, signal in @signals {
+      0 <= second < signal.lights.size and row[at + 2] == signal.lights[second].name
+    }
+}
+
 pub fn Schedule.to_csv(self) -> Text {
+  claim @is_written_in(csv.rows(result, ','))
+
   var out = csv.Writer.for_programs(',', line_ending: :lf)
-  out.write_cell("second")
-  out.write_cell("stage")
-  for signal in @signals { out.write_cell(signal.movement.name) }
-  out.end_row()
+  var row: List<Text> = ["second", "stage"]
+  for signal in @signals { row.push(signal.movement.name) }
+  spec var written: [List<Text>] = [row]
+  spec blank = out
+  out.write_row(row)
+  proof csv.written_table_grows(out.pending_text(), "", written, 0, blank)
 
   for second in 0..@timing.cycle {
-    out.write_cell("{second}")
-    out.write_cell(stage_label(@timing, @timing.place(second)))
-    for signal in @signals { out.write_cell(signal.lights[second].name) }
-    out.end_row()
+    invariant out.separator_byte() == ',' and not out.escapes_formulas()
+    invariant written.size == second + 1 and @is_heading(written[0])
+    invariant every done in 0..second { @is_row_of(done, written[done + 1]) }
+    invariant csv.has_valid_row_sizes(written)
+    invariant csv.is_written_table(out.pending_text(), written, ',', false)
+
+    cells = @row_of(second)
+    spec before = out
+    spec written += [cells]
+    out.write_row(cells)
+    proof csv.written_table_grows(
+      out.pending_text(),
+      before.pending_text(),
+      written,
+      second + 1,
+      out,
+    )
   }
 
+  proof csv.written_table_reads_back(out.pending_text(), written, ',', false)
   out.take_text()
+}
+
+fn Schedule.row_of(self, second: Int) -> List<Text> {
+  claim @is_row_of(second, result)
+
+  var row: List<Text> = ["{second}", stage_label(@timing, @timing.place(second))]
+  for signal in @signals { row.push(signal.lights[second].name) }
+  row
 }

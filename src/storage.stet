@@ -59,6 +59,10 @@ pub data PlanFolder { path: Path, junction_name: Text }
 // Returns the path that it saved.
 pub fn PlanFolder.save(self, junction: Junction, plan: Plan) -> Path {
   proved require junction.plans.has(plan)
+  claim before io.save(_, bytes, _) { bytes == Schedule(junction, plan.stages).to_csv() }
+  claim if succeeds {
+    any io.save(saved, _, _) returned _ { saved == result }
+  }
 
   contents = Schedule(junction, plan.stages).to_csv()
   file_name = "{@junction_name}-{plan.name}.csv"
