@@ -1,6 +1,7 @@
 // Estimates the queue that a movement has under a plan.
-import ./junction { Junction, Stages }
+import ./junction { Junction, Stage, Stages }
 import ./movement { Movement }
+import ./schedule { Schedule, Signal, follows_stages, greens_add_up, seconds_of_green }
 import ./timing { Green, Timing, membership }
 
 // Averages over an hour that starts with no backlog.
@@ -23,11 +24,44 @@ pub data Queue {
 
 pub fn Queue.grows(self) -> Bool { @growth_per_hour > 0 }
 
+// More arrives in a cycle of these lights than their seconds of green can let through.
+pub spec fn is_overloaded(signal: Signal) -> Bool {
+  signal.movement.arrivals_per_hour * signal.lights.size
+    > signal.movement.kind.lane_flow * signal.movement.lanes * seconds_of_green(signal.lights)
+}
+
 // The queue of each of the junction's movements.
 pub fn queues(junction: Junction, stages: Stages, timing: Timing) -> List<Queue> {
-  junction.movements.map(movement => {
-    estimate(movement, timing.greens(membership(stages, movement.id)), timing.cycle)
-  })
+  proved require timing == Timing(junction, stages)
+  claim result.size == junction.movements.size
+
+  // These are the lights that the simulator gets.
+  claim if junction.keeps_apart(stages) and Schedule(junction, stages) returns schedule {
+    every at, signal in schedule.signals { result[at].grows() == is_overloaded(signal) }
+  }
+
+  junction.movements.map(movement => queue_of(movement, stages, timing))
+}
+
+fn queue_of(movement: Movement, stages: [Stage], timing: Timing) -> Queue {
+  claim every signal: Signal {
+    if signal.movement == movement and follows_stages(signal, stages, timing.steps) {
+      result.grows() == is_overloaded(signal)
+    }
+  }
+
+  is_in_stage = membership(stages, movement.id)
+  greens = timing.greens(is_in_stage)
+  prove every signal: Signal {
+    if signal.movement == movement and follows_stages(signal, stages, timing.steps) {
+      seconds_of_green(signal.lights) == greens.sum(green => green.seconds)
+        and signal.lights.size == timing.cycle
+    }
+  } by {
+    greens_add_up(signal, stages, timing.steps, is_in_stage, stages.size)
+  }
+
+  estimate(movement, greens, timing.cycle)
 }
 
 pub fn estimate(movement: Movement, greens: [Green], cycle: Int) -> Queue {

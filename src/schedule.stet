@@ -5,7 +5,8 @@ import csv
 import ./junction { Junction, Stage, Stages }
 import ./movement { Movement }
 import ./timing {
-  Place, Step, Timing, amber_fits, clear_in, gap, next_of, stage_of, stages_are_in_order, start_of,
+  Place, Step, Timing, amber_fits, clear_in, gap, green_before, is_membership, next_of, stage_of,
+  stages_are_in_order, start_of,
 }
 
 pub type Light = green | amber | red
@@ -33,6 +34,8 @@ pub type Schedule { pub readonly timing: Timing, pub readonly signals: List<Sign
 pub spec fn is_green(lights: [Light], second: Int) -> Bool {
   lights.size > 0 and lights[second.floor_mod(lights.size)] is :green
 }
+
+pub spec fn seconds_of_green(lights: [Light]) -> Int { lights.count(light => light is :green) }
 
 // `entering` never has green together with `leaving`, or within `clearance` seconds after it.
 pub spec fn stays_clear(leaving: [Light], entering: [Light], clearance: Int) -> Bool {

@@ -102,10 +102,27 @@ pub fn Timing.place(self, second: Int) -> Place {
 // the movement has been without green before it, which is 0 only for a green that never ends.
 pub data Green { after: Int, seconds: Int }
 
+// The seconds of green that a movement has had in the cycle when a stage starts.
+pub spec fn green_before(steps: [Step], is_in_stage: [Bool], stage: Int) -> Int {
+  require is_in_stage.size == steps.size, 0 <= stage <= steps.size
+  decreases stage
+
+  if stage == 0 { return 0 }
+  step = steps[stage - 1]
+  green_before(steps, is_in_stage, stage - 1)
+    + match (is_in_stage[stage - 1], is_in_stage[next_of(stage - 1, steps.size)]) {
+      (false, _) => 0
+      (true, false) => step.seconds
+      (true, true) => step.seconds + step.amber + step.all_red
+    }
+}
+
 // A movement's greens, given whether it's in each stage.
 pub fn Timing.greens(self, is_in_stage: [Bool]) -> List<Green> {
   require is_in_stage.size == @steps.size
+  claim result.sum(green => green.seconds) == green_before(@steps, is_in_stage, @steps.size)
 
+  proof green_of_all_or_none(@steps, is_in_stage, @steps.size)
   if not is_in_stage.has(false) { return [Green { after: 0, seconds: @cycle }] }
   count = @steps.size
   var greens = List<Green>(), current = Green { after: 0, seconds: 0 }
@@ -113,8 +130,17 @@ pub fn Timing.greens(self, is_in_stage: [Bool]) -> List<Green> {
   // Go round once from the end of a green, so that none is cut in two.
   first = first_ending(is_in_stage) else return []
   current.after = @steps[first].change()
-  for distance in 1..=count {
-    at = (first + distance) % count
+  for unwrapped in first + 1..first + 1 + count {
+    invariant greens.sum(green => green.seconds)
+        + current.seconds
+        + green_before(@steps, is_in_stage, first + 1)
+      == green_before(@steps, is_in_stage, min(unwrapped, count))
+        + green_before(@steps, is_in_stage, max(unwrapped - count, 0))
+    invariant if unwrapped == first + 1 + count { current.seconds == 0 }
+
+    at = unwrapped % count
+    prove at == if unwrapped < count { unwrapped } else { unwrapped - count }
+    prove (at + 1) % count == next_of(at, count)
     step = @steps[at]
     if not is_in_stage[at] {
       current.after += step.length()
@@ -131,10 +157,16 @@ pub fn Timing.greens(self, is_in_stage: [Bool]) -> List<Green> {
 
 // The first stage at whose end the movement loses green.
 fn first_ending(is_in_stage: [Bool]) -> Size? {
+  claim if result is some(at) { at < is_in_stage.size and ends_in(is_in_stage, at) }
+  claim if result is none { not is_in_stage.has(true) or not is_in_stage.has(false) }
+
   for at, is_in in is_in_stage {
+    invariant every done in 0..at { not ends_in(is_in_stage, done) }
+
     if is_in and not is_in_stage[(at + 1) % is_in_stage.size] { return at }
   }
 
+  proof no_ending_is_all_or_none(is_in_stage)
   none
 }
 
@@ -273,7 +305,14 @@ fn nearest_first(needs: [List<Int>]) -> List<Wait> {
 // The movements that have green in each stage.
 pub fn lineups(stages: [Stage]) -> List<List<Id>> { stages.map(stage => stage.green) }
 
+pub spec fn is_membership(is_in_stage: [Bool], stages: [Stage], id: Id) -> Bool {
+  is_in_stage.size == stages.size
+    and every at, stage in stages { is_in_stage[at] == stage.green.has(id) }
+}
+
 pub fn membership(stages: [Stage], id: Id) -> List<Bool> {
+  claim is_membership(result, stages, id)
+
   stages.map(stage => stage.green.has(id))
 }
 

@@ -110,3 +110,44 @@ proof fn light_is_due(signal: Signal, stages: [Stage], steps: [Step], at: Int, s
     prove second.floor_mod(signal.lights.size) == second
   }
 }
+
+pub proof fn greens_add_up(
+  signal: Signal,
+  stages: [Stage],
+  steps: [Step],
+  is_in_stage: [Bool],
+  stage: Int,
+) {
+  require follows_stages(signal, stages, steps),
+    is_membership(is_in_stage, stages, signal.movement.id)
+  require 0 <= stage <= steps.size
+  claim 0 <= start_of(steps, stage) <= signal.lights.size
+    and seconds_of_green(signal.lights[..start_of(steps, stage)])
+      == green_before(steps, is_in_stage, stage)
+  decreases stage
+
+  stages_are_in_order(steps)
+  if stage > 0 {
+    at = stage - 1
+    greens_add_up(signal, stages, steps, is_in_stage, at)
+    start = start_of(steps, at)
+    end = start + green_before(steps, is_in_stage, stage) - green_before(steps, is_in_stage, at)
+    prove start <= end <= start_of(steps, stage)
+    prove every second in start..start_of(steps, stage) {
+      (signal.lights[second] is :green) == (second < end)
+    } by {
+      light_is_due(signal, stages, steps, at, second)
+    }
+
+    count_of_one_green(signal.lights, start, end, start_of(steps, stage))
+  }
+}
+
+proof fn count_of_one_green(lights: [Light], start: Int, end: Int, to: Int) {
+  require 0 <= start <= to <= lights.size, start <= end
+  require every second in start..to { (lights[second] is :green) == (second < end) }
+  claim seconds_of_green(lights[..to]) == seconds_of_green(lights[..start]) + min(end, to) - start
+  decreases to
+
+  if start < to { count_of_one_green(lights, start, end, to - 1) }
+}

@@ -98,3 +98,35 @@ pub spec fn stage_of(steps: [Step], second: Int) -> Int {
 
   never
 }
+
+spec fn ends_in(is_in_stage: [Bool], at: Int) -> Bool {
+  require 0 <= at < is_in_stage.size
+
+  is_in_stage[at] and not is_in_stage[next_of(at, is_in_stage.size)]
+}
+
+proof fn no_ending_is_all_or_none(is_in_stage: [Bool]) {
+  require every at in 0..is_in_stage.size { not ends_in(is_in_stage, at) }
+  claim not is_in_stage.has(true) or not is_in_stage.has(false)
+
+  if is_in_stage.find(true) is some(first) {
+    count = is_in_stage.size
+    prove every at in first..count { is_in_stage[at] } by {
+      if at > first { prove not ends_in(is_in_stage, at - 1) }
+    }
+
+    prove not ends_in(is_in_stage, count - 1) and is_in_stage[0]
+  }
+}
+
+proof fn green_of_all_or_none(steps: [Step], is_in_stage: [Bool], stage: Int) {
+  require is_in_stage.size == steps.size, 0 <= stage <= steps.size
+  claim if not is_in_stage.has(false) {
+    green_before(steps, is_in_stage, stage) == start_of(steps, stage)
+  }
+
+  claim if not is_in_stage.has(true) { green_before(steps, is_in_stage, stage) == 0 }
+  decreases stage
+
+  if stage > 0 { green_of_all_or_none(steps, is_in_stage, stage - 1) }
+}
