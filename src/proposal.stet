@@ -2,7 +2,7 @@
 import ./junction { Junction, Stage, StageSeconds, Stages }
 import ./movement { Movement }
 import ./queue
-import ./schedule { Light, Schedule, is_green }
+import ./schedule { Light, Schedule, greens_last, is_green }
 import ./timing { Clearances, lineups, membership }
 
 // A proposal doesn't shorten a stage below this.
@@ -15,15 +15,6 @@ const amounts = [2048, 1024, 512, 256, 128, 64, 32, 16, 8, 4, 2, 1]
 
 // No division was found for that cycle. `nearest` is the closest one that has a division.
 pub data NoFit { nearest: Int }
-
-// Each time that the light turns green, it stays green for this long.
-pub spec fn greens_last(lights: [Light], seconds: Int) -> Bool {
-  every start in 0..lights.size {
-    if is_green(lights, start) and not is_green(lights, start - 1) {
-      every later in 0..seconds { is_green(lights, start + later) }
-    }
-  }
-}
 
 // Returns the same stages with new lengths, which with their clearance fill the cycle.
 pub fn propose(junction: Junction, stages: Stages, cycle: Size) -> Stages {

@@ -1,8 +1,10 @@
 // Estimates the queue that a movement has under a plan.
 import ./junction { Junction, Stage, Stages }
 import ./movement { Movement }
-import ./schedule { Schedule, Signal, follows_stages, greens_add_up, seconds_of_green }
-import ./timing { Green, Timing, membership }
+import ./schedule {
+  Schedule, Signal, follows_stages, greens_add_up, greens_last, lights_last, seconds_of_green,
+}
+import ./timing { Green, Timing, membership, none_shorter }
 
 // Averages over an hour that starts with no backlog.
 pub data Service {
@@ -30,6 +32,11 @@ pub spec fn is_overloaded(signal: Signal) -> Bool {
     > signal.movement.kind.lane_flow * signal.movement.lanes * seconds_of_green(signal.lights)
 }
 
+spec fn has_time_to_walk(signal: Signal) -> Bool {
+  signal.movement.kind is not :pedestrian
+    or greens_last(signal.lights, signal.movement.travel_seconds())
+}
+
 // The queue of each of the junction's movements.
 pub fn queues(junction: Junction, stages: Stages, timing: Timing) -> List<Queue> {
   proved require timing == Timing(junction, stages)
@@ -40,6 +47,12 @@ pub fn queues(junction: Junction, stages: Stages, timing: Timing) -> List<Queue>
     every at, signal in schedule.signals { result[at].grows() == is_overloaded(signal) }
   }
 
+  claim if junction.keeps_apart(stages) and Schedule(junction, stages) returns schedule {
+    every at, signal in schedule.signals {
+      result[at].too_short_to_cross is not none or has_time_to_walk(signal)
+    }
+  }
+
   junction.movements.map(movement => queue_of(movement, stages, timing))
 }
 
@@ -47,6 +60,7 @@ fn queue_of(movement: Movement, stages: [Stage], timing: Timing) -> Queue {
   claim every signal: Signal {
     if signal.movement == movement and follows_stages(signal, stages, timing.steps) {
       result.grows() == is_overloaded(signal)
+        and (result.too_short_to_cross is not none or has_time_to_walk(signal))
     }
   }
 
@@ -61,7 +75,23 @@ fn queue_of(movement: Movement, stages: [Stage], timing: Timing) -> Queue {
     greens_add_up(signal, stages, timing.steps, is_in_stage, stages.size)
   }
 
+  prove every signal: Signal {
+    if signal.movement == movement
+        and follows_stages(signal, stages, timing.steps)
+        and is_walkable(movement, greens) {
+      has_time_to_walk(signal)
+    }
+  } by {
+    if movement.kind is :pedestrian {
+      lights_last(signal, stages, timing.steps, is_in_stage, movement.travel_seconds())
+    }
+  }
+
   estimate(movement, greens, timing.cycle)
+}
+
+pub spec fn is_walkable(movement: Movement, greens: [Green]) -> Bool {
+  movement.kind is not :pedestrian or none_shorter(greens, movement.travel_seconds())
 }
 
 pub fn estimate(movement: Movement, greens: [Green], cycle: Int) -> Queue {
@@ -69,6 +99,8 @@ pub fn estimate(movement: Movement, greens: [Green], cycle: Int) -> Queue {
   claim result.grows()
     == (movement.arrivals_per_hour * cycle
       > movement.flow_per_hour() * greens.sum(green => green.seconds))
+
+  claim (result.too_short_to_cross is none) == is_walkable(movement, greens)
 
   // Both are for one cycle, and count in 3600ths, so that they're exact.
   arriving = movement.arrivals_per_hour * cycle

@@ -5,8 +5,8 @@ import csv
 import ./junction { Junction, Stage, Stages }
 import ./movement { Movement }
 import ./timing {
-  Place, Step, Timing, amber_fits, clear_in, gap, green_before, is_membership, next_of, stage_of,
-  stages_are_in_order, start_of,
+  Place, Step, Timing, all_last, amber_fits, lasts, starts_in, clear_in, gap, green_before,
+  is_membership, next_of, stage_of, stages_are_in_order, start_of,
 }
 
 pub type Light = green | amber | red
@@ -76,6 +76,15 @@ spec fn light_due(movement: Movement, stages: [Stage], at: Int, into_change: Int
     (true, true) => :green
     (true, false) if into_change < 0 => :green
     (true, false) => if into_change < movement.amber_seconds() { :amber } else { :red }
+  }
+}
+
+// Each time that the light turns green, it stays green for this long.
+pub spec fn greens_last(lights: [Light], seconds: Int) -> Bool {
+  every start in 0..lights.size {
+    if is_green(lights, start) and not is_green(lights, start - 1) {
+      every later in 0..seconds { is_green(lights, start + later) }
+    }
   }
 }
 

@@ -117,10 +117,41 @@ pub spec fn green_before(steps: [Step], is_in_stage: [Bool], stage: Int) -> Int 
     }
 }
 
+// A green that's showing when this stage starts goes on for at least this long.
+pub spec fn lasts(steps: [Step], is_in_stage: [Bool], at: Int, seconds: Int) -> Bool {
+  require is_in_stage.size == steps.size, 0 <= at < steps.size
+  decreases max(seconds, 0)
+
+  (step, next) = (steps[at], next_of(at, steps.size))
+  seconds <= step.seconds
+    or (is_in_stage[next]
+      and lasts(steps, is_in_stage, next, seconds - step.seconds - step.amber - step.all_red))
+}
+
+pub spec fn starts_in(is_in_stage: [Bool], at: Int) -> Bool {
+  require 0 <= at < is_in_stage.size
+
+  is_in_stage[at] and not is_in_stage[if at == 0 { is_in_stage.size - 1 } else { at - 1 }]
+}
+
+// Each green that has a start goes on for at least this long.
+pub spec fn all_last(steps: [Step], is_in_stage: [Bool], seconds: Int) -> Bool {
+  is_in_stage.size == steps.size and every at in 0..steps.size {
+    if starts_in(is_in_stage, at) { lasts(steps, is_in_stage, at, seconds) }
+  }
+}
+
+pub spec fn none_shorter(greens: [Green], seconds: Int) -> Bool {
+  every green in greens { green.after == 0 or green.seconds >= seconds }
+}
+
 // A movement's greens, given whether it's in each stage.
 pub fn Timing.greens(self, is_in_stage: [Bool]) -> List<Green> {
   require is_in_stage.size == @steps.size
   claim result.sum(green => green.seconds) == green_before(@steps, is_in_stage, @steps.size)
+  claim every least: Size {
+    none_shorter(result, least) == all_last(@steps, is_in_stage, least)
+  }
 
   proof green_of_all_or_none(@steps, is_in_stage, @steps.size)
   if not is_in_stage.has(false) { return [Green { after: 0, seconds: @cycle }] }
@@ -137,9 +168,22 @@ pub fn Timing.greens(self, is_in_stage: [Bool]) -> List<Green> {
       == green_before(@steps, is_in_stage, min(unwrapped, count))
         + green_before(@steps, is_in_stage, max(unwrapped - count, 0))
     invariant if unwrapped == first + 1 + count { current.seconds == 0 }
+    invariant current.is_so_far(is_in_stage, wrapped(unwrapped, count))
+    invariant every least: Size {
+      last_so_far(@steps, is_in_stage, first, unwrapped, least)
+        == (none_shorter(greens, least)
+          and (current.seconds == 0
+            or lasts(@steps, is_in_stage, wrapped(unwrapped, count), least - current.seconds)))
+    }
 
     at = unwrapped % count
-    prove at == if unwrapped < count { unwrapped } else { unwrapped - count }
+    prove at == wrapped(unwrapped, count) and next_of(at, count) == wrapped(unwrapped + 1, count)
+    prove every least: Size {
+      last_so_far(@steps, is_in_stage, first, unwrapped + 1, least)
+        == (last_so_far(@steps, is_in_stage, first, unwrapped, least)
+          and (not starts_in(is_in_stage, at) or lasts(@steps, is_in_stage, at, least)))
+    }
+
     prove (at + 1) % count == next_of(at, count)
     step = @steps[at]
     if not is_in_stage[at] {

@@ -151,3 +151,72 @@ proof fn count_of_one_green(lights: [Light], start: Int, end: Int, to: Int) {
 
   if start < to { count_of_one_green(lights, start, end, to - 1) }
 }
+
+pub proof fn lights_last(
+  signal: Signal,
+  stages: [Stage],
+  steps: [Step],
+  is_in_stage: [Bool],
+  seconds: Int,
+) {
+  require follows_stages(signal, stages, steps),
+    is_membership(is_in_stage, stages, signal.movement.id)
+  require all_last(steps, is_in_stage, seconds)
+  claim greens_last(signal.lights, seconds)
+
+  lights = signal.lights
+  prove every start in 0..lights.size {
+    if is_green(lights, start) and not is_green(lights, start - 1) {
+      every later in 0..seconds { is_green(lights, start + later) }
+    }
+  } by {
+    stages_are_in_order(steps)
+    at = stage_of(steps, start)
+    light_is_due(signal, stages, steps, at, start)
+    if start > start_of(steps, at) { light_is_due(signal, stages, steps, at, start - 1) }
+    prove start == start_of(steps, at) and is_in_stage[at]
+
+    previous = if at == 0 { steps.size - 1 } else { at - 1 }
+    light_is_due(signal, stages, steps, previous, start_of(steps, previous + 1) - 1)
+    prove (start - 1).floor_mod(lights.size) == start_of(steps, previous + 1) - 1
+    prove starts_in(is_in_stage, at)
+    prove every later in 0..seconds { is_green(lights, start + later) } by {
+      green_goes_on(signal, stages, steps, is_in_stage, at, seconds, later)
+    }
+  }
+}
+
+proof fn green_goes_on(
+  signal: Signal,
+  stages: [Stage],
+  steps: [Step],
+  is_in_stage: [Bool],
+  at: Int,
+  seconds: Int,
+  later: Int,
+) {
+  require follows_stages(signal, stages, steps),
+    is_membership(is_in_stage, stages, signal.movement.id)
+  require 0 <= at < steps.size, is_in_stage[at], lasts(steps, is_in_stage, at, seconds)
+  require 0 <= later < seconds
+  claim is_green(signal.lights, start_of(steps, at) + later)
+  decreases later
+
+  stages_are_in_order(steps)
+  length = start_of(steps, at + 1) - start_of(steps, at)
+  if later < length {
+    light_is_due(signal, stages, steps, at, start_of(steps, at) + later)
+  } else {
+    green_goes_on(
+      signal,
+      stages,
+      steps,
+      is_in_stage,
+      next_of(at, steps.size),
+      seconds - length,
+      later - length,
+    )
+    prove (later - length + signal.lights.size).floor_mod(signal.lights.size)
+      == (later - length).floor_mod(signal.lights.size)
+  }
+}

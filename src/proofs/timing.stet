@@ -130,3 +130,32 @@ proof fn green_of_all_or_none(steps: [Step], is_in_stage: [Bool], stage: Int) {
 
   if stage > 0 { green_of_all_or_none(steps, is_in_stage, stage - 1) }
 }
+
+spec fn wrapped(stage: Int, count: Int) -> Int {
+  if stage < count { stage } else if stage < 2 * count { stage - count } else { 0 }
+}
+
+// What's known of the green that's being added up, when a stage starts.
+spec fn Green.is_so_far(self, is_in_stage: [Bool], at: Int) -> Bool {
+  0 <= at < is_in_stage.size
+    and @seconds >= 0
+    and (@seconds > 0) == (is_in_stage[at] and not starts_in(is_in_stage, at))
+    and @after >= if is_in_stage[at] { 1 } else { 0 }
+}
+
+// `all_last`, for the stages after `first` and before `end`, which counts on into the next cycle.
+spec fn last_so_far(
+  steps: [Step],
+  is_in_stage: [Bool],
+  first: Int,
+  end: Int,
+  seconds: Int,
+) -> Bool {
+  require is_in_stage.size == steps.size
+
+  every at in 0..steps.size {
+    if (if at > first { at } else { at + steps.size }) < end and starts_in(is_in_stage, at) {
+      lasts(steps, is_in_stage, at, seconds)
+    }
+  }
+}
