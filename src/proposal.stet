@@ -2,8 +2,11 @@
 import ./junction { Junction, Stage, StageSeconds, Stages }
 import ./movement { Movement }
 import ./queue
-import ./schedule { Light, Schedule, greens_last, is_green }
-import ./timing { Clearances, lineups, membership }
+import ./schedule { Light, Schedule, greens_last, is_green, lights_last }
+import ./timing {
+  Clearances, Green, Step, Timing, all_last, is_membership, lineups, membership, seconds_of,
+  none_shorter,
+}
 
 // A proposal doesn't shorten a stage below this.
 const least_stage = 5
@@ -33,15 +36,46 @@ pub fn propose(junction: Junction, stages: Stages, cycle: Size) -> Stages {
     }
   }
 
-  seconds = Search(junction, stages, cycle).best(stages.map(stage => stage.seconds))
+  // No stage is shortened to less than 5 s.
+  claim if succeeds {
+    every at, stage in stages {
+      result[at].seconds >= 5 or result[at].seconds >= stage.seconds
+    }
+  }
+
+  // A plan whose crossings have their walking time always gets a proposal for its own cycle.
+  claim if Timing(junction, stages) returns now {
+    if now.cycle == cycle and every movement in junction.movements {
+      can_walk(movement, membership(stages, movement.id), now.steps)
+    } {
+      succeeds
+    }
+  }
+
+  search = Search(junction, stages, cycle)
+  seconds = search.best(seconds_of(stages))
   proposed: Stages = List.filled_by(stages.size, at => Stage { ..stages[at], seconds: seconds[at] })
 
   // The search works on whole stages. This checks the lights that they would really show.
   schedule = Schedule(junction, proposed)
+  prove identical(lineups(proposed), lineups(stages))
+  prove seconds_of(proposed) == seconds
+  prove schedule.timing == search.clearances.timing(seconds)
   if schedule.timing.cycle != cycle { fail NoFit { nearest: schedule.timing.cycle } }
-  for signal in schedule.signals {
+  for at, signal in schedule.signals {
     if signal.movement.kind is not :pedestrian { continue }
     if not has_lasting_greens(signal.lights, signal.movement.travel_seconds()) {
+      // The check is proved never to fail. It stays for a build that's made without the proofs.
+      prove false by {
+        lights_last(
+          signal,
+          proposed,
+          schedule.timing.steps,
+          search.members[at].is_in_stage,
+          signal.movement.travel_seconds(),
+        )
+      }
+
       panic("the search gives every crossing its walking time")
     }
   }
@@ -95,8 +129,39 @@ type Search {
   cycle: Size,
   weighs_queues: Bool = true,
 }
+  claim @least.size > 0 and @least.size == @clearances.stage_count()
+
+spec fn can_walk(movement: Movement, is_in_stage: [Bool], steps: [Step]) -> Bool {
+  movement.kind is not :pedestrian or all_last(steps, is_in_stage, movement.travel_seconds())
+}
+
+spec fn Search.is_walkable(self, seconds: [StageSeconds]) -> Bool {
+  @allows(seconds) and every member in @members {
+    can_walk(member.movement, member.is_in_stage, @clearances.timing(seconds).steps)
+  }
+}
+
+spec fn Search.fits(self, seconds: [StageSeconds]) -> Bool {
+  @is_walkable(seconds) and @clearances.timing(seconds).cycle == @cycle
+}
+
+spec fn Search.allows(self, seconds: [StageSeconds]) -> Bool {
+  seconds.size == @least.size and every at, least in @least { seconds[at] >= least }
+}
+
+spec fn are_longest(seconds: [StageSeconds]) -> Bool {
+  every each in seconds { each == longest_stage }
+}
 
 fn Search.new(junction: Junction, stages: Stages, cycle: Size) -> Search {
+  claim if Timing(junction, stages) returns now {
+    if now.cycle == cycle and every movement in junction.movements {
+      can_walk(movement, membership(stages, movement.id), now.steps)
+    } {
+      result.fits(seconds_of(stages))
+    }
+  }
+
   Search {
     members: junction.movements.map(movement => {
       Member { movement, is_in_stage: membership(stages, movement.id) }
@@ -108,12 +173,28 @@ fn Search.new(junction: Junction, stages: Stages, cycle: Size) -> Search {
 }
 
 fn Search.cost(self, seconds: [StageSeconds]) -> Cost {
+  proved require @allows(seconds)
+  claim result.walking_shortfall >= 0 and result.cycle_error >= 0
+  claim (result.walking_shortfall == 0) == @is_walkable(seconds)
+  claim result.fits() == @fits(seconds)
+  claim if are_longest(seconds) { result.walking_shortfall == 0 }
+
   timing = @clearances.timing(seconds)
   var cost = Cost { cycle_error: (timing.cycle - @cycle).abs() }
-  for member in @members {
+  for at, member in @members {
+    invariant cost.walking_shortfall >= 0 and cost.cycle_error == (timing.cycle - @cycle).abs()
+    invariant (cost.walking_shortfall == 0) == every done in 0..at {
+      can_walk(@members[done].movement, @members[done].is_in_stage, timing.steps)
+    }
+
+    invariant if are_longest(seconds) { cost.walking_shortfall == 0 }
+
     movement = member.movement
     greens = timing.greens(member.is_in_stage)
-    cost.walking_shortfall += greens.sum(green => queue.walking_shortfall(movement, green))
+    prove queue.is_walkable(movement, greens)
+      == can_walk(movement, member.is_in_stage, timing.steps)
+    prove if are_longest(seconds) { can_walk(movement, member.is_in_stage, timing.steps) }
+    cost.walking_shortfall += total_shortfall(movement, greens)
     if timing.cycle > @cycle and movement.kind is :pedestrian {
       cost.crossings_red += greens.sum(green => green.after)
     }
@@ -129,9 +210,19 @@ fn Search.cost(self, seconds: [StageSeconds]) -> Cost {
   cost
 }
 
+fn total_shortfall(movement: Movement, greens: [Green]) -> Int {
+  claim result >= 0 and (result == 0) == queue.is_walkable(movement, greens)
+
+  greens.sum(green => queue.walking_shortfall(movement, green))
+}
+
 // The search can get stuck short of a division that fits. So before a cycle is refused, it's also
 // approached from the shortest one that a refusal would name.
 fn Search.best(self, seconds: [StageSeconds]) -> List<StageSeconds> {
+  proved require @allows(seconds)
+  claim @is_walkable(result)
+  claim if @fits(seconds) { @fits(result) }
+
   found = @best_of_three_starts(seconds)
   if @cost(found).fits() { return found }
 
@@ -143,6 +234,10 @@ fn Search.best(self, seconds: [StageSeconds]) -> List<StageSeconds> {
 // single move helps. The longest stages give every crossing its walking time, and no move undoes
 // that.
 fn Search.best_of_three_starts(self, seconds: [StageSeconds]) -> List<StageSeconds> {
+  proved require @allows(seconds)
+  claim @is_walkable(result)
+  claim if @fits(seconds) { @fits(result) }
+
   found = @best_from(seconds)
   if @cost(found).fits() { return found }
 
@@ -152,6 +247,10 @@ fn Search.best_of_three_starts(self, seconds: [StageSeconds]) -> List<StageSecon
 
 // Moves that only help the queues can lead away from the cycle, so this leaves them until last.
 fn Search.fitted_first(self, seconds: [StageSeconds]) -> List<StageSeconds> {
+  proved require @allows(seconds)
+  claim @allows(result)
+  claim if are_longest(seconds) { @is_walkable(result) }
+
   @best_from(Search { ..self, weighs_queues: false }.best_from(seconds))
 }
 
@@ -160,22 +259,42 @@ fn Search.better(
   take first: List<StageSeconds>,
   take second: List<StageSeconds>,
 ) -> List<StageSeconds> {
+  proved require @allows(first) and @allows(second)
+  claim @allows(result)
+  claim if @is_walkable(old first) or @is_walkable(old second) { @is_walkable(result) }
+
   if @cost(second).is_below(@cost(first)) { second } else { first }
 }
 
 // Makes every move that lowers the cost, until there's none left.
 fn Search.best_from(self, take seconds: List<StageSeconds>) -> List<StageSeconds> {
+  proved require @allows(seconds)
+  claim @allows(result)
+  claim if @is_walkable(old seconds) or are_longest(old seconds) { @is_walkable(result) }
+  claim if @fits(old seconds) { @fits(result) }
+
   // A move may also add time to the cycle or take time out of it, and then one end is none.
   var ends: List<Size?> = [none]
   for stage in 0..seconds.size { ends.push(stage) }
 
   var best = @cost(seconds)
+  spec start = best
   loop {
+    invariant @has_kept(start, seconds, best)
+
     before = best
     for amount in amounts {
+      invariant @has_kept(start, seconds, best)
+
       for from in ends {
+        invariant @has_kept(start, seconds, best)
+
         for to in ends {
+          invariant @has_kept(start, seconds, best)
+
           while from != to and @moved(seconds, from, to, amount) is some(candidate) {
+            invariant @has_kept(start, seconds, best)
+
             cost = @cost(candidate)
             if not cost.is_below(best) { break }
             (seconds, best) = (candidate, cost)
@@ -188,6 +307,13 @@ fn Search.best_from(self, take seconds: List<StageSeconds>) -> List<StageSeconds
   }
 }
 
+// No move has undone the walking times or the fit that the search started with.
+spec fn Search.has_kept(self, start: Cost, seconds: [StageSeconds], best: Cost) -> Bool {
+  @allows(seconds)
+    and (start.walking_shortfall != 0 or (best.walking_shortfall == 0 and @is_walkable(seconds)))
+    and (not start.fits() or (best.fits() and @fits(seconds)))
+}
+
 // Returns none if the move would make a stage too short or too long.
 fn Search.moved(
   self,
@@ -196,6 +322,9 @@ fn Search.moved(
   to: Size?,
   amount: Int,
 ) -> List<StageSeconds>? {
+  proved require @allows(seconds) and amount > 0
+  claim if result is some(found) { @allows(found) }
+
   var moved = copy seconds
   if from is some(at) {
     if moved[at] - amount < @least[at] { return none }

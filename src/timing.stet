@@ -73,7 +73,7 @@ pub fn Timing.new(junction: Junction, stages: Stages) -> Timing {
     }
   }
 
-  Clearances(junction, lineups(stages)).timing(stages.map(stage => stage.seconds))
+  Clearances(junction, lineups(stages)).timing(seconds_of(stages))
 }
 
 // A second of the cycle, as a stage and the time since that began.
@@ -221,6 +221,8 @@ data Wait { from: Size, to: Size, seconds: Int }
 pub type Clearances { ambers: List<Size>, waits: List<Wait> }
   claim every wait in @waits { wait.is_between(@ambers.size) }
 
+pub spec fn Clearances.stage_count(self) -> Int { @ambers.size }
+
 spec fn Wait.is_between(self, count: Int) -> Bool { @from < count and @to < count and @from != @to }
 
 spec fn Wait.is_met(self, steps: [Step]) -> Bool {
@@ -348,6 +350,8 @@ fn nearest_first(needs: [List<Int>]) -> List<Wait> {
 
 // The movements that have green in each stage.
 pub fn lineups(stages: [Stage]) -> List<List<Id>> { stages.map(stage => stage.green) }
+
+pub fn seconds_of(stages: [Stage]) -> List<StageSeconds> { stages.map(stage => stage.seconds) }
 
 pub spec fn is_membership(is_in_stage: [Bool], stages: [Stage], id: Id) -> Bool {
   is_in_stage.size == stages.size
