@@ -175,6 +175,23 @@ pub fn Junction.set_seconds(edit self, plan: Size, stage: Size, seconds: StageSe
   @plans[plan].stages[stage].seconds = seconds
 }
 
+// Gives a plan the seconds of these stages, which have to be its own in all else.
+pub fn Junction.retime(edit self, plan: Size, stages: Stages) {
+  require plan < @plans.size and has_same_greens(@plans[plan].stages, stages)
+  claim @plans == (old @plans).with_item_at(plan, Plan { name: (old @plans)[plan].name, stages })
+  claim @has_same_movements(old self)
+
+  @plans[plan].stages = stages
+}
+
+pub fn has_same_greens(a: [Stage], b: [Stage]) -> Bool {
+  a.size == b.size and every at, stage in a { stage.green == b[at].green }
+}
+
+pub spec fn Junction.has_same_movements(self, other: Junction) -> Bool {
+  @movements == other.movements and @conflicts == other.conflicts
+}
+
 // Inserts a stage in which nothing has green yet.
 pub fn Junction.insert_stage(edit self, plan: Size, at: Size) {
   @plans[plan].stages.insert(at, new_stage)

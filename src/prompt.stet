@@ -115,11 +115,7 @@ fn answer(edit app: App, question: Question, typed: Name) {
       cycle = read_cycle(typed) else fail Expected { what: "a whole number of seconds" }
       offer.open(edit app, cycle)
     }
-    :new_plan(stages) => app.change((edit junction, edit selected) => {
-      junction.copy_plan(selected.plan, read_plan_name(typed))
-      selected.plan = junction.plans.size - 1
-      offer.retime(edit junction, selected.plan, stages)
-    })
+    :new_plan(stages) => offer.add_as_plan(edit app, read_plan_name(typed), stages)
     :plan_name => app.change((edit junction, edit selected) => {
       junction.rename_plan(selected.plan, read_plan_name(typed))
     })

@@ -3,7 +3,7 @@ import unicode
 import extra/term_ui as ui
 import extra/tui { Run }
 import ../app { App }
-import ../junction { Junction, Stages }
+import ../junction { Plan, PlanName, Stages }
 import ../proposal { NoFit, propose }
 import ../queue { Queue, queues }
 import ../styles { colored, heading, movement_label, plain, queue_color, verdict }
@@ -13,6 +13,12 @@ const label_width = 18
 const column_width = 26
 
 pub fn open(edit app: App, cycle: Size) {
+  claim app.junction == old app.junction and app.selection == old app.selection
+  claim if succeeds and app.dialog != old app.dialog {
+    app.dialog is some(:offer(offered))
+      and offered == propose(app.junction, app.plan().stages, cycle)
+  }
+
   proposed = propose(app.junction, app.plan().stages, cycle)
   if proposed == app.plan().stages {
     app.notice = :done("No better division of these {cycle} s was found.")
@@ -50,7 +56,7 @@ pub fn show(edit app: App, proposed: Stages) {
     if ui.is_pressed(:escape, help: "leave it") { app.dialog = none }
     if ui.is_pressed(:enter, help: "use it") {
       app.dialog = none
-      app.attempt((edit junction, edit selected) => retime(edit junction, selected.plan, proposed))
+      use(edit app, proposed)
     }
 
     if ui.is_pressed(:char('a'), help: "add it as a new plan") { app.ask(:new_plan(proposed)) }
@@ -59,8 +65,32 @@ pub fn show(edit app: App, proposed: Stages) {
   })
 }
 
-pub fn retime(edit junction: Junction, plan: Size, proposed: Stages) {
-  for at, stage in proposed { junction.set_seconds(plan, at, stage.seconds) }
+// Puts the proposal in the selected plan.
+fn use(edit app: App, proposed: Stages) {
+  spec plan = (old app).selection.plan
+  claim app.selection.plan == plan and app.junction.has_same_movements(old app.junction)
+  claim app.junction.plans == (old app.junction.plans).with_item_at(plan, Plan {
+    name: (old app).plan().name,
+    stages: proposed,
+  })
+
+  app.attempt((edit junction, edit selected) => junction.retime(selected.plan, proposed))
+}
+
+// Adds a plan with these stages, which are the selected plan's or a proposal for it, and selects
+// that.
+pub fn add_as_plan(edit app: App, name: PlanName, stages: Stages) {
+  claim app.junction.has_same_movements(old app.junction)
+  claim if succeeds {
+    app.junction.plans == old app.junction.plans + [Plan { name, stages }]
+      and app.selection.plan == old app.junction.plans.size
+  }
+
+  app.change((edit junction, edit selected) => {
+    junction.copy_plan(selected.plan, name)
+    selected.plan = junction.plans.size - 1
+    junction.retime(selected.plan, stages)
+  })
 }
 
 fn line(label: Run, now: Run, proposed: Run) {

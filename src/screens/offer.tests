@@ -1,5 +1,5 @@
-import ../driver { after_keys, escape }
-import ../samples { crossroads }
+import ../driver { after_keys, down, escape, right }
+import ../samples { Sketch, crossroads }
 
 test "a proposal is shown beside the plan, and changes nothing until it's taken" {
   shown = after_keys(crossroads(), "3p")
@@ -28,4 +28,33 @@ test "the stages are fitted to a cycle that's typed" {
 
 test "a cycle that has no room for a crossing gets no proposal" {
   expect after_keys(crossroads(), "3\r1\r\x1b[F\r1\rp").shows("No division fits that cycle")
+}
+
+test "the plan that's open gets exactly the proposal, or else a new plan does" (sketch: Sketch) {
+  var junction = sketch.junction()
+  junction.copy_plan(0, "Second")
+  junction.insert_stage(1, 0)
+  (first, second) = (junction.plans[0], junction.plans[1])
+  cycle = Timing(junction, second.stages).cycle
+  stages = propose(junction, second.stages, cycle) catch _ { second.stages }
+  if stages == second.stages {
+    expect after_keys(junction, "3]p").app.dialog is none
+    return
+  }
+
+  expect after_keys(junction, "3]p\r").app.junction.plans == [first, Plan { ..second, stages }]
+  expect after_keys(junction, "3]paNew\r").app.junction.plans
+    == [first, second, Plan { name: "New", stages }]
+}
+
+test "nothing else can be changed while a proposal is on offer" {
+  // The + leaves something to undo, and the second + something to redo.
+  offered = after_keys(crossroads(), "3++up").app
+  key = each("u", "r", "[", "]", "+", "-", " ", "d", "<", ">", "c", "p", "1", "\t", down, right)
+  after = after_keys(crossroads(), "3++up{key}").app
+  expect offered.dialog is some(:offer(_)) and after.dialog == offered.dialog
+  expect after.junction == offered.junction and after.selection == offered.selection
+
+  naming = after_keys(crossroads(), "3++upa{key}").app
+  expect naming.junction == offered.junction and naming.selection == offered.selection
 }
