@@ -39,7 +39,7 @@ To start a new junction, name a file that isn't there. Each change is saved in i
 | All | Tab changes screen, `[` and `]` change plan, `s` saves it for the simulator, `u` undoes, `r` redoes, `q` quits |
 
 **Load** is the arrivals as a share of what the green can let through. **Queue** is how many are
-waiting when the longest red ends, and **Wait** is for how long, both averaged over an hour.
+waiting at the worst moment of the cycle, and **Wait** is for how long, both averaged over an hour.
 
 ## The simulator's file
 

@@ -10,7 +10,7 @@ import ./timing { Green, Timing, membership, none_shorter }
 pub data Service {
   // The arrivals as a share of what the green can let through, rounded up.
   load_percent: Int,
-  // The queue at the end of the longest red.
+  // The queue at its longest in the cycle.
   length: F64,
   wait_seconds: F64,
 }

@@ -26,6 +26,21 @@ test "the figures match the manual's formulas, worked by hand" {
   expect figures(half_green(0)) == "0% 0.0 0.0 s"
 }
 
+test "those who miss one green of two wait through the next red as well" {
+  // The queue reaches 5, falls to 3, reaches 4⅔ and empties in 14 s. That's 75 + 24 + 38⅓ + 32⅔ s
+  // for 11⅔ vehicles, or 14.57 s each, and the manual's formula adds 1.72 vehicles and 8.01 s.
+  road = Movement { ..Movement(1, "Road", :vehicle), arrivals_per_hour: 600 }
+  (short, long) = (Green { after: 30, seconds: 6 }, Green { after: 10, seconds: 24 })
+  expect figures(estimate(road, each([short, long], [long, short]), 70)) == "78% 6.7 22.6 s"
+}
+
+test "a short red can end with the longest queue" {
+  // The queue reaches 5, falls to 4, reaches 7 and empties in 21 s: 75 + 13½ + 99 + 73½ s for 13½.
+  road = Movement { ..Movement(1, "Road", :vehicle), arrivals_per_hour: 600 }
+  greens = [Green { after: 30, seconds: 3 }, Green { after: 18, seconds: 30 }]
+  expect figures(estimate(road, greens, 81)) == "82% 9.2 30.0 s"
+}
+
 test "with no green, everyone who arrives stays" {
   queue = estimate(Movement(1, "Road", :vehicle), [], 60)
   expect queue.growth_per_hour == 300 and queue.service is none
@@ -69,5 +84,48 @@ test "the estimates match a queue that's played second by second" (sketch: Sketc
       even = even_queue(greens, arriving, F64(signal.movement.flow_per_hour()))
       expect even.longest == F64(longest)
     }
+  }
+}
+
+// Works out the figures from the lights alone. Arrivals beyond the capacity are left to the
+// manual's formula, and the rest are played second by second until the cycles repeat.
+fn played_length_and_wait(signal: Signal) -> (F64, F64) {
+  cycle = F64(signal.lights.size)
+  leaving = F64(signal.movement.lanes * if signal.movement.kind is :vehicle { 1800 } else { 3600 })
+  capacity = leaving * F64(signal.lights.count(light => light is :green)) / cycle
+  arrivals = F64(signal.movement.arrivals_per_hour)
+  arriving = min(arrivals, capacity)
+
+  // These count in 3600ths of a vehicle or a person.
+  var waiting = 0.0, longest = 0.0, waited = 0.0
+  for _ in 0..3 {
+    (longest, waited) = (0, 0)
+    for light in signal.lights {
+      change = if light is :green { arriving - leaving } else { arriving }
+      part = if waiting + change < 0 { waiting / -change } else { 1.0 }
+      waited += (waiting + change * part / 2) * part
+      waiting = max(waiting + change, 0)
+      longest = max(longest, waiting)
+    }
+  }
+
+  load = arrivals / capacity
+  extra_wait = 900 * (load - 1 + ((load - 1).powi(2) + 4 * load / capacity).sqrt())
+  ((longest + extra_wait * capacity) / 3600, waited / (arriving * cycle) + extra_wait)
+}
+
+fn is_close(a: F64, b: F64) -> Bool { (a - b).abs() <= 1e-6 * max(b, 1) }
+
+test "the wait and the length match the played lights, with any number of greens" (sketch: Sketch) {
+  junction = sketch.junction()
+  schedule = Schedule(junction, junction.plans[0].stages)
+  for at, queue in queues(junction, junction.plans[0].stages, schedule.timing) {
+    signal = schedule.signals[at]
+    expect (queue.service is not none) == signal.lights.has(:green)
+    found = queue.service else continue
+    if signal.movement.arrivals_per_hour == 0 { continue }
+
+    (length, wait_seconds) = played_length_and_wait(signal)
+    expect is_close(found.length, length) and is_close(found.wait_seconds, wait_seconds)
   }
 }
