@@ -67,6 +67,10 @@ pub fn Junction.new() -> Junction {
 }
 
 pub fn Junction.crosses(self, a: Id, b: Id) -> Bool {
+  claim result == any pair in @conflicts {
+    (pair.0 == a and pair.1 == b) or (pair.0 == b and pair.1 == a)
+  }
+
   @conflicts.has((a, b)) or @conflicts.has((b, a))
 }
 

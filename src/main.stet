@@ -11,6 +11,9 @@ import ./queue { queues }
 import ./storage { JunctionFile, PlanFolder }
 import ./view
 
+// Each of these has claims on what it reads or writes.
+claim never uses files except [JunctionFile.open, JunctionFile.save, PlanFolder.save]
+
 // Times the traffic lights of the junction in FILE, and saves each change there. If there's no such
 // file, it starts a new junction.
 data Options {

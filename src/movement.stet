@@ -73,10 +73,17 @@ pub fn Movement.travel_seconds(self) -> Int {
   (@metres.units * 36).ceil_div(@km_per_hour.units * 10)
 }
 
+spec fn Movement.is_slow_enough_for(self, amber: Int) -> Bool {
+  @km_per_hour.units <= (amber - 1) * 252
+}
+
 // A driver who's too close to stop gets a second to react, and the time to reach the line from the
 // distance that braking at 3.5 m/s² takes. That's a second for each 25.2 km/h.
 pub fn Movement.amber_seconds(self) -> Int {
   claim if @kind is :vehicle { 3 <= result <= 9 } else { result == 0 }
+  claim if @kind is :vehicle {
+    @is_slow_enough_for(result) and (result == 3 or not @is_slow_enough_for(result - 1))
+  }
 
   match @kind {
     :vehicle => max(least_amber, 1 + @km_per_hour.units.ceil_div(252))

@@ -1,5 +1,5 @@
 // The files that the program reads and writes.
-import file_changes
+import file_changes { Snapshot }
 import io
 import json
 import ./junction { Junction, Plan }
@@ -28,6 +28,8 @@ RepeatedName is Shown {
 
 // A missing file stands for a new junction.
 pub fn JunctionFile.open(path: Path) -> JunctionFile {
+  claim never uses files except [file_changes.snapshot]
+
   known = file_changes.snapshot(path).bytes
   saved = if known is some(bytes) { json.decode_saved<Junction>(bytes) } else { Junction() }
   if saved.repeated_name() is some(name) { fail RepeatedName { name } }
@@ -41,6 +43,18 @@ pub fn JunctionFile.is_behind(self, junction: Junction) -> Bool {
 }
 
 pub fn JunctionFile.save(edit self, junction: Junction) {
+  // It replaces only what this program read or wrote, and a save that fails is still owed.
+  claim before Snapshot.replace_if_unchanged(seen, _, _, _) {
+    seen.bytes is none or seen.bytes == old @known or seen.bytes == old @attempted
+  }
+
+  claim never uses files except [file_changes.snapshot, Snapshot.replace_if_unchanged]
+  claim if succeeds {
+    Snapshot.replace_if_unchanged returned _ and @saved == junction
+  } else {
+    @saved == old @saved
+  }
+
   current = file_changes.snapshot(@path)
   is_ours = current.bytes == @known or (@attempted is not none and current.bytes == @attempted)
 
@@ -59,6 +73,7 @@ pub data PlanFolder { path: Path, junction_name: Text }
 // Returns the path that it saved.
 pub fn PlanFolder.save(self, junction: Junction, plan: Plan) -> Path {
   proved require junction.plans.has(plan)
+  claim never uses files except [io.make_folders, io.save]
   claim before io.save(_, bytes, _) { bytes == Schedule(junction, plan.stages).to_csv() }
   claim if succeeds {
     any io.save(saved, _, _) returned _ { saved == result }
