@@ -1,12 +1,11 @@
 // Searches for a better division of a cycle's green time.
+part proofs/proposal
+
 import ./junction { Junction, Stage, StageSeconds, Stages }
 import ./movement { Movement }
 import ./queue
 import ./schedule { Light, Schedule, greens_last, is_green, lights_last }
-import ./timing {
-  Clearances, Green, Step, Timing, all_last, is_membership, lineups, membership, seconds_of,
-  none_shorter,
-}
+import ./timing { Clearances, Green, Step, Timing, all_last, lineups, membership, seconds_of }
 
 // A proposal doesn't shorten a stage below this.
 const least_stage = 5
@@ -58,8 +57,6 @@ pub fn propose(junction: Junction, stages: Stages, cycle: Size) -> Stages {
 
   // The search works on whole stages. This checks the lights that they would really show.
   schedule = Schedule(junction, proposed)
-  prove identical(lineups(proposed), lineups(stages))
-  prove seconds_of(proposed) == seconds
   prove schedule.timing == search.clearances.timing(seconds)
   if schedule.timing.cycle != cycle { fail NoFit { nearest: schedule.timing.cycle } }
   for at, signal in schedule.signals {
@@ -135,24 +132,6 @@ spec fn can_walk(movement: Movement, is_in_stage: [Bool], steps: [Step]) -> Bool
   movement.kind is not :pedestrian or all_last(steps, is_in_stage, movement.travel_seconds())
 }
 
-spec fn Search.is_walkable(self, seconds: [StageSeconds]) -> Bool {
-  @allows(seconds) and every member in @members {
-    can_walk(member.movement, member.is_in_stage, @clearances.timing(seconds).steps)
-  }
-}
-
-spec fn Search.fits(self, seconds: [StageSeconds]) -> Bool {
-  @is_walkable(seconds) and @clearances.timing(seconds).cycle == @cycle
-}
-
-spec fn Search.allows(self, seconds: [StageSeconds]) -> Bool {
-  seconds.size == @least.size and every at, least in @least { seconds[at] >= least }
-}
-
-spec fn are_longest(seconds: [StageSeconds]) -> Bool {
-  every each in seconds { each == longest_stage }
-}
-
 fn Search.new(junction: Junction, stages: Stages, cycle: Size) -> Search {
   claim if Timing(junction, stages) returns now {
     if now.cycle == cycle and every movement in junction.movements {
@@ -193,7 +172,6 @@ fn Search.cost(self, seconds: [StageSeconds]) -> Cost {
     greens = timing.greens(member.is_in_stage)
     prove queue.is_walkable(movement, greens)
       == can_walk(movement, member.is_in_stage, timing.steps)
-    prove if are_longest(seconds) { can_walk(movement, member.is_in_stage, timing.steps) }
     cost.walking_shortfall += total_shortfall(movement, greens)
     if timing.cycle > @cycle and movement.kind is :pedestrian {
       cost.crossings_red += greens.sum(green => green.after)
@@ -284,17 +262,9 @@ fn Search.best_from(self, take seconds: List<StageSeconds>) -> List<StageSeconds
 
     before = best
     for amount in amounts {
-      invariant @has_kept(start, seconds, best)
-
       for from in ends {
-        invariant @has_kept(start, seconds, best)
-
         for to in ends {
-          invariant @has_kept(start, seconds, best)
-
           while from != to and @moved(seconds, from, to, amount) is some(candidate) {
-            invariant @has_kept(start, seconds, best)
-
             cost = @cost(candidate)
             if not cost.is_below(best) { break }
             (seconds, best) = (candidate, cost)
@@ -305,13 +275,6 @@ fn Search.best_from(self, take seconds: List<StageSeconds>) -> List<StageSeconds
 
     if not best.is_below(before) { return seconds }
   }
-}
-
-// No move has undone the walking times or the fit that the search started with.
-spec fn Search.has_kept(self, start: Cost, seconds: [StageSeconds], best: Cost) -> Bool {
-  @allows(seconds)
-    and (start.walking_shortfall != 0 or (best.walking_shortfall == 0 and @is_walkable(seconds)))
-    and (not start.fits() or (best.fits() and @fits(seconds)))
 }
 
 // Returns none if the move would make a stage too short or too long.

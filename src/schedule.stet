@@ -5,8 +5,8 @@ import csv
 import ./junction { Junction, Stage, Stages }
 import ./movement { Movement }
 import ./timing {
-  Place, Step, Timing, all_last, amber_fits, lasts, starts_in, clear_in, gap, green_before,
-  is_membership, next_of, stage_of, stages_are_in_order, start_of,
+  Place, Step, Timing, all_last, clear_in, gap, green_before, is_membership, lasts, next_of,
+  stage_of, stages_are_in_order, start_of, starts_in,
 }
 
 pub type Light = green | amber | red
@@ -158,14 +158,6 @@ fn signal_of(movement: Movement, stages: [Stage], timing: Timing, places: [Place
   proved require stages.size == timing.steps.size and places.size == timing.cycle
   proved require every second, place in places { place.is_at(timing.steps, second) }
   claim result.movement == movement and follows_stages(result, stages, timing.steps)
-
-  prove every at in 0..stages.size {
-    every second, place in places {
-      if start_of(timing.steps, at) <= second < start_of(timing.steps, at + 1) { place.stage == at }
-    }
-  } by {
-    stages_are_in_order(timing.steps)
-  }
 
   Signal { movement, lights: places.map(place => light_at(movement, stages, timing, place)) }
 }

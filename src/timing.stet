@@ -153,7 +153,6 @@ pub fn Timing.greens(self, is_in_stage: [Bool]) -> List<Green> {
     none_shorter(result, least) == all_last(@steps, is_in_stage, least)
   }
 
-  proof green_of_all_or_none(@steps, is_in_stage, @steps.size)
   if not is_in_stage.has(false) { return [Green { after: 0, seconds: @cycle }] }
   count = @steps.size
   var greens = List<Green>(), current = Green { after: 0, seconds: 0 }
@@ -167,7 +166,6 @@ pub fn Timing.greens(self, is_in_stage: [Bool]) -> List<Green> {
         + green_before(@steps, is_in_stage, first + 1)
       == green_before(@steps, is_in_stage, min(unwrapped, count))
         + green_before(@steps, is_in_stage, max(unwrapped - count, 0))
-    invariant if unwrapped == first + 1 + count { current.seconds == 0 }
     invariant current.is_so_far(is_in_stage, wrapped(unwrapped, count))
     invariant every least: Size {
       last_so_far(@steps, is_in_stage, first, unwrapped, least)
@@ -178,13 +176,7 @@ pub fn Timing.greens(self, is_in_stage: [Bool]) -> List<Green> {
 
     at = unwrapped % count
     prove at == wrapped(unwrapped, count) and next_of(at, count) == wrapped(unwrapped + 1, count)
-    prove every least: Size {
-      last_so_far(@steps, is_in_stage, first, unwrapped + 1, least)
-        == (last_so_far(@steps, is_in_stage, first, unwrapped, least)
-          and (not starts_in(is_in_stage, at) or lasts(@steps, is_in_stage, at, least)))
-    }
 
-    prove (at + 1) % count == next_of(at, count)
     step = @steps[at]
     if not is_in_stage[at] {
       current.after += step.length()
@@ -205,8 +197,6 @@ fn first_ending(is_in_stage: [Bool]) -> Size? {
   claim if result is none { not is_in_stage.has(true) or not is_in_stage.has(false) }
 
   for at, is_in in is_in_stage {
-    invariant every done in 0..at { not ends_in(is_in_stage, done) }
-
     if is_in and not is_in_stage[(at + 1) % is_in_stage.size] { return at }
   }
 
@@ -300,13 +290,7 @@ fn add_need(
       every to in entries { needs[exits[done]][to] >= clearance }
     }
 
-    spec before = needs
-    for j, to in entries {
-      invariant is_no_less(needs, before, stages.size)
-      invariant every done in 0..j { needs[from][entries[done]] >= clearance }
-
-      needs[from][to] = max(needs[from][to], clearance)
-    }
+    for to in entries { needs[from][to] = max(needs[from][to], clearance) }
   }
 }
 
@@ -321,15 +305,7 @@ fn nearest_first(needs: [List<Int>]) -> List<Wait> {
   count = needs.size
   var waits = List<Wait>()
   for distance in 1..count {
-    invariant every wait in waits { wait.is_between(count) }
-    invariant every a in 0..count {
-      every b in 0..count {
-        if 0 < stages_on(a, b, count) < distance { is_listed(waits, needs, a, b) }
-      }
-    }
-
     for from in 0..count {
-      invariant every wait in waits { wait.is_between(count) }
       invariant every a in 0..count {
         every b in 0..count {
           if 0 < stages_on(a, b, count) < distance
@@ -340,7 +316,6 @@ fn nearest_first(needs: [List<Int>]) -> List<Wait> {
       }
 
       to = (from + distance) % count
-      prove stages_on(from, to, count) == distance
       if needs[from][to] > 0 { waits.push(Wait { from, to, seconds: needs[from][to] }) }
     }
   }
@@ -412,7 +387,6 @@ fn hold_back(edit steps: List<Step>, waits: [Wait]) {
   claim every wait in waits { wait.is_met(steps) }
 
   for at, wait in waits {
-    invariant differ_only_in_all_red(steps, old steps)
     invariant every done in 0..at { waits[done].is_met(steps) }
 
     missing = -wait.spare(steps)
@@ -431,9 +405,6 @@ fn take_back(edit steps: List<Step>, waits: [Wait]) {
 
   count = steps.size
   for at in 0..count {
-    invariant differ_only_in_all_red(steps, old steps)
-    invariant every wait in waits { wait.is_met(steps) }
-
     var spare: Int = steps[at].all_red
     for i, wait in waits {
       invariant every done in 0..i {
@@ -459,9 +430,6 @@ fn add_all_red(edit steps: List<Step>, at: Size, seconds: Int) {
   }
 
   steps[at].all_red += seconds
-  prove every stage in 0..=steps.size {
-    start_of(steps, stage) == start_of(old steps, stage) + if at < stage { seconds } else { 0 }
-  }
 }
 
 fn Wait.spare(self, steps: [Step]) -> Int { time_between(steps, @from, @to) - @seconds }
@@ -483,8 +451,6 @@ pub fn time_between(steps: [Step], from: Size, to: Size) -> Int {
     invariant 0 <= at < steps.size and total == gap(steps, from, at)
     invariant at == to or is_inside(at, from, to)
 
-    prove start_of(steps, at + 1) == start_of(steps, at) + steps[at].length()
-    prove (at + 1) % steps.size == next_of(at, steps.size)
     prove gap(steps, from, next_of(at, steps.size)) == total + steps[at].length()
     total += steps[at].length()
     at = (at + 1) % steps.size

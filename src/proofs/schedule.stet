@@ -22,7 +22,6 @@ proof fn amber_is_whole(signal: Signal, stages: [Stage], steps: [Step]) {
       }
     }
   } by {
-    stages_are_in_order(steps)
     at = stage_of(steps, last)
     next = next_of(at, steps.size)
     light_is_due(signal, stages, steps, at, last)
@@ -30,12 +29,6 @@ proof fn amber_is_whole(signal: Signal, stages: [Stage], steps: [Step]) {
     prove stages[at].green.has(signal.movement.id)
       and not stages[next].green.has(signal.movement.id)
     prove last + 1 == start_of(steps, at) + steps[at].seconds
-    prove every later in 1..=amber + 1 {
-      lights[(last + later).floor_mod(lights.size)]
-        == if later <= amber { Light.amber } else { Light.red }
-    } by {
-      light_is_due(signal, stages, steps, at, last + later)
-    }
   }
 }
 
@@ -65,9 +58,7 @@ proof fn clearance_is_kept(
     }
   } by {
     if is_green(leaving.lights, second) and is_green(entering.lights, second + later) {
-      stages_are_in_order(steps)
       entry = (second + later).floor_mod(cycle)
-      prove second + later == entry or second + later >= entry + cycle
       (at, to) = (stage_of(steps, second), stage_of(steps, entry))
       light_is_due(leaving, stages, steps, at, second)
       light_is_due(entering, stages, steps, to, entry)
@@ -80,10 +71,10 @@ proof fn clearance_is_kept(
         next_of(at, steps.size)
       }
 
-      prove stages[from].green.has(leaving.movement.id) and from != to and at != to
       prove clear_in(junction, stages[from].green, stages[to].green, gap(steps, from, to))
-      prove clearance <= gap(steps, from, to)
-      prove gap(steps, from, to) < later
+
+      // So the whole gap between two stages would have to lie between these two seconds.
+      prove clearance <= gap(steps, from, to) < later
     }
   }
 }
@@ -102,12 +93,9 @@ proof fn light_is_due(signal: Signal, stages: [Stage], steps: [Step], at: Int, s
         Light.red
       }
 
-  stages_are_in_order(steps)
   next = next_of(at, steps.size)
   if second == start_of(steps, at + 1) {
     prove second.floor_mod(signal.lights.size) == start_of(steps, next) < start_of(steps, next + 1)
-  } else {
-    prove second.floor_mod(signal.lights.size) == second
   }
 }
 
@@ -126,18 +114,11 @@ pub proof fn greens_add_up(
       == green_before(steps, is_in_stage, stage)
   decreases stage
 
-  stages_are_in_order(steps)
   if stage > 0 {
     at = stage - 1
     greens_add_up(signal, stages, steps, is_in_stage, at)
     start = start_of(steps, at)
     end = start + green_before(steps, is_in_stage, stage) - green_before(steps, is_in_stage, at)
-    prove start <= end <= start_of(steps, stage)
-    prove every second in start..start_of(steps, stage) {
-      (signal.lights[second] is :green) == (second < end)
-    } by {
-      light_is_due(signal, stages, steps, at, second)
-    }
 
     count_of_one_green(signal.lights, start, end, start_of(steps, stage))
   }
@@ -170,16 +151,15 @@ pub proof fn lights_last(
       every later in 0..seconds { is_green(lights, start + later) }
     }
   } by {
-    stages_are_in_order(steps)
     at = stage_of(steps, start)
     light_is_due(signal, stages, steps, at, start)
     if start > start_of(steps, at) { light_is_due(signal, stages, steps, at, start - 1) }
-    prove start == start_of(steps, at) and is_in_stage[at]
 
     previous = if at == 0 { steps.size - 1 } else { at - 1 }
     light_is_due(signal, stages, steps, previous, start_of(steps, previous + 1) - 1)
-    prove (start - 1).floor_mod(lights.size) == start_of(steps, previous + 1) - 1
-    prove starts_in(is_in_stage, at)
+
+    // A light only turns green as a stage starts, and when it wasn't in the one before.
+    prove start == start_of(steps, at) and starts_in(is_in_stage, at)
     prove every later in 0..seconds { is_green(lights, start + later) } by {
       green_goes_on(signal, stages, steps, is_in_stage, at, seconds, later)
     }
@@ -204,9 +184,7 @@ proof fn green_goes_on(
 
   stages_are_in_order(steps)
   length = start_of(steps, at + 1) - start_of(steps, at)
-  if later < length {
-    light_is_due(signal, stages, steps, at, start_of(steps, at) + later)
-  } else {
+  if later >= length {
     green_goes_on(
       signal,
       stages,
@@ -216,7 +194,5 @@ proof fn green_goes_on(
       seconds - length,
       later - length,
     )
-    prove (later - length + signal.lights.size).floor_mod(signal.lights.size)
-      == (later - length).floor_mod(signal.lights.size)
   }
 }

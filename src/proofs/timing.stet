@@ -59,9 +59,7 @@ proof fn all_red_only_widens(bare: [Step], steps: [Step], from: Int, to: Int) {
   require 0 <= from < steps.size, 0 <= to < steps.size
   claim gap(steps, from, to) >= gap(bare, from, to)
 
-  if from < to { delay_only_grows(bare, steps, from, to) }
   delay_only_grows(bare, steps, from, steps.size)
-  delay_only_grows(bare, steps, 0, to)
 }
 
 proof fn delay_only_grows(bare: [Step], steps: [Step], from: Int, to: Int) {
@@ -114,21 +112,7 @@ proof fn no_ending_is_all_or_none(is_in_stage: [Bool]) {
     prove every at in first..count { is_in_stage[at] } by {
       if at > first { prove not ends_in(is_in_stage, at - 1) }
     }
-
-    prove not ends_in(is_in_stage, count - 1) and is_in_stage[0]
   }
-}
-
-proof fn green_of_all_or_none(steps: [Step], is_in_stage: [Bool], stage: Int) {
-  require is_in_stage.size == steps.size, 0 <= stage <= steps.size
-  claim if not is_in_stage.has(false) {
-    green_before(steps, is_in_stage, stage) == start_of(steps, stage)
-  }
-
-  claim if not is_in_stage.has(true) { green_before(steps, is_in_stage, stage) == 0 }
-  decreases stage
-
-  if stage > 0 { green_of_all_or_none(steps, is_in_stage, stage - 1) }
 }
 
 spec fn wrapped(stage: Int, count: Int) -> Int {
