@@ -53,33 +53,52 @@ of one cycle, and after the last row comes the first. `1>2` is the change from s
 
 ## How sure it is
 
-**Proved**
+**Proved,** for any junction. The proofs are about calls that return, so they don't rule out a crash
+or a search that never ends.
 - No edit can put two movements that cross in one stage. A file that does so is refused.
-- A movement's travel time is the fewest whole seconds that cover its distance, and its clearance
-  leaves that much time after its amber.
-- The stages, amber and all-red add up exactly to the cycle, each stage keeps the seconds it was
-  given, and each movement has one light for each second of the cycle.
-- A queue is said to grow exactly when more arrives in a cycle than its greens can let through.
-  Finding those greens is only tested.
-- A proposal changes nothing but the stages' seconds.
+- A movement's travel time is the fewest whole seconds that cover its distance. Its amber follows the
+  rule in NOTES.md, and its clearance leaves the travel time after that.
+- The stages, amber and all-red add up exactly to the cycle, and each stage keeps the seconds it was
+  given.
+- In each second, a movement has green exactly if that's in one of its stages or in the change between
+  two of them. Each green that ends is followed by the movement's whole amber, and then by red.
+- Nothing has green together with a movement that it crosses, or until that movement's clearance is
+  over, also across the end of the cycle.
+- What's saved for the simulator is the selected plan. It reads back as CSV with a numbered row for
+  each second, and with those lights under the movements' names.
+- A queue is found to grow exactly when more arrives in a cycle than the green in those lights can let
+  through. A crossing with a green that's shorter than its walking time is always found too.
+- A proposal changes nothing but the stages' seconds, and fills exactly the cycle that was asked for.
+  Each of a crossing's greens lasts for at least its walking time, and no stage is shortened to less
+  than 5 s.
+- A plan whose crossings have their walking time is never refused a proposal for its own cycle.
+- Taking a proposal gives the selected plan exactly its stages, and keeping it adds a plan with them.
+  The movements, the conflicts and the other plans stay as they were.
+- The junction's file is replaced only if, on a look just before, it's missing or holds what this
+  program last read or tried to write.
 
-**Checked on every call,** by checks that are proved to mean just this. That the timing and the search
-pass them is only tested, and if one failed, nothing would be saved or proposed.
-- In a plan for the simulator, nothing has green together with a movement that it crosses, or until
-  that movement's clearance is over, also across the end of the cycle.
-- A proposal fills exactly the cycle that was asked for, and each of a crossing's greens lasts for at
-  least its walking time.
+The lights are still checked for their clearance, and a proposal's for their walking times, before
+they're used. Both checks are proved never to fail.
 
-**Only tested**
-- The CSV has the right lights, with a whole amber after each vehicle green. Generated junctions are
-  played from it with someone entering at every second, and nobody meets.
-- No second of all-red could be left out.
-- The queue lengths and waits, and that a proposal for the same cycle makes the queues grow no more in
-  all, unless it has to lengthen a crossing.
-- The screens, undo, and saving through signals, power cuts, a full disk and a second copy.
+**Checked at run time**
+- A proposal is only put in a plan that still has the same movements in each stage.
+
+**Only tested.** The generated junctions have up to twelve stages, and any numbers that can be entered.
+- The CSV's `stage` column, and that no second of all-red could be left out. Junctions are also played
+  from their CSV with someone entering at every second, and nobody meets.
+- The flow of a lane, the loads, how fast a queue grows, and the lengths and waits. Lengths and waits
+  are compared with the lights played second by second, however many greens a movement has.
+- That a proposal for the same cycle makes the queues grow no more in all, unless it has to lengthen a
+  crossing.
+- That the shortest cycle which a refusal names can be had, and so can one a little longer. The search
+  may still miss a cycle that has a division.
+- The screens and keys: that they show these results and warnings, and that the plan can't change
+  while a proposal is on offer.
+- Undo, and saving through signals, power cuts, a full disk and a second copy.
 
 ## The code
 
 In src/, movement and junction hold what the designer enters. timing inserts the clearance, schedule
 checks and writes the seconds, queue estimates, and proposal searches. None of those knows about the
-screen, which is in app, view, prompt, sheet, styles and screens/. Only storage uses files.
+screen, which is in app, view, prompt, sheet, styles and screens/. Only storage uses files. The
+lemmas are in src/proofs/.
