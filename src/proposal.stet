@@ -57,7 +57,13 @@ pub fn propose(junction: Junction, stages: Stages, cycle: Size) -> Stages {
 
   // The search works on whole stages. This checks the lights that they would really show.
   schedule = Schedule(junction, proposed)
-  prove schedule.timing == search.clearances.timing(seconds)
+
+  // The order of the stages is the same, so these are the times that the search saw.
+  prove schedule.timing == search.clearances.timing(seconds) by {
+    prove identical(lineups(proposed), lineups(stages))
+    prove seconds_of(proposed) == seconds
+  }
+
   if schedule.timing.cycle != cycle { fail NoFit { nearest: schedule.timing.cycle } }
   for at, signal in schedule.signals {
     if signal.movement.kind is not :pedestrian { continue }
