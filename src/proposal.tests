@@ -106,6 +106,22 @@ test "a cycle is found even where the moves that help the queues lead away from 
   expect proposed_seconds(junction, each(1235..1240)) succeeds
 }
 
+test "a cycle is found even where two stages have to give up time for a third" {
+  // Each crossing has two of the three stages, and they take 26 s, 18 s and 24 s to walk.
+  var junction = junction_of(
+    [:pedestrian, :pedestrian, :pedestrian, :vehicle],
+    [],
+    [(16, [1, 3, 4]), (27, [1, 2]), (25, [2, 3, 4])],
+  )
+  distances: List<Metres> = [28, 20, 26]
+  for at, metres in distances {
+    junction.replace_movement(at, Movement { ..junction.movements[at], metres })
+  }
+
+  expect proposed_seconds(junction, 36) succeeds
+  expect proposed_seconds(junction, each(0, 35)) fails NoFit { nearest: 36 }
+}
+
 test "a junction with no movements is left as it is" {
   expect proposed_seconds(Junction(), 20) == [20]
 }
