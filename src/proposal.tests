@@ -1,4 +1,4 @@
-import ./movement { Kind, KmPerHour, Metres, PerHour }
+import ./movement { Kind, KmPerHour, Metres, PerHour, Tenths }
 import ./samples { Sketch, crossroads, junction_of }
 import ./timing { Timing }
 
@@ -156,6 +156,54 @@ test "the nearest cycle that a refusal names can be had" (sketch: Sketch) {
       junction,
       min(refusal.nearest + each(1, 30), Timing(junction, longest).cycle),
     )
+    return
+  }
+
+  panic("no cycle takes no time")
+}
+
+type RingSize = Int where 3 <= it <= 8
+type RingPlace = Int where 0 <= it < 8
+type RingSeconds = Int where 5 <= it <= 60
+
+data RingStage { fitting: RingSeconds, given: RingSeconds, crosses_next: Bool }
+data RingCrossing { first: RingPlace, further: RingPlace }
+
+// Each stage has a road of its own, which may cross the next one, so no all-red depends on how long
+// a stage is. Each crossing has a run of stages, and needs all of their `fitting` seconds to walk.
+data Ring { size: RingSize, stages: [RingStage; 8], crossings: [RingCrossing; 8] }
+
+fn Ring.fitting_junction(self) -> Junction {
+  stages: List<(Int, List<Int>)> = List.filled_by(@size, at => (@stages[at].fitting, [at + 1]))
+  var made = junction_of(List.filled(@size, Kind.vehicle), [], stages)
+  for at in 0..@size {
+    if @stages[at].crosses_next { made.toggle_conflict(at + 1, (at + 1) % @size + 1) }
+  }
+
+  for crossing in @crossings {
+    id = made.movements.size + 1
+    made.add_movement("M{id}", :pedestrian)
+    for further in 0..=crossing.further % (@size - 1) {
+      made.toggle_green(0, (crossing.first + further) % @size, id)
+    }
+
+    // It's walked at a metre a second.
+    signal = Schedule(made, made.plans[0].stages).signals[id - 1]
+    metres = Tenths.units(10 * signal.lights.count(light => light is :green))
+    made.replace_movement(id - 1, Movement { ..signal.movement, metres, km_per_hour: 3.6 })
+  }
+
+  made
+}
+
+test "a cycle that's known to have a division is found, from any other division" (ring: Ring) {
+  var junction = ring.fitting_junction()
+  cycle = Timing(junction, junction.plans[0].stages).cycle
+  for at in 0..ring.size { junction.set_seconds(0, at, ring.stages[at].given) }
+
+  expect proposed_seconds(junction, cycle) succeeds
+  _ = proposed_seconds(junction, 0) catch refusal {
+    expect refusal.nearest <= cycle
     return
   }
 
