@@ -34,9 +34,9 @@
 - A proposal first gives crossings their walking time, then has the queues grow as little as it can in
   all, and then cuts the total wait. A vehicle and a pedestrian count the same. If the junction is
   overloaded, a queue that didn't grow may start to.
-- A proposal is the best that moving seconds between two stages at a time finds, which needn't be the
-  best of all. It shortens no stage to less than 5 s. If it finds nothing that fits, even from the
-  shortest and the longest stages, it names the nearest cycle that it found.
+- A proposal's queues are the best that moving seconds between two stages at a time finds, which
+  needn't be the best of all. It shortens no stage to less than 5 s. If it finds nothing that fits, it
+  says what limits it keeps, and names the nearest cycle that it found.
 - A plan in which a movement never has green can be saved, with a warning.
 - Distances are 0.1 to 1000 m, speeds 1 to 200 km/h, lanes 1 to 100, arrivals 0 to 100,000 an hour
   and stages 1 to 3600 s. There's no limit on the number of movements, stages or plans.

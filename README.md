@@ -90,8 +90,9 @@ they're used. Both checks are proved never to fail.
   are compared with the lights played second by second, however many greens a movement has.
 - That a proposal for the same cycle makes the queues grow no more in all, unless it has to lengthen a
   crossing.
-- That the shortest cycle which a refusal names can be had, and so can one a little longer. The search
-  may still miss a cycle that has a division.
+- That the shortest cycle which a refusal names can be had, and so can one a little longer.
+- That a cycle which has a division isn't refused, however the crossings overlap. Where an all-red
+  depends on how long a stage is, the search may still miss one.
 - The screens and keys: that they show these results and warnings, and that the plan can't change
   while a proposal is on offer.
 - Undo, and saving through signals, power cuts, a full disk and a second copy.
@@ -99,6 +100,6 @@ they're used. Both checks are proved never to fail.
 ## The code
 
 In src/, movement and junction hold what the designer enters. timing inserts the clearance, schedule
-checks and writes the seconds, queue estimates, and proposal searches. None of those knows about the
-screen, which is in app, view, prompt, sheet, styles and screens/. Only storage uses files. The
-lemmas are in src/proofs/.
+checks and writes the seconds, queue estimates, and proposal searches, with the help of spans. None of
+those knows about the screen, which is in app, view, prompt, sheet, styles and screens/. Only storage
+uses files. The lemmas are in src/proofs/.

@@ -22,3 +22,11 @@ pub fn after_keys(junction: Junction, keys: Str, size: (Int, Int) = (80, 24)) ->
 
 // Whether the screen has this text, however it's spaced or wrapped.
 pub fn Outcome.shows(self, text: Str) -> Bool { @screen.words().list().join(" ").contains(text) }
+
+// Just what's inside the open dialog, without its border or the screen behind it.
+pub fn Outcome.in_dialog(self) -> Outcome {
+  rows = @screen.replace("┃", "│")
+    .lines()
+    .filter_map(line => line.split_text("│").get(1).map(row => Text(row)))
+  Outcome { ..self, screen: rows.join("\n") }
+}

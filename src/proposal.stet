@@ -5,12 +5,13 @@ import ./junction { Junction, Stage, StageSeconds, Stages }
 import ./movement { Movement }
 import ./queue
 import ./schedule { Light, Schedule, greens_last, is_green, lights_last }
+import ./spans { Span, meet_spans, spans_of_greens }
 import ./timing { Clearances, Green, Step, Timing, all_last, lineups, membership, seconds_of }
 
 // A proposal doesn't shorten a stage below this.
-const least_stage = 5
+pub const least_stage = 5
 
-const longest_stage: StageSeconds = 3600
+pub const longest_stage: StageSeconds = 3600
 
 // Seconds are moved in large amounts first, and then in smaller ones.
 const amounts = [2048, 1024, 512, 256, 128, 64, 32, 16, 8, 4, 2, 1]
@@ -279,8 +280,43 @@ fn Search.best_from(self, take seconds: List<StageSeconds>) -> List<StageSeconds
       }
     }
 
+    if best.is_below(before) { continue }
+
+    // Where crossings overlap, several stages may have to change at once to shorten the cycle.
+    while not best.fits() and @squeezed(seconds) is some(candidate) {
+      cost = @cost(candidate)
+      if not cost.is_below(best) { break }
+      (seconds, best) = (candidate, cost)
+    }
+
     if not best.is_below(before) { return seconds }
   }
+}
+
+// Takes a second out of the cycle, and shifts the rest to where the walking times need it. That
+// counts on the all-red staying as it is, so the result's cost decides whether it worked.
+fn Search.squeezed(self, seconds: [StageSeconds]) -> List<StageSeconds>? {
+  proved require @allows(seconds)
+  claim if result is some(found) { @allows(found) }
+
+  steps = @clearances.timing(seconds).steps
+  var needs = List.filled_by(@least.size, at => Span { stages: [at], seconds: @least[at] })
+  for member in @members {
+    if member.movement.kind is not :pedestrian { continue }
+    needs += spans_of_greens(member.is_in_stage, steps, member.movement.travel_seconds())
+  }
+
+  var lengths: List<Int> = seconds.map(each => Int(each))
+  lengths[0] -= 1
+  meet_spans(edit lengths, needs)
+
+  var squeezed = List<StageSeconds>()
+  for at, least in @least {
+    if lengths[at] < least { return none }
+    squeezed.push(try StageSeconds.of(lengths[at]))
+  }
+
+  squeezed
 }
 
 // Returns none if the move would make a stage too short or too long.

@@ -4,7 +4,7 @@ import extra/term_ui as ui
 import extra/tui { Run }
 import ../app { App }
 import ../junction { Plan, PlanName, Stages }
-import ../proposal { NoFit, propose }
+import ../proposal { NoFit, least_stage, longest_stage, propose }
 import ../queue { Queue, queues }
 import ../styles { colored, heading, movement_label, plain, queue_color, verdict }
 import ../timing { Timing }
@@ -28,7 +28,7 @@ pub fn open(edit app: App, cycle: Size) {
 }
 
 pub fn explain_no_fit(refusal: NoFit) -> Text {
-  "No division fits that cycle with every clearance and walking time. The nearest cycle that was found is {refusal.nearest} s."
+  "No division was found for that cycle. A proposal keeps every clearance and walking time, shortens no stage to less than {least_stage} s, and makes none longer than {longest_stage} s. The nearest cycle that was found is {refusal.nearest} s."
 }
 
 pub fn show(edit app: App, proposed: Stages) {

@@ -27,14 +27,15 @@ test "the stages are fitted to a cycle that's typed" {
 }
 
 test "a cycle that has no room for a crossing gets no proposal" {
-  expect after_keys(crossroads(), "3\r1\r\x1b[F\r1\rp").shows("No division fits that cycle")
+  expect after_keys(crossroads(), "3\r1\r\x1b[F\r1\rp")
+    .shows("No division was found for that cycle")
 }
 
 test "a refusal names the limits on a stage, since a division by hand may fit" {
   by_hand = after_keys(crossroads(), "3\r9\r{right}\r4\r{right}\r15\r")
   expect by_hand.shows("Plan Even, 60 s") and not by_hand.shows("too short")
-  expect after_keys(crossroads(), "3c60\r").shows("less than 5 s")
-  expect after_keys(crossroads(), "3c20000\r").shows("3600 s")
+  expect after_keys(crossroads(), "3c60\r").in_dialog().shows("less than 5 s")
+  expect after_keys(crossroads(), "3c20000\r").in_dialog().shows("3600 s")
 }
 
 test "the plan that's open gets exactly the proposal, or else a new plan does" (sketch: Sketch) {
