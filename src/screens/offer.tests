@@ -9,6 +9,12 @@ test "a proposal is shown beside the plan, and changes nothing until it's taken"
   expect after_keys(crossroads(), "3p{escape}").app.junction == crossroads()
 }
 
+test "a movement with two warnings shows both in full" {
+  // The East crossing gets 3 s for 3000 an hour.
+  shown = after_keys(crossroads(), "1{down.repeat(6)}{right.repeat(3)}\r3000\r3\r3\rp").in_dialog()
+  expect shown.shows("2712/h") and shown.shows("too short")
+}
+
 test "taking it keeps the cycle, and can be undone" {
   taken = after_keys(crossroads(), "3p\r")
   expect taken.shows("Green 30 9 21 = 60 s") and taken.shows("= 92 s")

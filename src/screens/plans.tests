@@ -1,4 +1,4 @@
-import ../driver { after_keys, clear_line, right }
+import ../driver { after_keys, clear_line, down, right }
 import ../samples { crossroads }
 
 fn names_after(keys: Str) -> List<Text> {
@@ -13,10 +13,17 @@ test "it shows whose queue grows under each plan" {
   expect after_keys(crossroads(), "5{right}").shows("Under Short, 3 queues grow")
 }
 
+test "a movement with two warnings shows both in full" {
+  // The East crossing gets 3 s for 3000 an hour, and then South ahead loses its only green.
+  crowded = "1{down.repeat(6)}{right.repeat(3)}\r3000\r3\r3\r"
+  expect after_keys(crossroads(), "{crowded}5").shows("1042% grows 2712/h, too short")
+  expect after_keys(crossroads(), "3{down} 5").shows("no green, grows 1150/h")
+}
+
 test "the average wait counts everyone who arrives" {
   // 3310 arrive in an hour, and wait for 1,150,000 s in all.
   expect after_keys(crossroads(), "5").shows("Average wait 349 s")
-  expect after_keys(crossroads(), "3{driver.down} 5").shows("Average wait endless")
+  expect after_keys(crossroads(), "3{down} 5").shows("Average wait endless")
 }
 
 test "a proposal is kept as a new plan, beside the one that it came from" {
