@@ -1,9 +1,11 @@
 import json
-import ./junction { Junction }
+import ./junction { Junction, Stages }
+import ./queue { queues }
 import ./schedule { Schedule }
 import ./storage
-import ./driver { after_keys, down, escape, left, right, up }
-import ./samples { crossroads }
+import ./timing { Timing }
+import ./driver { Outcome, after_keys, down, escape, left, right, up }
+import ./samples { Sketch, crossroads }
 
 test "Tab goes round the screens, and each lists its keys on one line" {
   presses = each(0..=5)
@@ -14,6 +16,38 @@ test "Tab goes round the screens, and each lists its keys on one line" {
   lines = outcome.screen.lines()
   expect lines[21].contains("───") and lines[22].contains(keys_of(screen)[0].1)
   expect lines[23].contains("q quit")
+}
+
+// The word that tells each warning apart: "no" green, how fast a queue grows, and too "short".
+fn warnings_due(junction: Junction, stages: Stages) -> List<Text> {
+  var due = List<Text>()
+  for queue in queues(junction, stages, Timing(junction, stages)) {
+    if queue.service is none { due.push("no") }
+    if queue.grows() { due.push("{queue.growth_per_hour}/h") }
+    if queue.too_short_to_cross is not none { due.push("short") }
+  }
+
+  due.sorted()
+}
+
+fn warnings_shown(outcome: Outcome) -> List<Text> {
+  words = outcome.screen.words().map(word => Text(word.trim_suffix(",")))
+  words.filter(word => word == "no" or word.ends_with("/h") or word == "short").sorted()
+}
+
+test "wherever queues are shown, each warning is there in full" (sketch: Sketch) {
+  junction = sketch.junction()
+  stages = junction.plans[0].stages
+  tall = (80, 100)
+  due = warnings_due(junction, stages)
+  for keys in ["3", "5"] {
+    expect warnings_shown(after_keys(junction, keys, tall)) == due
+  }
+
+  offered = after_keys(junction, "3p", tall)
+  if offered.app.dialog is some(:offer(proposed)) {
+    expect warnings_shown(offered.in_dialog()) == (due + warnings_due(junction, proposed)).sorted()
+  }
 }
 
 const strokes: List<Text> = [
