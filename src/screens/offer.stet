@@ -1,5 +1,4 @@
 // Sets a proposal beside the plan, for the designer to take or leave.
-import unicode
 import extra/term_ui as ui
 import extra/tui { Run }
 import ../app { App }
@@ -10,7 +9,6 @@ import ../styles { colored, heading, movement_label, plain, queue_color, verdict
 import ../timing { Timing }
 
 const label_width = 18
-const column_width = 26
 
 pub fn open(edit app: App, cycle: Size) {
   claim app.junction == old app.junction and app.selection == old app.selection
@@ -93,11 +91,14 @@ pub fn add_as_plan(edit app: App, name: PlanName, stages: Stages) {
   })
 }
 
+// The two columns wrap, so that no warning is cut off.
 fn line(label: Run, now: Run, proposed: Run) {
-  ui.styled_text([cell(label, label_width), cell(now, column_width), proposed], wraps: false)
+  ui.row(gap: 1, () => {
+    ui.styled_text([label], wraps: false, width: :fixed(label_width))
+    ui.styled_text([now], width: :fill)
+    ui.styled_text([proposed], width: :fill)
+  })
 }
-
-fn cell(run: Run, width: Int) -> Run { Run { ..run, text: unicode.fit(run.text, width) + " " } }
 
 fn change(now: Int, proposed: Int) -> Run {
   if proposed == now { return plain("{proposed} s") }

@@ -9,7 +9,8 @@ import ../sheet { Line, Sheet }
 import ../styles { colored, heading, movement_label, plain, queue_color, verdict }
 import ../timing { Timing }
 
-const cell_width = 19
+// The columns are wider where that's needed to show a warning in full.
+const least_cell_width = 19
 
 data Column { cycle: Int, queues: List<Queue> }
 
@@ -25,6 +26,11 @@ pub fn show(edit app: App) {
   movements = app.junction.movements
   plans = app.junction.plans
   columns = plans.map(plan => column_for(app.junction, plan))
+  var cell_width: Size = least_cell_width
+  for column in columns {
+    for queue in column.queues { cell_width = max(cell_width, load(queue).text.size + 1) }
+  }
+
   table = Sheet {
     head: [Line { label: heading("Load under") }],
     body: movements.map(movement => Line { label: movement_label(movement) }),
