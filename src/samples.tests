@@ -21,6 +21,15 @@ pub fn junction_of(kinds: [Kind], conflicts: [(Int, Int)], stages: [(Int, List<I
   made
 }
 
+// Roads that cross nothing, dealt out over stages that are too long for the first and too short for
+// the rest, so that there's a better division to propose.
+pub fn roads_in_stages(roads: Size, stages: Size) -> Junction {
+  var dealt: List<(Int, List<Int>)> =
+    List.filled_by(stages, at => (if at == 0 { 90 } else { 5 }, []))
+  for at in 0..roads { dealt[at % stages].1.push(at + 1) }
+  junction_of(List.filled(roads, Kind.vehicle), [], dealt)
+}
+
 // Two junctions to generate, one of each sort.
 pub data Sketch { crowded: Crowded, wide: Wide }
 

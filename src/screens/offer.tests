@@ -1,5 +1,5 @@
 import ../driver { after_keys, down, escape, right }
-import ../samples { Sketch, crossroads }
+import ../samples { Sketch, crossroads, roads_in_stages }
 
 test "a proposal is shown beside the plan, and changes nothing until it's taken" {
   shown = after_keys(crossroads(), "3p")
@@ -13,6 +13,12 @@ test "a movement with two warnings shows both in full" {
   // The East crossing gets 3 s for 3000 an hour.
   shown = after_keys(crossroads(), "1{down.repeat(6)}{right.repeat(3)}\r3000\r3\r3\rp").in_dialog()
   expect shown.shows("2712/h") and shown.shows("too short")
+}
+
+test "a proposal that's taller than the screen still says how to take it or leave it" {
+  shown = after_keys(roads_in_stages(16, 4), "3p").in_dialog()
+  expect shown.shows("Cycle 117 s 117 s")
+  expect shown.shows("escape leave it enter use it a add it as a new plan")
 }
 
 test "taking it keeps the cycle, and can be undone" {
