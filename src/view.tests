@@ -5,7 +5,7 @@ import ./schedule { Schedule }
 import ./storage
 import ./timing { Timing }
 import ./driver { Outcome, after_keys, down, escape, left, right, up }
-import ./samples { Sketch, crossroads }
+import ./samples { Sketch, crossroads, roads_in_stages }
 
 test "Tab goes round the screens, and each lists its keys on one line" {
   presses = each(0..=5)
@@ -16,6 +16,26 @@ test "Tab goes round the screens, and each lists its keys on one line" {
   lines = outcome.screen.lines()
   expect lines[21].contains("───") and lines[22].contains(keys_of(screen)[0].1)
   expect lines[23].contains("q quit")
+}
+
+type RoadCount = Int where 2 <= it <= 40
+type StageCount = Int where 2 <= it <= 12
+
+test "with any number of rows, the keys stay in sight and the arrows reach the last" (
+  roads: RoadCount,
+  stages: StageCount,
+) {
+  junction = roads_in_stages(roads, stages)
+  to_the_end = down.repeat(roads + stages)
+  for at, screen in Screen.all {
+    outcome = after_keys(junction, "{at + 1}{to_the_end}")
+    expect outcome.shows(keys_of(screen)[0].1) and outcome.shows("q quit")
+    expect outcome.shows("M{roads} ")
+  }
+
+  expect after_keys(junction, "3p").in_dialog().shows("enter use it")
+  scrolled = after_keys(junction, "3p{to_the_end}").in_dialog()
+  expect scrolled.shows("enter use it") and scrolled.shows("M{roads} ")
 }
 
 // The word that tells each warning apart: "no" green, how fast a queue grows, and too "short".
