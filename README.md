@@ -34,6 +34,7 @@ To start a new junction, name a file that isn't there. Each change is saved in i
 | `1` Movements | `v` adds vehicles, `c` adds a crossing, Enter edits a number, `n` renames, `d` deletes |
 | `2` Conflicts | Space says that two movements cross, or that they don't |
 | `3` Stages | Space gives or takes green. Enter, `+` and `-` set the seconds. `a` adds a stage, `d` deletes it, `<` and `>` move it. `p` proposes a division of this cycle, and `c` of one that you type |
+| A proposal | Enter takes it, `a` keeps it as a new plan, Esc leaves it |
 | `4` Lights | Shows every second of the cycle. `<` and `>` move by ten |
 | `5` Plans | Compares the plans' queues. `a` adds a copy, `n` renames, `d` deletes, Enter opens |
 | All | Tab changes screen, `[` and `]` change plan, `s` saves it for the simulator, `u` undoes, `r` redoes, `q` quits |

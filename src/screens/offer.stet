@@ -2,7 +2,7 @@
 import extra/term_ui as ui
 import extra/tui { Run }
 import ../app { App }
-import ../junction { Plan, PlanName, Stages }
+import ../junction { Junction, Plan, PlanName, Stages }
 import ../proposal { NoFit, least_stage, longest_stage, propose }
 import ../queue { Queue, queues }
 import ../styles { colored, heading, movement_label, plain, queue_color, verdict }
@@ -30,27 +30,8 @@ pub fn explain_no_fit(refusal: NoFit) -> Text {
 }
 
 pub fn show(edit app: App, proposed: Stages) {
-  stages = copy app.plan().stages
-  (before, after) = (app.timing(), Timing(app.junction, proposed))
-  ui.dialog("offer", "Proposal for {app.plan().name}", width: :fixed(76), () => {
-    line(plain(""), heading("Now"), heading("Proposed"))
-    line(heading("Cycle"), plain("{before.cycle} s"), plain("{after.cycle} s"))
-    for at, stage in stages {
-      line(
-        heading("Stage {at + 1}"),
-        plain("{stage.seconds} s"),
-        change(stage.seconds, proposed[at].seconds),
-      )
-    }
-
-    ui.label("")
-    line(plain(""), heading("Load   Wait"), heading("Load   Wait"))
-    (old_queues, new_queues) =
-      (queues(app.junction, stages, before), queues(app.junction, proposed, after))
-    for at, movement in app.junction.movements {
-      line(movement_label(movement), outcome(old_queues[at]), outcome(new_queues[at]))
-    }
-
+  ui.dialog("offer", "Proposal for {app.plan().name}", width: :fixed(78), () => {
+    ui.scroll("comparison", height: :fit, () => compare(app.junction, app.plan().stages, proposed))
     if ui.is_pressed(:escape, help: "leave it") { app.dialog = none }
     if ui.is_pressed(:enter, help: "use it") {
       app.dialog = none
@@ -61,6 +42,26 @@ pub fn show(edit app: App, proposed: Stages) {
     ui.label("")
     ui.key_help()
   })
+}
+
+fn compare(junction: Junction, stages: Stages, proposed: Stages) {
+  (before, after) = (Timing(junction, stages), Timing(junction, proposed))
+  line(plain(""), heading("Now"), heading("Proposed"))
+  line(heading("Cycle"), plain("{before.cycle} s"), plain("{after.cycle} s"))
+  for at, stage in stages {
+    line(
+      heading("Stage {at + 1}"),
+      plain("{stage.seconds} s"),
+      change(stage.seconds, proposed[at].seconds),
+    )
+  }
+
+  ui.label("")
+  line(plain(""), heading("Load   Wait"), heading("Load   Wait"))
+  (old_queues, new_queues) = (queues(junction, stages, before), queues(junction, proposed, after))
+  for at, movement in junction.movements {
+    line(movement_label(movement), outcome(old_queues[at]), outcome(new_queues[at]))
+  }
 }
 
 // Puts the proposal in the selected plan.
