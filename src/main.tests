@@ -182,3 +182,12 @@ test "a plan that can't be saved is reported" with scenarios {
     expect read_file("plans/j-Even.csv") is none
   })
 }
+
+test "a movement that's named like the column of seconds has to be renamed first" with scenarios {
+  scenarios.run(main, autostart: false, () => {
+    program = open()
+    press(program, "vsecond\rs", "The plan wasn't saved: rename the movement second")
+    expect read_file("plans/j-Main.csv") is none
+    press(program, "n street\rs", "Saved 20 s")
+  })
+}
