@@ -245,6 +245,13 @@ spec fn Schedule.is_row_of(self, second: Int, row: [Text]) -> Bool {
     }
 }
 
+// A reader can find each column by its name.
+pub spec fn has_distinct_columns(rows: [List<Text>]) -> Bool {
+  rows.size > 0 and every at, name in rows[0] {
+    every earlier in 0..at { rows[0][earlier] != name }
+  }
+}
+
 pub fn Schedule.to_csv(self) -> Text {
   claim @is_written_in(csv.rows(result, ','))
 

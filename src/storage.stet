@@ -1,9 +1,10 @@
 // The files that the program reads and writes.
+import csv
 import file_changes { Snapshot }
 import io
 import json
 import ./junction { Junction, Plan }
-import ./schedule { Schedule }
+import ./schedule { Schedule, has_distinct_columns }
 
 pub type JunctionFile {
   path: Path,
@@ -75,6 +76,10 @@ pub fn PlanFolder.save(self, junction: Junction, plan: Plan) -> Path {
   proved require junction.plans.has(plan)
   claim never uses files except [io.make_folders, io.save]
   claim before io.save(_, bytes, _) { bytes == Schedule(junction, plan.stages).to_csv() }
+  claim before io.save(_, _, _) {
+    has_distinct_columns(csv.rows(Schedule(junction, plan.stages).to_csv(), ','))
+  }
+
   claim if succeeds {
     any io.save(saved, _, _) returned _ { saved == result }
   }
