@@ -42,6 +42,7 @@
   and stages 1 to 3600 s. There's no limit on the number of movements, stages or plans.
 - Two movements, or two plans, can't have names that differ only in case. A plan's name has no `/`.
 - The simulator's file is written only by `s`, which replaces it. Later edits don't change or remove it.
+- `s` is refused while a movement is named exactly `second` or `stage`, like the file's own columns.
 - If the junction can't be saved, the screen says so and it's tried again. If another program changed
   the file, saving resumes once that's moved away. If it still fails at the end, the junction is
   printed and the exit code is 1.

@@ -66,7 +66,7 @@ or a search that never ends.
 - Nothing has green together with a movement that it crosses, or until that movement's clearance is
   over, also across the end of the cycle.
 - What's saved for the simulator is the selected plan. It reads back as CSV with a numbered row for
-  each second, and with those lights under the movements' names.
+  each second, and with those lights under the movements' names. No two columns have the same name.
 - A queue is found to grow exactly when more arrives in a cycle than the green in those lights can let
   through. A crossing with a green that's shorter than its walking time is always found too.
 - A proposal changes nothing but the stages' seconds, and fills exactly the cycle that was asked for.

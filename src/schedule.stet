@@ -247,17 +247,41 @@ spec fn Schedule.is_row_of(self, second: Int, row: [Text]) -> Bool {
 
 // A reader can find each column by its name.
 pub spec fn has_distinct_columns(rows: [List<Text>]) -> Bool {
-  rows.size > 0 and every at, name in rows[0] {
-    every earlier in 0..at { rows[0][earlier] != name }
+  rows.size > 0 and are_distinct(rows[0])
+}
+
+spec fn are_distinct(names: [Text]) -> Bool {
+  every at, name in names {
+    every earlier in 0..at { names[earlier] != name }
   }
+}
+
+fn Schedule.heading(self) -> List<Text> {
+  claim @is_heading(result)
+
+  var row: List<Text> = ["second", "stage"]
+  for signal in @signals { row.push(signal.movement.name) }
+  row
+}
+
+// A name that two of the file's columns would have.
+pub fn Schedule.repeated_column(self) -> Text? {
+  claim (result is none) == are_distinct(@heading())
+
+  names = @heading()
+  for at, name in names {
+    if names[..at].has(name) { return name }
+  }
+
+  none
 }
 
 pub fn Schedule.to_csv(self) -> Text {
   claim @is_written_in(csv.rows(result, ','))
+  claim if @repeated_column() is none { has_distinct_columns(csv.rows(result, ',')) }
 
   var out = csv.Writer.for_programs(',', line_ending: :lf)
-  var row: List<Text> = ["second", "stage"]
-  for signal in @signals { row.push(signal.movement.name) }
+  row = @heading()
   spec var written: [List<Text>] = [row]
   spec blank = out
   out.write_row(row)
@@ -265,7 +289,7 @@ pub fn Schedule.to_csv(self) -> Text {
 
   for second in 0..@timing.cycle {
     invariant out.separator_byte() == ',' and not out.escapes_formulas()
-    invariant written.size == second + 1 and @is_heading(written[0])
+    invariant written.size == second + 1 and written[0] == row
     invariant every done in 0..second { @is_row_of(done, written[done + 1]) }
     invariant csv.has_valid_row_sizes(written)
     invariant csv.is_written_table(out.pending_text(), written, ',', false)

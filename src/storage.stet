@@ -71,20 +71,33 @@ pub fn JunctionFile.save(edit self, junction: Junction) {
 // Where the simulator's plans go. Each is named after its junction and its plan.
 pub data PlanFolder { path: Path, junction_name: Text }
 
+pub data RepeatedColumn { name: Text }
+
+RepeatedColumn is Shown {
+  fn text(self) -> LogLine {
+    "rename the movement {@name}, since the simulator's file has another column of that name"
+  }
+}
+
 // Returns the path that it saved.
 pub fn PlanFolder.save(self, junction: Junction, plan: Plan) -> Path {
   proved require junction.plans.has(plan)
   claim never uses files except [io.make_folders, io.save]
   claim before io.save(_, bytes, _) { bytes == Schedule(junction, plan.stages).to_csv() }
   claim before io.save(_, _, _) {
-    has_distinct_columns(csv.rows(Schedule(junction, plan.stages).to_csv(), ','))
+    if csv.rows(Schedule(junction, plan.stages).to_csv(), ',') returns rows {
+      has_distinct_columns(rows)
+    }
   }
 
   claim if succeeds {
     any io.save(saved, _, _) returned _ { saved == result }
   }
 
-  contents = Schedule(junction, plan.stages).to_csv()
+  schedule = Schedule(junction, plan.stages)
+  if schedule.repeated_column() is some(name) { fail RepeatedColumn { name } }
+
+  contents = schedule.to_csv()
   file_name = "{@junction_name}-{plan.name}.csv"
   path: Path = "{@path}/{file_name}"
   io.make_folders(@path)
