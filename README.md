@@ -57,6 +57,8 @@ of one cycle, and after the last row comes the first. `1>2` is the change from s
 **Proved,** for any junction. The proofs are about calls that return, so they don't rule out a crash
 or a search that never ends.
 - No edit can put two movements that cross in one stage. A file that does so is refused.
+- Marking or unmarking a conflict changes no other. Deleting a movement leaves the others' conflicts
+  and greens as they were.
 - A movement's travel time is the fewest whole seconds that cover its distance. Its amber follows the
   rule in NOTES.md, and its clearance leaves the travel time after that.
 - The stages, amber and all-red add up exactly to the cycle, and each stage keeps the seconds it was

@@ -123,17 +123,38 @@ pub fn Junction.replace_movement(edit self, at: Size, take changed: Movement) {
   @movements[at] = changed
 }
 
+// It has the other plan's stages, with their seconds and every green but this movement's.
+spec fn Plan.has_all_but(self, other: Plan, id: Id) -> Bool {
+  @stages.size == other.stages.size and every i, stage in other.stages {
+    @stages[i].seconds == stage.seconds
+      and every had in stage.green { had == id or @stages[i].green.has(had) }
+  }
+}
+
 fn Plan.without(self, id: Id) -> Plan {
   claim result.stages.size == @stages.size
   claim every i, stage in result.stages {
     every kept in stage.green { kept != id and @stages[i].green.has(kept) }
   }
 
+  claim result.has_all_but(self, id)
+
   stages = @stages.map(stage => Stage { ..stage, green: stage.green.filter(other => other != id) })
   Plan { name: @name, stages }
 }
 
 pub fn Junction.remove_movement(edit self, at: Size) {
+  // The other movements keep their conflicts and their greens.
+  spec removed = (old @movements)[at].id
+  claim every a: Id {
+    every b: Id {
+      if a != removed and b != removed { @crosses(a, b) == (old self).crosses(a, b) }
+    }
+  }
+
+  claim @plans.size == old @plans.size
+  claim every i, plan in @plans { plan.has_all_but((old @plans)[i], removed) }
+
   id = @movements[at].id
   @plans = @plans.map(plan => plan.without(id))
   @conflicts.retain(pair => pair.0 != id and pair.1 != id)
@@ -144,6 +165,13 @@ pub fn Junction.remove_movement(edit self, at: Size) {
 pub fn Junction.toggle_conflict(edit self, a: Id, b: Id) {
   require has_id(@movements, a) and has_id(@movements, b)
   claim if succeeds { @crosses(a, b) != (old self).crosses(a, b) } else { self == old self }
+
+  // Every other pair crosses just as it did.
+  claim every c: Id {
+    every d: Id {
+      if (c, d) != (a, b) and (c, d) != (b, a) { @crosses(c, d) == (old self).crosses(c, d) }
+    }
+  }
 
   if a == b { fail Refusal.crosses_itself }
   if @crosses(a, b) {

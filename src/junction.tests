@@ -37,6 +37,13 @@ test "a conflict is taken away from either side, and nothing crosses itself" {
   expect junction.toggle_conflict(2, 2) fails Refusal.crosses_itself
 }
 
+test "the other conflicts stay when one is taken away, or a movement is" {
+  var junction = three_roads()
+  junction.toggle_conflict(2, 3)
+  if each(true, false) { junction.toggle_conflict(1, 2) } else { junction.remove_movement(0) }
+  expect junction.conflicts == [(2, 3)]
+}
+
 test "a new movement inherits nothing from one that was removed" {
   var junction = three_roads()
   junction.remove_movement(0)
