@@ -1,6 +1,16 @@
 # Notes
 
 ## Open questions
+- **How should two junctions' plans be kept apart?** Today one replaces the other's file without a
+  warning, if both make the same JUNCTION-PLAN.csv in one folder. That's so for north/main.json and
+  south/main.json, and for a-b.json's plan "c" and a.json's plan "b-c". A folder for each junction
+  would mend the second, and asking before a file is replaced would mend both. One changes where the
+  simulator looks, and the other adds a key to most saves.
+- **Should the designer be told that the simulator's file is out of date?** Today she isn't. If she
+  adds a conflict or lengthens a distance after `s`, the simulator has the old clearance until she
+  saves each plan again. A renamed or deleted plan's file stays too.
+- **May the program leave a recovery file?** Today it writes no file beside the junction's. If that
+  can't be saved and the terminal is then closed, the printed junction is lost with it.
 - **Is the cycle length an input or a result?** Here it's a result: the stages and the clearance
   between them. A proposal keeps that length, or fits the stages to one that the designer asks for.
 - **What is a crossing's walking time for?** Here it counts twice. A proposal gives each of the
@@ -18,8 +28,8 @@
    plan has that many seconds.
 4. A proposal never gives a crossing less green than it takes to walk across.
 5. I'm told that a queue grows exactly when more arrives in a cycle than its green can let through.
-6. My work isn't lost, and a file that the program can't read, or that someone else has changed, is
-   never overwritten.
+6. My work isn't lost, and a junction's file that the program can't read, or that someone else has
+   changed, is never overwritten.
 
 ## Other rules
 - Amber is 1 s and another for each 25.2 km/h or part of that, and at least 3 s. A crossing has none.

@@ -52,6 +52,9 @@ of one cycle, and after the last row comes the first. `1>2` is the change from s
     …
     38,1>2,green,amber,red,red,red,red,red
 
+It replaces any file of that name, so give junctions that have the same name different `--out`
+folders. Press `s` again after an edit, since the file doesn't follow it.
+
 ## How sure it is
 
 **Proved,** for any junction. The proofs are about calls that return, so they don't rule out a crash
