@@ -97,8 +97,8 @@ they're used. Both checks are proved never to fail.
 - That a proposal for the same cycle makes the queues grow no more in all, unless it has to lengthen a
   crossing.
 - That the shortest cycle which a refusal names can be had, and so can one a little longer.
-- That a cycle which has a division isn't refused, however the crossings overlap. Where an all-red
-  depends on how long a stage is, the search may still miss one.
+- That a cycle which has a division isn't refused, with up to eight stages and crossings that overlap.
+  Where an all-red depends on how long a stage is, the search may still miss one.
 - The screens and keys: that they show these results and warnings, and that the plan can't change
   while a proposal is on offer.
 - Undo, and saving through signals, power cuts, a full disk and a second copy.

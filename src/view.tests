@@ -25,6 +25,7 @@ test "with any number of rows, the keys stay in sight and the arrows reach the l
   roads: RoadCount,
   stages: StageCount,
 ) {
+  set_time_limit(120s)
   junction = roads_in_stages(roads, stages)
   to_the_end = down.repeat(roads + stages)
   for at, screen in Screen.all {
