@@ -9,16 +9,6 @@
 - **Should the designer be told that the simulator's file is out of date?** Today she isn't. If she
   adds a conflict or lengthens a distance after `s`, the simulator has the old clearance until she
   saves each plan again. A renamed or deleted plan's file stays too.
-- **May the program leave a recovery file?** Today it writes no file beside the junction's. If that
-  can't be saved and the terminal is then closed, the printed junction is lost with it.
-- **Is the cycle length an input or a result?** Here it's a result: the stages and the clearance
-  between them. A proposal keeps that length, or fits the stages to one that the designer asks for.
-- **What is a crossing's walking time for?** Here it counts twice. A proposal gives each of the
-  crossing's greens at least that long, and conflicting traffic waits that long again after the
-  green, for whoever stepped out last.
-- **May the designer herself make a crossing's green too short?** The spec only binds proposals, so
-  she may. She's warned, and the clearance after it is still given in full.
-- **What does the simulator read?** The spec doesn't say, so it gets CSV with a row for each second.
 
 ## Rules that must always hold
 1. Two movements that cross never have green together in a plan that I save.
@@ -32,6 +22,13 @@
    changed, is never overwritten.
 
 ## Other rules
+- The cycle's length is a result: the stages and the clearance between them. A proposal keeps that
+  length, or fits the stages to one that the designer asks for.
+- A crossing's walking time counts twice. A proposal gives each of its greens at least that long, and
+  conflicting traffic waits that long again after the green, for whoever stepped out last.
+- The designer herself may make a crossing's green too short, and save it. She's warned, and the
+  clearance after it is still given in full.
+- The simulator reads CSV, with a row for each second.
 - Amber is 1 s and another for each 25.2 km/h or part of that, and at least 3 s. A crossing has none.
 - A vehicle's clearance is its amber and then its distance at its speed. Its length isn't added.
 - A change lasts at least for the longest amber that starts in it. Movements that are in both stages
@@ -55,5 +52,5 @@
 - `s` is refused while a movement is named exactly `second` or `stage`, like the file's own columns.
 - If the junction can't be saved, the screen says so and it's tried again. If another program changed
   the file, saving resumes once that's moved away. If it still fails at the end, the junction is
-  printed and the exit code is 1.
+  printed and the exit code is 1. No recovery file is left.
 - Undo goes back to the start of the session, and returns to the screen where the change was made.

@@ -28,6 +28,8 @@ Press `3` for the table above. Press `c`, type `110` and press Enter for a propo
 cycle, and Enter again to take it. No queue grows now. `s` saves the plan, and `q` quits.
 
 To start a new junction, name a file that isn't there. Each change is saved in it as you work.
+If that fails, the screen says "Not saved", and the junction is printed when you quit. There's no
+recovery file, so if the terminal is closed while it says that, the unsaved work is lost.
 
 | Screen | Keys, beside the arrows |
 |-|-|
