@@ -5,6 +5,7 @@ import server/scenarios {
   HostProcess, becomes_true, power_loss, read_file, remove_file, run_command, set_disk_fault,
   start_command, wait, write_file,
 }
+import ./driver { escape }
 import ./junction { Junction }
 import ./samples { crossroads, crossroads_json }
 import ./schedule { Schedule }
@@ -189,5 +190,64 @@ test "a movement that's named like the column of seconds has to be renamed first
     press(program, "vsecond\rs", "The plan wasn't saved: rename the movement second")
     expect read_file("plans/j-Main.csv") is none
     press(program, "n street\rs", "Saved 20 s")
+  })
+}
+
+const question = "holds other lights, perhaps another junction's"
+
+// The seconds in a simulator's file.
+fn seconds_in(path: Str) -> Int? { (try read_file(path)).lines().size - 1 }
+
+fn crossroads_with(before: Str, after: Str) -> Text {
+  crossroads_json.utf8_lossy().replace(before, after)
+}
+
+// Types the keys, and gives the program time to act on them.
+fn type_keys(program: HostProcess, keys: Str) {
+  program.type_text(keys)
+  wait(100ms)
+}
+
+fn quit(program: HostProcess) {
+  program.type_text("q")
+  expect program.wait_for_exit(1s) == 0
+}
+
+fn save_and_quit(arguments: Str) {
+  program = open(arguments)
+  press(program, "s", "Saved")
+  quit(program)
+}
+
+test "the plan of a junction with the same name is only replaced after Enter" with scenarios {
+  scenarios.run(main, autostart: false, () => {
+    write_file("north/main.json", crossroads_json)
+    write_file("south/main.json", crossroads_with(`20, "green": [1, 2`, `30, "green": [1, 2`))
+    save_and_quit("north/main.json")
+
+    south = open("south/main.json")
+    type_keys(south, "ss")
+    expect seconds_in("plans/main-Even.csv") == 92
+    expect screen(south).contains(question) and screen(south).contains("plans/main-Even.csv")
+
+    press(south, escape, "The plan wasn't saved")
+    expect seconds_in("plans/main-Even.csv") == 92
+    press(south, "s\r", "Saved 102 s")
+    expect seconds_in("plans/main-Even.csv") == 102
+  })
+}
+
+test "names that join up alike are asked about, and Ctrl-C isn't a yes" with scenarios {
+  scenarios.run(main, autostart: false, () => {
+    write_file("a-b.json", crossroads_with("Even", "c"))
+    write_file("a.json", crossroads_with("Short", "b-c"))
+    save_and_quit("a-b.json")
+
+    second = open("a.json")
+    press(second, "]s", question)
+    expect screen(second).contains("a-b-c.csv")
+    second.type_text("\x03")
+    expect second.wait_for_exit(1s) == 130
+    expect seconds_in("plans/a-b-c.csv") == 92
   })
 }
