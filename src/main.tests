@@ -5,7 +5,8 @@ import server/scenarios {
   HostProcess, becomes_true, power_loss, read_file, remove_file, run_command, set_disk_fault,
   start_command, wait, write_file,
 }
-import ./driver { escape }
+import ./app { App }
+import ./driver { after_keys, escape }
 import ./junction { Junction }
 import ./samples { crossroads, crossroads_json }
 import ./schedule { Schedule }
@@ -249,5 +250,141 @@ test "names that join up alike are asked about, and Ctrl-C isn't a yes" with sce
     second.type_text("\x03")
     expect second.wait_for_exit(1s) == 130
     expect seconds_in("plans/a-b-c.csv") == 92
+  })
+}
+
+// One run of the program, and what the designer knows of it.
+type Sitting {
+  program: HostProcess,
+  opened: Junction,
+  edits: Text = "",
+  // What she last saved in each file.
+  written: Map<Text, Text> = Map(),
+}
+
+fn Sitting.new(file: Str) -> Sitting {
+  opened = json.decode<Junction>(read_file(file) else panic("the junction has a file"))
+  Sitting { program: open(file), opened }
+}
+
+fn Sitting.app(self) -> App { after_keys(@opened, @edits).app }
+
+fn file_of(plan: Str) -> Text { "plans/main-{plan}.csv" }
+
+// What `s` would write for the plan of this name, or none if there's no such plan or it refuses.
+fn csv_of(junction: Junction, name: Str) -> Text? {
+  plan = try junction.plans.first_where(plan => plan.name == name)
+  if junction.movements.any(movement => movement.name == "stage") { return none }
+  Schedule(junction, plan.stages).to_csv()
+}
+
+// What another program does to a plan's file.
+type Meddling = delete | change_a_light | put_back_opened | put_back_written
+
+fn Sitting.meddle(self, meddling: Meddling) {
+  name = copy @app().plan().name
+  file = file_of(name)
+  contents = match meddling {
+    :delete => none
+    :change_a_light => read_file(file).map(text => text.replace("\n0,1,green", "\n0,1,amber"))
+    :put_back_opened => csv_of(@opened, name)
+    :put_back_written => copy @written.get(file)
+  }
+
+  if contents is some(text) {
+    write_file(file, text)
+  } else if read_file(file) is not none {
+    remove_file(file)
+  }
+}
+
+// Presses `s`, and answers if the ticket says that there's a question.
+fn Sitting.save(edit self, says_yes: Bool) {
+  app = @app()
+  file = file_of(app.plan().name)
+  held = read_file(file)
+  type_keys(@program, "s")
+  due = csv_of(app.junction, app.plan().name) else {
+    expect screen(@program).contains("wasn't saved: rename") and read_file(file) == held
+    return
+  }
+
+  harmless = [none, some(due), copy @written.get(file), csv_of(@opened, app.plan().name)]
+  if not harmless.has(held) {
+    type_keys(@program, "sy 3+u5]q")
+    expect read_file(file) == held
+    expect screen(@program).contains(question)
+    if not says_yes {
+      press(@program, escape, "The plan wasn't saved")
+      expect read_file(file) == held
+      return
+    }
+
+    type_keys(@program, "\r")
+  }
+
+  expect screen(@program).contains("Saved") and read_file(file) == due
+  @written[file] = due
+}
+
+// Each ends with no dialog open, even if it's refused.
+table Edit        | keys: Str {
+  lengthen        | "3+"
+  shorten         | "3-"
+  undo            | "u"
+  redo            | "r"
+  next_plan       | "5]"
+  rename_to_day   | "5n\x15Day\r\x1b"
+  rename_to_even  | "5n\x15Even\r\x1b"
+  add_short       | "5aShort\r\x1b"
+  delete_plan     | "5d"
+  move_stage      | "3>"
+  longer_distance | "1\r60\r"
+  same_seconds    | "1\r25\r"
+  repeat_a_column | "1n\x15stage\r"
+}
+
+type Act =
+  | change(Edit)
+  | save(says_yes: Bool)
+  | meddle_and_save(Meddling, says_yes: Bool)
+  | reopen(is_north: Bool)
+
+const plan_names: List<Text> = ["Even", "Short", "Day"]
+
+test "whatever is done, other lights are only replaced after a yes" (acts: [Act; 12])
+    with scenarios {
+  set_time_limit(120s)
+  scenarios.run(main, autostart: false, () => {
+    write_file("north/main.json", crossroads_json)
+    write_file("south/main.json", crossroads_with(`20, "green": [1, 2`, `30, "green": [1, 2`))
+    var sitting = Sitting("north/main.json")
+    for act in [Act.save(says_yes: false)] + acts[..] {
+      may_change = if act is :save(_) | :meddle_and_save(_, _) {
+        some(copy sitting.app().plan().name)
+      } else {
+        none
+      }
+
+      others = plan_names.filter(name => name != may_change)
+      before = others.map(name => read_file(file_of(name)))
+      match act {
+        :change(edit_made) => {
+          type_keys(sitting.program, edit_made.keys)
+          sitting.edits.add(edit_made.keys)
+        }
+        :save(says_yes) => sitting.save(says_yes)
+        :meddle_and_save(meddling, says_yes) => {
+          sitting.meddle(meddling)
+          sitting.save(says_yes)
+        }
+        :reopen(is_north) => {
+          quit(sitting.program)
+          sitting = Sitting(if is_north { "north/main.json" } else { "south/main.json" })
+        }
+      }
+
+      expect others.map(name => read_file(file_of(name))) == before
+    }
   })
 }
