@@ -1,11 +1,6 @@
 # Notes
 
 ## Open questions
-- **How should two junctions' plans be kept apart?** Today one replaces the other's file without a
-  warning, if both make the same JUNCTION-PLAN.csv in one folder. That's so for north/main.json and
-  south/main.json, and for a-b.json's plan "c" and a.json's plan "b-c". A folder for each junction
-  would mend the second, and asking before a file is replaced would mend both. One changes where the
-  simulator looks, and the other adds a key to most saves.
 - **Should the designer be told that the simulator's file is out of date?** Today she isn't. If she
   adds a conflict or lengthens a distance after `s`, the simulator has the old clearance until she
   saves each plan again. A renamed or deleted plan's file stays too.
@@ -20,6 +15,9 @@
 5. I'm told that a queue grows exactly when more arrives in a cycle than its green can let through.
 6. My work isn't lost, and a junction's file that the program can't read, or that someone else has
    changed, is never overwritten.
+7. A simulator's file is never replaced until I've said yes, unless it holds exactly what `s` is about
+   to write, what this run last wrote there, or what `s` would have written there when the junction
+   was opened.
 
 ## Other rules
 - The cycle's length is a result: the stages and the clearance between them. A proposal keeps that
@@ -48,7 +46,8 @@
 - Distances are 0.1 to 1000 m, speeds 1 to 200 km/h, lanes 1 to 100, arrivals 0 to 100,000 an hour
   and stages 1 to 3600 s. There's no limit on the number of movements, stages or plans.
 - Two movements, or two plans, can't have names that differ only in case. A plan's name has no `/`.
-- The simulator's file is written only by `s`, which replaces it. Later edits don't change or remove it.
+- The refusals of `s` come before its question. Enter replaces whatever the file holds by then. A save
+  that was reported as failed doesn't count as written.
 - `s` is refused while a movement is named exactly `second` or `stage`, like the file's own columns.
 - If the junction can't be saved, the screen says so and it's tried again. If another program changed
   the file, saving resumes once that's moved away. If it still fails at the end, the junction is

@@ -54,8 +54,13 @@ of one cycle, and after the last row comes the first. `1>2` is the change from s
     …
     38,1>2,green,amber,red,red,red,red,red
 
-It replaces any file of that name, so give junctions that have the same name different `--out`
-folders. Press `s` again after an edit, since the file doesn't follow it.
+Two junctions can have the same file, such as north/main.json and south/main.json. So `s` saves at
+once only if there's no such file, or it holds exactly what `s` is about to write, what this run last
+wrote there, or what `s` would have written there when the junction was opened. Otherwise, or if it
+can't be read, `s` asks. Enter replaces it, and Esc leaves it. The program doesn't know whose file it
+is, so it also asks about your own if you left that out of date in an earlier run.
+
+Press `s` again after an edit, since the file doesn't follow it.
 
 ## How sure it is
 

@@ -23,7 +23,8 @@ pub data Selection {
   second: Size = 0,
 }
 
-pub type Dialog = prompt(Prompt) | offer(Stages)
+// `replace_file` asks about the selected plan's file for the simulator.
+pub type Dialog = prompt(Prompt) | offer(Stages) | replace_file
 
 // A message that stays until the next key.
 pub type Notice = done(Text) | refused(Text)

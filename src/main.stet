@@ -8,7 +8,9 @@ import terminal
 import extra/term_ui as ui
 import ./app { App }
 import ./queue { queues }
-import ./storage { JunctionFile, PlanFolder }
+import ./junction { Junction }
+import ./screens/replace_file
+import ./storage { JunctionFile, OtherLights, PlanFolder }
 import ./view
 
 // Each of these has claims on what it reads or writes.
@@ -30,27 +32,47 @@ const save_interval = 250ms
 
 type State { app: App, file: JunctionFile, plans: PlanFolder }
 
-fn plan_folder(options: Options) -> PlanFolder {
+fn plan_folder(options: Options, opened: Junction) -> PlanFolder {
   (whole, last_part) = options.file.text().cut_last('/')
-  PlanFolder {
-    path: if options.out is some(folder) { folder.path() } else { "plans" },
-    junction_name: (last_part else whole).trim_suffix(".json"),
+  path: Path = if options.out is some(folder) { folder.path() } else { "plans" }
+  PlanFolder(path, (last_part else whole).trim_suffix(".json"), opened)
+}
+
+// Handles `s`, and the question that it may ask.
+fn handle_saving(edit state: State) {
+  claim before PlanFolder.save(_, _, _, is_confirmed) {
+    not is_confirmed or last replace_file.confirm returned true
+  }
+
+  if ui.is_pressed(:char('s')) { save_for_simulator(edit state, is_confirmed: false) }
+  if state.app.dialog is not :replace_file { return }
+
+  name = copy state.app.plan().name
+  (file_name, path) = (state.plans.file_name(name), state.plans.path_of(name))
+  if replace_file.confirm(edit state.app, file_name, path.display()) {
+    save_for_simulator(edit state, is_confirmed: true)
   }
 }
 
-fn save_for_simulator(edit state: State) {
+fn save_for_simulator(edit state: State, is_confirmed: Bool) {
   // What's saved is the plan that's on the screen.
-  claim before PlanFolder.save(_, junction, plan) {
+  claim before PlanFolder.save(_, junction, plan, _) {
     junction == old state.app.junction and plan == (old state.app).plan()
   }
 
   edit app = state.app
   if app.junction.movements.is_empty() { return app.refuse("There are no lights to save yet.") }
 
-  path = state.plans.save(app.junction, app.plan()) catch e {
-    return app.refuse("The plan wasn't saved: {e}")
+  state.plans.save(app.junction, app.plan(), is_confirmed) catch e {
+    match e {
+      OtherLights(_) => app.dialog = :replace_file
+      else => app.refuse("The plan wasn't saved: {e}")
+    }
+
+    return
   }
 
+  path = state.plans.path_of(app.plan().name)
   timing = app.timing()
   var message = "Saved {timing.cycle} s in {path.display()}."
   for at, queue in queues(app.junction, app.plan().stages, timing) {
@@ -78,8 +100,7 @@ fn run_on_screen(edit state: State) -> ui.Ending {
   (ending, received) = terminal.full_screen(time_to_stop, screen => with ScreenIo = screen.io() {
     ui.run(edit state, options, (edit draft, edit provider) => with ui.View = edit provider {
       view.show(edit draft.app)
-      if ui.is_pressed(:char('s')) { save_for_simulator(edit draft) }
-
+      handle_saving(edit draft)
       autosave(edit draft)
     })
   })
@@ -95,7 +116,7 @@ fn main() -> u8 {
     return io.report(1, "signals: can't read a junction from {options.file}: {e}")
   }
 
-  var state = State { app: App(file.saved), file, plans: plan_folder(options) }
+  var state = State { app: App(file.saved), file, plans: plan_folder(options, file.saved) }
   ending = run_on_screen(edit state) catch e {
     return io.report(1, "signals: can't use the terminal: {e}")
   }

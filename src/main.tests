@@ -1,9 +1,10 @@
 // These tests run the real main on a simulated machine.
 import json
+import sim
 import extra/tui
 import server/scenarios {
-  HostProcess, becomes_true, power_loss, read_file, remove_file, run_command, set_disk_fault,
-  start_command, wait, write_file,
+  HostProcess, becomes_true, main_host, power_loss, read_file, remove_file, run_command,
+  set_disk_fault, start_command, wait, write_file,
 }
 import ./app { App }
 import ./driver { after_keys, escape }
@@ -386,5 +387,52 @@ test "whatever is done, other lights are only replaced after a yes" (acts: [Act;
 
       expect others.map(name => read_file(file_of(name))) == before
     }
+  })
+}
+
+test "two copies that save different lights at once don't both say Saved" with scenarios {
+  scenarios.run(main, autostart: false, () => {
+    write_file("north/main.json", crossroads_json)
+    write_file("south/main.json", crossroads_with(`20, "green": [1, 2`, `30, "green": [1, 2`))
+    (north, south) = (open("north/main.json"), open("south/main.json"))
+    operation = each(1..=40)
+    (_, meanwhile) = sim.pause_at_file_operation(
+      operation,
+      1s,
+      () => {
+        north.type_text("s")
+        wait(3s)
+      },
+      _ => south.type_text("s"),
+    )
+
+    if operation == 40 { expect meanwhile is none }  // So no operation was left out.
+    if meanwhile is none { south.type_text("s") }
+    wait(3s)
+
+    (winner, loser) = if screen(north).contains("Saved") { (92, south) } else { (102, north) }
+    expect seconds_in("plans/main-Even.csv") == winner and screen(loser).contains(question)
+  })
+}
+
+test "a file that can't be read is asked about, but a refusal comes first" with scenarios {
+  scenarios.run(main, autostart: false, () => {
+    write_file("j.json", crossroads_json)
+    save_and_quit("j.json")
+    main_host().edit_disk(disk => disk.denied.push("plans/j-Even.csv"))
+
+    program = open()
+    press(program, "s", question)
+    press(program, "\r", "The plan wasn't saved")
+    press(program, "n\x15stage\rs", "rename the movement stage")
+    press(program, "ddddddds", "no lights to save")
+    expect not screen(program).contains(question)
+  })
+}
+
+test "a name that's too long for a file fails with no question" with scenarios {
+  scenarios.run(main, autostart: false, () => {
+    write_file("j.json", crossroads_with("Even", "E".repeat(300)))
+    press(open(), "s", "The plan wasn't saved")
   })
 }

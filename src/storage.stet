@@ -69,7 +69,22 @@ pub fn JunctionFile.save(edit self, junction: Junction) {
 }
 
 // Where the simulator's plans go. Each is named after its junction and its plan.
-pub data PlanFolder { path: Path, junction_name: Text }
+pub type PlanFolder {
+  path: Path,
+  junction_name: Text,
+  // The junction as it was opened.
+  opened: Frozen<Junction>,
+  // What this run last saved, by the plan's name. It's Frozen, since each key copies the state.
+  written: Map<Text, Frozen<List<u8>>> = Map(),
+}
+
+pub fn PlanFolder.new(path: Path, junction_name: Str, opened: Junction) -> PlanFolder {
+  PlanFolder { path, junction_name, opened: Frozen.of(opened) }
+}
+
+pub fn PlanFolder.file_name(self, plan_name: Str) -> Text { "{@junction_name}-{plan_name}.csv" }
+
+pub fn PlanFolder.path_of(self, plan_name: Str) -> Path { "{@path}/{@file_name(plan_name)}" }
 
 pub data RepeatedColumn { name: Text }
 
@@ -79,28 +94,103 @@ RepeatedColumn is Shown {
   }
 }
 
-// Returns the path that it saved.
-pub fn PlanFolder.save(self, junction: Junction, plan: Plan) -> Path {
+// The plan's file was left alone, since it takes the designer's yes to replace what it holds.
+pub data OtherLights {}
+
+pub fn PlanFolder.save(edit self, junction: Junction, plan: Plan, is_confirmed: Bool) {
   proved require junction.plans.has(plan)
-  claim never uses files except [io.make_folders, io.save]
-  claim before io.save(_, bytes, _) { bytes == Schedule(junction, plan.stages).to_csv() }
-  claim before io.save(_, _, _) {
+  claim never uses files except [PlanFolder.write]
+  claim before PlanFolder.write(folder, name, bytes, may_replace_any) {
+    identical(folder, old self)
+      and name == plan.name
+      and bytes == Schedule(junction, plan.stages).to_csv()
+      and may_replace_any == is_confirmed
+  }
+
+  claim before PlanFolder.write(_, _, _, _) {
     if csv.rows(Schedule(junction, plan.stages).to_csv(), ',') returns rows {
       has_distinct_columns(rows)
     }
   }
 
-  claim if succeeds {
-    any io.save(saved, _, _) returned _ { saved == result }
-  }
+  claim if succeeds { PlanFolder.write returned _ }
 
   schedule = Schedule(junction, plan.stages)
   if schedule.repeated_column() is some(name) { fail RepeatedColumn { name } }
 
-  contents = schedule.to_csv()
-  file_name = "{@junction_name}-{plan.name}.csv"
-  path: Path = "{@path}/{file_name}"
+  @write(plan.name, schedule.to_csv().into_bytes(), is_confirmed)
+}
+
+fn PlanFolder.write(edit self, plan_name: Str, take contents: List<u8>, is_confirmed: Bool) {
+  claim never uses files except [
+    file_changes.snapshot,
+    io.make_folders,
+    io.save,
+    Snapshot.replace_if_unchanged,
+  ]
+
+  claim before io.save(path, bytes, _) {
+    is_confirmed and path == (old self).path_of(plan_name) and bytes == old contents
+  }
+
+  // Without a yes, there are just three things that it replaces.
+  claim before Snapshot.replace_if_unchanged(seen, path, bytes, _) {
+    path == (old self).path_of(plan_name)
+      and bytes == old contents
+      and if seen.bytes is some(held) {
+        held == bytes
+          or ((old @written).get(plan_name) is some(last) and held == last.value)
+          or would_write(old @opened.value, plan_name, held)
+      }
+  }
+
+  claim if succeeds {
+    (io.save returned _ or Snapshot.replace_if_unchanged returned _)
+      and @written.get(plan_name) is some(last)
+      and last.value == old contents
+  }
+
+  claim @opened == old @opened
+  claim every name: Text {
+    if fails or name != plan_name { @written.get(name) == (old @written).get(name) }
+  }
+
+  path = @path_of(plan_name)
   io.make_folders(@path)
-  io.save(path, contents)
-  path
+  if is_confirmed {
+    io.save(path, contents)
+  } else {
+    seen = file_changes.snapshot(path) catch e {
+      if means_no_file(e) { fail e }
+      fail OtherLights {}
+    }
+
+    if seen.bytes is some(held) and held != contents and not @knows(plan_name, held) {
+      fail OtherLights {}
+    }
+
+    seen.replace_if_unchanged(path, contents) catch io.Error { reason: :changed, .. } {
+      fail OtherLights {}
+    }
+  }
+
+  @written[plan_name] = Frozen.of(contents)
+}
+
+// No file can have the path, as when a name is too long. After other failures there may be one.
+fn means_no_file(failure: io.Error) -> Bool { failure.reason is :invalid | :not_folder }
+
+// Whether this run last wrote this in the plan's file, or would have when the junction was opened.
+fn PlanFolder.knows(self, plan_name: Str, held: [u8]) -> Bool {
+  (@written.get(plan_name) is some(last) and held == last.value)
+    or would_write(@opened.value, plan_name, held)
+}
+
+// Whether `s` would write exactly this for the junction's plan of this name.
+fn would_write(junction: Junction, plan_name: Str, held: [u8]) -> Bool {
+  plan = junction.plans.first_where(each => each.name == plan_name) else return false
+  if junction.movements.is_empty() { return false }
+
+  schedule = Schedule(junction, plan.stages)
+  schedule.repeated_column() is none and held == schedule.to_csv().bytes
 }

@@ -63,6 +63,7 @@ pub fn show(edit app: App) {
   match copy app.dialog {
     some(:prompt(asked)) => prompt.show(edit app, asked)
     some(:offer(proposed)) => offer.show(edit app, proposed)
+    some(:replace_file) => {}  // main.stet shows it, since its answer writes a file.
     none => {}
   }
 }
