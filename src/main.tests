@@ -7,7 +7,7 @@ import server/scenarios {
   set_disk_fault, start_command, wait, write_file,
 }
 import ./app { App }
-import ./driver { after_keys, escape }
+import ./driver { after_keys, clear_line, down, escape, right, up }
 import ./junction { Junction }
 import ./samples { crossroads, crossroads_json }
 import ./schedule { Schedule }
@@ -210,9 +210,25 @@ fn type_keys(program: HostProcess, keys: Str) {
   wait(100ms)
 }
 
-fn quit(program: HostProcess) {
+const out_of_date = "Out of date for the simulator: "
+
+// The names that the screen gives as out of date, or nothing.
+fn named(program: HostProcess) -> Text {
+  shown = screen(program)
+  line = shown.lines().first_where(line => line.contains(out_of_date)) else return ""
+  line.trim().trim_prefix(out_of_date)
+}
+
+// What's printed once the program has left its own screen.
+fn last_words(program: HostProcess) -> Text {
+  program.terminal_output().split_text("\x1b[?1049l").last().map(text => Text(text.trim())) else ""
+}
+
+// Expects these names, or none, to be printed as out of date.
+fn quit(program: HostProcess, names: Str = "") {
   program.type_text("q")
   expect program.wait_for_exit(1s) == 0
+  expect last_words(program) == if names.is_empty() { "" } else { "{out_of_date}{names}" }
 }
 
 fn save_and_quit(arguments: Str) {
@@ -228,6 +244,7 @@ test "the plan of a junction with the same name is only replaced after Enter" wi
     save_and_quit("north/main.json")
 
     south = open("south/main.json")
+    expect named(south) == "Even"
     type_keys(south, "ss")
     expect seconds_in("plans/main-Even.csv") == 92
     expect screen(south).contains(question) and screen(south).contains("plans/main-Even.csv")
@@ -235,7 +252,7 @@ test "the plan of a junction with the same name is only replaced after Enter" wi
     press(south, escape, "The plan wasn't saved")
     expect seconds_in("plans/main-Even.csv") == 92
     press(south, "s\r", "Saved 102 s")
-    expect seconds_in("plans/main-Even.csv") == 102
+    expect seconds_in("plans/main-Even.csv") == 102 and named(south) == ""
   })
 }
 
@@ -251,6 +268,92 @@ test "names that join up alike are asked about, and Ctrl-C isn't a yes" with sce
     second.type_text("\x03")
     expect second.wait_for_exit(1s) == 130
     expect seconds_in("plans/a-b-c.csv") == 92
+  })
+}
+
+// Runs the scene with the crossroads open, and its plan Even just saved.
+fn with_even_saved(scene: fn(HostProcess)) {
+  scenarios.run(main, autostart: false, () => {
+    write_file("j.json", crossroads_json)
+    program = open()
+    press(program, "s", "Saved 92 s")
+    scene(program)
+  })
+}
+
+test "plans that an edit leaves out of date are named until they're saved" with scenarios {
+  with_even_saved(first => {
+    press(first, "]s[", "Plan Even")
+    type_keys(first, "{down.repeat(5)}\r20\r")
+    for key in ["1", "2", "3", "4", "5"] {
+      type_keys(first, key)
+      expect named(first) == "Even, Short"
+    }
+
+    type_keys(first, "u")
+    expect named(first) == ""
+    type_keys(first, "r")
+    expect named(first) == "Even, Short"
+    press(first, "s", "Saved 95 s")
+    expect named(first) == "Short" and seconds_in("plans/j-Even.csv") == 95
+    quit(first, "Short")
+
+    second = open()
+    expect named(second) == "Short"
+    press(second, "]s", question)
+    press(second, "\r", "Saved 74 s")
+    expect seconds_in("plans/j-Short.csv") == 74
+    quit(second)
+  })
+}
+
+test "a file that was up to date at the start is replaced with no question" with scenarios {
+  with_even_saved(first => {
+    quit(first)
+    second = open()
+    expect named(second) == ""
+    type_keys(second, "3+")
+    expect named(second) == "Even"
+    press(second, "s", "Saved 93 s")
+    press(second, "+s", "Saved 94 s")
+    expect seconds_in("plans/j-Even.csv") == 94
+  })
+}
+
+test "only an edit that changes what's in a file puts its plan out of date" with scenarios {
+  with_even_saved(program => {
+    press(program, "{down.repeat(5)}\r16.5\r", "16.5")
+    press(program, "{up.repeat(2)}{right.repeat(3)}\r500\r", "500")
+    press(program, "]3+", "Plan Short, 72 s")
+    expect named(program) == ""
+    press(program, "1n{clear_line}East through\r", "East through")
+    expect named(program) == "Even"
+  })
+}
+
+test "s notices what another program has done to the file" with scenarios {
+  with_even_saved(program => {
+    changed = (read_file("plans/j-Even.csv") else "").replace("\n7,1,green", "\n7,1,amber")
+    write_file("plans/j-Even.csv", changed)
+    press(program, "s", question)
+    press(program, escape, "The plan wasn't saved")
+    expect read_file("plans/j-Even.csv") == changed and named(program) == "Even"
+
+    remove_file("plans/j-Even.csv")
+    press(program, "s", "Saved 92 s")
+    expect named(program) == ""
+  })
+}
+
+test "a renamed plan's old file stays, and isn't reported" with scenarios {
+  with_even_saved(program => {
+    saved = read_file("plans/j-Even.csv")
+    type_keys(program, "3+")
+    expect named(program) == "Even"
+    press(program, "5n{clear_line}Day\r", "Plan Day")
+    expect named(program) == "" and read_file("plans/j-Even.csv") == saved
+    press(program, "u", "Plan Even")
+    expect named(program) == "Even"
   })
 }
 
@@ -380,7 +483,8 @@ test "whatever is done, other lights are only replaced after a yes" (acts: [Act;
           sitting.save(says_yes)
         }
         :reopen(is_north) => {
-          quit(sitting.program)
+          sitting.program.type_text("q")
+          expect sitting.program.wait_for_exit(1s) == 0
           sitting = Sitting(if is_north { "north/main.json" } else { "south/main.json" })
         }
       }
