@@ -382,6 +382,15 @@ fn csv_of(junction: Junction, name: Str) -> Text? {
   Schedule(junction, plan.stages).to_csv()
 }
 
+// The plans whose file exists and doesn't hold what `s` would write now.
+fn Sitting.names_due(self) -> Text {
+  junction = @app().junction
+  junction.plans
+    .map(plan => copy plan.name[..])
+    .filter(name => read_file(file_of(name)) is some(held) and csv_of(junction, name) != held)
+    .join(", ")
+}
+
 // What another program does to a plan's file.
 type Meddling = delete | change_a_light | put_back_opened | put_back_written
 
@@ -456,8 +465,9 @@ type Act =
 
 const plan_names: List<Text> = ["Even", "Short", "Day"]
 
-test "whatever is done, other lights are only replaced after a yes" (acts: [Act; 12])
-    with scenarios {
+test "whatever is done, other lights need a yes, and just the plans out of date are named" (
+  acts: [Act; 12],
+) with scenarios {
   set_time_limit(120s)
   scenarios.run(main, autostart: false, () => {
     write_file("north/main.json", crossroads_json)
@@ -483,13 +493,13 @@ test "whatever is done, other lights are only replaced after a yes" (acts: [Act;
           sitting.save(says_yes)
         }
         :reopen(is_north) => {
-          sitting.program.type_text("q")
-          expect sitting.program.wait_for_exit(1s) == 0
+          quit(sitting.program, sitting.names_due())
           sitting = Sitting(if is_north { "north/main.json" } else { "south/main.json" })
         }
       }
 
       expect others.map(name => read_file(file_of(name))) == before
+      expect named(sitting.program) == sitting.names_due()
     }
   })
 }
