@@ -256,19 +256,20 @@ spec fn are_distinct(names: [Text]) -> Bool {
   }
 }
 
-fn Schedule.heading(self) -> List<Text> {
-  claim @is_heading(result)
+pub fn column_names(movements: [Movement]) -> List<Text> {
+  claim result.size == movements.size + 2
+  claim every at, movement in movements { result[at + 2] == movement.name }
 
   var row: List<Text> = ["second", "stage"]
-  for signal in @signals { row.push(signal.movement.name) }
+  for movement in movements { row.push(movement.name) }
   row
 }
 
 // A name that two of the file's columns would have.
-pub fn Schedule.repeated_column(self) -> Text? {
-  claim (result is none) == are_distinct(@heading())
+pub fn repeated_column(movements: [Movement]) -> Text? {
+  claim (result is none) == are_distinct(column_names(movements))
 
-  names = @heading()
+  names = column_names(movements)
   for at, name in names {
     if names[..at].has(name) { return name }
   }
@@ -276,12 +277,16 @@ pub fn Schedule.repeated_column(self) -> Text? {
   none
 }
 
+fn Schedule.movements(self) -> List<Movement> { @signals.map(signal => signal.movement) }
+
+pub fn csv_writer() -> csv.Writer { csv.Writer.for_programs(',', line_ending: :lf) }
+
 pub fn Schedule.to_csv(self) -> Text {
   claim @is_written_in(csv.rows(result, ','))
-  claim if @repeated_column() is none { has_distinct_columns(csv.rows(result, ',')) }
+  claim if repeated_column(@movements()) is none { has_distinct_columns(csv.rows(result, ',')) }
 
-  var out = csv.Writer.for_programs(',', line_ending: :lf)
-  row = @heading()
+  var out = csv_writer()
+  row = column_names(@movements())
   spec var written: [List<Text>] = [row]
   spec blank = out
   out.write_row(row)

@@ -4,7 +4,7 @@ import file_changes { Snapshot }
 import io
 import json
 import ./junction { Junction, Plan }
-import ./schedule { Schedule, has_distinct_columns }
+import ./schedule { Schedule, has_distinct_columns, repeated_column }
 
 pub type JunctionFile {
   path: Path,
@@ -115,10 +115,9 @@ pub fn PlanFolder.save(edit self, junction: Junction, plan: Plan, is_confirmed: 
 
   claim if succeeds { PlanFolder.write returned _ }
 
-  schedule = Schedule(junction, plan.stages)
-  if schedule.repeated_column() is some(name) { fail RepeatedColumn { name } }
+  if repeated_column(junction.movements) is some(name) { fail RepeatedColumn { name } }
 
-  @write(plan.name, schedule.to_csv().into_bytes(), is_confirmed)
+  @write(plan.name, Schedule(junction, plan.stages).to_csv().into_bytes(), is_confirmed)
 }
 
 fn PlanFolder.write(edit self, plan_name: Str, take contents: List<u8>, is_confirmed: Bool) {
@@ -189,8 +188,10 @@ fn PlanFolder.knows(self, plan_name: Str, held: [u8]) -> Bool {
 // Whether `s` would write exactly this for the junction's plan of this name.
 fn would_write(junction: Junction, plan_name: Str, held: [u8]) -> Bool {
   plan = junction.plans.first_where(each => each.name == plan_name) else return false
-  if junction.movements.is_empty() { return false }
+  can_be_saved(junction) and held == Schedule(junction, plan.stages).to_csv().bytes
+}
 
-  schedule = Schedule(junction, plan.stages)
-  schedule.repeated_column() is none and held == schedule.to_csv().bytes
+// Otherwise `s` is refused, and there's nothing that it would write.
+pub fn can_be_saved(junction: Junction) -> Bool {
+  not junction.movements.is_empty() and repeated_column(junction.movements) is none
 }
