@@ -1,9 +1,7 @@
 # Notes
 
 ## Open questions
-- **Should the designer be told that the simulator's file is out of date?** Today she isn't. If she
-  adds a conflict or lengthens a distance after `s`, the simulator has the old clearance until she
-  saves each plan again. A renamed or deleted plan's file stays too.
+None.
 
 ## Rules that must always hold
 1. Two movements that cross never have green together in a plan that I save.
@@ -18,6 +16,8 @@
 7. A simulator's file is never replaced until I've said yes, unless it holds exactly what `s` is about
    to write, what this run last wrote there, or what `s` would have written there when the junction
    was opened.
+8. Apart from what other programs do meanwhile, I'm told that a plan is out of date exactly when it
+   has a file, and that isn't what `s` would write.
 
 ## Other rules
 - The cycle's length is a result: the stages and the clearance between them. A proposal keeps that
@@ -49,6 +49,10 @@
 - The refusals of `s` come before its question. Enter replaces whatever the file holds by then. A save
   that was reported as failed doesn't count as written.
 - `s` is refused while a movement is named exactly `second` or `stage`, like the file's own columns.
+- While `s` is refused, it would write nothing, so every plan that has a file is out of date. So is
+  every plan whose file can't be looked for, as in a folder that may not be entered.
+- The screen names as many plans that are out of date as fit on one row, and always the first. The
+  whole line is also printed after Ctrl-C or a signal.
 - If the junction can't be saved, the screen says so and it's tried again. If another program changed
   the file, saving resumes once that's moved away. If it still fails at the end, the junction is
   printed and the exit code is 1. No recovery file is left.

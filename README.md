@@ -60,7 +60,14 @@ wrote there, or what `s` would have written there when the junction was opened. 
 can't be read, `s` asks. Enter replaces it, and Esc leaves it. The program doesn't know whose file it
 is, so it also asks about your own if you left that out of date in an earlier run.
 
-Press `s` again after an edit, since the file doesn't follow it.
+Only `s` writes a plan's file, and only the selected plan's, so an edit can leave a file behind. A
+plan is out of date when its file exists and can't be read, or doesn't hold exactly what `s` would
+write now. Every screen then names it, and the same line goes to standard error when you quit.
+
+    Out of date for the simulator: Even, Short
+
+If another program changes a plan's file, that may not be noticed until you next press `s` on that
+plan or open the junction. A renamed or deleted plan's old file stays, and isn't reported.
 
 ## How sure it is
 
@@ -89,6 +96,9 @@ or a search that never ends.
   The movements, the conflicts and the other plans stay as they were.
 - The junction's file is replaced only if, on a look just before, it's missing or holds what this
   program last read or tried to write.
+- Unless the question was just answered with a yes, a simulator's file is replaced only if, on a look
+  just before, it's missing or holds one of the three things above. That only Enter is a yes, and
+  that `s` doesn't ask when it needn't, are only tested.
 
 The lights are still checked for their clearance, and a proposal's for their walking times, before
 they're used. Both checks are proved never to fail.
@@ -107,12 +117,15 @@ they're used. Both checks are proved never to fail.
 - That a cycle which has a division isn't refused, with up to eight stages and crossings that overlap.
   Where an all-red depends on how long a stage is, the search may still miss one.
 - The screens and keys: that they show these results and warnings, and that the plan can't change
-  while a proposal is on offer.
+  while a proposal is on offer or `s` is asking.
+- That just the plans which are out of date are named. Generated sessions of edits, saves and other
+  programs' changes are compared with the files, byte for byte, after each step.
 - Undo, and saving through signals, power cuts, a full disk and a second copy.
 
 ## The code
 
 In src/, movement and junction hold what the designer enters. timing inserts the clearance, schedule
-checks and writes the seconds, queue estimates, and proposal searches, with the help of spans. None of
-those knows about the screen, which is in app, view, prompt, sheet, styles and screens/. Only storage
-uses files. The lemmas are in src/proofs/.
+checks and writes the seconds, queue estimates, and proposal searches, with the help of spans.
+out_of_date compares the plans with their files, with the help of outline. None of those knows about
+the screen, which is in app, view, prompt, sheet, styles and screens/. Only storage uses files. The
+lemmas are in src/proofs/.

@@ -13,10 +13,18 @@ pub const clear_line = "\x15"
 
 pub data Outcome { app: App, screen: Text }
 
-pub fn after_keys(junction: Junction, keys: Str, size: (Int, Int) = (80, 24)) -> Outcome {
+pub fn after_keys(
+  junction: Junction,
+  keys: Str,
+  size: (Int, Int) = (80, 24),
+  out_of_date: [Text] = [],
+) -> Outcome {
   var app = App(junction), session = ui.Session.new(size)
   session.send_keys(keys, uses_alt: false)
-  frame = session.render((edit provider) => with ui.View = edit provider { view.show(edit app) })
+  frame = session.render((edit provider) => with ui.View = edit provider {
+    view.show(edit app, out_of_date)
+  })
+
   Outcome { app, screen: frame.text() }
 }
 

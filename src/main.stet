@@ -3,18 +3,26 @@
 // A timing table for the traffic lights of one road junction.
 import cli
 import io
+import printf
 import screen_io { ScreenIo }
 import terminal
 import extra/term_ui as ui
 import ./app { App }
-import ./queue { queues }
 import ./junction { Junction }
+import ./out_of_date { OutOfDate, lead }
+import ./queue { queues }
 import ./screens/replace_file
 import ./storage { JunctionFile, OtherLights, PlanFolder }
 import ./view
 
 // Each of these has claims on what it reads or writes.
-claim never uses files except [JunctionFile.open, JunctionFile.save, PlanFolder.save]
+claim never uses files except [
+  JunctionFile.open,
+  JunctionFile.save,
+  PlanFolder.may_share_file,
+  PlanFolder.read,
+  PlanFolder.save,
+]
 
 // Times the traffic lights of the junction in FILE, and saves each change there. If there's no such
 // file, it starts a new junction.
@@ -30,7 +38,7 @@ const time_to_stop = 5s
 
 const save_interval = 250ms
 
-type State { app: App, file: JunctionFile, plans: PlanFolder }
+type State { app: App, file: JunctionFile, plans: PlanFolder, out_of_date: OutOfDate }
 
 fn plan_folder(options: Options, opened: Junction) -> PlanFolder {
   (whole, last_part) = options.file.text().cut_last('/')
@@ -44,13 +52,18 @@ fn handle_saving(edit state: State) {
     not is_confirmed or last replace_file.confirm returned true
   }
 
-  if ui.is_pressed(:char('s')) { save_for_simulator(edit state, is_confirmed: false) }
+  name = copy state.app.plan().name
+  if ui.is_pressed(:char('s')) {
+    save_for_simulator(edit state, is_confirmed: false)
+    state.out_of_date.look_again(state.plans, name)
+  }
+
   if state.app.dialog is not :replace_file { return }
 
-  name = copy state.app.plan().name
   (file_name, path) = (state.plans.file_name(name), state.plans.path_of(name))
   if replace_file.confirm(edit state.app, file_name, path.display()) {
     save_for_simulator(edit state, is_confirmed: true)
+    state.out_of_date.look_again(state.plans, name)
   }
 }
 
@@ -99,7 +112,8 @@ fn run_on_screen(edit state: State) -> ui.Ending {
   options = ui.Options { uses_mouse: false, uses_alt: false }
   (ending, received) = terminal.full_screen(time_to_stop, screen => with ScreenIo = screen.io() {
     ui.run(edit state, options, (edit draft, edit provider) => with ui.View = edit provider {
-      view.show(edit draft.app)
+      view.show(edit draft.app, draft.out_of_date.names)
+      draft.out_of_date.follow(draft.plans, draft.app.junction)
       handle_saving(edit draft)
       autosave(edit draft)
     })
@@ -116,9 +130,14 @@ fn main() -> u8 {
     return io.report(1, "signals: can't read a junction from {options.file}: {e}")
   }
 
-  var state = State { app: App(file.saved), file, plans: plan_folder(options, file.saved) }
+  plans = plan_folder(options, file.saved)
+  var state = State { app: App(file.saved), out_of_date: OutOfDate(plans, file.saved), file, plans }
   ending = run_on_screen(edit state) catch e {
     return io.report(1, "signals: can't use the terminal: {e}")
+  }
+
+  if not state.out_of_date.names.is_empty() {
+    io.print_error("{lead} {printf.replace_control_chars(state.out_of_date.names.join(", "))}")
   }
 
   if state.file.is_behind(state.app.junction) {

@@ -9,7 +9,7 @@ import server/scenarios {
 import ./app { App }
 import ./driver { after_keys, clear_line, down, escape, right, up }
 import ./junction { Junction }
-import ./samples { crossroads, crossroads_json }
+import ./samples { crossroads, crossroads_json, junction_of }
 import ./schedule { Schedule }
 
 fn screen(program: HostProcess) -> Text {
@@ -210,13 +210,13 @@ fn type_keys(program: HostProcess, keys: Str) {
   wait(100ms)
 }
 
-const out_of_date = "Out of date for the simulator: "
+const warning = "Out of date for the simulator: "
 
 // The names that the screen gives as out of date, or nothing.
 fn named(program: HostProcess) -> Text {
   shown = screen(program)
-  line = shown.lines().first_where(line => line.contains(out_of_date)) else return ""
-  line.trim().trim_prefix(out_of_date)
+  line = shown.lines().first_where(line => line.contains(warning)) else return ""
+  line.trim().trim_prefix(warning)
 }
 
 // What's printed once the program has left its own screen.
@@ -228,7 +228,7 @@ fn last_words(program: HostProcess) -> Text {
 fn quit(program: HostProcess, names: Str = "") {
   program.type_text("q")
   expect program.wait_for_exit(1s) == 0
-  expect last_words(program) == if names.is_empty() { "" } else { "{out_of_date}{names}" }
+  expect last_words(program) == if names.is_empty() { "" } else { "{warning}{names}" }
 }
 
 fn save_and_quit(arguments: Str) {
@@ -328,6 +328,19 @@ test "only an edit that changes what's in a file puts its plan out of date" with
     expect named(program) == ""
     press(program, "1n{clear_line}East through\r", "East through")
     expect named(program) == "Even"
+  })
+}
+
+test "a new conflict puts a plan out of date if it needs more all-red" with scenarios {
+  scenarios.run(main, autostart: false, () => {
+    write_file(
+      "j.json",
+      storage.to_json(junction_of([:vehicle, :vehicle], [], [(9, [1]), (9, [2])])),
+    )
+    program = open()
+    press(program, "s", "Saved 24 s")
+    press(program, "2{right} ", "Plan Main, 28 s")
+    expect named(program) == "Main"
   })
 }
 
@@ -536,17 +549,61 @@ test "a file that can't be read is asked about, but a refusal comes first" with 
     main_host().edit_disk(disk => disk.denied.push("plans/j-Even.csv"))
 
     program = open()
+    expect named(program) == "Even"
     press(program, "s", question)
     press(program, "\r", "The plan wasn't saved")
+    expect named(program) == "Even"
     press(program, "n\x15stage\rs", "rename the movement stage")
     press(program, "ddddddds", "no lights to save")
     expect not screen(program).contains(question)
   })
 }
 
-test "a name that's too long for a file fails with no question" with scenarios {
+test "a plan that can't have a file isn't out of date, and fails with no question" with scenarios {
+  (name, arguments) = each(("E".repeat(300), "j.json"), (Text("Even"), "j.json --out j.json"))
   scenarios.run(main, autostart: false, () => {
-    write_file("j.json", crossroads_with("Even", "E".repeat(300)))
-    press(open(), "s", "The plan wasn't saved")
+    write_file("j.json", crossroads_with("Even", name))
+    program = open(arguments)
+    press(program, "s", "The plan wasn't saved")
+    quit(program)
+  })
+}
+
+test "on a disk that ignores case, a save counts for each spelling of the name" with scenarios {
+  with_even_saved(program => {
+    main_host().edit_disk(disk => { disk.ignores_case = true })
+    press(program, "5n{clear_line}EVEN\r3+s", question)
+    press(program, "\r", "Saved 93 s")
+    press(program, "uu", "Plan Even, 92 s")
+    expect named(program) == "Even"
+  })
+}
+
+test "a save that fails leaves the plan out of date, and can be tried again" with scenarios {
+  with_even_saved(program => {
+    press(program, "3+", "Plan Even, 93 s")
+    wait(1s)
+    set_disk_fault(:full)
+    press(program, "s", "The plan wasn't saved")
+    expect named(program) == "Even"
+    set_disk_fault(:ok)
+    press(program, "s", "Saved 93 s")
+    quit(program)
+  })
+}
+
+test "the plans that are out of date are printed however the program ends" with scenarios {
+  with_even_saved(program => {
+    code = each(130, 143, 1)
+    if code == 1 { write_file("j.json", "mine") }
+    press(program, "3+", "Plan Even, 93 s")
+    match code {
+      130 => program.type_text("\x03")
+      143 => program.signal(:term)
+      else => program.type_text("q")
+    }
+
+    expect program.wait_for_exit(1s) == code
+    expect last_words(program).lines()[0] == "{warning}Even"
   })
 }

@@ -176,6 +176,26 @@ fn PlanFolder.write(edit self, plan_name: Str, take contents: List<u8>, is_confi
   @written[plan_name] = Frozen.of(contents)
 }
 
+// Returns none if the plan has no file, and fails if it has one that can't be read.
+pub fn PlanFolder.read(self, plan_name: Str) -> List<u8>? {
+  claim never uses files except [file_changes.snapshot]
+
+  seen = file_changes.snapshot(@path_of(plan_name)) catch e {
+    if means_no_file(e) { return none }
+    fail e
+  }
+
+  seen.bytes
+}
+
+// Two names can lead to one file, through a link or on a disk that ignores case.
+pub fn PlanFolder.may_share_file(self, plan_name: Str, other_name: Str) -> Bool {
+  claim never uses files except [io.is_same_file]
+
+  plan_name == other_name
+    or (io.is_same_file(@path_of(plan_name), @path_of(other_name)) catch _ { true })
+}
+
 // No file can have the path, as when a name is too long. After other failures there may be one.
 fn means_no_file(failure: io.Error) -> Bool { failure.reason is :invalid | :not_folder }
 

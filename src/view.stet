@@ -1,7 +1,9 @@
 // What's around every screen, and the keys that work on all of them.
+import unicode
 import extra/term_ui as ui
 import extra/tui { Run, Style }
 import ./app { App, Screen }
+import ./out_of_date { lead }
 import ./prompt
 import ./screens/conflicts
 import ./screens/lights
@@ -24,7 +26,7 @@ const common_keys: [(Str, Str)] = [
 ]
 
 // This runs again after every key or timer, so change the state only inside a handler.
-pub fn show(edit app: App) {
+pub fn show(edit app: App, out_of_date: [Text]) {
   ui.intercept_keys(_ => {
     app.notice = none
     false
@@ -51,6 +53,13 @@ pub fn show(edit app: App) {
       none => ui.label("")
     }
 
+    if not out_of_date.is_empty() {
+      ui.with_size(
+        height: :fit,
+        (columns, _) => ui.text(warning(out_of_date, columns), style: alarm),
+      )
+    }
+
     if app.save_failure is some(reason) { ui.text("Not saved: {reason}", style: alarm) }
     ui.separator()
     if ui.is_pressed(:char('u')) { app.undo() }
@@ -66,6 +75,22 @@ pub fn show(edit app: App) {
     some(:replace_file) => {}  // main.stet shows it, since its answer writes a file.
     none => {}
   }
+}
+
+// Names as many plans as fit on one row, and counts the rest. The first is named even if that
+// wraps.
+fn warning(names: [Text], columns: Size) -> Text {
+  // Each name takes at least a column.
+  for count in reverse 1..min(names.size, columns) + 1 {
+    line = listing(names[..count].join(", "), more: names.size - count)
+    if unicode.display_width(line) <= columns { return line }
+  }
+
+  listing(unicode.truncate(names[0], columns), more: names.size - 1)
+}
+
+fn listing(names: Str, more: Int) -> Text {
+  if more == 0 { "{lead} {names}" } else { "{lead} {names} and {more} more" }
 }
 
 fn tabs(edit app: App) {

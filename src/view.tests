@@ -130,3 +130,23 @@ test "whatever is typed, at any size, can be saved, read back and undone" (
   for _ in chosen { app.undo() }
   expect app.junction == start
 }
+
+test "plans that are out of date are named as far as they fit, and the rest are counted" {
+  names: List<Text> = ["Morning peak", "Evening peak", "Night", "Sunday", "Fair"]
+  start = "Out of date for the simulator: Morning peak"
+  (columns, line) = each(
+    (80, "{start}, Evening peak, Night, Sunday, Fair ─"),
+    (79, "{start}, Evening peak, Night and 2 more ─"),
+    (70, "{start}, Evening peak and 3 more ─"),
+    (40, "{start} and 4 more ─"),
+  )
+  expect after_keys(crossroads(), "", (columns, 24), names).shows(line)
+}
+
+test "however many and long their names are, the count and the keys stay in sight" {
+  (name, screen) = (each("P", "道".repeat(30), "x".repeat(250)), each(1..=5))
+  names = List.filled_by(200, at => "{name}{at}")
+  outcome = after_keys(crossroads(), "{screen}", out_of_date: names)
+  shown = if name == "P" { 9 } else { 1 }
+  expect outcome.shows("and {200 - shown} more") and outcome.shows("q quit")
+}
