@@ -87,9 +87,20 @@ fn use_every_screen(large: Junction, cycle: Int) {
     ("4\x1b[F", "Second {cycle - 1} of"),
     ("5", "Load under"),
     ("3c{cycle - 1}\r", "Proposal for Main"),
-    ("\rs", "Saved {cycle - 1} s"),
+    // The file still has the last junction's lights.
+    ("\rs", "holds other lights"),
+    ("\r", "Saved {cycle - 1} s"),
   ])
   check_seconds(cycle - 1)
+
+  // Writing the longest plan's CSV for each of these keys would take minutes.
+  start = Clock.monotonic()
+  play([
+    ("3-", "Out of date for the simulator: Main"),
+    ("{"ur".repeat(400)}s", "Saved {cycle - 2} s"),
+  ])
+  check_seconds(cycle - 2)
+  if Clock.monotonic() - start > 60s { panic("edits are slow once the plan has a file") }
 }
 
 fn main() {
