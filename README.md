@@ -97,8 +97,9 @@ or a search that never ends.
 - The junction's file is replaced only if, on a look just before, it's missing or holds what this
   program last read or tried to write.
 - Unless the question was just answered with a yes, a simulator's file is replaced only if, on a look
-  just before, it's missing or holds one of the three things above. That only Enter is a yes, and
-  that `s` doesn't ask when it needn't, are only tested.
+  just before, it's missing or holds one of the three things above. That only Enter is a yes, that
+  the junction as it was opened is the one remembered, and that `s` doesn't ask when it needn't, are
+  only tested.
 
 The lights are still checked for their clearance, and a proposal's for their walking times, before
 they're used. Both checks are proved never to fail.

@@ -24,6 +24,9 @@ claim never uses files except [
   PlanFolder.save,
 ]
 
+// Only `s` and the answer to its question write a plan's file.
+claim never uses PlanFolder.save except [handle_saving]
+
 // Times the traffic lights of the junction in FILE, and saves each change there. If there's no such
 // file, it starts a new junction.
 data Options {

@@ -207,6 +207,12 @@ fn PlanFolder.knows(self, plan_name: Str, held: [u8]) -> Bool {
 
 // Whether `s` would write exactly this for the junction's plan of this name.
 fn would_write(junction: Junction, plan_name: Str, held: [u8]) -> Bool {
+  claim if result {
+    any each in junction.plans {
+      each.name == plan_name and held == Schedule(junction, each.stages).to_csv().bytes
+    }
+  }
+
   plan = junction.plans.first_where(each => each.name == plan_name) else return false
   can_be_saved(junction) and held == Schedule(junction, plan.stages).to_csv().bytes
 }
