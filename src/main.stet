@@ -127,6 +127,21 @@ fn run_on_screen(edit state: State) -> ui.Ending {
   ending
 }
 
+// Saves what's left of the designer's work, and returns the exit code.
+fn finish(edit state: State, ending: ui.Ending) -> u8 {
+  if state.file.is_behind(state.app.junction) {
+    state.file.save(state.app.junction) catch e {
+      Console.print(storage.to_json(state.app.junction))
+      return io.report(1, "signals: can't save the junction, so it's printed above: {e}")
+    }
+  }
+
+  match ending {
+    :quit => 0
+    :interrupted => 130  // as a shell reports Ctrl-C
+  }
+}
+
 fn main() -> u8 {
   options = cli.read<Options>("signals") catch e { return cli.report(e) }
   file = JunctionFile.open(options.file.path()) catch e {
@@ -139,19 +154,11 @@ fn main() -> u8 {
     return io.report(1, "signals: can't use the terminal: {e}")
   }
 
+  // The work is saved first, since printing can block.
+  exit_code = finish(edit state, ending)
   if not state.out_of_date.names.is_empty() {
     io.print_error("{lead} {printf.replace_control_chars(state.out_of_date.names.join(", "))}")
   }
 
-  if state.file.is_behind(state.app.junction) {
-    state.file.save(state.app.junction) catch e {
-      Console.print(storage.to_json(state.app.junction))
-      return io.report(1, "signals: can't save the junction, so it's printed above: {e}")
-    }
-  }
-
-  match ending {
-    :quit => 0
-    :interrupted => 130  // as a shell reports Ctrl-C
-  }
+  exit_code
 }

@@ -604,6 +604,6 @@ test "the plans that are out of date are printed however the program ends" with 
     }
 
     expect program.wait_for_exit(1s) == code
-    expect last_words(program).lines()[0] == "{warning}Even"
+    expect last_words(program).lines().last() == "{warning}Even"
   })
 }
