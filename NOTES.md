@@ -4,12 +4,13 @@
 None.
 
 ## Rules that must always hold
-1. Two movements that cross never have green together in a plan that I save.
-2. When a green ends, nothing that crosses it gets green until it has had time to clear, even if
-   that's several stages later or in the next cycle.
+1. Two movements that cross never have green together in a plan that I save, whatever its marks.
+2. When a green ends, its whole amber follows, and nothing that crosses it gets green until it has had
+   time to clear, even if that's several stages later or in the next cycle, and whatever the marks.
 3. The stages, the amber and the all-red add up exactly to the cycle length, and the simulator's
    plan has that many seconds.
-4. A proposal never gives a crossing less green than it takes to walk across.
+4. A proposal never gives a crossing less green than it takes to walk across, in the lights that the
+   simulator gets.
 5. I'm told that a queue grows exactly when more arrives in a cycle than its green can let through.
 6. My work isn't lost, and a junction's file that the program can't read, or that someone else has
    changed, is never overwritten.
@@ -18,6 +19,8 @@ None.
    was opened.
 8. Apart from what other programs do meanwhile, I'm told that a plan is out of date exactly when it
    has a file, and that isn't what `s` would write.
+9. Marks never change the cycle's length, and never take from any movement a second of green that it
+   has without marks.
 
 ## Other rules
 - The cycle's length is a result: the stages and the clearance between them. A proposal keeps that
@@ -30,7 +33,19 @@ None.
 - Amber is 1 s and another for each 25.2 km/h or part of that, and at least 3 s. A crossing has none.
 - A vehicle's clearance is its amber and then its distance at its speed. Its length isn't added.
 - A change lasts at least for the longest amber that starts in it. Movements that are in both stages
-  keep their green through it, and all others of the next stage start together when it ends.
+  keep their green through it. All others of the next stage start together when it ends, unless
+  they're marked to start early.
+- A green that's marked to run on does so for the most whole seconds that let its amber end within the
+  change, and let it clear before anything that it crosses gets green, as if nothing started early.
+- A green that's marked to start early does so at the first second of the change at which all that it
+  crosses has cleared, counting any running on.
+- A mark gives 0 s, but is kept, while its movement has green on both sides of that change.
+- The rows under the Stages table and the simulator's stage column are as without marks. All else goes
+  by the lights as they're shown, and a mark's seconds count toward a crossing's walking time.
+- A proposal keeps the marks, and judges each division with the seconds that they'd give in it.
+- A mark moves with its stage, is copied with its plan, and goes with its green. A junction's file that
+  has a mark without its green is refused.
+- `O` and `E` do nothing in a plan that has no green.
 - A stage in between counts toward a clearance, so shortening it can lengthen an all-red.
 - Green for a movement is refused while one that it crosses has green in that stage. A conflict is
   refused while any plan has both movements in one stage.
