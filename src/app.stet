@@ -116,6 +116,7 @@ pub fn explain(refusal: Refusal) -> Text {
     :green_together(plan, stage) =>
       "Both have green in stage {stage + 1} of {plan}. Take one out of that stage first."
     :crosses_green(other) => "It crosses {other}, which has green in this stage."
+    :no_green_to_mark => "Only a green can be marked, and it has none in this stage."
     :last_stage => "A plan needs at least one stage."
     :last_plan => "A junction needs at least one plan."
   }

@@ -7,7 +7,33 @@ import ./movement { Id, Kind, Movement, Name }
 pub type StageSeconds = Int where 1 <= it <= 3600
 
 // A part of the cycle in which these movements have green. Its seconds don't include the clearance.
-pub data Stage is Json { seconds: StageSeconds, green: List<Id> }
+pub data Stage is Json {
+  seconds: StageSeconds,
+  green: List<Id>,
+  runs_on: List<Id> = [],
+  starts_early: List<Id> = [],
+}
+
+// A mark lets a green use the change after its stage, or the one before.
+pub type Mark = run_on | start_early
+
+// The movements whose green has this mark.
+pub fn Stage.marked(self, mark: Mark) -> edit List<Id> {
+  match mark {
+    :run_on => @runs_on
+    :start_early => @starts_early
+  }
+}
+
+// Takes away a movement's green, and its marks with it.
+fn Stage.without(self, id: Id) -> Stage {
+  Stage {
+    seconds: @seconds,
+    green: @green.filter(other => other != id),
+    runs_on: @runs_on.filter(other => other != id),
+    starts_early: @starts_early.filter(other => other != id),
+  }
+}
 
 pub type Stages = List<Stage> where it.size > 0, "a plan needs a stage"
 
@@ -55,6 +81,7 @@ pub type Refusal =
   | crosses_itself
   | green_together(plan: Text, stage: Size)
   | crosses_green(other: Text)
+  | no_green_to_mark
   | last_stage
   | last_plan
 
@@ -104,6 +131,15 @@ pub fn Junction.repeated_name(self) -> Text? {
   none
 }
 
+// The edits never leave a mark without its green, but a file that was written by hand may.
+pub fn Junction.marks_only_greens(self) -> Bool {
+  @plans.all(plan => { plan.stages.all(stage => stage.marks_only_greens()) })
+}
+
+fn Stage.marks_only_greens(self) -> Bool {
+  @runs_on.all(id => @green.has(id)) and @starts_early.all(id => @green.has(id))
+}
+
 pub fn Junction.add_movement(edit self, name: Name, kind: Kind) {
   if @movements.any(other => is_same_name(other.name, name)) { fail Refusal.name_is_taken(name) }
 
@@ -123,11 +159,13 @@ pub fn Junction.replace_movement(edit self, at: Size, take changed: Movement) {
   @movements[at] = changed
 }
 
-// It has the other plan's stages, with their seconds and every green but this movement's.
+// It has the other plan's stages, with their seconds and every green and mark but this movement's.
 spec fn Plan.has_all_but(self, other: Plan, id: Id) -> Bool {
   @stages.size == other.stages.size and every i, stage in other.stages {
     @stages[i].seconds == stage.seconds
       and every had in stage.green { had == id or @stages[i].green.has(had) }
+      and every had in stage.runs_on { had == id or @stages[i].runs_on.has(had) }
+      and every had in stage.starts_early { had == id or @stages[i].starts_early.has(had) }
   }
 }
 
@@ -139,12 +177,11 @@ fn Plan.without(self, id: Id) -> Plan {
 
   claim result.has_all_but(self, id)
 
-  stages = @stages.map(stage => Stage { ..stage, green: stage.green.filter(other => other != id) })
-  Plan { name: @name, stages }
+  Plan { name: @name, stages: @stages.map(stage => stage.without(id)) }
 }
 
 pub fn Junction.remove_movement(edit self, at: Size) {
-  // The other movements keep their conflicts and their greens.
+  // The other movements keep their conflicts, their greens and their marks.
   spec removed = (old @movements)[at].id
   claim every a: Id {
     every b: Id {
@@ -154,6 +191,7 @@ pub fn Junction.remove_movement(edit self, at: Size) {
 
   claim @plans.size == old @plans.size
   claim every i, plan in @plans { plan.has_all_but((old @plans)[i], removed) }
+  claim if (old self).marks_only_greens() { @marks_only_greens() }
 
   id = @movements[at].id
   @plans = @plans.map(plan => plan.without(id))
@@ -190,17 +228,42 @@ pub fn Junction.toggle_conflict(edit self, a: Id, b: Id) {
 // Gives a movement green in a stage, or takes it away.
 pub fn Junction.toggle_green(edit self, plan: Size, stage: Size, id: Id) {
   require has_id(@movements, id)
+  claim if (old self).marks_only_greens() { @marks_only_greens() }
 
-  edit green = @plans[plan].stages[stage].green
-  if green.has(id) { return green.retain(other => other != id) }
+  edit chosen = @plans[plan].stages[stage]
+  if chosen.green.has(id) {
+    chosen = chosen.without(id)
+    return
+  }
 
   for pair in @conflicts {
     if pair.0 != id and pair.1 != id { continue }
     other = if pair.0 == id { pair.1 } else { pair.0 }
-    if green.has(other) { fail Refusal.crosses_green(other: @movement(other).name) }
+    if chosen.green.has(other) { fail Refusal.crosses_green(other: @movement(other).name) }
   }
 
-  green.push(id)
+  chosen.green.push(id)
+}
+
+// Gives a movement's green in a stage this mark, or takes the mark away.
+pub fn Junction.toggle_mark(edit self, plan: Size, stage: Size, id: Id, mark: Mark) {
+  claim if (old self).marks_only_greens() { @marks_only_greens() }
+
+  if not @plans[plan].stages[stage].green.has(id) { fail Refusal.no_green_to_mark }
+
+  edit marked = @plans[plan].stages[stage].marked(mark)
+  if marked.has(id) { marked.retain(other => other != id) } else { marked.push(id) }
+}
+
+// Gives every green of a plan this mark, or takes it from all if all have it.
+pub fn Junction.toggle_all_marks(edit self, plan: Size, mark: Mark) {
+  claim if (old self).marks_only_greens() { @marks_only_greens() }
+
+  edit stages = @plans[plan].stages
+  all_have_it = stages.all(stage => stage.green.all(id => stage.marked(mark).has(id)))
+  for edit stage in stages {
+    stage.marked(mark) = if all_have_it { [] } else { stage.green }
+  }
 }
 
 pub fn Junction.set_seconds(edit self, plan: Size, stage: Size, seconds: StageSeconds) {
@@ -209,15 +272,19 @@ pub fn Junction.set_seconds(edit self, plan: Size, stage: Size, seconds: StageSe
 
 // Gives a plan the seconds of these stages, which have to be its own in all else.
 pub fn Junction.retime(edit self, plan: Size, stages: Stages) {
-  require plan < @plans.size and has_same_greens(@plans[plan].stages, stages)
+  require plan < @plans.size and differ_only_in_seconds(@plans[plan].stages, stages)
   claim @plans == (old @plans).with_item_at(plan, Plan { name: (old @plans)[plan].name, stages })
   claim @has_same_movements(old self)
 
   @plans[plan].stages = stages
 }
 
-pub fn has_same_greens(a: [Stage], b: [Stage]) -> Bool {
-  a.size == b.size and every at, stage in a { stage.green == b[at].green }
+pub fn differ_only_in_seconds(a: [Stage], b: [Stage]) -> Bool {
+  a.size == b.size and every at, stage in a {
+    stage.green == b[at].green
+      and stage.runs_on == b[at].runs_on
+      and stage.starts_early == b[at].starts_early
+  }
 }
 
 pub spec fn Junction.has_same_movements(self, other: Junction) -> Bool {

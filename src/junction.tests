@@ -69,3 +69,60 @@ test "the last stage and the last plan stay" {
   expect junction.remove_stage(0, 0) fails Refusal.last_stage
   expect junction.remove_plan(0) fails Refusal.last_plan
 }
+
+test "a green may have either mark or both, and a cell without green has none" {
+  var junction = three_roads()
+  expect junction.toggle_mark(0, 0, 3, each(Mark.all)) fails Refusal.no_green_to_mark
+  expect junction == three_roads()
+
+  for mark in Mark.all { junction.toggle_mark(0, 0, 1, mark) }
+  expect junction.plans[0].stages
+    == [Stage { ..new_stage, green: [1], runs_on: [1], starts_early: [1] }]
+  junction.toggle_mark(0, 0, 1, :run_on)
+  expect junction.plans[0].stages == [Stage { ..new_stage, green: [1], starts_early: [1] }]
+}
+
+test "a mark is given to every green of one plan, and taken away only if all have it" {
+  var junction = three_roads()
+  junction.insert_stage(0, 1)
+  for id in [2, 3] { junction.toggle_green(0, 1, id) }
+  junction.copy_plan(0, "Night")
+  plain = copy junction
+  (mark, other) = each((Mark.run_on, Mark.start_early), (Mark.start_early, Mark.run_on))
+
+  junction.toggle_mark(0, 0, 1, mark)
+  junction.toggle_mark(0, 1, 2, mark)
+  junction.toggle_all_marks(0, mark)
+  for stage in junction.plans[0].stages {
+    expect stage.marked(mark) == stage.green and stage.marked(other).is_empty()
+  }
+
+  expect junction.plans[1] == plain.plans[1]
+  junction.toggle_all_marks(0, mark)
+  expect junction == plain
+}
+
+test "marks go with their green or their movement, and the others stay" {
+  var junction = three_roads()
+  junction.toggle_green(0, 0, 3)
+  for mark in Mark.all { junction.toggle_all_marks(0, mark) }
+  if each(true, false) {
+    junction.toggle_green(0, 0, 1)
+  } else {
+    junction.remove_movement(0)
+    junction.add_movement("West", :vehicle)
+  }
+
+  junction.toggle_green(0, 0, 1)
+  expect junction.plans[0].stages
+    == [Stage { ..new_stage, green: [3, 1], runs_on: [3], starts_early: [3] }]
+}
+
+test "marks move with their stage, and are copied with their plan" {
+  var junction = three_roads()
+  junction.toggle_mark(0, 0, 1, :run_on)
+  junction.insert_stage(0, 1)
+  junction.swap_stages(0, 0, 1)
+  junction.copy_plan(0, "Night")
+  expect junction.plans[each(0, 1)].stages.map(stage => stage.runs_on) == [[], [1]]
+}

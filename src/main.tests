@@ -129,6 +129,8 @@ test "a file that isn't a sound junction is refused and left alone" with scenari
     (`"plans"`, "shopping list", "can't read a junction"),
     ("[1, 3]}", "[1, 4]}", "two movements that cross have green"),
     ("[1, 3]}", "[1, 9]}", "an id that no movement has"),
+    ("[1, 3]}", `[1, 3], "runs_on": [2]}`, "a mark without its green"),
+    ("[1, 3]}", `[1, 3], "starts_early": [1, 9]}`, "a mark without its green"),
     ("[5, 7]", "[5, 5]", "two different movements"),
     (`"id": 7`, `"id": 6`, "the same id"),
     (`"metres": 9`, `"metres": 0`, "metres"),

@@ -27,6 +27,12 @@ RepeatedName is Shown {
   fn text(self) -> LogLine { "the name {@name} is used twice" }
 }
 
+pub data MarkWithoutGreen {}
+
+MarkWithoutGreen is Shown {
+  fn text(self) -> LogLine { "a stage has a mark without its green" }
+}
+
 // A missing file stands for a new junction.
 pub fn JunctionFile.open(path: Path) -> JunctionFile {
   claim never uses files except [file_changes.snapshot]
@@ -34,6 +40,7 @@ pub fn JunctionFile.open(path: Path) -> JunctionFile {
   known = file_changes.snapshot(path).bytes
   saved = if known is some(bytes) { json.decode_saved<Junction>(bytes) } else { Junction() }
   if saved.repeated_name() is some(name) { fail RepeatedName { name } }
+  if not saved.marks_only_greens() { fail MarkWithoutGreen {} }
   JunctionFile { path, known, saved }
 }
 
