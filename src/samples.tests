@@ -1,6 +1,6 @@
 // Junctions for the tests of several modules.
 import json
-import ./junction { Junction, StageSeconds }
+import ./junction { Junction, Mark, StageSeconds }
 import ./movement { Id, Kind, KmPerHour, Lanes, Metres, Movement, PerHour, Tenths }
 
 pub const crossroads_json: [u8] = embed "../examples/crossroads.json"
@@ -21,6 +21,24 @@ pub fn junction_of(kinds: [Kind], conflicts: [(Int, Int)], stages: [(Int, List<I
   made
 }
 
+// Gives these marks to every green of the first plan, which has none yet.
+pub fn marked(take junction: Junction, marks: [Mark]) -> Junction {
+  for mark in marks { junction.toggle_all_marks(0, mark) }
+  junction
+}
+
+// Takes every mark from the first plan.
+pub fn unmarked(junction: Junction) -> Junction {
+  var bare = copy junction
+  for at, stage in junction.plans[0].stages {
+    for mark in Mark.all {
+      for id in stage.marked(mark) { bare.toggle_mark(0, at, id, mark) }
+    }
+  }
+
+  bare
+}
+
 // Roads that cross nothing, dealt out over stages that are too long for the first and too short for
 // the rest, so that there's a better division to propose.
 pub fn roads_in_stages(roads: Size, stages: Size) -> Junction {
@@ -30,12 +48,26 @@ pub fn roads_in_stages(roads: Size, stages: Size) -> Junction {
   junction_of(List.filled(roads, Kind.vehicle), [], dealt)
 }
 
-// Two junctions to generate, one of each sort.
-pub data Sketch { crowded: Crowded, wide: Wide }
+// Two junctions to generate, one of each sort, and the marks to deal out over their greens.
+pub data Sketch { crowded: Crowded, wide: Wide, marks: [(Bool, Bool); 23] }
 
 // The test that calls this runs once with each of the two.
 pub fn Sketch.junction(self) -> Junction {
   if each(true, false) { @crowded.junction() } else { @wide.junction() }
+}
+
+pub fn Sketch.marked_junction(self) -> Junction {
+  var made = @junction(), dealt = 0
+  for at, stage in copy made.plans[0].stages {
+    for id in stage.green {
+      (runs_on, starts_early) = @marks[dealt % @marks.size]
+      if runs_on { made.toggle_mark(0, at, id, :run_on) }
+      if starts_early { made.toggle_mark(0, at, id, :start_early) }
+      dealt += 1
+    }
+  }
+
+  made
 }
 
 type Slot = Int where 0 <= it < 6
