@@ -2,10 +2,7 @@
 // are without marks.
 import ./junction { Junction, Stage }
 import ./movement { Id }
-import ./timing { Step, Timing, lineups, stages_with }
-
-// The seconds by which a movement's green in one stage starts early, and by which it runs on.
-pub data Extra { early: Size = 0, late: Size = 0 }
+import ./timing { Extra, Step, Timing, lineups, stages_with }
 
 // It's marked to run on, and would otherwise lose green as the stage ends.
 fn runs_on(stages: [Stage], at: Size, id: Id) -> Bool {

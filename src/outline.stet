@@ -2,6 +2,7 @@
 // outline exactly when the file holds that plan's CSV. A long cycle's CSV takes far longer to write
 // than a key may take, but its outline doesn't grow with the seconds.
 import ./junction { Junction, Stages }
+import ./marks { extras_of }
 import ./schedule { column_names, csv_writer, light_at, stage_label }
 import ./timing { Place, Timing }
 
@@ -12,20 +13,28 @@ pub type Outline { heading: List<u8>, stretches: List<Stretch> = [] }
 
 pub fn Outline.of_plan(junction: Junction, stages: Stages) -> Outline {
   timing = Timing(junction, stages)
+  extras = extras_of(junction, stages, timing)
   var outline = Outline { heading: csv_row(column_names(junction.movements)) }
   for stage, step in timing.steps {
-    // The lights only change as the stage's green ends, and as each movement's amber does.
-    var offset: Size = 0
-    for seconds in [Size(step.seconds)] + List.filled(step.amber, Size(1)) + [step.all_red] {
-      if seconds == 0 { continue }
+    // The rows only change as the stage ends, and as a green starts or ends, or an amber ends.
+    var ends: List<Size> = [step.seconds, step.length()], offset: Size = 0
+    for at, movement in junction.movements {
+      ends.push(step.length() - extras[at][(stage + 1) % stages.size].early)
+      if not stages[stage].green.has(movement.id) { continue }
+      green_end = step.seconds + extras[at][stage].late
+      ends += [green_end, min(green_end + movement.amber_seconds(), step.length())]
+    }
+
+    for end in ends.sorted() {
+      if end == offset { continue }
       place = Place { stage, offset }
       var cells: List<Text> = [stage_label(timing, place)]
-      for movement in junction.movements {
-        cells.push(light_at(movement, stages, timing, place).name)
+      for at, movement in junction.movements {
+        cells.push(light_at(movement, extras[at], stages, timing, place).name)
       }
 
-      outline.add(csv_row(cells), seconds)
-      offset += seconds
+      outline.add(csv_row(cells), end - offset)
+      offset = end
     }
   }
 

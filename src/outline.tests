@@ -60,10 +60,12 @@ test "after an edit, the old file is found exactly when the CSV is the same" (
   var junction = sketch.junction()
   before = csv_of(junction)
   first = copy junction.movements[0]
-  match each(0..4) {
+  match each(0..6) {
     0 => junction.replace_movement(0, Movement { ..first, km_per_hour: Tenths.units(speed * 10) })
     1 => junction.toggle_green(0, 0, first.id) catch :crosses_green(_) {}
     2 => junction.toggle_conflict(1, 2) catch :green_together(_, _) {}
+    3 => junction.toggle_all_marks(0, :run_on)
+    4 => junction.toggle_all_marks(0, :start_early)
     else => junction.swap_stages(0, 0, junction.plans[0].stages.size - 1)
   }
 

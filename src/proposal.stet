@@ -2,11 +2,14 @@
 part proofs/proposal
 
 import ./junction { Junction, Stage, StageSeconds, Stages }
+import ./marks { Marks, extras_of }
 import ./movement { Movement }
 import ./queue
 import ./schedule { Light, Schedule, greens_last, is_green, lights_last }
 import ./spans { Span, meet_spans, spans_of_greens }
-import ./timing { Clearances, Green, Step, Timing, all_last, lineups, membership, seconds_of }
+import ./timing {
+  Clearances, Extra, Green, Step, Timing, all_last, lineups, membership, seconds_of,
+}
 
 // A proposal doesn't shorten a stage below this.
 pub const least_stage = 5
@@ -24,7 +27,7 @@ pub fn propose(junction: Junction, stages: Stages, cycle: Size) -> Stages {
   proved require junction.keeps_apart(stages)
   claim if succeeds { result.size == stages.size }
   claim if succeeds {
-    every at, stage in stages { result[at].green == stage.green }
+    every at, stage in stages { result[at] == Stage { ..stage, seconds: result[at].seconds } }
   }
 
   claim if succeeds { Schedule(junction, result).timing.cycle == cycle }
@@ -45,8 +48,13 @@ pub fn propose(junction: Junction, stages: Stages, cycle: Size) -> Stages {
 
   // A plan whose crossings have their walking time always gets a proposal for its own cycle.
   claim if Timing(junction, stages) returns now {
-    if now.cycle == cycle and every movement in junction.movements {
-      can_walk(movement, membership(stages, movement.id), now.steps)
+    if now.cycle == cycle and every at, movement in junction.movements {
+      can_walk(
+        movement,
+        membership(stages, movement.id),
+        extras_of(junction, stages, now)[at],
+        now.steps,
+      )
     } {
       succeeds
     }
@@ -73,6 +81,7 @@ pub fn propose(junction: Junction, stages: Stages, cycle: Size) -> Stages {
       prove false by {
         lights_last(
           signal,
+          search.marks.extras(schedule.timing)[at],
           proposed,
           schedule.timing.steps,
           search.members[at].is_in_stage,
@@ -129,20 +138,27 @@ data Member { movement: Movement, is_in_stage: List<Bool> }
 type Search {
   members: List<Member>,
   clearances: Clearances,
+  marks: Marks,
   least: List<StageSeconds>,
   cycle: Size,
   weighs_queues: Bool = true,
 }
   claim @least.size > 0 and @least.size == @clearances.stage_count()
 
-spec fn can_walk(movement: Movement, is_in_stage: [Bool], steps: [Step]) -> Bool {
-  movement.kind is not :pedestrian or all_last(steps, is_in_stage, movement.travel_seconds())
+spec fn can_walk(movement: Movement, is_in_stage: [Bool], extras: [Extra], steps: [Step]) -> Bool {
+  movement.kind is not :pedestrian
+    or all_last(steps, is_in_stage, extras, movement.travel_seconds())
 }
 
 fn Search.new(junction: Junction, stages: Stages, cycle: Size) -> Search {
   claim if Timing(junction, stages) returns now {
-    if now.cycle == cycle and every movement in junction.movements {
-      can_walk(movement, membership(stages, movement.id), now.steps)
+    if now.cycle == cycle and every at, movement in junction.movements {
+      can_walk(
+        movement,
+        membership(stages, movement.id),
+        extras_of(junction, stages, now)[at],
+        now.steps,
+      )
     } {
       result.fits(seconds_of(stages))
     }
@@ -153,6 +169,7 @@ fn Search.new(junction: Junction, stages: Stages, cycle: Size) -> Search {
       Member { movement, is_in_stage: membership(stages, movement.id) }
     }),
     clearances: Clearances(junction, lineups(stages)),
+    marks: Marks(junction, stages),
     least: stages.map(stage => min(stage.seconds, least_stage)),
     cycle,
   }
@@ -166,19 +183,20 @@ fn Search.cost(self, seconds: [StageSeconds]) -> Cost {
   claim if are_longest(seconds) { result.walking_shortfall == 0 }
 
   timing = @clearances.timing(seconds)
+  extras = @marks.extras(timing)
   var cost = Cost { cycle_error: (timing.cycle - @cycle).abs() }
   for at, member in @members {
     invariant cost.walking_shortfall >= 0 and cost.cycle_error == (timing.cycle - @cycle).abs()
     invariant (cost.walking_shortfall == 0) == every done in 0..at {
-      can_walk(@members[done].movement, @members[done].is_in_stage, timing.steps)
+      can_walk(@members[done].movement, @members[done].is_in_stage, extras[done], timing.steps)
     }
 
     invariant if are_longest(seconds) { cost.walking_shortfall == 0 }
 
     movement = member.movement
-    greens = timing.greens(member.is_in_stage)
+    greens = timing.greens(member.is_in_stage, extras[at])
     prove queue.is_walkable(movement, greens)
-      == can_walk(movement, member.is_in_stage, timing.steps)
+      == can_walk(movement, member.is_in_stage, extras[at], timing.steps)
     cost.walking_shortfall += total_shortfall(movement, greens)
     if timing.cycle > @cycle and movement.kind is :pedestrian {
       cost.crossings_red += greens.sum(green => green.after)
@@ -294,16 +312,23 @@ fn Search.best_from(self, take seconds: List<StageSeconds>) -> List<StageSeconds
 }
 
 // Takes a second out of the cycle, and shifts the rest to where the walking times need it. That
-// counts on the all-red staying as it is, so the result's cost decides whether it worked.
+// counts on the all-red and the marks' seconds staying as they are, so the result's cost decides
+// whether it worked.
 fn Search.squeezed(self, seconds: [StageSeconds]) -> List<StageSeconds>? {
   proved require @allows(seconds)
   claim if result is some(found) { @allows(found) }
 
-  steps = @clearances.timing(seconds).steps
+  timing = @clearances.timing(seconds)
+  extras = @marks.extras(timing)
   var needs = List.filled_by(@least.size, at => Span { stages: [at], seconds: @least[at] })
-  for member in @members {
+  for at, member in @members {
     if member.movement.kind is not :pedestrian { continue }
-    needs += spans_of_greens(member.is_in_stage, steps, member.movement.travel_seconds())
+    needs += spans_of_greens(
+      member.is_in_stage,
+      extras[at],
+      timing.steps,
+      member.movement.travel_seconds(),
+    )
   }
 
   var lengths: List<Int> = seconds.map(each => Int(each))

@@ -1,10 +1,11 @@
 // Estimates the queue that a movement has under a plan.
 import ./junction { Junction, Stage, Stages }
+import ./marks { extras_of }
 import ./movement { Movement }
 import ./schedule {
   Schedule, Signal, follows_stages, greens_add_up, greens_last, lights_last, seconds_of_green,
 }
-import ./timing { Green, Timing, membership, none_shorter }
+import ./timing { Extra, Green, Timing, membership, none_shorter }
 
 // Averages over an hour that starts with no backlog.
 pub data Service {
@@ -53,37 +54,38 @@ pub fn queues(junction: Junction, stages: Stages, timing: Timing) -> List<Queue>
     }
   }
 
-  junction.movements.map(movement => queue_of(movement, stages, timing))
+  extras = extras_of(junction, stages, timing)
+  List.filled_by(extras.size, at => queue_of(junction.movements[at], extras[at], stages, timing))
 }
 
-fn queue_of(movement: Movement, stages: [Stage], timing: Timing) -> Queue {
+fn queue_of(movement: Movement, extras: [Extra], stages: [Stage], timing: Timing) -> Queue {
   claim every signal: Signal {
-    if signal.movement == movement and follows_stages(signal, stages, timing.steps) {
+    if signal.movement == movement and follows_stages(signal, extras, stages, timing.steps) {
       result.grows() == is_overloaded(signal)
         and (result.too_short_to_cross is not none or has_time_to_walk(signal))
     }
   }
 
   is_in_stage = membership(stages, movement.id)
-  greens = timing.greens(is_in_stage)
+  greens = timing.greens(is_in_stage, extras)
   prove every signal: Signal {
-    if signal.movement == movement and follows_stages(signal, stages, timing.steps) {
+    if signal.movement == movement and follows_stages(signal, extras, stages, timing.steps) {
       seconds_of_green(signal.lights) == greens.sum(green => green.seconds)
         and signal.lights.size == timing.cycle
     }
   } by {
-    greens_add_up(signal, stages, timing.steps, is_in_stage, stages.size)
+    greens_add_up(signal, extras, stages, timing.steps, is_in_stage, stages.size)
   }
 
   prove every signal: Signal {
     if signal.movement == movement
-        and follows_stages(signal, stages, timing.steps)
+        and follows_stages(signal, extras, stages, timing.steps)
         and is_walkable(movement, greens) {
       has_time_to_walk(signal)
     }
   } by {
     if movement.kind is :pedestrian {
-      lights_last(signal, stages, timing.steps, is_in_stage, movement.travel_seconds())
+      lights_last(signal, extras, stages, timing.steps, is_in_stage, movement.travel_seconds())
     }
   }
 

@@ -79,7 +79,9 @@ test "the estimates match a queue that's played second by second" (sketch: Sketc
 
     expect queue.growth_per_hour == (waiting - before).ceil_div(cycle)
     if not queue.grows() {
-      greens = schedule.timing.greens(membership(junction.plans[0].stages, signal.movement.id))
+      stages = junction.plans[0].stages
+      extras = extras_of(junction, stages, schedule.timing)[at]
+      greens = schedule.timing.greens(membership(stages, signal.movement.id), extras)
       arriving = F64(signal.movement.arrivals_per_hour)
       even = even_queue(greens, arriving, F64(signal.movement.flow_per_hour()))
       expect even.longest == F64(longest)

@@ -51,13 +51,17 @@ pub fn roads_in_stages(roads: Size, stages: Size) -> Junction {
 // Two junctions to generate, one of each sort, and the marks to deal out over their greens.
 pub data Sketch { crowded: Crowded, wide: Wide, marks: [(Bool, Bool); 23] }
 
-// The test that calls this runs once with each of the two.
+// The test that calls this runs with each of the two, both with marks and without.
 pub fn Sketch.junction(self) -> Junction {
+  if each(true, false) { @bare_junction() } else { @marked_junction() }
+}
+
+pub fn Sketch.bare_junction(self) -> Junction {
   if each(true, false) { @crowded.junction() } else { @wide.junction() }
 }
 
 pub fn Sketch.marked_junction(self) -> Junction {
-  var made = @junction(), dealt = 0
+  var made = @bare_junction(), dealt = 0
   for at, stage in copy made.plans[0].stages {
     for id in stage.green {
       (runs_on, starts_early) = @marks[dealt % @marks.size]

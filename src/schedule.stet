@@ -3,25 +3,37 @@ part proofs/schedule
 
 import csv
 import ./junction { Junction, Stage, Stages }
+import ./marks { extras_of }
 import ./movement { Movement }
 import ./timing {
-  Place, Step, Timing, all_last, clear_in, gap, green_before, is_membership, lasts, next_of,
+  Extra, Place, Step, Timing, all_last, clear_in, gap, green_before, is_membership, lasts, next_of,
   stage_of, stages_are_in_order, start_of, starts_in,
 }
 
 pub type Light = green | amber | red
 
-pub fn light_at(movement: Movement, stages: [Stage], timing: Timing, place: Place) -> Light {
-  require place.stage < stages.size and stages.size == timing.steps.size
-  claim result
-    == light_due(movement, stages, place.stage, place.offset - timing.steps[place.stage].seconds)
+// `extras` is what the movement's marks give it in each stage.
+pub fn light_at(
+  movement: Movement,
+  extras: [Extra],
+  stages: [Stage],
+  timing: Timing,
+  place: Place,
+) -> Light {
+  require place.stage < stages.size
+    and stages.size == timing.steps.size
+    and extras.size == stages.size
+  claim result == light_due(movement, extras, stages, timing.steps, place.stage, place.offset)
 
-  if not stages[place.stage].green.has(movement.id) { return :red }
+  (step, next) = (timing.steps[place.stage], (place.stage + 1) % stages.size)
+  if not stages[place.stage].green.has(movement.id) {
+    has_started = place.offset >= step.length() - extras[next].early
+    return if has_started and stages[next].green.has(movement.id) { :green } else { :red }
+  }
 
-  since_stage_ended = place.offset - timing.steps[place.stage].seconds
-  stays_green = stages[(place.stage + 1) % stages.size].green.has(movement.id)
-  if since_stage_ended < 0 or stays_green { return :green }
-  if since_stage_ended < movement.amber_seconds() { :amber } else { :red }
+  since_green_ended = place.offset - step.seconds - extras[place.stage].late
+  if since_green_ended < 0 or stages[next].green.has(movement.id) { return :green }
+  if since_green_ended < movement.amber_seconds() { :amber } else { :red }
 }
 
 // A movement's light in each second of the cycle.
@@ -47,35 +59,47 @@ pub spec fn stays_clear(leaving: [Light], entering: [Light], clearance: Int) -> 
 }
 
 // A movement has green in its own stages, and through the change between two of them. Any other
-// change after one of its stages starts with its amber. The rest is red.
-pub spec fn follows_stages(signal: Signal, stages: [Stage], steps: [Step]) -> Bool {
+// change after one of its stages starts with its running on, and then its amber. Any other change
+// before one ends with its early start. The rest is red.
+pub spec fn follows_stages(
+  signal: Signal,
+  extras: [Extra],
+  stages: [Stage],
+  steps: [Step],
+) -> Bool {
   stages.size == steps.size
+    and extras.size == steps.size
     and signal.lights.size == start_of(steps, steps.size)
     and every at in 0..steps.size {
       every second in 0..signal.lights.size {
         if start_of(steps, at) <= second < start_of(steps, at + 1) {
-          signal.lights[second] == light_due(
-            signal.movement,
-            stages,
-            at,
-            second - start_of(steps, at) - steps[at].seconds,
-          )
+          signal.lights[second]
+            == light_due(signal.movement, extras, stages, steps, at, second - start_of(steps, at))
         }
       }
     }
 }
 
-spec fn light_due(movement: Movement, stages: [Stage], at: Int, into_change: Int) -> Light {
-  require 0 <= at < stages.size
+spec fn light_due(
+  movement: Movement,
+  extras: [Extra],
+  stages: [Stage],
+  steps: [Step],
+  at: Int,
+  offset: Int,
+) -> Light {
+  require 0 <= at < stages.size, steps.size == stages.size, extras.size == stages.size
 
-  match (
-    stages[at].green.has(movement.id),
-    stages[next_of(at, stages.size)].green.has(movement.id),
-  ) {
+  next = next_of(at, stages.size)
+  into_change = offset - steps[at].seconds
+  match (stages[at].green.has(movement.id), stages[next].green.has(movement.id)) {
+    (false, true) if steps[at].amber + steps[at].all_red - into_change <= extras[next].early =>
+      :green
     (false, _) => :red
     (true, true) => :green
-    (true, false) if into_change < 0 => :green
-    (true, false) => if into_change < movement.amber_seconds() { :amber } else { :red }
+    (true, false) if into_change < extras[at].late => :green
+    (true, false) if into_change < extras[at].late + movement.amber_seconds() => :amber
+    (true, false) => :red
   }
 }
 
@@ -106,7 +130,15 @@ pub fn Schedule.new(junction: Junction, stages: Stages) -> Schedule {
   claim every at, signal in result.signals { signal.movement == junction.movements[at] }
   claim result.timing == Timing(junction, stages)
   claim every at, stage in stages { result.timing.steps[at].seconds == stage.seconds }
-  claim every signal in result.signals { follows_stages(signal, stages, result.timing.steps) }
+  claim every at, signal in result.signals {
+    follows_stages(
+      signal,
+      extras_of(junction, stages, result.timing)[at],
+      stages,
+      result.timing.steps,
+    )
+  }
+
   claim every signal in result.signals {
     ends_with_amber(signal.lights, signal.movement.amber_seconds())
   }
@@ -120,20 +152,21 @@ pub fn Schedule.new(junction: Junction, stages: Stages) -> Schedule {
   }
 
   timing = Timing(junction, stages)
-  signals = signals_of(junction.movements, stages, timing)
-  prove every signal in signals {
+  extras = extras_of(junction, stages, timing)
+  signals = signals_of(junction.movements, extras, stages, timing)
+  prove every at, signal in signals {
     ends_with_amber(signal.lights, signal.movement.amber_seconds())
   } by {
-    amber_is_whole(signal, stages, timing.steps)
+    amber_is_whole(signal, extras[at], stages, timing.steps)
   }
 
-  for leaving in signals {
-    for entering in signals {
+  for a, leaving in signals {
+    for b, entering in signals {
       if not junction.crosses(leaving.movement.id, entering.movement.id) { continue }
       if not is_clear(leaving.lights, entering.lights, leaving.movement.clearance_seconds()) {
         // The check is proved never to fail. It stays for a build that's made without the proofs.
         prove false by {
-          clearance_is_kept(junction, stages, timing.steps, leaving, entering)
+          clearance_is_kept(junction, stages, timing.steps, leaving, extras[a], entering, extras[b])
         }
 
         panic("the timing leaves every movement time to clear")
@@ -144,22 +177,38 @@ pub fn Schedule.new(junction: Junction, stages: Stages) -> Schedule {
   Schedule { timing, signals }
 }
 
-fn signals_of(movements: [Movement], stages: [Stage], timing: Timing) -> List<Signal> {
-  require stages.size == timing.steps.size
+fn signals_of(
+  movements: [Movement],
+  extras: [List<Extra>],
+  stages: [Stage],
+  timing: Timing,
+) -> List<Signal> {
+  require stages.size == timing.steps.size and extras.size == movements.size
+  require every own in extras { own.size == stages.size }
   claim result.size == movements.size
   claim every at, signal in result { signal.movement == movements[at] }
-  claim every signal in result { follows_stages(signal, stages, timing.steps) }
+  claim every at, signal in result { follows_stages(signal, extras[at], stages, timing.steps) }
 
   places = List.filled_by(timing.cycle, second => timing.place(second))
-  movements.map(movement => signal_of(movement, stages, timing, places))
+  List.filled_by(movements.size, at => signal_of(movements[at], extras[at], stages, timing, places))
 }
 
-fn signal_of(movement: Movement, stages: [Stage], timing: Timing, places: [Place]) -> Signal {
+fn signal_of(
+  movement: Movement,
+  extras: [Extra],
+  stages: [Stage],
+  timing: Timing,
+  places: [Place],
+) -> Signal {
   proved require stages.size == timing.steps.size and places.size == timing.cycle
+  proved require extras.size == stages.size
   proved require every second, place in places { place.is_at(timing.steps, second) }
-  claim result.movement == movement and follows_stages(result, stages, timing.steps)
+  claim result.movement == movement and follows_stages(result, extras, stages, timing.steps)
 
-  Signal { movement, lights: places.map(place => light_at(movement, stages, timing, place)) }
+  Signal {
+    movement,
+    lights: places.map(place => light_at(movement, extras, stages, timing, place)),
+  }
 }
 
 // This looks ahead only from the last second of each green.

@@ -1,4 +1,4 @@
-import ./samples { Sketch, junction_of }
+import ./samples { Sketch, junction_of, unmarked }
 
 fn lights(letters: Str) -> List<Light> {
   letters.char_list().map(letter => match letter {
@@ -77,7 +77,7 @@ test "nobody meets crossing traffic in a saved plan" (sketch: Sketch) {
 }
 
 test "no second of all-red could be left out" (sketch: Sketch) {
-  junction = sketch.junction()
+  junction = sketch.bare_junction()
   rows = saved_rows(junction)
   for at, row in rows {
     is_last_of_change = row[1].contains(">") and rows[(at + 1) % rows.size][1] != row[1]
@@ -114,5 +114,25 @@ test "every green ends with the movement's whole amber, and then red" (sketch: S
     }
 
     expect signal.lights.count(light => light is :amber) == ends * amber
+  }
+}
+
+test "marks add just their own seconds of green, and leave the stage column alone" (
+  sketch: Sketch,
+) {
+  junction = sketch.marked_junction()
+  (rows, bare_rows) = (saved_rows(junction), saved_rows(unmarked(junction)))
+  expect rows.map(row => row[1]) == bare_rows.map(row => row[1])
+
+  stages = junction.plans[0].stages
+  for which, extras in extras_of(junction, stages, Timing(junction, stages)) {
+    var is_due = bare_rows.map(row => row[which + 2] == "green")
+    for at, extra in extras {
+      start = rows.find_where(row => row[1] == "{at + 1}") else panic("each stage has a row")
+      for second in start - extra.early..start { is_due[second.floor_mod(rows.size)] = true }
+      for later in 0..extra.late { is_due[start + stages[at].seconds + later] = true }
+    }
+
+    expect rows.map(row => row[which + 2] == "green") == is_due
   }
 }

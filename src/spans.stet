@@ -1,11 +1,17 @@
 // Divides green time so that runs of stages each get what they need, however they overlap.
-import ./timing { Step }
+import ./timing { Extra, Step }
 
 // Stages that follow one another, and the seconds that they need between them.
 pub data Span { stages: List<Size>, seconds: Int }
 
-// The spans that make each of a movement's greens last this long, if the changes stay as they are.
-pub fn spans_of_greens(is_in_stage: [Bool], steps: [Step], seconds: Int) -> List<Span> {
+// The spans that make each of a movement's greens last this long, if the changes and what its marks
+// give it stay as they are.
+pub fn spans_of_greens(
+  is_in_stage: [Bool],
+  extras: [Extra],
+  steps: [Step],
+  seconds: Int,
+) -> List<Span> {
   count = steps.size
   var spans = List<Span>()
   for first, is_in in is_in_stage {
@@ -18,6 +24,7 @@ pub fn spans_of_greens(is_in_stage: [Bool], steps: [Step], seconds: Int) -> List
       span.stages.push(last)
     }
 
+    span.seconds -= extras[first].early + extras[last].late
     spans.push(span)
   }
 

@@ -98,34 +98,50 @@ pub fn Timing.place(self, second: Int) -> Place {
   panic("the steps add up to the cycle")
 }
 
+// The seconds by which a movement's green in one stage starts early, and by which it runs on.
+pub data Extra { early: Size = 0, late: Size = 0 }
+
 // One unbroken green, which may span several stages and the end of the cycle. `after` is how long
 // the movement has been without green before it, which is 0 only for a green that never ends.
 pub data Green { after: Int, seconds: Int }
 
 // The seconds of green that a movement has had in the cycle when a stage starts.
-pub spec fn green_before(steps: [Step], is_in_stage: [Bool], stage: Int) -> Int {
-  require is_in_stage.size == steps.size, 0 <= stage <= steps.size
+pub spec fn green_before(steps: [Step], is_in_stage: [Bool], extras: [Extra], stage: Int) -> Int {
+  require is_in_stage.size == steps.size, extras.size == steps.size, 0 <= stage <= steps.size
   decreases stage
 
   if stage == 0 { return 0 }
   step = steps[stage - 1]
-  green_before(steps, is_in_stage, stage - 1)
+  green_before(steps, is_in_stage, extras, stage - 1)
     + match (is_in_stage[stage - 1], is_in_stage[next_of(stage - 1, steps.size)]) {
-      (false, _) => 0
-      (true, false) => step.seconds
+      (false, false) => 0
+      (false, true) => extras[next_of(stage - 1, steps.size)].early
+      (true, false) => step.seconds + extras[stage - 1].late
       (true, true) => step.seconds + step.amber + step.all_red
     }
 }
 
 // A green that's showing when this stage starts goes on for at least this long.
-pub spec fn lasts(steps: [Step], is_in_stage: [Bool], at: Int, seconds: Int) -> Bool {
-  require is_in_stage.size == steps.size, 0 <= at < steps.size
+pub spec fn lasts(
+  steps: [Step],
+  is_in_stage: [Bool],
+  extras: [Extra],
+  at: Int,
+  seconds: Int,
+) -> Bool {
+  require is_in_stage.size == steps.size, extras.size == steps.size, 0 <= at < steps.size
   decreases max(seconds, 0)
 
   (step, next) = (steps[at], next_of(at, steps.size))
-  seconds <= step.seconds
+  seconds <= step.seconds + (if is_in_stage[next] { 0 } else { extras[at].late })
     or (is_in_stage[next]
-      and lasts(steps, is_in_stage, next, seconds - step.seconds - step.amber - step.all_red))
+      and lasts(
+        steps,
+        is_in_stage,
+        extras,
+        next,
+        seconds - step.seconds - step.amber - step.all_red,
+      ))
 }
 
 pub spec fn starts_in(is_in_stage: [Bool], at: Int) -> Bool {
@@ -135,9 +151,11 @@ pub spec fn starts_in(is_in_stage: [Bool], at: Int) -> Bool {
 }
 
 // Each green that has a start goes on for at least this long.
-pub spec fn all_last(steps: [Step], is_in_stage: [Bool], seconds: Int) -> Bool {
-  is_in_stage.size == steps.size and every at in 0..steps.size {
-    if starts_in(is_in_stage, at) { lasts(steps, is_in_stage, at, seconds) }
+pub spec fn all_last(steps: [Step], is_in_stage: [Bool], extras: [Extra], seconds: Int) -> Bool {
+  is_in_stage.size == steps.size and extras.size == steps.size and every at in 0..steps.size {
+    if starts_in(is_in_stage, at) {
+      lasts(steps, is_in_stage, extras, at, seconds - extras[at].early)
+    }
   }
 }
 
@@ -145,12 +163,21 @@ pub spec fn none_shorter(greens: [Green], seconds: Int) -> Bool {
   every green in greens { green.after == 0 or green.seconds >= seconds }
 }
 
-// A movement's greens, given whether it's in each stage.
-pub fn Timing.greens(self, is_in_stage: [Bool]) -> List<Green> {
+// No green runs on past the end of its change, or starts before the beginning.
+pub spec fn stay_in_changes(extras: [Extra], steps: [Step]) -> Bool {
+  extras.size == steps.size and every at, step in steps {
+    extras[at].late <= step.amber + step.all_red
+      and extras[next_of(at, steps.size)].early <= step.amber + step.all_red
+  }
+}
+
+// A movement's greens, given whether it's in each stage and what its marks give it there.
+pub fn Timing.greens(self, is_in_stage: [Bool], extras: [Extra]) -> List<Green> {
   require is_in_stage.size == @steps.size
-  claim result.sum(green => green.seconds) == green_before(@steps, is_in_stage, @steps.size)
+  proved require stay_in_changes(extras, @steps)
+  claim result.sum(green => green.seconds) == green_before(@steps, is_in_stage, extras, @steps.size)
   claim every least: Size {
-    none_shorter(result, least) == all_last(@steps, is_in_stage, least)
+    none_shorter(result, least) == all_last(@steps, is_in_stage, extras, least)
   }
 
   if not is_in_stage.has(false) { return [Green { after: 0, seconds: @cycle }] }
@@ -159,32 +186,39 @@ pub fn Timing.greens(self, is_in_stage: [Bool]) -> List<Green> {
 
   // Go round once from the end of a green, so that none is cut in two.
   first = first_ending(is_in_stage) else return []
-  current.after = @steps[first].change()
+  current.after = @steps[first].change() - extras[first].late
   for unwrapped in first + 1..first + 1 + count {
     invariant greens.sum(green => green.seconds)
         + current.seconds
-        + green_before(@steps, is_in_stage, first + 1)
-      == green_before(@steps, is_in_stage, min(unwrapped, count))
-        + green_before(@steps, is_in_stage, max(unwrapped - count, 0))
-    invariant current.is_so_far(is_in_stage, wrapped(unwrapped, count))
+        + green_before(@steps, is_in_stage, extras, first + 1)
+      == green_before(@steps, is_in_stage, extras, min(unwrapped, count))
+        + green_before(@steps, is_in_stage, extras, max(unwrapped - count, 0))
+    invariant current.is_so_far(is_in_stage, extras, wrapped(unwrapped, count))
     invariant every least: Size {
-      last_so_far(@steps, is_in_stage, first, unwrapped, least)
+      last_so_far(@steps, is_in_stage, extras, first, unwrapped, least)
         == (none_shorter(greens, least)
-          and (current.seconds == 0
-            or lasts(@steps, is_in_stage, wrapped(unwrapped, count), least - current.seconds)))
+          and (not is_under_way(is_in_stage, wrapped(unwrapped, count))
+            or lasts(
+              @steps,
+              is_in_stage,
+              extras,
+              wrapped(unwrapped, count),
+              least - current.seconds,
+            )))
     }
 
     at = unwrapped % count
     prove at == wrapped(unwrapped, count) and next_of(at, count) == wrapped(unwrapped + 1, count)
 
-    step = @steps[at]
+    (step, next) = (@steps[at], (at + 1) % count)
     if not is_in_stage[at] {
-      current.after += step.length()
-    } else if is_in_stage[(at + 1) % count] {
+      early = if is_in_stage[next] { extras[next].early } else { 0 }
+      current = Green { after: current.after + step.length() - early, seconds: early }
+    } else if is_in_stage[next] {
       current.seconds += step.length()
     } else {
-      greens.push(Green { ..current, seconds: current.seconds + step.seconds })
-      current = Green { after: step.change(), seconds: 0 }
+      greens.push(Green { ..current, seconds: current.seconds + step.seconds + extras[at].late })
+      current = Green { after: step.change() - extras[at].late, seconds: 0 }
     }
   }
 

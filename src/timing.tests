@@ -46,9 +46,17 @@ test "a green carries on through a change, and over the end of the cycle" {
   junction = junction_of([:vehicle, :vehicle], [], [(10, [1]), (20, [2]), (30, [1, 2]), (7, [1])])
   timing = Timing(junction, junction.plans[0].stages)
   expect timing.cycle == 73
-  expect timing.greens([true, false, true, true])
+  no_marks = [Extra {}; 4]
+  expect timing.greens([true, false, true, true], no_marks)
     == [Green { after: 3 + 20, seconds: 30 + 3 + 7 + 10 }]
-  expect timing.greens([true, false, true, false]).map(green => green.seconds) == [30, 10]
-  expect timing.greens([true; 4]) == [Green { after: 0, seconds: 73 }]
-  expect timing.greens([false; 4]).is_empty()
+  expect timing.greens([true, false, true, false], no_marks).map(green => green.seconds) == [30, 10]
+  expect timing.greens([true; 4], no_marks) == [Green { after: 0, seconds: 73 }]
+  expect timing.greens([false; 4], no_marks).is_empty()
+}
+
+test "a green that starts early and runs on is that much longer, and its red that much shorter" {
+  junction = junction_of([:vehicle, :pedestrian], [(1, 2)], [(20, [1]), (20, [2])])
+  timing = Timing(junction, junction.plans[0].stages)
+  expect timing.greens([true, false], [Extra { early: 4, late: 1 }, Extra {}])
+    == [Green { after: 5 + 20 + 9 - 5, seconds: 25 }]
 }

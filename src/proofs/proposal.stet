@@ -2,8 +2,13 @@
 part of proposal
 
 spec fn Search.is_walkable(self, seconds: [StageSeconds]) -> Bool {
-  @allows(seconds) and every member in @members {
-    can_walk(member.movement, member.is_in_stage, @clearances.timing(seconds).steps)
+  @allows(seconds) and every at, member in @members {
+    can_walk(
+      member.movement,
+      member.is_in_stage,
+      @marks.extras(@clearances.timing(seconds))[at],
+      @clearances.timing(seconds).steps,
+    )
   }
 }
 

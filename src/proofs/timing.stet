@@ -119,11 +119,20 @@ spec fn wrapped(stage: Int, count: Int) -> Int {
   if stage < count { stage } else if stage < 2 * count { stage - count } else { 0 }
 }
 
+// The movement has green in this stage, and had it in the one before.
+spec fn is_under_way(is_in_stage: [Bool], at: Int) -> Bool {
+  require 0 <= at < is_in_stage.size
+
+  is_in_stage[at] and not starts_in(is_in_stage, at)
+}
+
 // What's known of the green that's being added up, when a stage starts.
-spec fn Green.is_so_far(self, is_in_stage: [Bool], at: Int) -> Bool {
+spec fn Green.is_so_far(self, is_in_stage: [Bool], extras: [Extra], at: Int) -> Bool {
   0 <= at < is_in_stage.size
+    and extras.size == is_in_stage.size
     and @seconds >= 0
-    and (@seconds > 0) == (is_in_stage[at] and not starts_in(is_in_stage, at))
+    and (is_under_way(is_in_stage, at)
+      or @seconds == if is_in_stage[at] { extras[at].early } else { 0 })
     and @after >= if is_in_stage[at] { 1 } else { 0 }
 }
 
@@ -131,15 +140,16 @@ spec fn Green.is_so_far(self, is_in_stage: [Bool], at: Int) -> Bool {
 spec fn last_so_far(
   steps: [Step],
   is_in_stage: [Bool],
+  extras: [Extra],
   first: Int,
   end: Int,
   seconds: Int,
 ) -> Bool {
-  require is_in_stage.size == steps.size
+  require is_in_stage.size == steps.size, extras.size == steps.size
 
   every at in 0..steps.size {
     if (if at > first { at } else { at + steps.size }) < end and starts_in(is_in_stage, at) {
-      lasts(steps, is_in_stage, at, seconds)
+      lasts(steps, is_in_stage, extras, at, seconds - extras[at].early)
     }
   }
 }

@@ -1,6 +1,7 @@
 // Which movements cross, and the clearance that each pair needs and gets.
 import extra/term_ui as ui
 import ../app { App }
+import ../marks { extras_of }
 import ../movement { Movement }
 import ../sheet { Line, Sheet }
 import ../styles { colored, heading, movement_label, muted }
@@ -53,16 +54,19 @@ fn describe(app: App, leaving: Movement, entering: Movement) -> Text {
 
   need =
     "{entering.name} has to wait {leaving.clearance_seconds()} s after the green of {leaving.name}."
-  given = shortest_wait(app, leaving, entering) else return need
+  given = shortest_wait(app, app.selection.movement, app.selection.other) else return need
   "{need} In this plan it waits {given} s."
 }
 
-// Returns none unless both have green at some time.
-fn shortest_wait(app: App, leaving: Movement, entering: Movement) -> Int? {
+// Takes two movements' positions, and returns none unless both have green at some time.
+fn shortest_wait(app: App, leaving: Size, entering: Size) -> Int? {
   stages = lineups(app.plan().stages)
   timing = app.timing()
-  entries = stages_with(stages, entering.id)
-  stages_with(stages, leaving.id)
-    .flat_map(from => entries.map(to => time_between(timing.steps, from, to)))
+  extras = extras_of(app.junction, app.plan().stages, timing)
+  entries = stages_with(stages, app.junction.movements[entering].id)
+  stages_with(stages, app.junction.movements[leaving].id)
+    .flat_map(from => entries.map(to => {
+      time_between(timing.steps, from, to) - extras[leaving][from].late - extras[entering][to].early
+    }))
     .min()
 }

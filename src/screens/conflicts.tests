@@ -1,6 +1,6 @@
 import ../driver { after_keys, down, right }
-import ../junction { Junction }
-import ../samples { crossroads }
+import ../junction { Junction, Mark }
+import ../samples { crossroads, marked }
 
 test "Space marks two movements as crossing, both ways round" {
   keys = "vRoad\rcZebra\r2 "
@@ -15,6 +15,13 @@ test "it shows the wait that the plan gives, over the end of the cycle too" {
   outcome = after_keys(crossroads(), "2{down.repeat(3)}")
   expect outcome.shows("North ahead has to wait 6 s after the green of East ahead.")
   expect outcome.shows("In this plan it waits 15 s.")
+}
+
+test "the wait is from the end of running on, and until an early start" {
+  east_to_its_crossing = "2{down.repeat(3)}{right.repeat(6)}"
+  expect after_keys(crossroads(), east_to_its_crossing).shows("In this plan it waits 15 s.")
+  junction = marked(crossroads(), [each(Mark.all)])
+  expect after_keys(junction, east_to_its_crossing).shows("In this plan it waits 6 s.")
 }
 
 test "it says which stage stands in the way of a conflict" {

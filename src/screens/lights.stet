@@ -2,6 +2,7 @@
 import extra/term_ui as ui
 import extra/tui { Run }
 import ../app { App }
+import ../marks { extras_of }
 import ../schedule { Light, light_at, stage_label }
 import ../sheet { Line, Sheet, stepped }
 import ../styles { colored, heading, movement_label, muted, plain }
@@ -31,13 +32,14 @@ pub fn show(edit app: App) {
 
   stages = app.plan().stages
   timing = app.timing()
+  extras = extras_of(app.junction, stages, timing)
   now = timing.place(app.selection.second)
   table = Sheet {
     head: [Line { label: heading("Second") }, Line { label: heading("Stage") }],
-    body: movements.map(movement => {
-      light = light_at(movement, stages, timing, now)
+    body: List.filled_by(movements.size, at => {
+      light = light_at(movements[at], extras[at], stages, timing, now)
       Line {
-        label: movement_label(movement),
+        label: movement_label(movements[at]),
         remarks: [colored(light.name.pad_end(5), glyph(light).style.color)],
       }
     }),
@@ -47,7 +49,7 @@ pub fn show(edit app: App) {
 
   sheet.show(table, edit app.selection.movement, edit app.selection.second, (row, second) => {
     match row {
-      :body(at) => glyph(light_at(movements[at], stages, timing, timing.place(second)))
+      :body(at) => glyph(light_at(movements[at], extras[at], stages, timing, timing.place(second)))
       :head(0) => muted(letter_at("|{second - second % mark_seconds}", second % mark_seconds))
       else => stage_mark(timing, second)
     }
