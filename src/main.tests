@@ -467,6 +467,8 @@ table Edit        | keys: Str {
   add_short       | "5aShort\r\x1b"
   delete_plan     | "5d"
   move_stage      | "3>"
+  run_on          | "3O"
+  start_early     | "3E"
   longer_distance | "1\r60\r"
   same_seconds    | "1\r25\r"
   repeat_a_column | "1n\x15stage\r"

@@ -12,6 +12,8 @@ pub data Sheet {
   foot: List<Line> = [],
   columns: Size,
   cell_width: Size,
+  // The labels give up as many columns as this, if one cell and the remarks don't fit otherwise.
+  label_slack: Size = 0,
 }
 
 // A line, by its position in its own part of the sheet.
@@ -49,11 +51,14 @@ fn Window.around(cursor: Size, count: Size, room: Int) -> Window {
 fn draw(edit frame: Frame, sheet: Sheet, row: Size, column: Size, cell: fn(Row, Size) -> Run) {
   lines = sheet.head + sheet.body + sheet.foot
   longest_label = lines.map(line => width_of(line.label)).max() else 0
-  label_width = min(longest_label, frame.columns / 4)
   remarks_width = lines.map(line => line.remarks.sum(width_of)).max() else 0
 
   // There's a column on each side of the cells, for the arrows that say that there are more.
-  room = frame.columns - label_width - remarks_width - 2
+  shared = frame.columns - remarks_width - 2
+  usual_width = min(longest_label, frame.columns / 4)
+  label_width =
+    (shared - sheet.cell_width).clamp(max(usual_width - sheet.label_slack, 0), usual_width)
+  room = shared - label_width
   across = Window.around(column, sheet.columns, room / sheet.cell_width)
   down = Window.around(row, sheet.body.size, frame.rows - sheet.head.size - sheet.foot.size)
   right_edge = label_width + 1 + (across.end - across.first) * sheet.cell_width

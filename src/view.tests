@@ -7,14 +7,16 @@ import ./timing { Timing }
 import ./driver { Outcome, after_keys, down, escape, left, right, up }
 import ./samples { Sketch, crossroads, roads_in_stages }
 
-test "Tab goes round the screens, and each lists its keys on one line" {
+test "Tab goes round the screens, and each lists its keys on one line, or two with the marks" {
   presses = each(0..=5)
   outcome = after_keys(crossroads(), "\t".repeat(presses))
   screen = Screen.all[presses % 5]
   expect outcome.app.selection.screen == screen
 
   lines = outcome.screen.lines()
-  expect lines[21].contains("───") and lines[22].contains(keys_of(screen)[0].1)
+  first = if screen is :stages { 21 } else { 22 }
+  expect lines[first - 1].contains("───") and lines[first].contains(keys_of(screen)[0].1)
+  expect lines[22].contains("o run on  e start early  O E the same") == (screen is :stages)
   expect lines[23].contains("q quit")
 }
 
@@ -108,9 +110,13 @@ const strokes: List<Text> = [
   "3 ",
   "2 ",
   "1d",
+  "3o",
+  "3e",
+  "3O",
+  "3E",
 ]
 
-type StrokeNumber = Int where 0 <= it < 36
+type StrokeNumber = Int where 0 <= it < 40
 type ScreenWidth = Int where 0 <= it <= 100
 type ScreenHeight = Int where 0 <= it <= 30
 
@@ -125,6 +131,7 @@ test "whatever is typed, at any size, can be saved, read back and undone" (
   var app = copy after_keys(start, chosen.map(at => strokes[at]).join(""), (columns, rows)).app
 
   expect json.decode_saved<Junction>(storage.to_json(app.junction)) == app.junction
+  expect app.junction.marks_only_greens()
   for plan in app.junction.plans { expect Schedule(app.junction, plan.stages) succeeds }
 
   for _ in chosen { app.undo() }

@@ -3,12 +3,13 @@ import extra/term_ui as ui
 import extra/tui { Run }
 import ./offer
 import ../app { App }
-import ../junction { StageSeconds }
-import ../movement { Movement }
+import ../junction { Mark, Stage, StageSeconds }
+import ../marks { extras_of }
+import ../movement { Id, Movement }
 import ../queue { Queue, queues }
 import ../sheet { Line, Row, Sheet }
 import ../styles { colored, heading, movement_label, muted, plain, queue_color, verdict }
-import ../timing { Timing }
+import ../timing { Extra, Timing }
 
 pub const keys: [(Str, Str)] = [
   ("space", "green"),
@@ -20,6 +21,15 @@ pub const keys: [(Str, Str)] = [
   ("c", "cycle"),
 ]
 
+pub const mark_keys: [(Str, Str)] = [
+  ("o", "run on"),
+  ("e", "start early"),
+  ("O E", "the same for every green"),
+]
+
+// The columns are wider where that's needed to show a mark's seconds in full.
+const least_cell_width = 7
+
 pub fn show(edit app: App) {
   movements = app.junction.movements
   if movements.is_empty() {
@@ -27,8 +37,18 @@ pub fn show(edit app: App) {
     return ui.spacer()
   }
 
+  stages = app.plan().stages
   timing = app.timing()
-  estimates = queues(app.junction, app.plan().stages, timing)
+  estimates = queues(app.junction, stages, timing)
+  extras = extras_of(app.junction, stages, timing)
+  var cell_width: Size = least_cell_width
+  for at, movement in movements {
+    for column, stage in stages {
+      if not stage.green.has(movement.id) { continue }
+      cell_width = max(cell_width, green_cell(stage, movement.id, extras[at][column]).size + 1)
+    }
+  }
+
   table = Sheet {
     head: [Line { label: heading("Stage"), remarks: [heading(columns("Load", "Queue", "Wait"))] }],
     body: List.filled_by(movements.size, at => {
@@ -41,17 +61,25 @@ pub fn show(edit app: App) {
       total("Whole cycle", timing.cycle),
     ],
     columns: timing.steps.size,
-    cell_width: 7,
+    cell_width,
+    label_slack: cell_width - least_cell_width,
   }
 
-  stages = app.plan().stages
   sheet.show(table, edit app.selection.movement, edit app.selection.stage, (row, stage) => {
     :body(at) = row else return margin_cell(timing, row, stage)
-    if stages[stage].green.has(movements[at].id) { colored("green", :green) } else { muted("·") }
+    if not stages[stage].green.has(movements[at].id) { return muted("·") }
+    colored(green_cell(stages[stage], movements[at].id, extras[at][stage]), :green)
   })
 
   ui.text(describe(movements[app.selection.movement], estimates[app.selection.movement]))
   handle_keys(edit app)
+}
+
+// Each mark shows its seconds, even 0, as in "2+green+0".
+fn green_cell(stage: Stage, id: Id, extra: Extra) -> Text {
+  early = if stage.starts_early.has(id) { "{extra.early}+" } else { "" }
+  late = if stage.runs_on.has(id) { "+{extra.late}" } else { "" }
+  "{early}green{late}"
 }
 
 fn margin_cell(timing: Timing, row: Row, stage: Size) -> Run {
@@ -112,6 +140,10 @@ fn handle_keys(edit app: App) {
     })
   }
 
+  if ui.is_pressed(:char('o')) { mark_one(edit app, :run_on) }
+  if ui.is_pressed(:char('e')) { mark_one(edit app, :start_early) }
+  if ui.is_pressed(:char('O')) { mark_all(edit app, :run_on) }
+  if ui.is_pressed(:char('E')) { mark_all(edit app, :start_early) }
   if ui.is_pressed(:enter) { app.ask(:stage_seconds) }
   if ui.is_pressed(:char('+')) or ui.is_pressed(:char('=')) { lengthen(edit app, 1) }
 
@@ -134,6 +166,16 @@ fn handle_keys(edit app: App) {
   }
 
   if ui.is_pressed(:char('c')) { app.ask(:cycle) }
+}
+
+fn mark_one(edit app: App, mark: Mark) {
+  app.attempt((edit junction, edit at) => {
+    junction.toggle_mark(at.plan, at.stage, junction.movements[at.movement].id, mark)
+  })
+}
+
+fn mark_all(edit app: App, mark: Mark) {
+  app.attempt((edit junction, edit at) => junction.toggle_all_marks(at.plan, mark))
 }
 
 fn lengthen(edit app: App, by_seconds: Int) {
