@@ -611,3 +611,41 @@ test "the plans that are out of date are printed however the program ends" with 
     expect last_words(program).lines().last() == "{warning}Even"
   })
 }
+
+// The seconds in which a column of Even's file holds this.
+fn seconds_with(column: Int, cell: Str) -> List<Int> {
+  rows = (read_file("plans/j-Even.csv") else "").lines()
+    .map(row => row.split(',').map(each => Text(each)))
+  rows.filter(row => row[column] == cell).filter_map(row => row[0].to_int())
+}
+
+fn seconds_from(first: Int, last: Int) -> List<Int> {
+  List.filled_by(last - first + 1, at => first + at)
+}
+
+test "a green that runs on reaches the simulator, and is still marked the next time"
+    with scenarios {
+  with_even_saved(first => {
+    press(first, "3{down.repeat(5)}{right.repeat(2)}o", "green+0")
+    expect named(first) == "" and screen(first).contains("108%")
+    press(first, "{up.repeat(2)}o", "green+9")
+    press(first, "", "The queue at East ahead doesn't grow.")
+    expect named(first) == "Even" and screen(first).contains("green+9    75%")
+
+    press(first, "s", "Saved 92 s")
+    (stage, east, west) = (1, 5, 6)
+    expect seconds_with(east, "green") == seconds_from(57, 85)
+    expect seconds_with(east, "amber") == seconds_from(86, 88)
+    expect seconds_with(west, "green") == seconds_from(57, 76)
+    expect seconds_with(west, "amber") == seconds_from(77, 79)
+    expect seconds_with(stage, "3>1") == seconds_from(77, 91)
+    press(first, "2\x1b[F", "waits 6 s.")
+    quit(first)
+
+    second = open()
+    press(second, "3", "green+9")
+    expect screen(second).contains("green+0") and named(second) == ""
+    press(second, "]", "Plan Short")
+    expect not screen(second).contains("green+")
+  })
+}

@@ -1,5 +1,6 @@
+import ./junction { Mark }
 import ./movement { Kind, KmPerHour, Metres, PerHour, Tenths }
-import ./samples { Sketch, crossroads, junction_of }
+import ./samples { Sketch, crossroads, junction_of, marked, unmarked }
 import ./timing { Timing }
 
 fn proposed_seconds(junction: Junction, cycle: Size) -> List<Int> {
@@ -173,7 +174,7 @@ data RingCrossing { first: RingPlace, further: RingPlace }
 // a stage is. Each crossing has a run of stages, and needs all of their `fitting` seconds to walk.
 data Ring { size: RingSize, stages: [RingStage; 8], crossings: [RingCrossing; 8] }
 
-fn Ring.fitting_junction(self) -> Junction {
+fn Ring.fitting_junction(self, marks: [Mark] = []) -> Junction {
   stages: List<(Int, List<Int>)> = List.filled_by(@size, at => (@stages[at].fitting, [at + 1]))
   var made = junction_of(List.filled(@size, Kind.vehicle), [], stages)
   for at in 0..@size {
@@ -185,6 +186,11 @@ fn Ring.fitting_junction(self) -> Junction {
     made.add_movement("M{id}", :pedestrian)
     for further in 0..=crossing.further % (@size - 1) {
       made.toggle_green(0, (crossing.first + further) % @size, id)
+    }
+
+    for at, stage in copy made.plans[0].stages {
+      if not stage.green.has(id) { continue }
+      for mark in marks { made.toggle_mark(0, at, id, mark) }
     }
 
     // It's walked at a metre a second.
@@ -222,8 +228,9 @@ test "no stage is shortened to less than 5 s, even for the shortest cycle" (sket
 }
 
 test "at the crossroads, no division of the cycle is better" {
-  junction = crossroads()
-  cycle = each(61, 75, 92, 120)
+  marks: List<Mark> = each([], [:run_on], [:start_early], [:run_on, :start_early])
+  junction = marked(crossroads(), marks)
+  cycle = each(61, 75, 80, 92, 120)
   search = Search(junction, junction.plans[0].stages, cycle)
   found = search.cost(proposed_seconds(junction, cycle).map(seconds => StageSeconds(seconds)))
 
@@ -233,4 +240,53 @@ test "at the crossroads, no division of the cycle is better" {
       expect not search.cost([first, second, green - first - second]).is_below(found)
     }
   }
+}
+
+test "without marks, a queue grows under every division of 80 s at the crossroads" {
+  junction = crossroads()
+  for first in 1..=46 {
+    for second in 1..=47 - first {
+      seconds = [first, second, 48 - first - second]
+      stages: Stages =
+        List.filled_by(3, at => Stage { ..junction.plans[0].stages[at], seconds: seconds[at] })
+      expect Timing(junction, stages).cycle == 80 and growth(junction, stages) > 0
+    }
+  }
+}
+
+test "a proposal gives crossings their walking time in the marked lights" (sketch: Sketch) {
+  junction = sketch.marked_junction()
+  stages = junction.plans[0].stages
+  shortest = propose(junction, stages, 0) catch refusal {
+    propose(junction, stages, refusal.nearest)
+  }
+
+  for signal in Schedule(junction, shortest).signals {
+    if signal.movement.kind is not :pedestrian { continue }
+
+    // The first and the last may be parts of a green.
+    runs = (signal.lights + signal.lights + signal.lights).chunks_by(light => light).list()
+    for at in 1..runs.size - 1 {
+      expect runs[at][0] is :red or runs[at].size >= signal.movement.travel_seconds()
+    }
+  }
+}
+
+test "a cycle that's found without marks is found with them" (sketch: Sketch) {
+  junction = sketch.marked_junction()
+  bare = unmarked(junction)
+  _ = proposed_seconds(bare, 0) catch refusal {
+    expect proposed_seconds(junction, refusal.nearest) succeeds
+    return
+  }
+
+  panic("no cycle takes no time")
+}
+
+test "a cycle that takes the marks' seconds is found, from any other division" (ring: Ring) {
+  var junction = ring.fitting_junction(Mark.all)
+  cycle = Timing(junction, junction.plans[0].stages).cycle
+  for at in 0..ring.size { junction.set_seconds(0, at, ring.stages[at].given) }
+
+  expect proposed_seconds(junction, cycle) succeeds
 }

@@ -1,5 +1,6 @@
 import ../driver { after_keys, down, escape, right }
 import ../samples { Sketch, crossroads, roads_in_stages }
+import ../schedule { Schedule }
 
 test "a proposal is shown beside the plan, and changes nothing until it's taken" {
   shown = after_keys(crossroads(), "3p")
@@ -70,11 +71,52 @@ test "the plan that's open gets exactly the proposal, or else a new plan does" (
 test "nothing else can be changed while a proposal is on offer" {
   // The + leaves something to undo, and the second + something to redo.
   offered = after_keys(crossroads(), "3++up").app
-  key = each("u", "r", "[", "]", "+", "-", " ", "d", "<", ">", "c", "p", "1", "\t", down, right)
+  key = each(
+    "u",
+    "r",
+    "[",
+    "]",
+    "+",
+    "-",
+    " ",
+    "d",
+    "<",
+    ">",
+    "c",
+    "p",
+    "o",
+    "e",
+    "O",
+    "E",
+    "1",
+    "\t",
+    down,
+    right,
+  )
   after = after_keys(crossroads(), "3++up{key}").app
   expect offered.dialog is some(:offer(_)) and after.dialog == offered.dialog
   expect after.junction == offered.junction and after.selection == offered.selection
 
   naming = after_keys(crossroads(), "3++upa{key}").app
   expect naming.junction == offered.junction and naming.selection == offered.selection
+}
+
+test "a proposal counts on the marks, and keeps them" {
+  keys = each("\r", "aNew\r")
+  taken = after_keys(crossroads(), "3Oc80\r{keys}")
+  expect taken.shows("Plan {if keys == "\r" { "Even" } else { "New" }}, 80 s")
+    and not taken.shows("grows")
+  for stage in taken.app.plan().stages {
+    expect stage.runs_on == stage.green and stage.starts_early.is_empty()
+  }
+}
+
+test "a crossing that starts early lets a shorter cycle be proposed" {
+  expect after_keys(crossroads(), "3c57\r").shows("is 61 s.")
+
+  app = after_keys(crossroads(), "3{down.repeat(6)}ec57\r\r").app
+  expect app.plan().stages.map(stage => stage.seconds) == [5, 5, 15]
+  for second, light in Schedule(app.junction, app.plan().stages).signals[6].lights {
+    expect (light is :green) == (second is 0..=4 | 48..=56)
+  }
 }
