@@ -61,7 +61,16 @@ pub fn propose(junction: Junction, stages: Stages, cycle: Size) -> Stages {
   }
 
   search = Search(junction, stages, cycle)
-  seconds = search.best(seconds_of(stages))
+  var seconds = search.best(seconds_of(stages))
+
+  // A mark's seconds can shrink as a stage grows, and then no single move may lead to a better
+  // division. Marks only add green, so the best one without them is a sound second start.
+  bare: Stages = stages.map(stage => Stage { ..stage, runs_on: [], starts_early: [] })
+  if bare != stages {
+    second_start = Search(junction, bare, cycle).best(seconds_of(stages))
+    seconds = search.better(seconds, search.best_from(second_start))
+  }
+
   proposed: Stages = List.filled_by(stages.size, at => Stage { ..stages[at], seconds: seconds[at] })
 
   // The search works on whole stages. This checks the lights that they would really show.
@@ -265,6 +274,7 @@ fn Search.better(
   proved require @allows(first) and @allows(second)
   claim @allows(result)
   claim if @is_walkable(old first) or @is_walkable(old second) { @is_walkable(result) }
+  claim if @fits(old first) { @fits(result) }
 
   if @cost(second).is_below(@cost(first)) { second } else { first }
 }

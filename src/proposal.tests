@@ -283,6 +283,29 @@ test "a cycle that's found without marks is found with them" (sketch: Sketch) {
   panic("no cycle takes no time")
 }
 
+test "marks don't make the queues grow more under a proposal" (sketch: Sketch) {
+  junction = sketch.marked_junction()
+  bare = unmarked(junction)
+  cycle = Timing(bare, bare.plans[0].stages).cycle
+  without = propose(bare, bare.plans[0].stages, cycle) catch _ { return }
+  expect growth(junction, propose(junction, junction.plans[0].stages, cycle))
+    <= growth(bare, without)
+}
+
+test "no queue is left growing because a mark's seconds shrink as a stage grows" {
+  // M3 runs on in the all-red in which M2 clears, and loses that as its own stage gets longer.
+  var junction = junction_of([Kind.vehicle; 4], [(1, 2)], [(27, [1, 4]), (6, [2]), (12, [3])])
+  measurements: List<(Metres, PerHour)> = [(79, 585), (104, 27), (113, 332), (21, 101)]
+  for at, (metres, arrivals_per_hour) in measurements {
+    junction.replace_movement(at, Movement { ..junction.movements[at], metres, arrivals_per_hour })
+  }
+
+  junction.toggle_mark(0, 0, 1, :run_on)
+  junction.toggle_mark(0, 1, 2, :start_early)
+  junction.toggle_mark(0, 2, 3, :run_on)
+  expect growth(junction, propose(junction, junction.plans[0].stages, 47)) == 0
+}
+
 test "a cycle that takes the marks' seconds is found, from any other division" (ring: Ring) {
   var junction = ring.fitting_junction(Mark.all)
   cycle = Timing(junction, junction.plans[0].stages).cycle
