@@ -1,7 +1,7 @@
 // Works out how many seconds of a change a marked green gets. The changes themselves stay as they
 // are without marks.
 import ./junction { Junction, Stage }
-import ./movement { Id }
+import ./movement { Id, Movement }
 import ./timing { Extra, Step, Timing, lineups, stages_with }
 
 // It's marked to run on, and would otherwise lose green as the stage ends.
@@ -24,7 +24,7 @@ pub fn extras_of(junction: Junction, stages: [Stage], timing: Timing) -> List<Li
 }
 
 // A movement's part in a plan. `stages` are those in which it has green, and `rivals` are the
-// positions of the movements that it crosses.
+// positions of the movements that it crosses. Those are only looked for if it has a mark.
 data Member {
   amber: Int,
   clearance: Int,
@@ -39,16 +39,26 @@ pub type Marks { members: List<Member> }
 
 pub fn Marks.new(junction: Junction, stages: [Stage]) -> Marks {
   greens = lineups(stages)
-  members = junction.movements.map(movement => Member {
+  Marks { members: junction.movements.map(movement => Member(junction, stages, greens, movement)) }
+}
+
+fn Member.new(
+  junction: Junction,
+  stages: [Stage],
+  greens: [List<Id>],
+  movement: Movement,
+) -> Member {
+  may_run_on = List.filled_by(stages.size, at => runs_on(stages, at, movement.id))
+  may_start_early = List.filled_by(stages.size, at => starts_early(stages, at, movement.id))
+  has_mark = may_run_on.has(true) or may_start_early.has(true)
+  Member {
     amber: movement.amber_seconds(),
     clearance: movement.clearance_seconds(),
     stages: stages_with(greens, movement.id),
-    rivals: rivals_of(junction, movement.id),
-    runs_on: List.filled_by(stages.size, at => runs_on(stages, at, movement.id)),
-    starts_early: List.filled_by(stages.size, at => starts_early(stages, at, movement.id)),
-  })
-
-  Marks { members }
+    rivals: if has_mark { rivals_of(junction, movement.id) } else { [] },
+    runs_on: may_run_on,
+    starts_early: may_start_early,
+  }
 }
 
 fn rivals_of(junction: Junction, id: Id) -> List<Size> {
