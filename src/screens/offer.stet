@@ -73,6 +73,7 @@ fn use(edit app: App, proposed: Stages) {
     stages: proposed,
   })
 
+  // allow(slow-guard): it runs once, as a proposal is taken.
   app.attempt((edit junction, edit selected) => junction.retime(selected.plan, proposed))
 }
 
@@ -88,6 +89,8 @@ pub fn add_as_plan(edit app: App, name: PlanName, stages: Stages) {
   app.change((edit junction, edit selected) => {
     junction.copy_plan(selected.plan, name)
     selected.plan = junction.plans.size - 1
+
+    // allow(slow-guard): it runs once, as a plan is added.
     junction.retime(selected.plan, stages)
   })
 }
