@@ -1,33 +1,161 @@
 // Works out how many seconds of a change a marked green gets. The changes themselves stay as they
 // are without marks.
+part proofs/marks
+
 import ./junction { Junction, Stage }
 import ./movement { Id, Movement }
-import ./timing { Extra, Step, Timing, lineups, stages_with }
-
-// It's marked to run on, and would otherwise lose green as the stage ends.
-fn runs_on(stages: [Stage], at: Size, id: Id) -> Bool {
-  stages[at].runs_on.has(id)
-    and stages[at].green.has(id)
-    and not stages[(at + 1) % stages.size].green.has(id)
+import ./timing {
+  Extra, Step, Timing, gap, membership, next_of, previous_of, start_of, stay_in_changes,
 }
 
-// It's marked to start early, and would otherwise get green as the stage starts.
-fn starts_early(stages: [Stage], at: Size, id: Id) -> Bool {
-  stages[at].starts_early.has(id)
-    and stages[at].green.has(id)
-    and not stages[(at + stages.size - 1) % stages.size].green.has(id)
+// After running on for this long, its amber ends within the change, and it clears before any stage
+// that has a movement which it crosses.
+pub spec fn may_run_on(
+  junction: Junction,
+  stages: [Stage],
+  steps: [Step],
+  movement: Movement,
+  from: Int,
+  seconds: Int,
+) -> Bool {
+  require 0 <= from < stages.size, steps.size == stages.size
+
+  seconds + movement.amber_seconds() <= steps[from].amber + steps[from].all_red
+    and every other in junction.movements {
+      every to, entering in stages {
+        if junction.crosses(movement.id, other.id) and entering.green.has(other.id) {
+          seconds + movement.clearance_seconds() <= gap(steps, from, to)
+        }
+      }
+    }
+}
+
+// This long before its stage, the change has begun and all that it crosses has cleared, even after
+// running on.
+pub spec fn may_start_early(
+  junction: Junction,
+  stages: [Stage],
+  steps: [Step],
+  extras: [List<Extra>],
+  movement: Movement,
+  to: Int,
+  seconds: Int,
+) -> Bool {
+  require 0 <= to < stages.size, steps.size == stages.size
+  require is_table(extras, junction.movements.size, stages.size)
+
+  before = steps[previous_of(to, steps.size)]
+  seconds <= before.amber + before.all_red and every which, other in junction.movements {
+    every from, leaving in stages {
+      if junction.crosses(movement.id, other.id) and leaving.green.has(other.id) {
+        extras[which][from].late + other.clearance_seconds() + seconds <= gap(steps, from, to)
+      }
+    }
+  }
+}
+
+pub spec fn is_table(extras: [List<Extra>], movements: Int, stages: Int) -> Bool {
+  extras.size == movements and every own in extras { own.size == stages }
+}
+
+// A mark gives the most seconds that it may, unless there's green on both sides of its change. A
+// green with no mark gets none.
+pub spec fn follow_marks(
+  extras: [List<Extra>],
+  junction: Junction,
+  stages: [Stage],
+  steps: [Step],
+) -> Bool {
+  steps.size == stages.size
+    and is_table(extras, junction.movements.size, stages.size)
+    and every which, movement in junction.movements {
+      every at in 0..stages.size {
+        runs_as_marked(extras[which][at].late, junction, stages, steps, movement, at)
+          and starts_as_marked(
+            extras[which][at].early,
+            junction,
+            stages,
+            steps,
+            extras,
+            movement,
+            at,
+          )
+      }
+    }
+}
+
+pub spec fn runs_as_marked(
+  seconds: Int,
+  junction: Junction,
+  stages: [Stage],
+  steps: [Step],
+  movement: Movement,
+  at: Int,
+) -> Bool {
+  require 0 <= at < stages.size, steps.size == stages.size
+
+  if not counts(stages[at].runs_on, stages[at], stages[next_of(at, stages.size)], movement.id) {
+    return seconds == 0
+  }
+
+  may_run_on(junction, stages, steps, movement, at, seconds)
+    and not may_run_on(junction, stages, steps, movement, at, seconds + 1)
+}
+
+pub spec fn starts_as_marked(
+  seconds: Int,
+  junction: Junction,
+  stages: [Stage],
+  steps: [Step],
+  extras: [List<Extra>],
+  movement: Movement,
+  at: Int,
+) -> Bool {
+  require 0 <= at < stages.size, steps.size == stages.size
+  require is_table(extras, junction.movements.size, stages.size)
+
+  if not counts(
+    stages[at].starts_early,
+    stages[at],
+    stages[previous_of(at, stages.size)],
+    movement.id,
+  ) {
+    return seconds == 0
+  }
+
+  may_start_early(junction, stages, steps, extras, movement, at, seconds)
+    and not may_start_early(junction, stages, steps, extras, movement, at, seconds + 1)
+}
+
+// The movement has this mark on a green in the stage, and no green across the change.
+pub spec fn counts(marked: [Id], stage: Stage, across: Stage, id: Id) -> Bool {
+  marked.has(id) and stage.green.has(id) and not across.green.has(id)
 }
 
 // What the marks give each of the junction's movements in each stage.
 pub fn extras_of(junction: Junction, stages: [Stage], timing: Timing) -> List<List<Extra>> {
-  Marks(junction, stages).extras(timing)
+  require stages.size == timing.steps.size
+  claim result == Marks(junction, untimed(stages)).extras(timing)
+  claim follow_marks(result, junction, stages, timing.steps)
+  claim every own in result { stay_in_changes(own, timing.steps) }
+
+  marks = Marks(junction, untimed(stages))
+  extras = marks.extras(timing)
+  proof members_follow_marks(marks, junction, stages, timing.steps, extras)
+  extras
+}
+
+// The stages all of one length. That's the same list for every division of a plan, so a proof can
+// tell that they all have the same Marks.
+pub fn untimed(stages: [Stage]) -> List<Stage> {
+  stages.map(stage => Stage { ..stage, seconds: 1 })
 }
 
 // A movement's part in a plan. `stages` are those in which it has green, and `rivals` are the
 // positions of the movements that it crosses. Those are only looked for if it has a mark.
 data Member {
-  amber: Int,
-  clearance: Int,
+  amber: Size,
+  clearance: Size,
   stages: List<Size>,
   rivals: List<Size>,
   runs_on: List<Bool>,
@@ -35,61 +163,114 @@ data Member {
 }
 
 // What a plan's marks ask for, however long each of its stages is.
-pub type Marks { members: List<Member> }
+pub type Marks { members: List<Member>, pub readonly stage_count: Size }
+  claim every member in @members { member.is_among(@members.size, @stage_count) }
+
+pub spec fn Marks.member_count(self) -> Int { @members.size }
 
 pub fn Marks.new(junction: Junction, stages: [Stage]) -> Marks {
-  greens = lineups(stages)
-  Marks { members: junction.movements.map(movement => Member(junction, stages, greens, movement)) }
+  claim result.describe(junction, stages)
+
+  members = junction.movements.map(movement => Member(junction, stages, movement))
+  Marks { members, stage_count: stages.size }
 }
 
-fn Member.new(
-  junction: Junction,
-  stages: [Stage],
-  greens: [List<Id>],
-  movement: Movement,
-) -> Member {
-  may_run_on = List.filled_by(stages.size, at => runs_on(stages, at, movement.id))
-  may_start_early = List.filled_by(stages.size, at => starts_early(stages, at, movement.id))
-  has_mark = may_run_on.has(true) or may_start_early.has(true)
+fn Member.new(junction: Junction, stages: [Stage], movement: Movement) -> Member {
+  claim result.describes(movement, junction, stages)
+
+  (id, count) = (movement.id, stages.size)
+  is_in_stage = membership(stages, id)
+  runs_on = List.filled_by(count, at => {
+    is_in_stage[at] and not is_in_stage[(at + 1) % count] and stages[at].runs_on.has(id)
+  })
+
+  starts_early = List.filled_by(count, at => {
+    is_in_stage[at]
+      and not is_in_stage[(at + count - 1) % count]
+      and stages[at].starts_early.has(id)
+  })
+
   Member {
     amber: movement.amber_seconds(),
     clearance: movement.clearance_seconds(),
-    stages: stages_with(greens, movement.id),
-    rivals: if has_mark { rivals_of(junction, movement.id) } else { [] },
-    runs_on: may_run_on,
-    starts_early: may_start_early,
+    stages: positions_where(is_in_stage),
+    rivals: if runs_on.has(true) or starts_early.has(true) { rivals_of(junction, id) } else { [] },
+    runs_on,
+    starts_early,
   }
 }
 
 fn rivals_of(junction: Junction, id: Id) -> List<Size> {
-  var ids = List<Id>(), rivals = List<Size>()
-  for (a, b) in junction.conflicts {
-    if a == id { ids.push(b) } else if b == id { ids.push(a) }
+  claim every at in result { at < junction.movements.size }
+  claim every at, other in junction.movements { result.has(at) == junction.crosses(id, other.id) }
+
+  own = junction.conflicts.filter(pair => pair.0 == id or pair.1 == id)
+  positions_where(
+    junction.movements.map(other => own.has((id, other.id)) or own.has((other.id, id)))
+  )
+}
+
+fn positions_where(holds: [Bool]) -> List<Size> {
+  claim every at in result { at < holds.size and holds[at] }
+  claim every at, is_so in holds { result.has(at) == is_so }
+
+  var found = List<Size>()
+  for at, is_so in holds {
+    if is_so { found.push(at) }
   }
 
-  for at, other in junction.movements {
-    if ids.has(other.id) { rivals.push(at) }
-  }
-
-  rivals
+  found
 }
 
 pub fn Marks.extras(self, timing: Timing) -> List<List<Extra>> {
-  (gaps, count) = (Gaps(timing.steps), timing.steps.size)
+  require timing.steps.size == @stage_count
+  claim @give(result, timing.steps)
+  claim result.size == @member_count()
+    and every own in result { stay_in_changes(own, timing.steps) }
+
+  gaps = Gaps(timing.steps)
 
   // Running on is settled first, and starting early takes what's left.
-  late: List<List<Size>> = @members.map(member => List.filled_by(count, at => {
-    if member.runs_on[at] { @longest_run(member, at, gaps) } else { 0 }
-  }))
+  runs = @members.map(member => @runs_of(member, gaps))
+  extras = List.filled_by(@members.size, which => @with_starts(which, gaps, runs))
+  prove every which, member in @members {
+    @are_starts(member, timing.steps, extras, extras[which])
+  } by {
+    only_running_on_matters(self, member, timing.steps, runs, extras, extras[which])
+  }
 
-  List.filled_by(@members.size, which => List.filled_by(count, at => {
-    member = @members[which]
-    early = if member.starts_early[at] { @earliest_start(member, at, gaps, late) } else { 0 }
-    Extra { early, late: late[which][at] }
-  }))
+  extras
+}
+
+fn Marks.runs_of(self, member: Member, gaps: Gaps) -> List<Extra> {
+  proved require gaps.steps.size == @stage_count and member.is_among(@members.size, @stage_count)
+  claim @are_runs(member, gaps.steps, result)
+
+  List.filled_by(@stage_count, at => Extra {
+    late: if member.runs_on[at] { @longest_run(member, at, gaps) } else { 0 },
+  })
+}
+
+fn Marks.with_starts(self, which: Size, gaps: Gaps, runs: [List<Extra>]) -> List<Extra> {
+  proved require gaps.steps.size == @stage_count
+    and which < @members.size
+    and is_table(runs, @members.size, @stage_count)
+  claim @are_starts(@members[which], gaps.steps, runs, result)
+  claim every at, extra in result { extra.late == runs[which][at].late }
+
+  member = @members[which]
+  List.filled_by(@stage_count, at => Extra {
+    early: if member.starts_early[at] { @earliest_start(member, at, gaps, runs) } else { 0 },
+    late: runs[which][at].late,
+  })
 }
 
 fn Marks.longest_run(self, member: Member, from: Size, gaps: Gaps) -> Size {
+  proved require from < gaps.steps.size == @stage_count
+    and member.is_among(@members.size, @stage_count)
+  claim @let_run(member, gaps.steps, from, result)
+  claim not @let_run(member, gaps.steps, from, result + 1)
+
   var seconds = gaps.steps[from].change() - member.amber
   for rival in member.rivals {
     for to in @members[rival].stages {
@@ -100,11 +281,18 @@ fn Marks.longest_run(self, member: Member, from: Size, gaps: Gaps) -> Size {
   seconds
 }
 
-fn Marks.earliest_start(self, member: Member, to: Size, gaps: Gaps, late: [List<Size>]) -> Size {
-  var seconds = gaps.steps[(to + gaps.steps.size - 1) % gaps.steps.size].change()
+fn Marks.earliest_start(self, member: Member, to: Size, gaps: Gaps, runs: [List<Extra>]) -> Size {
+  proved require to < gaps.steps.size == @stage_count
+    and member.is_among(@members.size, @stage_count)
+  proved require is_table(runs, @members.size, @stage_count)
+  claim @let_start(member, gaps.steps, runs, to, result)
+  claim not @let_start(member, gaps.steps, runs, to, result + 1)
+
+  var seconds = gaps.steps[(to + @stage_count - 1) % @stage_count].change()
   for rival in member.rivals {
     for from in @members[rival].stages {
-      seconds = min(seconds, gaps.between(from, to) - late[rival][from] - @members[rival].clearance)
+      seconds =
+        min(seconds, gaps.between(from, to) - runs[rival][from].late - @members[rival].clearance)
     }
   }
 
@@ -113,14 +301,21 @@ fn Marks.earliest_start(self, member: Member, to: Size, gaps: Gaps, late: [List<
 
 // A proposal asks for the time between two stages millions of times, so this keeps their starts.
 type Gaps { steps: [Step], starts: List<Int> }
+  claim @starts.size == @steps.size + 1
+    and every at, start in @starts { start == start_of(@steps, at) }
 
 fn Gaps.new(steps: [Step]) -> Gaps {
+  claim identical(result.steps, steps)
+
   var starts: List<Int> = [0]
   for at, step in steps { starts.push(starts[at] + step.length()) }
   Gaps { steps, starts }
 }
 
 fn Gaps.between(self, from: Size, to: Size) -> Int {
+  proved require from < @steps.size and to < @steps.size
+  claim result == gap(@steps, from, to)
+
   next_start = @starts[to] + if to <= from { @starts[@steps.size] } else { 0 }
   next_start - @starts[from] - @steps[from].seconds
 }

@@ -2,7 +2,7 @@
 part proofs/proposal
 
 import ./junction { Junction, Stage, StageSeconds, Stages }
-import ./marks { Marks, extras_of }
+import ./marks { Marks, extras_of, untimed }
 import ./movement { Movement }
 import ./queue
 import ./schedule { Light, Schedule, greens_last, is_green, lights_last }
@@ -47,30 +47,16 @@ pub fn propose(junction: Junction, stages: Stages, cycle: Size) -> Stages {
   }
 
   // A plan whose crossings have their walking time always gets a proposal for its own cycle.
-  claim if Timing(junction, stages) returns now {
+  claim if Timing(junction, stages) returns now and extras_of(junction, stages, now) returns given {
     if now.cycle == cycle and every at, movement in junction.movements {
-      can_walk(
-        movement,
-        membership(stages, movement.id),
-        extras_of(junction, stages, now)[at],
-        now.steps,
-      )
+      can_walk(movement, membership(stages, movement.id), given[at], now.steps)
     } {
       succeeds
     }
   }
 
   search = Search(junction, stages, cycle)
-  var seconds = search.best(seconds_of(stages))
-
-  // A mark's seconds can shrink as a stage grows, and then no single move may lead to a better
-  // division. Marks only add green, so the best one without them is a sound second start.
-  bare: Stages = stages.map(stage => Stage { ..stage, runs_on: [], starts_early: [] })
-  if bare != stages {
-    second_start = Search(junction, bare, cycle).best(seconds_of(stages))
-    seconds = search.better(seconds, search.best_from(second_start))
-  }
-
+  seconds = search.best_of_both(junction, stages, seconds_of(stages))
   proposed: Stages = List.filled_by(stages.size, at => Stage { ..stages[at], seconds: seconds[at] })
 
   // The search works on whole stages. This checks the lights that they would really show.
@@ -82,6 +68,12 @@ pub fn propose(junction: Junction, stages: Stages, cycle: Size) -> Stages {
     prove seconds_of(proposed) == seconds
   }
 
+  // The marks are the same too, and so are the seconds that they give.
+  spec extras = extras_of(junction, proposed, schedule.timing)
+  prove extras == search.marks.extras(schedule.timing) by {
+    prove identical(untimed(proposed), untimed(stages))
+  }
+
   if schedule.timing.cycle != cycle { fail NoFit { nearest: schedule.timing.cycle } }
   for at, signal in schedule.signals {
     if signal.movement.kind is not :pedestrian { continue }
@@ -90,7 +82,7 @@ pub fn propose(junction: Junction, stages: Stages, cycle: Size) -> Stages {
       prove false by {
         lights_last(
           signal,
-          search.marks.extras(schedule.timing)[at],
+          extras[at],
           proposed,
           schedule.timing.steps,
           search.members[at].is_in_stage,
@@ -153,21 +145,21 @@ type Search {
   weighs_queues: Bool = true,
 }
   claim @least.size > 0 and @least.size == @clearances.stage_count()
+  claim @marks.stage_count == @least.size and @marks.member_count() == @members.size
 
 spec fn can_walk(movement: Movement, is_in_stage: [Bool], extras: [Extra], steps: [Step]) -> Bool {
   movement.kind is not :pedestrian
     or all_last(steps, is_in_stage, extras, movement.travel_seconds())
 }
 
+fn least_of(stages: [Stage]) -> List<StageSeconds> {
+  stages.map(stage => min(stage.seconds, least_stage))
+}
+
 fn Search.new(junction: Junction, stages: Stages, cycle: Size) -> Search {
-  claim if Timing(junction, stages) returns now {
+  claim if Timing(junction, stages) returns now and extras_of(junction, stages, now) returns given {
     if now.cycle == cycle and every at, movement in junction.movements {
-      can_walk(
-        movement,
-        membership(stages, movement.id),
-        extras_of(junction, stages, now)[at],
-        now.steps,
-      )
+      can_walk(movement, membership(stages, movement.id), given[at], now.steps)
     } {
       result.fits(seconds_of(stages))
     }
@@ -178,8 +170,8 @@ fn Search.new(junction: Junction, stages: Stages, cycle: Size) -> Search {
       Member { movement, is_in_stage: membership(stages, movement.id) }
     }),
     clearances: Clearances(junction, lineups(stages)),
-    marks: Marks(junction, stages),
-    least: stages.map(stage => min(stage.seconds, least_stage)),
+    marks: Marks(junction, untimed(stages)),
+    least: least_of(stages),
     cycle,
   }
 }
@@ -226,6 +218,25 @@ fn total_shortfall(movement: Movement, greens: [Green]) -> Int {
   claim result >= 0 and (result == 0) == queue.is_walkable(movement, greens)
 
   greens.sum(green => queue.walking_shortfall(movement, green))
+}
+
+// A mark's seconds can shrink as a stage grows, and then no single move may lead to a better
+// division. Marks only add green, so the best one without them is a sound second start.
+fn Search.best_of_both(
+  self,
+  junction: Junction,
+  stages: Stages,
+  seconds: [StageSeconds],
+) -> List<StageSeconds> {
+  proved require @allows(seconds) and @least == least_of(stages)
+  claim @is_walkable(result)
+  claim if @fits(seconds) { @fits(result) }
+
+  found = @best(seconds)
+  bare: Stages = stages.map(stage => Stage { ..stage, runs_on: [], starts_early: [] })
+  if bare == stages { return found }
+
+  @better(found, @best_from(Search(junction, bare, @cycle).best(seconds)))
 }
 
 // The search can get stuck short of a division that fits. So before a cycle is refused, it's also

@@ -5,7 +5,7 @@ import ./movement { Movement }
 import ./schedule {
   Schedule, Signal, follows_stages, greens_add_up, greens_last, lights_last, seconds_of_green,
 }
-import ./timing { Extra, Green, Timing, membership, none_shorter }
+import ./timing { Extra, Green, Timing, membership, none_shorter, stay_in_changes }
 
 // Averages over an hour that starts with no backlog.
 pub data Service {
@@ -59,6 +59,7 @@ pub fn queues(junction: Junction, stages: Stages, timing: Timing) -> List<Queue>
 }
 
 fn queue_of(movement: Movement, extras: [Extra], stages: [Stage], timing: Timing) -> Queue {
+  proved require stay_in_changes(extras, timing.steps)
   claim every signal: Signal {
     if signal.movement == movement and follows_stages(signal, extras, stages, timing.steps) {
       result.grows() == is_overloaded(signal)

@@ -3,11 +3,12 @@ part proofs/schedule
 
 import csv
 import ./junction { Junction, Stage, Stages }
-import ./marks { extras_of }
+import ./marks { extras_of, follow_marks }
 import ./movement { Movement }
 import ./timing {
   Extra, Place, Step, Timing, all_last, clear_in, gap, green_before, is_membership, lasts, next_of,
-  stage_of, stages_are_in_order, start_of, starts_in,
+  stage_of, stages_are_in_order, start_of, starts_in, stay_in_changes, lineups, seconds_of,
+  previous_of, amber_fits,
 }
 
 pub type Light = green | amber | red
@@ -68,7 +69,7 @@ pub spec fn follows_stages(
   steps: [Step],
 ) -> Bool {
   stages.size == steps.size
-    and extras.size == steps.size
+    and stay_in_changes(extras, steps)
     and signal.lights.size == start_of(steps, steps.size)
     and every at in 0..steps.size {
       every second in 0..signal.lights.size {
@@ -166,7 +167,9 @@ pub fn Schedule.new(junction: Junction, stages: Stages) -> Schedule {
       if not is_clear(leaving.lights, entering.lights, leaving.movement.clearance_seconds()) {
         // The check is proved never to fail. It stays for a build that's made without the proofs.
         prove false by {
-          clearance_is_kept(junction, stages, timing.steps, leaving, extras[a], entering, extras[b])
+          marks_leave_time(junction, stages, timing.steps, extras, a, b)
+          marks_leave_time(junction, stages, timing.steps, extras, b, a)
+          clearance_is_kept(stages, timing.steps, leaving, extras[a], entering, extras[b])
         }
 
         panic("the timing leaves every movement time to clear")
@@ -184,7 +187,7 @@ fn signals_of(
   timing: Timing,
 ) -> List<Signal> {
   require stages.size == timing.steps.size and extras.size == movements.size
-  require every own in extras { own.size == stages.size }
+  proved require every own in extras { stay_in_changes(own, timing.steps) }
   claim result.size == movements.size
   claim every at, signal in result { signal.movement == movements[at] }
   claim every at, signal in result { follows_stages(signal, extras[at], stages, timing.steps) }
@@ -201,7 +204,7 @@ fn signal_of(
   places: [Place],
 ) -> Signal {
   proved require stages.size == timing.steps.size and places.size == timing.cycle
-  proved require extras.size == stages.size
+  proved require stay_in_changes(extras, timing.steps)
   proved require every second, place in places { place.is_at(timing.steps, second) }
   claim result.movement == movement and follows_stages(result, extras, stages, timing.steps)
 

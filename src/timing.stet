@@ -34,6 +34,10 @@ pub spec fn next_of(stage: Int, count: Int) -> Int {
   if stage + 1 == count { 0 } else { stage + 1 }
 }
 
+pub spec fn previous_of(stage: Int, count: Int) -> Int {
+  if stage == 0 { count - 1 } else { stage - 1 }
+}
+
 // Each of `leaving` that crosses one of `entering` clears in this many seconds.
 pub spec fn clear_in(junction: Junction, leaving: [Id], entering: [Id], seconds: Int) -> Bool {
   every movement in junction.movements {

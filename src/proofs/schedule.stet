@@ -6,7 +6,7 @@ proof fn amber_is_whole(signal: Signal, extras: [Extra], stages: [Stage], steps:
   require every at in 0..stages.size {
     if stages[at].green.has(signal.movement.id)
         and not stages[next_of(at, stages.size)].green.has(signal.movement.id) {
-      signal.movement.amber_seconds() <= steps[at].amber
+      extras[at].late + signal.movement.amber_seconds() <= steps[at].amber + steps[at].all_red
     }
   }
 
@@ -28,12 +28,62 @@ proof fn amber_is_whole(signal: Signal, extras: [Extra], stages: [Stage], steps:
     light_is_due(signal, extras, stages, steps, at, last + 1)
     prove stages[at].green.has(signal.movement.id)
       and not stages[next].green.has(signal.movement.id)
-    prove last + 1 == start_of(steps, at) + steps[at].seconds
+    prove last + 1 == start_of(steps, at) + steps[at].seconds + extras[at].late
   }
 }
 
-proof fn clearance_is_kept(
+// The two never share a stage, and the first clears between any green of its own and any of the
+// second's, however far those run on or start early.
+spec fn leaves_time(
+  stages: [Stage],
+  steps: [Step],
+  leaving: Movement,
+  leaving_extras: [Extra],
+  entering: Movement,
+  entering_extras: [Extra],
+) -> Bool {
+  stages.size == steps.size
+    and leaving_extras.size == steps.size
+    and entering_extras.size == steps.size
+    and every from in 0..steps.size {
+      every to in 0..steps.size {
+        if stages[from].green.has(leaving.id) and stages[to].green.has(entering.id) {
+          from != to
+            and leaving_extras[from].late + leaving.clearance_seconds() + entering_extras[to].early
+              <= gap(steps, from, to)
+        }
+      }
+    }
+}
+
+proof fn marks_leave_time(
   junction: Junction,
+  stages: [Stage],
+  steps: [Step],
+  extras: [List<Extra>],
+  a: Int,
+  b: Int,
+) {
+  require follow_marks(extras, junction, stages, steps), junction.keeps_apart(stages)
+  require 0 <= a < junction.movements.size, 0 <= b < junction.movements.size
+  require junction.crosses(junction.movements[a].id, junction.movements[b].id)
+  require every from, leaving in stages {
+    every to, entering in stages {
+      from == to or clear_in(junction, leaving.green, entering.green, gap(steps, from, to))
+    }
+  }
+
+  claim leaves_time(
+    stages,
+    steps,
+    junction.movements[a],
+    extras[a],
+    junction.movements[b],
+    extras[b],
+  )
+}
+
+proof fn clearance_is_kept(
   stages: [Stage],
   steps: [Step],
   leaving: Signal,
@@ -43,14 +93,12 @@ proof fn clearance_is_kept(
 ) {
   require follows_stages(leaving, leaving_extras, stages, steps),
     follows_stages(entering, entering_extras, stages, steps)
-  require junction.keeps_apart(stages), junction.movements.has(leaving.movement)
-  require junction.crosses(leaving.movement.id, entering.movement.id)
-  require every from, a in stages {
-    every to, b in stages {
-      from == to or clear_in(junction, a.green, b.green, gap(steps, from, to))
-    }
-  }
-
+  require leaves_time(
+    stages, steps, leaving.movement, leaving_extras, entering.movement, entering_extras,
+  )
+  require leaves_time(
+    stages, steps, entering.movement, entering_extras, leaving.movement, leaving_extras,
+  )
   claim stays_clear(leaving.lights, entering.lights, leaving.movement.clearance_seconds())
 
   clearance = leaving.movement.clearance_seconds()
@@ -62,22 +110,29 @@ proof fn clearance_is_kept(
   } by {
     if is_green(leaving.lights, second) and is_green(entering.lights, second + later) {
       entry = (second + later).floor_mod(cycle)
-      (at, to) = (stage_of(steps, second), stage_of(steps, entry))
+      (at, entry_at) = (stage_of(steps, second), stage_of(steps, entry))
       light_is_due(leaving, leaving_extras, stages, steps, at, second)
-      light_is_due(entering, entering_extras, stages, steps, to, entry)
-      prove stages[to].green.has(entering.movement.id) and stages[at].green.has(leaving.movement.id)
+      light_is_due(entering, entering_extras, stages, steps, entry_at, entry)
+      stages_are_in_order(steps)
 
-      // A green that's in a change goes on at least to the end of the next stage.
-      from = if second < start_of(steps, at) + steps[at].seconds {
-        at
-      } else {
-        next_of(at, steps.size)
-      }
+      // Any other green in a change goes on at least to the end of the next stage.
+      is_ending = stages[at].green.has(leaving.movement.id)
+        and second < start_of(steps, at) + steps[at].seconds + leaving_extras[at].late
+      from = if is_ending { at } else { next_of(at, steps.size) }
+      is_early = not stages[entry_at].green.has(entering.movement.id)
+      to = if is_early { next_of(entry_at, steps.size) } else { entry_at }
+      prove stages[from].green.has(leaving.movement.id)
+        and stages[to].green.has(entering.movement.id)
 
-      prove clear_in(junction, stages[from].green, stages[to].green, gap(steps, from, to))
+      between = gap(steps, from, to) - leaving_extras[from].late - entering_extras[to].early
+      prove from != to and clearance <= between < cycle
+      prove second + later == entry or second + later == entry + cycle
 
-      // So the whole gap between two stages would have to lie between these two seconds.
-      prove clearance <= gap(steps, from, to) < later
+      // One doesn't start early while the other is still running on.
+      prove if not is_ending and to == at { entry < second }
+
+      // So the whole time between two greens would have to lie between these two seconds.
+      prove between < later
     }
   }
 }
@@ -128,22 +183,22 @@ pub proof fn greens_add_up(
   if stage > 0 {
     at = stage - 1
     greens_add_up(signal, extras, stages, steps, is_in_stage, at)
-    start = start_of(steps, at)
-    end = start
-      + green_before(steps, is_in_stage, extras, stage)
-      - green_before(steps, is_in_stage, extras, at)
-
-    count_of_one_green(signal.lights, start, end, start_of(steps, stage))
+    (from, to) = (start_of(steps, at), start_of(steps, stage))
+    seconds =
+      green_before(steps, is_in_stage, extras, stage) - green_before(steps, is_in_stage, extras, at)
+    start = if is_in_stage[at] { from } else { to - seconds }
+    count_of_one_green(signal.lights, from, start, start + seconds, to)
   }
 }
 
-proof fn count_of_one_green(lights: [Light], start: Int, end: Int, to: Int) {
-  require 0 <= start <= to <= lights.size, start <= end
-  require every second in start..to { (lights[second] is :green) == (second < end) }
-  claim seconds_of_green(lights[..to]) == seconds_of_green(lights[..start]) + min(end, to) - start
+proof fn count_of_one_green(lights: [Light], from: Int, start: Int, end: Int, to: Int) {
+  require 0 <= from <= to <= lights.size, from <= start <= end
+  require every second in from..to { (lights[second] is :green) == (start <= second < end) }
+  claim seconds_of_green(lights[..to])
+    == seconds_of_green(lights[..from]) + min(end, to) - min(start, to)
   decreases to
 
-  if start < to { count_of_one_green(lights, start, end, to - 1) }
+  if from < to { count_of_one_green(lights, from, start, end, to - 1) }
 }
 
 pub proof fn lights_last(
@@ -172,10 +227,29 @@ pub proof fn lights_last(
     previous = if at == 0 { steps.size - 1 } else { at - 1 }
     light_is_due(signal, extras, stages, steps, previous, start_of(steps, previous + 1) - 1)
 
-    // A light only turns green as a stage starts, and when it wasn't in the one before.
-    prove start == start_of(steps, at) and starts_in(is_in_stage, at)
+    // A light only turns green for a stage that follows one which it wasn't in, and just as early
+    // as its mark says.
+    stage = if is_in_stage[at] { at } else { next_of(at, steps.size) }
+    early = extras[stage].early
+    prove starts_in(is_in_stage, stage)
+    prove start + early == start_of(steps, if is_in_stage[at] { at } else { at + 1 })
     prove every later in 0..seconds { is_green(lights, start + later) } by {
-      green_goes_on(signal, extras, stages, steps, is_in_stage, at, seconds, later)
+      if later < early {
+        light_is_due(signal, extras, stages, steps, at, start + later)
+      } else {
+        prove (start + later).floor_mod(lights.size)
+          == (start_of(steps, stage) + later - early).floor_mod(lights.size)
+        green_goes_on(
+          signal,
+          extras,
+          stages,
+          steps,
+          is_in_stage,
+          stage,
+          seconds - early,
+          later - early,
+        )
+      }
     }
   }
 }
@@ -210,5 +284,88 @@ proof fn green_goes_on(
       seconds - length,
       later - length,
     )
+  }
+}
+
+// Marks never change the stages, the changes or the cycle, and never take away a second of green.
+pub proof fn marks_only_add_green(junction: Junction, marked: Stages, bare: Stages) {
+  require junction.keeps_apart(marked), junction.keeps_apart(bare), is_bare_copy(bare, marked)
+  claim if Timing(junction, marked) returns timing and Timing(junction, bare) returns bare_timing {
+    timing == bare_timing
+  }
+
+  claim if Timing(junction, marked) returns timing
+      and Timing(junction, bare) returns _
+      and extras_of(junction, marked, timing) returns _
+      and extras_of(junction, bare, timing) returns _
+      and Schedule(junction, marked) returns after
+      and Schedule(junction, bare) returns before {
+    every which, signal in before.signals {
+      keeps_greens(after.signals[which].lights, signal.lights)
+    }
+  }
+
+  if Timing(junction, marked) returns timing and Timing(junction, bare) returns bare_timing {
+    prove timing == bare_timing by {
+      prove identical(lineups(marked), lineups(bare))
+      prove seconds_of(marked) == seconds_of(bare)
+    }
+
+    if extras_of(junction, marked, timing) returns extras
+        and extras_of(junction, bare, timing) returns nothing
+        and Schedule(junction, marked) returns after
+        and Schedule(junction, bare) returns before {
+      prove every which, signal in before.signals {
+        keeps_greens(after.signals[which].lights, signal.lights)
+      } by {
+        prove every extra in nothing[which] { extra == Extra {} }
+        extras_only_add_green(
+          after.signals[which],
+          extras[which],
+          marked,
+          signal,
+          nothing[which],
+          bare,
+          timing.steps,
+        )
+      }
+    }
+  }
+}
+
+spec fn is_bare_copy(bare: [Stage], marked: [Stage]) -> Bool {
+  bare.size == marked.size and every at, stage in bare {
+    stage.seconds == marked[at].seconds
+      and stage.green == marked[at].green
+      and stage.runs_on.is_empty()
+      and stage.starts_early.is_empty()
+  }
+}
+
+spec fn keeps_greens(lights: [Light], before: [Light]) -> Bool {
+  lights.size == before.size
+    and every second, light in before { light is not :green or lights[second] is :green }
+}
+
+proof fn extras_only_add_green(
+  after: Signal,
+  extras: [Extra],
+  marked: [Stage],
+  before: Signal,
+  nothing: [Extra],
+  bare: [Stage],
+  steps: [Step],
+) {
+  require follows_stages(after, extras, marked, steps), follows_stages(before, nothing, bare, steps)
+  require after.movement == before.movement, every extra in nothing { extra == Extra {} }
+  require every at, stage in bare { stage.green == marked[at].green }
+  claim keeps_greens(after.lights, before.lights)
+
+  prove every second, light in before.lights {
+    light is not :green or after.lights[second] is :green
+  } by {
+    at = stage_of(steps, second)
+    light_is_due(before, nothing, bare, steps, at, second)
+    light_is_due(after, extras, marked, steps, at, second)
   }
 }
