@@ -5,9 +5,10 @@ import net
 import settings
 import tasks
 import extra/tui
-import /src/junction { Junction, StageSeconds }
-import /src/movement { Kind, Movement }
+import /src/junction { Junction, Mark, StageSeconds }
+import /src/movement { Kind, Movement, Tenths }
 import /src/storage
+import /src/timing { Timing }
 
 // Types each group of keys, waits for the text that goes with it, and then quits.
 fn play(steps: [(Str, Str)]) {
@@ -54,6 +55,7 @@ fn design_from_nothing() {
     ("3a \x1b[A\x1b[H ", "Plan Main, 54 s"),
     ("p", "Proposal for Main"),
     ("\r", "Whole cycle"),
+    ("OE", "0+green+0"),
   ])
   play([("s", "Saved 54 s")])
   check_seconds(54)
@@ -78,6 +80,16 @@ fn large_junction(model: Movement, seconds: StageSeconds) -> Junction {
   }
 
   made
+}
+
+// Every green gets both marks, and the distances differ, so that the marks give different seconds.
+fn with_marks(take large: Junction) -> Junction {
+  for at, movement in copy large.movements {
+    large.replace_movement(at, Movement { ..movement, metres: Tenths.units(10_000 - 150 * at) })
+  }
+
+  for mark in Mark.all { large.toggle_all_marks(0, mark) }
+  large
 }
 
 fn use_every_screen(large: Junction, cycle: Int) {
@@ -118,4 +130,7 @@ fn main() {
   }
 
   use_every_screen(large_junction(extreme, 3600), 12 * (3600 + 3603))
+
+  marked = with_marks(large_junction(extreme, 3600))
+  use_every_screen(marked, Timing(marked, marked.plans[0].stages).cycle)
 }
