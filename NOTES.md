@@ -42,7 +42,8 @@ None.
 - A mark gives 0 s, but is kept, while its movement has green on both sides of that change.
 - The rows under the Stages table and the simulator's stage column are as without marks. All else goes
   by the lights as they're shown, and a mark's seconds count toward a crossing's walking time.
-- A proposal keeps the marks, and judges each division with the seconds that they'd give in it.
+- A proposal keeps the marks, and judges each division with the seconds that they'd give in it. Its
+  queues grow no more in all than they would under the proposal without marks.
 - A mark moves with its stage, is copied with its plan, and goes with its green. A junction's file that
   has a mark without its green is refused.
 - `O` and `E` do nothing in a plan that has no green.

@@ -35,7 +35,7 @@ recovery file, so if the terminal is closed while it says that, the unsaved work
 |-|-|
 | `1` Movements | `v` adds vehicles, `c` adds a crossing, Enter edits a number, `n` renames, `d` deletes |
 | `2` Conflicts | Space says that two movements cross, or that they don't |
-| `3` Stages | Space gives or takes green. Enter, `+` and `-` set the seconds. `a` adds a stage, `d` deletes it, `<` and `>` move it. `p` proposes a division of this cycle, and `c` of one that you type |
+| `3` Stages | Space gives or takes green. Enter, `+` and `-` set the seconds. `a` adds a stage, `d` deletes it, `<` and `>` move it. `p` proposes a division of this cycle, and `c` of one that you type. `o` lets a green run on, `e` lets it start early, and `O` and `E` do that for every green |
 | A proposal | Enter takes it, `a` keeps it as a new plan, Esc leaves it |
 | `4` Lights | Shows every second of the cycle. `<` and `>` move by ten |
 | `5` Plans | Compares the plans' queues. `a` adds a copy, `n` renames, `d` deletes, Enter opens |
@@ -43,6 +43,32 @@ recovery file, so if the terminal is closed while it says that, the unsaved work
 
 **Load** is the arrivals as a share of what the green can let through. **Queue** is how many are
 waiting at the worst moment of the cycle, and **Wait** is for how long, both averaged over an hour.
+
+## Running on and starting early
+
+A change lasts for as long as its slowest movement needs. Above, East ahead clears in 6 s, but sits
+through the 15 s after stage 3. Select its green there and press `o`, and it runs on for the other 9 s.
+
+    Stage              1       2       3      Load Queue   Wait
+    East ahead         ·       ·    green+9    75%     9   37 s
+
+It now has green in seconds 57 to 85 and amber in 86 to 88, and its queue no longer grows. `e` lets a
+green start early, in the change before its stage, and shows as `9+green`. A green may have both
+marks, as in `2+green+4`, and the same key takes one away. `O` and `E` give a mark to every green of
+the plan, or take it from all if all have it.
+
+The seconds are worked out again after every edit, and may be 0.
+1. Running on comes first. The green goes on for as long as its whole amber still ends within the
+   change, and it still clears before anything that it crosses gets green.
+2. Starting early takes what's left, from the first second of the change at which everything that it
+   crosses has cleared. So `e` on East crossing in stage 1 shows `9+green`, but `0+green` while East
+   ahead runs on.
+3. A mark gives nothing while its movement has green on both sides of that change.
+
+The stages, the changes and the cycle last as long as without marks, so the four rows under the table
+and the simulator's `stage` column stay the same. The lights, the queues and the waits count the extra
+seconds, and so do a crossing's walking time and a proposal. Marks belong to one plan, and go when
+their green goes. In the junction's file they're a stage's `runs_on` and `starts_early`.
 
 ## The simulator's file
 
@@ -74,16 +100,20 @@ plan or open the junction. A renamed or deleted plan's old file stays, and isn't
 **Proved,** for any junction. The proofs are about calls that return, so they don't rule out a crash
 or a search that never ends.
 - No edit can put two movements that cross in one stage. A file that does so is refused.
-- Marking or unmarking a conflict changes no other. Deleting a movement leaves the others' conflicts
-  and greens as they were.
+- Marking or unmarking a conflict changes no other. Deleting a movement leaves the others' conflicts,
+  greens and marks as they were.
 - A movement's travel time is the fewest whole seconds that cover its distance. Its amber follows the
   rule in NOTES.md, and its clearance leaves the travel time after that.
 - The stages, amber and all-red add up exactly to the cycle, and each stage keeps the seconds it was
   given.
-- In each second, a movement has green exactly if that's in one of its stages or in the change between
-  two of them. Each green that ends is followed by the movement's whole amber, and then by red.
+- Each mark gives exactly the seconds of the three rules above, and a green with no mark gets none.
+- Marks never change how long a stage, a change or the cycle lasts, and never take a second of green
+  from any movement.
+- In each second, a movement has green exactly if that's in one of its stages, in the change between
+  two of them, or among the seconds that its marks give. Each green that ends is followed by the
+  movement's whole amber, and then by red.
 - Nothing has green together with a movement that it crosses, or until that movement's clearance is
-  over, also across the end of the cycle.
+  over, with any marks, and also across the end of the cycle.
 - What's saved for the simulator is the selected plan. It reads back as CSV with a numbered row for
   each second, and with those lights under the movements' names. No two columns have the same name.
 - A queue is found to grow exactly when more arrives in a cycle than the green in those lights can let
@@ -105,18 +135,23 @@ The lights are still checked for their clearance, and a proposal's for their wal
 they're used. Both checks are proved never to fail.
 
 **Checked at run time**
-- A proposal is only put in a plan that still has the same movements in each stage.
+- A proposal is only put in a plan that still has the same movements and marks in each stage.
+- A junction's file that has a mark without its green is refused as it's opened.
 
 **Only tested.** The generated junctions have up to twelve stages, and any numbers that can be entered.
+They're tried both with marks and without.
 - The CSV's `stage` column, and that no second of all-red could be left out. Junctions are also played
   from their CSV with someone entering at every second, and nobody meets.
 - The flow of a lane, the loads, how fast a queue grows, and the lengths and waits. Lengths and waits
   are compared with the lights played second by second, however many greens a movement has.
 - That a proposal for the same cycle makes the queues grow no more in all, unless it has to lengthen a
   crossing.
+- That marks don't make the queues grow more under a proposal, or have a cycle refused that's found
+  without them.
 - That the shortest cycle which a refusal names can be had, and so can one a little longer.
 - That a cycle which has a division isn't refused, with up to eight stages and crossings that overlap.
-  Where an all-red depends on how long a stage is, the search may still miss one.
+  Where an all-red or a mark's seconds depend on how long a stage is, the search may still miss one.
+- That the keys give and take just the marks that they should, and that marks move with their stage.
 - The screens and keys: that they show these results and warnings, and that the plan can't change
   while a proposal is on offer or `s` is asking.
 - That just the plans which are out of date are named. Generated sessions of edits, saves and other
@@ -125,8 +160,9 @@ they're used. Both checks are proved never to fail.
 
 ## The code
 
-In src/, movement and junction hold what the designer enters. timing inserts the clearance, schedule
-checks and writes the seconds, queue estimates, and proposal searches, with the help of spans.
+In src/, movement and junction hold what the designer enters. timing inserts the clearance, marks works
+out what each mark gives, schedule checks and writes the seconds, queue estimates, and proposal
+searches, with the help of spans.
 out_of_date compares the plans with their files, with the help of outline. None of those knows about
 the screen, which is in app, view, prompt, sheet, styles and screens/. Only storage uses files. The
 lemmas are in src/proofs/.
