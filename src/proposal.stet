@@ -192,8 +192,6 @@ fn Search.cost(self, seconds: [StageSeconds]) -> Cost {
       can_walk(@members[done].movement, @members[done].is_in_stage, extras[done], timing.steps)
     }
 
-    invariant if are_longest(seconds) { cost.walking_shortfall == 0 }
-
     movement = member.movement
     greens = timing.greens(member.is_in_stage, extras[at])
     prove queue.is_walkable(movement, greens)

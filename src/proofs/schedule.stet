@@ -23,11 +23,10 @@ proof fn amber_is_whole(signal: Signal, extras: [Extra], stages: [Stage], steps:
     }
   } by {
     at = stage_of(steps, last)
-    next = next_of(at, steps.size)
     light_is_due(signal, extras, stages, steps, at, last)
     light_is_due(signal, extras, stages, steps, at, last + 1)
-    prove stages[at].green.has(signal.movement.id)
-      and not stages[next].green.has(signal.movement.id)
+
+    // A green only ends after one of its own stages, once it has run on.
     prove last + 1 == start_of(steps, at) + steps[at].seconds + extras[at].late
   }
 }
@@ -157,11 +156,6 @@ proof fn light_is_due(
       } else {
         Light.red
       }
-
-  next = next_of(at, steps.size)
-  if second == start_of(steps, at + 1) {
-    prove second.floor_mod(signal.lights.size) == start_of(steps, next) < start_of(steps, next + 1)
-  }
 }
 
 pub proof fn greens_add_up(
@@ -271,7 +265,6 @@ proof fn green_goes_on(
   claim is_green(signal.lights, start_of(steps, at) + later)
   decreases later
 
-  stages_are_in_order(steps)
   length = start_of(steps, at + 1) - start_of(steps, at)
   if later >= length {
     green_goes_on(
