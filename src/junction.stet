@@ -164,8 +164,8 @@ spec fn Plan.has_all_but(self, other: Plan, id: Id) -> Bool {
   @stages.size == other.stages.size and every i, stage in other.stages {
     @stages[i].seconds == stage.seconds
       and every had in stage.green { had == id or @stages[i].green.has(had) }
-      and every had in stage.runs_on { had == id or @stages[i].runs_on.has(had) }
-      and every had in stage.starts_early { had == id or @stages[i].starts_early.has(had) }
+      and @stages[i].runs_on == stage.runs_on.filter(had => had != id)
+      and @stages[i].starts_early == stage.starts_early.filter(had => had != id)
   }
 }
 
