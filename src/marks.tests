@@ -38,6 +38,13 @@ test "a green that crosses nothing may have the whole change, apart from its amb
   expect gains(marked(junction, Mark.all)) == ["3 in 1: 5+6", "4 in 1: 5+9"]
 }
 
+test "a green that crosses nothing runs on even if it takes longer than the cycle to clear" {
+  // The crossing takes 9 s to walk, and the cycle is 5 s.
+  junction = marked(junction_of([:pedestrian, :vehicle], [], [(1, [1, 2]), (1, [])]), [:run_on])
+  expect gains(junction) == ["1 in 1: 0+3"]
+  expect first_extras(junction) == extras_from_lights(junction)
+}
+
 test "a mark gives nothing while there's green on both sides of the change" {
   junction = junction_of([:vehicle, :vehicle, :vehicle], [(1, 2)], [(9, [1, 3]), (9, [2, 3])])
   expect gains(marked(junction, Mark.all)).is_empty()
@@ -75,9 +82,10 @@ fn extras_from_lights(junction: Junction) -> List<List<Extra>> {
             clear_by += 1
           }
 
+          is_never_crossed = clear_by == end + cycle
           var last = end
           while last + 1 + movement.amber_seconds() <= start + steps[at].length()
-              and last + 1 + movement.clearance_seconds() <= clear_by {
+              and (is_never_crossed or last + 1 + movement.clearance_seconds() <= clear_by) {
             running_on[which][last] = :green
             last += 1
           }
