@@ -21,6 +21,8 @@ None.
    has a file, and that isn't what `s` would write.
 9. Marks never change the cycle's length, and never take from any movement a second of green that it
    has without marks.
+10. A proposal never changes a held stage's seconds.
+11. Holding a stage, or letting it go, changes no light in the simulator's file.
 
 ## Other rules
 - The cycle's length is a result: the stages and the clearance between them. A proposal keeps that
@@ -57,7 +59,12 @@ None.
   overloaded, a queue that didn't grow may start to.
 - A proposal's queues are the best that moving seconds between two stages at a time finds, which
   needn't be the best of all. It shortens no stage to less than 5 s. If it finds nothing that fits, it
-  says what limits it keeps, and names the nearest cycle that it found.
+  says what limits it keeps and which stages are held, and names the nearest cycle that it found.
+- A hold doesn't outrank a walking time. If the held stages leave a crossing too short in every
+  division that's tried, the proposal is refused and names no cycle.
+- A cycle that a refusal names can be had with the same stages held.
+- A hold only binds proposals, even at less than 5 s. It moves with its stage, is copied with its plan,
+  and stays through every other edit. A new stage isn't held.
 - A plan in which a movement never has green can be saved, with a warning.
 - Distances are 0.1 to 1000 m, speeds 1 to 200 km/h, lanes 1 to 100, arrivals 0 to 100,000 an hour
   and stages 1 to 3600 s. There's no limit on the number of movements, stages or plans.
