@@ -12,6 +12,8 @@ pub data Stage is Json {
   green: List<Id>,
   runs_on: List<Id> = [],
   starts_early: List<Id> = [],
+  // A proposal leaves a held stage's seconds as they are.
+  is_held: Bool = false,
 }
 
 // A mark lets a green use the change after its stage, or the one before.
@@ -28,7 +30,7 @@ pub fn Stage.marked(self, mark: Mark) -> edit List<Id> {
 // Takes away a movement's green, and its marks with it.
 fn Stage.without(self, id: Id) -> Stage {
   Stage {
-    seconds: @seconds,
+    ..self,
     green: @green.filter(other => other != id),
     runs_on: @runs_on.filter(other => other != id),
     starts_early: @starts_early.filter(other => other != id),
@@ -159,10 +161,12 @@ pub fn Junction.replace_movement(edit self, at: Size, take changed: Movement) {
   @movements[at] = changed
 }
 
-// It has the other plan's stages, with their seconds and every green and mark but this movement's.
+// It has the other plan's stages, with their seconds and holds, and every green and mark but this
+// movement's.
 spec fn Plan.has_all_but(self, other: Plan, id: Id) -> Bool {
   @stages.size == other.stages.size and every i, stage in other.stages {
     @stages[i].seconds == stage.seconds
+      and @stages[i].is_held == stage.is_held
       and every had in stage.green { had == id or @stages[i].green.has(had) }
       and @stages[i].runs_on == stage.runs_on.filter(had => had != id)
       and @stages[i].starts_early == stage.starts_early.filter(had => had != id)
@@ -270,6 +274,12 @@ pub fn Junction.set_seconds(edit self, plan: Size, stage: Size, seconds: StageSe
   @plans[plan].stages[stage].seconds = seconds
 }
 
+// Holds a stage, or lets it go.
+pub fn Junction.toggle_hold(edit self, plan: Size, stage: Size) {
+  edit chosen = @plans[plan].stages[stage]
+  chosen.is_held = not chosen.is_held
+}
+
 // Gives a plan the seconds of these stages, which have to be its own in all else.
 pub fn Junction.retime(edit self, plan: Size, stages: Stages) {
   require plan < @plans.size and differ_only_in_seconds(@plans[plan].stages, stages)
@@ -284,6 +294,7 @@ pub fn differ_only_in_seconds(a: [Stage], b: [Stage]) -> Bool {
     stage.green == b[at].green
       and stage.runs_on == b[at].runs_on
       and stage.starts_early == b[at].starts_early
+      and stage.is_held == b[at].is_held
   }
 }
 

@@ -126,3 +126,37 @@ test "marks move with their stage, and are copied with their plan" {
   junction.copy_plan(0, "Night")
   expect junction.plans[each(0, 1)].stages.map(stage => stage.runs_on) == [[], [1]]
 }
+
+fn holds(junction: Junction) -> List<List<Bool>> {
+  junction.plans.map(plan => plan.stages.map(stage => stage.is_held))
+}
+
+test "a hold belongs to one plan, moves with its stage, and is copied with its plan" {
+  var junction = three_roads()
+  junction.toggle_hold(0, 0)
+  junction.insert_stage(0, 1)
+  expect holds(junction) == [[true, false]]
+
+  junction.swap_stages(0, 0, 1)
+  junction.copy_plan(0, "Night")
+  expect holds(junction) == [[false, true], [false, true]]
+
+  junction.toggle_hold(1, 0)
+  junction.toggle_hold(0, 1)
+  expect holds(junction) == [[false, false], [true, true]]
+}
+
+test "a stage stays held through edits of its seconds, its greens and its marks" {
+  var junction = three_roads()
+  junction.toggle_hold(0, 0)
+  match each(0..6) {
+    0 => junction.set_seconds(0, 0, 7)
+    1 => junction.toggle_green(0, 0, 1)
+    2 => junction.toggle_green(0, 0, 3)
+    3 => junction.toggle_mark(0, 0, 1, :run_on)
+    4 => junction.toggle_all_marks(0, :start_early)
+    else => junction.remove_movement(0)
+  }
+
+  expect holds(junction) == [[true]]
+}
