@@ -85,7 +85,7 @@ fn submit(edit app: App, prompt: Prompt) {
     problem = match e {
       Expected(expected) => "That isn't {expected.what}."
       Refusal(refusal) => explain(refusal)
-      NoFit(refusal) => offer.explain_no_fit(refusal)
+      NoFit(refusal) => offer.explain_no_fit(refusal, app.plan().stages)
     }
 
     app.dialog = :prompt(Prompt { ..prompt, problem })

@@ -6,7 +6,7 @@ import ./marks { Marks, extras_of, untimed }
 import ./movement { Movement }
 import ./queue
 import ./schedule { Light, Schedule, greens_last, is_green, lights_last }
-import ./spans { Span, meet_spans, spans_of_greens }
+import ./spans { Span, meet_spans, span_around, spans_of_greens }
 import ./timing {
   Clearances, Extra, Green, Step, Timing, all_last, lineups, membership, seconds_of,
 }
@@ -19,10 +19,12 @@ pub const longest_stage: StageSeconds = 3600
 // Seconds are moved in large amounts first, and then in smaller ones.
 const amounts = [2048, 1024, 512, 256, 128, 64, 32, 16, 8, 4, 2, 1]
 
-// No division was found for that cycle. `nearest` is the closest one that has a division.
-pub data NoFit { nearest: Int }
+// No division was found for that cycle. `nearest` is the closest one that has a division. Held
+// stages can leave a crossing too short in every cycle, and then it's none.
+pub data NoFit { nearest: Int? }
 
-// Returns the same stages with new lengths, which with their clearance fill the cycle.
+// Returns the same stages with new lengths, which with their clearance fill the cycle. A held stage
+// keeps its length.
 pub fn propose(junction: Junction, stages: Stages, cycle: Size) -> Stages {
   proved require junction.keeps_apart(stages)
   claim if succeeds { result.size == stages.size }
@@ -46,6 +48,12 @@ pub fn propose(junction: Junction, stages: Stages, cycle: Size) -> Stages {
     }
   }
 
+  claim if succeeds {
+    every at, stage in stages {
+      if stage.is_held { result[at].seconds == stage.seconds }
+    }
+  }
+
   // A plan whose crossings have their walking time always gets a proposal for its own cycle.
   claim if Timing(junction, stages) returns now and extras_of(junction, stages, now) returns given {
     if now.cycle == cycle and every at, movement in junction.movements {
@@ -57,6 +65,8 @@ pub fn propose(junction: Junction, stages: Stages, cycle: Size) -> Stages {
 
   search = Search(junction, stages, cycle)
   seconds = search.best_of_both(junction, stages, seconds_of(stages))
+  if search.cost(seconds).walking_shortfall > 0 { fail NoFit { nearest: none } }
+
   proposed: Stages = List.filled_by(stages.size, at => Stage { ..stages[at], seconds: seconds[at] })
 
   // The search works on whole stages. This checks the lights that they would really show.
@@ -141,10 +151,12 @@ type Search {
   clearances: Clearances,
   marks: Marks,
   least: List<StageSeconds>,
+  most: List<StageSeconds>,
   cycle: Size,
   weighs_queues: Bool = true,
 }
   claim @least.size > 0 and @least.size == @clearances.stage_count()
+  claim @most.size == @least.size and every at, least in @least { least <= @most[at] }
   claim @marks.stage_count == @least.size and @marks.member_count() == @members.size
 
 spec fn can_walk(movement: Movement, is_in_stage: [Bool], extras: [Extra], steps: [Step]) -> Bool {
@@ -153,7 +165,11 @@ spec fn can_walk(movement: Movement, is_in_stage: [Bool], extras: [Extra], steps
 }
 
 fn least_of(stages: [Stage]) -> List<StageSeconds> {
-  stages.map(stage => min(stage.seconds, least_stage))
+  stages.map(stage => if stage.is_held { stage.seconds } else { min(stage.seconds, least_stage) })
+}
+
+fn most_of(stages: [Stage]) -> List<StageSeconds> {
+  stages.map(stage => if stage.is_held { stage.seconds } else { longest_stage })
 }
 
 fn Search.new(junction: Junction, stages: Stages, cycle: Size) -> Search {
@@ -172,6 +188,7 @@ fn Search.new(junction: Junction, stages: Stages, cycle: Size) -> Search {
     clearances: Clearances(junction, lineups(stages)),
     marks: Marks(junction, untimed(stages)),
     least: least_of(stages),
+    most: most_of(stages),
     cycle,
   }
 }
@@ -226,8 +243,9 @@ fn Search.best_of_both(
   stages: Stages,
   seconds: [StageSeconds],
 ) -> List<StageSeconds> {
-  proved require @allows(seconds) and @least == least_of(stages)
-  claim @is_walkable(result)
+  proved require @allows(seconds) and @least == least_of(stages) and @most == most_of(stages)
+  claim @allows(result)
+  claim if are_longest(@most) { @is_walkable(result) }
   claim if @fits(seconds) { @fits(result) }
 
   found = @best(seconds)
@@ -241,7 +259,8 @@ fn Search.best_of_both(
 // approached from the shortest one that a refusal would name.
 fn Search.best(self, seconds: [StageSeconds]) -> List<StageSeconds> {
   proved require @allows(seconds)
-  claim @is_walkable(result)
+  claim @allows(result)
+  claim if are_longest(@most) { @is_walkable(result) }
   claim if @fits(seconds) { @fits(result) }
 
   found = @best_of_three_starts(seconds)
@@ -252,18 +271,18 @@ fn Search.best(self, seconds: [StageSeconds]) -> List<StageSeconds> {
 }
 
 // Lengthening one crossing's stage can take as much all-red out of the green of others, and then no
-// single move helps. The longest stages give every crossing its walking time, and no move undoes
-// that.
+// single move helps. Unless one is held, the longest stages give every crossing its walking time,
+// and no move undoes that.
 fn Search.best_of_three_starts(self, seconds: [StageSeconds]) -> List<StageSeconds> {
   proved require @allows(seconds)
-  claim @is_walkable(result)
+  claim @allows(result)
+  claim if are_longest(@most) { @is_walkable(result) }
   claim if @fits(seconds) { @fits(result) }
 
   found = @best_from(seconds)
   if @cost(found).fits() { return found }
 
-  longest = List.filled(seconds.size, longest_stage)
-  @better(found, @better(@fitted_first(@least), @fitted_first(longest)))
+  @better(found, @better(@fitted_first(@least), @fitted_first(@most)))
 }
 
 // Moves that only help the queues can lead away from the cycle, so this leaves them until last.
@@ -352,11 +371,15 @@ fn Search.squeezed(self, seconds: [StageSeconds]) -> List<StageSeconds>? {
 
   var lengths: List<Int> = seconds.map(each => Int(each))
   lengths[0] -= 1
+  for at, most in @most {
+    if most == @least[at] and lengths.size > 1 { needs.push(span_around(at, most, lengths)) }
+  }
+
   meet_spans(edit lengths, needs)
 
   var squeezed = List<StageSeconds>()
   for at, least in @least {
-    if lengths[at] < least { return none }
+    if not least <= lengths[at] <= @most[at] { return none }
     squeezed.push(try StageSeconds.of(lengths[at]))
   }
 
@@ -380,6 +403,10 @@ fn Search.moved(
     moved[at] -= amount
   }
 
-  if to is some(at) { moved[at] = try StageSeconds.of(moved[at] + amount) }
+  if to is some(at) {
+    if moved[at] + amount > @most[at] { return none }
+    moved[at] += amount
+  }
+
   moved
 }

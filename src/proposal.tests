@@ -1,6 +1,6 @@
 import ./junction { Mark }
 import ./movement { Kind, KmPerHour, Metres, PerHour, Tenths }
-import ./samples { Sketch, crossroads, junction_of, marked, unmarked }
+import ./samples { Holds, Sketch, crossroads, holding, junction_of, marked, unmarked }
 import ./timing { Timing }
 
 fn proposed_seconds(junction: Junction, cycle: Size) -> List<Int> {
@@ -10,6 +10,8 @@ fn proposed_seconds(junction: Junction, cycle: Size) -> List<Int> {
 fn growth(junction: Junction, stages: Stages) -> Int {
   queue.queues(junction, stages, Timing(junction, stages)).sum(each => each.growth_per_hour)
 }
+
+fn NoFit.named(self) -> Int { @nearest else panic("the refusal names a cycle") }
 
 // The changes take 5 s and 9 s, and the crossing needs 9 s.
 fn road_and_crossing(arrivals_per_hour: PerHour, crossing_seconds: Int) -> Junction {
@@ -138,7 +140,7 @@ test "a proposal fits the cycle, and makes a sound plan no worse" (sketch: Sketc
   timing = Timing(junction, stages)
   is_sound = queue.queues(junction, stages, timing).all(each => each.too_short_to_cross is none)
   proposed = propose(junction, stages, timing.cycle) catch refusal {
-    expect not is_sound and refusal.nearest > timing.cycle
+    expect not is_sound and refusal.named() > timing.cycle
     return
   }
 
@@ -152,10 +154,10 @@ test "the nearest cycle that a refusal names can be had" (sketch: Sketch) {
   junction = sketch.junction()
   longest: Stages = junction.plans[0].stages.map(stage => Stage { ..stage, seconds: 3600 })
   _ = proposed_seconds(junction, 0) catch refusal {
-    _ = proposed_seconds(junction, refusal.nearest)
+    _ = proposed_seconds(junction, refusal.named())
     _ = proposed_seconds(
       junction,
-      min(refusal.nearest + each(1, 30), Timing(junction, longest).cycle),
+      min(refusal.named() + each(1, 30), Timing(junction, longest).cycle),
     )
     return
   }
@@ -209,7 +211,7 @@ test "a cycle that's known to have a division is found, from any other division"
 
   expect proposed_seconds(junction, cycle) succeeds
   _ = proposed_seconds(junction, 0) catch refusal {
-    expect refusal.nearest <= cycle
+    expect refusal.named() <= cycle
     return
   }
 
@@ -221,7 +223,7 @@ test "no stage is shortened to less than 5 s, even for the shortest cycle" (sket
   stages = junction.plans[0].stages
   cycle = each(0, Timing(junction, stages).cycle)
   proposed = proposed_seconds(junction, cycle) catch refusal {
-    proposed_seconds(junction, refusal.nearest)
+    proposed_seconds(junction, refusal.named())
   }
 
   for at, stage in stages { expect proposed[at] >= 5 or proposed[at] >= stage.seconds }
@@ -258,7 +260,7 @@ test "a proposal gives crossings their walking time in the marked lights" (sketc
   junction = sketch.marked_junction()
   stages = junction.plans[0].stages
   shortest = propose(junction, stages, 0) catch refusal {
-    propose(junction, stages, refusal.nearest)
+    propose(junction, stages, refusal.named())
   }
 
   for signal in Schedule(junction, shortest).signals {
@@ -276,7 +278,7 @@ test "a cycle that's found without marks is found with them" (sketch: Sketch) {
   junction = sketch.marked_junction()
   bare = unmarked(junction)
   _ = proposed_seconds(bare, 0) catch refusal {
-    expect proposed_seconds(junction, refusal.nearest) succeeds
+    expect proposed_seconds(junction, refusal.named()) succeeds
     return
   }
 
@@ -310,6 +312,94 @@ test "a cycle that takes the marks' seconds is found, from any other division" (
   var junction = ring.fitting_junction(Mark.all)
   cycle = Timing(junction, junction.plans[0].stages).cycle
   for at in 0..ring.size { junction.set_seconds(0, at, ring.stages[at].given) }
+
+  expect proposed_seconds(junction, cycle) succeeds
+}
+
+test "a held stage keeps its seconds, and no division of the rest is better" {
+  marks: List<Mark> = each([], [:run_on, :start_early])
+  (held, cycle) = (each(0..3), each(77, 92, 120))
+  junction = holding(marked(crossroads(), marks), [held + 1])
+  proposed = proposed_seconds(junction, cycle)
+  expect proposed[held] == 20
+
+  search = Search(junction, junction.plans[0].stages, cycle)
+  found = search.cost(proposed.map(seconds => StageSeconds(seconds)))
+  rest = cycle - 32 - 20  // Its changes take 32 s.
+  for first in 5..=rest - 5 {
+    var seconds: List<StageSeconds> = [first, rest - first]
+    seconds.insert(held, 20)
+    expect not search.cost(seconds).is_below(found)
+  }
+}
+
+test "a hold that leaves a crossing too short is refused, and no cycle is named" {
+  junction = holding(road_and_crossing(300, 8), each([2], [1, 2]))
+  expect proposed_seconds(junction, each(0, 42, 43, 10_000)) fails NoFit { nearest: none }
+  expect proposed_seconds(holding(road_and_crossing(300, 9), [2]), 50) == [27, 9]
+}
+
+test "a held crossing gets its walking time from a stage that it shares, or from a mark" {
+  sharing = junction_of([:pedestrian, :vehicle], [(1, 2)], [(2, [1]), (2, [1]), (20, [2])])
+  expect proposed_seconds(holding(sharing, [1]), 0) fails NoFit { nearest: 28 }
+  expect proposed_seconds(holding(sharing, [1]), 28) == [2, 7, 5]
+
+  var early = holding(crossroads(), [1])
+  early.set_seconds(0, 0, 5)
+  expect proposed_seconds(early, 92) fails NoFit { nearest: none }
+  early.toggle_mark(0, 0, 7, :start_early)
+  expect proposed_seconds(early, 92)[0] == 5
+}
+
+test "a stage is kept short where a held crossing needs the all-red that this leaves" {
+  // M3 has 4 s in its own stages, and the rest of its 9 s from the all-red in which M1 clears.
+  var junction = junction_of(
+    [:pedestrian, :vehicle, :pedestrian],
+    [(1, 2)],
+    [(18, [1]), (40, []), (2, [3]), (2, [2, 3])],
+  )
+  junction.replace_movement(0, Movement { ..junction.movements[0], metres: 20 })
+  junction = holding(junction, [1, 3, 4])
+
+  expect proposed_seconds(junction, each(0, 44, 1000)) fails NoFit { nearest: 43 }
+  expect proposed_seconds(junction, 43)[1] <= 11
+}
+
+test "with any holds, those stages keep their seconds, and a cycle that's named can be had" (
+  sketch: Sketch,
+  holds: Holds,
+) {
+  set_time_limit(120s)
+  junction = holds.put_on(sketch.junction())
+  stages = junction.plans[0].stages
+  timing = Timing(junction, stages)
+  is_sound = queue.queues(junction, stages, timing).all(each => each.too_short_to_cross is none)
+  cycle = each(0, timing.cycle, 1_000_000)
+  proposed = propose(junction, stages, cycle) catch refusal {
+    expect not is_sound or (refusal.nearest is not none and cycle != timing.cycle)
+    propose(junction, stages, refusal.nearest else return)
+  }
+
+  for at, stage in stages { expect not stage.is_held or proposed[at] == stage }
+  for each_queue in queue.queues(junction, proposed, Timing(junction, proposed)) {
+    expect each_queue.too_short_to_cross is none
+  }
+
+  if is_sound and cycle == timing.cycle {
+    expect growth(junction, proposed) <= growth(junction, stages)
+  }
+}
+
+test "a cycle that has a division with its holds is found, from any other division" (
+  ring: Ring,
+  holds: Holds,
+) {
+  marks: List<Mark> = each([], [:run_on, :start_early])
+  var junction = holds.put_on(ring.fitting_junction(marks))
+  cycle = Timing(junction, junction.plans[0].stages).cycle
+  for at in 0..ring.size {
+    if not holds.is_held[at] { junction.set_seconds(0, at, ring.stages[at].given) }
+  }
 
   expect proposed_seconds(junction, cycle) succeeds
 }

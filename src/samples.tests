@@ -39,6 +39,23 @@ pub fn unmarked(junction: Junction) -> Junction {
   bare
 }
 
+// Holds these stages of the first plan, which count from 1.
+pub fn holding(take junction: Junction, numbers: [Int]) -> Junction {
+  for number in numbers { junction.toggle_hold(0, number - 1) }
+  junction
+}
+
+// Whether to hold each stage of a generated junction.
+pub data Holds { is_held: [Bool; 12] }
+
+pub fn Holds.put_on(self, take junction: Junction) -> Junction {
+  for at in 0..junction.plans[0].stages.size {
+    if @is_held[at] { junction.toggle_hold(0, at) }
+  }
+
+  junction
+}
+
 // Roads that cross nothing, dealt out over stages that are too long for the first and too short for
 // the rest, so that there's a better division to propose.
 pub fn roads_in_stages(roads: Size, stages: Size) -> Junction {

@@ -31,6 +31,14 @@ pub fn spans_of_greens(
   spans
 }
 
+// The span that keeps a stage from lasting longer than this, since the others need all the rest.
+pub fn span_around(stage: Size, seconds: Int, lengths: [Int]) -> Span {
+  require lengths.size > 1
+
+  others: List<Size> = List.filled_by(lengths.size - 1, on => (stage + 1 + on) % lengths.size)
+  Span { stages: others, seconds: lengths.sum() - seconds }
+}
+
 // Ends each span that's too short later, at the cost of the stage after it. If any division of the
 // same total meets every span, this leaves one. It's the Bellman-Ford algorithm on the stages'
 // ends, so a round for each stage is enough.

@@ -17,7 +17,7 @@ spec fn Search.fits(self, seconds: [StageSeconds]) -> Bool {
 }
 
 spec fn Search.allows(self, seconds: [StageSeconds]) -> Bool {
-  seconds.size == @least.size and every at, least in @least { seconds[at] >= least }
+  seconds.size == @least.size and every at, least in @least { least <= seconds[at] <= @most[at] }
 }
 
 spec fn are_longest(seconds: [StageSeconds]) -> Bool {

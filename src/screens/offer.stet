@@ -25,8 +25,28 @@ pub fn open(edit app: App, cycle: Size) {
   }
 }
 
-pub fn explain_no_fit(refusal: NoFit) -> Text {
-  "No division was found for that cycle. A proposal keeps every clearance and walking time, shortens no stage to less than {least_stage} s, and makes none longer than {longest_stage} s. The nearest cycle that was found is {refusal.nearest} s."
+pub fn explain_no_fit(refusal: NoFit, stages: Stages) -> Text {
+  var text = "No division was found for that cycle. "
+  if name_held(stages) is some(sentence) { text.add("{sentence} ") }
+  text.add(
+    "A proposal keeps every clearance and walking time, shortens no stage to less than {least_stage} s, and makes none longer than {longest_stage} s. "
+  )
+  text + match refusal.nearest {
+    some(nearest) => "The nearest cycle that was found is {nearest} s."
+    none => "No cycle was found that gives every crossing its walking time."
+  }
+}
+
+// As in "Stages 1, 2 and 4 are held."
+fn name_held(stages: Stages) -> Text? {
+  var numbers = List<Text>()
+  for at, stage in stages {
+    if stage.is_held { numbers.push("{at + 1}") }
+  }
+
+  last = try numbers.pop()
+  if numbers.is_empty() { return "Stage {last} is held." }
+  "Stages {numbers.join(", ")} and {last} are held."
 }
 
 pub fn show(edit app: App, proposed: Stages) {

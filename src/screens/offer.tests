@@ -1,5 +1,5 @@
 import ../driver { after_keys, down, escape, right }
-import ../samples { Sketch, crossroads, roads_in_stages }
+import ../samples { Sketch, crossroads, holding, roads_in_stages }
 import ../schedule { Schedule }
 
 test "a proposal is shown beside the plan, and changes nothing until it's taken" {
@@ -119,4 +119,23 @@ test "a crossing that starts early lets a shorter cycle be proposed" {
   for second, light in Schedule(app.junction, app.plan().stages).signals[6].lights {
     expect (light is :green) == (second is 0..=4 | 48..=56)
   }
+}
+
+test "a refusal says which stages are held" {
+  (held, sentence): (List<Int>, Str) = each(
+    ([], "A proposal keeps"),
+    ([2], "Stage 2 is held."),
+    ([1, 3], "Stages 1 and 3 are held."),
+    ([1, 2, 3], "Stages 1, 2 and 3 are held."),
+  )
+  refused = after_keys(holding(crossroads(), held), "3c50\r").in_dialog()
+  expect refused.shows("No division was found for that cycle. {sentence}")
+}
+
+test "a refusal names no cycle if a held crossing is too short for any" {
+  refused = after_keys(holding(crossroads(), [3]), "3{right.repeat(2)}\r14\r{each("p", "c200\r")}")
+  said = if refused.app.dialog is none { refused } else { refused.in_dialog() }
+  expect said.shows("Stage 3 is held.") and not said.shows("nearest")
+  expect said.shows("No cycle was found that gives every crossing its walking time.")
+  expect refused.app.plan().stages.map(stage => stage.seconds) == [20, 20, 14]
 }

@@ -162,7 +162,9 @@ fn handle_keys(edit app: App) {
   if ui.is_pressed(:char('<')) { shift(edit app, -1) }
   if ui.is_pressed(:char('>')) { shift(edit app, 1) }
   if ui.is_pressed(:char('p')) {
-    offer.open(edit app, app.timing().cycle) catch e { app.refuse(offer.explain_no_fit(e)) }
+    offer.open(edit app, app.timing().cycle) catch e {
+      app.refuse(offer.explain_no_fit(e, app.plan().stages))
+    }
   }
 
   if ui.is_pressed(:char('c')) { app.ask(:cycle) }
