@@ -193,6 +193,12 @@ fn Search.new(junction: Junction, stages: Stages, cycle: Size) -> Search {
   }
 }
 
+fn Search.holds(self, stage: Size) -> Bool { @least[stage] == @most[stage] }
+
+fn Search.holds_any(self) -> Bool {
+  any at in 0..@least.size { @holds(at) }
+}
+
 fn Search.cost(self, seconds: [StageSeconds]) -> Cost {
   proved require @allows(seconds)
   claim result.walking_shortfall >= 0 and result.cycle_error >= 0
@@ -267,7 +273,34 @@ fn Search.best(self, seconds: [StageSeconds]) -> List<StageSeconds> {
   if @cost(found).fits() { return found }
 
   shortest = Search { ..self, cycle: 0 }.best_of_three_starts(seconds)
-  @better(found, @best_from(shortest))
+  closest = @better(found, @best_from(shortest))
+  if @cost(closest).fits() or not @holds_any() { return closest }
+
+  @stepped_to_cycle(closest)
+}
+
+// While a clearance runs through a stage, the cycle doesn't change with that stage, and a move that
+// gets past this goes too far. If the stages that would make up for it are held, the search is
+// stuck. So this changes each stage in turn by a second at a time, until the cycle is right.
+fn Search.stepped_to_cycle(self, seconds: [StageSeconds]) -> List<StageSeconds> {
+  proved require @allows(seconds)
+  claim @allows(result)
+  claim if @is_walkable(seconds) { @is_walkable(result) }
+
+  is_short = @clearances.timing(seconds).cycle < @cycle
+  var best = copy seconds
+  for at in 0..seconds.size {
+    (from, to): (Size?, Size?) = if is_short { (none, at) } else { (at, none) }
+    var tried = copy seconds
+    while @moved(tried, from, to, 1) is some(next) {
+      tried = next
+      if @clearances.timing(tried).cycle != @cycle { continue }
+      best = @better(best, @best_from(tried))
+      break
+    }
+  }
+
+  best
 }
 
 // Lengthening one crossing's stage can take as much all-red out of the green of others, and then no
@@ -372,7 +405,7 @@ fn Search.squeezed(self, seconds: [StageSeconds]) -> List<StageSeconds>? {
   var lengths: List<Int> = seconds.map(each => Int(each))
   lengths[0] -= 1
   for at, most in @most {
-    if most == @least[at] and lengths.size > 1 { needs.push(span_around(at, most, lengths)) }
+    if @holds(at) and lengths.size > 1 { needs.push(span_around(at, most, lengths)) }
   }
 
   meet_spans(edit lengths, needs)

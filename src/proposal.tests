@@ -403,3 +403,14 @@ test "a cycle that has a division with its holds is found, from any other divisi
 
   expect proposed_seconds(junction, cycle) succeeds
 }
+
+test "a cycle is found even where the one free stage has to outlast an all-red first" {
+  // M1 clears in 28 s, through stage 2. So the cycle is the same until that stage is longer.
+  var junction = junction_of([:pedestrian, :vehicle], [(1, 2)], [(28, [1]), (10, []), (20, [2])])
+  junction.replace_movement(0, Movement { ..junction.movements[0], metres: 28, km_per_hour: 3.6 })
+  junction = holding(junction, [1, 3])
+  expect proposed_seconds(junction, 0) fails NoFit { nearest: 81 }
+
+  more = each(1..=40)
+  expect proposed_seconds(junction, 81 + more) == [28, 28 + more, 20]
+}
