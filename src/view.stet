@@ -66,7 +66,7 @@ pub fn show(edit app: App, out_of_date: [Text]) {
     if ui.is_pressed(:char('r')) { app.redo() }
     if ui.is_pressed(:char('q')) { ui.quit() }
     hints(app, keys_of(app.selection.screen))
-    if app.selection.screen is :stages { hints(app, stages.mark_keys) }
+    if app.selection.screen is :stages { hints(app, stages.more_keys) }
     hints(app, common_keys)
   })
 

@@ -17,6 +17,7 @@ test "Tab goes round the screens, and each lists its keys on one line, or two wi
   first = if screen is :stages { 21 } else { 22 }
   expect lines[first - 1].contains("───") and lines[first].contains(keys_of(screen)[0].1)
   expect lines[22].contains("o run on  e start early  O E the same") == (screen is :stages)
+  expect lines[22].contains("h hold") == (screen is :stages)
   expect lines[23].contains("q quit")
 }
 
@@ -114,9 +115,10 @@ const strokes: List<Text> = [
   "3e",
   "3O",
   "3E",
+  "3h",
 ]
 
-type StrokeNumber = Int where 0 <= it < 40
+type StrokeNumber = Int where 0 <= it < 41
 type ScreenWidth = Int where 0 <= it <= 100
 type ScreenHeight = Int where 0 <= it <= 30
 

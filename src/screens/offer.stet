@@ -2,7 +2,7 @@
 import extra/term_ui as ui
 import extra/tui { Run }
 import ../app { App }
-import ../junction { Junction, Plan, PlanName, Stages }
+import ../junction { Junction, Plan, PlanName, Stage, Stages }
 import ../proposal { NoFit, least_stage, longest_stage, propose }
 import ../queue { Queue, queues }
 import ../styles { colored, heading, movement_label, plain, queue_color, verdict }
@@ -69,11 +69,7 @@ fn compare(junction: Junction, stages: Stages, proposed: Stages) {
   line(plain(""), heading("Now"), heading("Proposed"))
   line(heading("Cycle"), plain("{before.cycle} s"), plain("{after.cycle} s"))
   for at, stage in stages {
-    line(
-      heading("Stage {at + 1}"),
-      plain("{stage.seconds} s"),
-      change(stage.seconds, proposed[at].seconds),
-    )
+    line(heading("Stage {at + 1}"), plain("{stage.seconds} s"), change(stage.seconds, proposed[at]))
   }
 
   ui.label("")
@@ -124,7 +120,9 @@ fn line(label: Run, now: Run, proposed: Run) {
   })
 }
 
-fn change(now: Int, proposed: Int) -> Run {
+fn change(now: Int, stage: Stage) -> Run {
+  proposed = stage.seconds
+  if stage.is_held { return plain("{proposed} s (held)") }
   if proposed == now { return plain("{proposed} s") }
   heading("{proposed} s ({if proposed > now { "+" } else { "" }}{proposed - now})")
 }

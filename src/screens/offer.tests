@@ -1,4 +1,4 @@
-import ../driver { after_keys, down, escape, right }
+import ../driver { Outcome, after_keys, down, escape, right }
 import ../samples { Sketch, crossroads, holding, roads_in_stages }
 import ../schedule { Schedule }
 
@@ -88,6 +88,7 @@ test "nothing else can be changed while a proposal is on offer" {
     "e",
     "O",
     "E",
+    "h",
     "1",
     "\t",
     down,
@@ -138,4 +139,64 @@ test "a refusal names no cycle if a held crossing is too short for any" {
   expect said.shows("Stage 3 is held.") and not said.shows("nearest")
   expect said.shows("No cycle was found that gives every crossing its walking time.")
   expect refused.app.plan().stages.map(stage => stage.seconds) == [20, 20, 14]
+}
+
+fn Outcome.seconds(self) -> List<Int> { @app.plan().stages.map(stage => stage.seconds) }
+
+test "a proposal goes round a held stage, until that's let go" {
+  held = "3{right}h"
+  expect after_keys(crossroads(), held).shows("Green 20 [20] 20 =")
+  expect after_keys(crossroads(), "{held}p")
+    .in_dialog()
+    .shows("Stage 1 20 s 25 s (+5) Stage 2 20 s 20 s (held) Stage 3 20 s 15 s (-5)")
+  expect after_keys(crossroads(), "{held}p{escape}").app.junction == holding(crossroads(), [2])
+
+  let_go = "{held}p{escape}h"
+  expect after_keys(crossroads(), let_go).shows("Green 20 20 20 =")
+  offered = after_keys(crossroads(), "{let_go}p").in_dialog()
+  expect offered.shows("Stage 1 20 s 30 s (+10) Stage 2 20 s 9 s (-11) Stage 3 20 s 21 s (+1)")
+  expect not offered.shows("held")
+}
+
+test "a stage is held at its new length, also in a proposal that's kept as a new plan" {
+  shortened = "3{right}h\r14\r"
+  expect after_keys(crossroads(), shortened).shows("Green 20 [14] 20 =")
+
+  kept = after_keys(crossroads(), "{shortened}c110\raNew\r")
+  first = kept.seconds()[0]
+  expect 36 <= first <= 38 and kept.seconds() == [first, 14, 64 - first]
+  expect kept.shows("Plan New, 110 s") and not kept.shows("grows")
+  expect kept.app.junction.plans[each(0, 2)].stages.map(stage => stage.is_held)
+    == [false, true, false]
+}
+
+test "with two stages held, the third gets the rest, if that's enough" {
+  held = "3h{right.repeat(2)}h"
+  refused = after_keys(crossroads(), "{held}c76\r")
+  expect refused.in_dialog().shows("Stages 1 and 3 are held.")
+  expect refused.in_dialog().shows("The nearest cycle that was found is 77 s.")
+  expect refused.app.junction == holding(crossroads(), [1, 3])
+
+  expect after_keys(crossroads(), "{held}c77\r\r").shows("Green [20] 5 [20] =")
+  expect after_keys(crossroads(), "{held}c80\r\r").shows("Green [20] 8 [20] =")
+}
+
+test "with every stage held, only the plan's own cycle can be had" {
+  held = "3h{right}h{right}h"
+  expect after_keys(crossroads(), "{held}{each("p", "c92\r")}").shows("No better division")
+  expect after_keys(crossroads(), "{held}c100\r")
+    .in_dialog()
+    .shows("The nearest cycle that was found is 92 s.")
+}
+
+test "a stage that's held at less than 5 s stays so, though a queue grows" {
+  taken = after_keys(crossroads(), "3{right}\r3\rhc90\r\r{down.repeat(2)}")
+  expect taken.seconds()[1] == 3 and taken.seconds()[0] + taken.seconds()[2] == 55
+  expect taken.shows("North turn grows by 120 an hour.") and taken.screen.count("/h") == 1
+}
+
+test "a held stage's marks still give their seconds" {
+  taken = after_keys(crossroads(), "3O{right}\r10\rhc80\r\r")
+  expect taken.seconds() == [22, 10, 16] or taken.seconds() == [23, 10, 15]
+  expect not taken.shows("grows") and taken.shows("North ahead green+0 green+3 ·")
 }

@@ -21,10 +21,12 @@ pub const keys: [(Str, Str)] = [
   ("c", "cycle"),
 ]
 
-pub const mark_keys: [(Str, Str)] = [
+// These take a second line.
+pub const more_keys: [(Str, Str)] = [
   ("o", "run on"),
   ("e", "start early"),
   ("O E", "the same for every green"),
+  ("h", "hold"),
 ]
 
 // The columns are wider where that's needed to show a mark's seconds in full.
@@ -66,7 +68,7 @@ pub fn show(edit app: App) {
   }
 
   sheet.show(table, edit app.selection.movement, edit app.selection.stage, (row, stage) => {
-    :body(at) = row else return margin_cell(timing, row, stage)
+    :body(at) = row else return margin_cell(timing, row, stage, stages[stage].is_held)
     if not stages[stage].green.has(movements[at].id) { return muted("·") }
     colored(green_cell(stages[stage], movements[at].id, extras[at][stage]), :green)
   })
@@ -82,9 +84,10 @@ fn green_cell(stage: Stage, id: Id, extra: Extra) -> Text {
   "{early}green{late}"
 }
 
-fn margin_cell(timing: Timing, row: Row, stage: Size) -> Run {
+fn margin_cell(timing: Timing, row: Row, stage: Size, is_held: Bool) -> Run {
   step = timing.steps[stage]
   match row {
+    :foot(0) if is_held => colored("[{step.seconds}]", :green)
     :foot(0) => colored("{step.seconds}", :green)
     :foot(1) => colored("{step.amber}", :yellow)
     :foot(2) => colored("{step.all_red}", :red)
@@ -148,6 +151,10 @@ fn handle_keys(edit app: App) {
   if ui.is_pressed(:char('+')) or ui.is_pressed(:char('=')) { lengthen(edit app, 1) }
 
   if ui.is_pressed(:char('-')) { lengthen(edit app, -1) }
+  if ui.is_pressed(:char('h')) {
+    app.attempt((edit junction, edit at) => junction.toggle_hold(at.plan, at.stage))
+  }
+
   if ui.is_pressed(:char('a')) {
     app.attempt((edit junction, edit at) => {
       at.stage += 1

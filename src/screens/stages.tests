@@ -189,3 +189,26 @@ test "the longest marks are shown in full, and cut off none of the figures besid
   expect figures.contains("grows 100000/h")
     and outcome.shows("0+green+0 {figures.words().list().join(" ")}")
 }
+
+test "a held stage's seconds are in brackets, and can still be set" {
+  expect after_keys(crossroads(), "3h").shows("Green [20] 20 20 = 60 s")
+  expect after_keys(crossroads(), "3h++-").shows("Green [21] 20 20 = 61 s")
+  expect after_keys(crossroads(), "3h\r3600\r{right}h").shows("Green [3600] [20] 20 = 3640 s")
+  expect after_keys(crossroads(), "3hh").app.junction == crossroads()
+}
+
+test "a hold moves with its stage, follows undo and redo, and isn't given to a new stage" {
+  moved = "3{right}h<"
+  expect after_keys(crossroads(), moved).shows("Green [20] 20 20 =")
+  expect after_keys(crossroads(), "{moved}a").shows("Green [20] 20 20 20 =")
+  expect after_keys(crossroads(), "{moved}auuu").app.junction == crossroads()
+  expect after_keys(crossroads(), "{moved}auuur").shows("Green 20 [20] 20 =")
+}
+
+test "a hold is only in its own plan, and in a copy of that" {
+  expect after_keys(crossroads(), "3]h").shows("Green [18] 6 15 =")
+  expect after_keys(crossroads(), "3]h[").shows("Green 20 20 20 =")
+  expect after_keys(crossroads(), "3h5aCopy\r3").app.junction.plans
+      .map(plan => plan.stages[0].is_held)
+    == [true, false, true]
+}
