@@ -469,6 +469,7 @@ table Edit        | keys: Str {
   move_stage      | "3>"
   run_on          | "3O"
   start_early     | "3E"
+  hold            | "3h"
   longer_distance | "1\r60\r"
   same_seconds    | "1\r25\r"
   repeat_a_column | "1n\x15stage\r"
@@ -647,5 +648,23 @@ test "a green that runs on reaches the simulator, and is still marked the next t
     expect screen(second).contains("green+0") and named(second) == ""
     press(second, "]", "Plan Short")
     expect not screen(second).contains("green+")
+  })
+}
+
+test "a hold puts nothing out of date, and is still there the next time" with scenarios {
+  with_even_saved(first => {
+    saved = read_file("plans/j-Even.csv")
+    press(first, "3{right}h", "[20]")
+    expect named(first) == ""
+    quit(first)
+
+    second = open()
+    press(second, "3", "20    [20]    20")
+    press(second, "]", "Plan Short")
+    expect screen(second).contains("18      6     15")
+
+    press(second, "[s", "Saved 92 s")
+    expect not screen(second).contains(question) and read_file("plans/j-Even.csv") == saved
+    quit(second)
   })
 }

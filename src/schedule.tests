@@ -1,4 +1,4 @@
-import ./samples { Sketch, junction_of, unmarked }
+import ./samples { Holds, Sketch, junction_of, unmarked }
 
 fn lights(letters: Str) -> List<Light> {
   letters.char_list().map(letter => match letter {
@@ -135,4 +135,11 @@ test "marks add just their own seconds of green, and leave the stage column alon
 
     expect rows.map(row => row[which + 2] == "green") == is_due
   }
+}
+
+test "holds change nothing in the simulator's file" (sketch: Sketch, holds: Holds) {
+  junction = sketch.junction()
+  held = holds.put_on(junction)
+  expect Schedule(held, held.plans[0].stages).to_csv()
+    == Schedule(junction, junction.plans[0].stages).to_csv()
 }
