@@ -276,6 +276,13 @@ pub fn Junction.set_seconds(edit self, plan: Size, stage: Size, seconds: StageSe
 
 // Holds a stage, or lets it go.
 pub fn Junction.toggle_hold(edit self, plan: Size, stage: Size) {
+  // The simulator gets the same lights, since a hold is all that changes.
+  claim @has_same_movements(old self) and @plans.size == old @plans.size
+  claim every at, each in @plans {
+    each.name == (old @plans)[at].name
+      and differ_only_in_holds(each.stages, (old @plans)[at].stages)
+  }
+
   edit chosen = @plans[plan].stages[stage]
   chosen.is_held = not chosen.is_held
 }
@@ -296,6 +303,10 @@ pub fn differ_only_in_seconds(a: [Stage], b: [Stage]) -> Bool {
       and stage.starts_early == b[at].starts_early
       and stage.is_held == b[at].is_held
   }
+}
+
+pub spec fn differ_only_in_holds(a: [Stage], b: [Stage]) -> Bool {
+  a.size == b.size and every at, stage in a { stage == Stage { ..b[at], is_held: stage.is_held } }
 }
 
 pub spec fn Junction.has_same_movements(self, other: Junction) -> Bool {

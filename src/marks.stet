@@ -145,10 +145,10 @@ pub fn extras_of(junction: Junction, stages: [Stage], timing: Timing) -> List<Li
   extras
 }
 
-// The stages all of one length. That's the same list for every division of a plan, so a proof can
-// tell that they all have the same Marks.
+// The stages all of one length, and not held. That's the same list for every division of a plan, so
+// a proof can tell that they all have the same Marks.
 pub fn untimed(stages: [Stage]) -> List<Stage> {
-  stages.map(stage => Stage { ..stage, seconds: 1 })
+  stages.map(stage => Stage { ..stage, seconds: 1, is_held: false })
 }
 
 // A movement's part in a plan. `stages` are those in which it has green, and `rivals` are the

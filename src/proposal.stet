@@ -54,6 +54,11 @@ pub fn propose(junction: Junction, stages: Stages, cycle: Size) -> Stages {
     }
   }
 
+  // Only a hold can leave a refusal with no cycle to name.
+  claim if fails NoFit { nearest: none } {
+    any stage in stages { stage.is_held }
+  }
+
   // A plan whose crossings have their walking time always gets a proposal for its own cycle.
   claim if Timing(junction, stages) returns now and extras_of(junction, stages, now) returns given {
     if now.cycle == cycle and every at, movement in junction.movements {

@@ -2,8 +2,8 @@
 part proofs/schedule
 
 import csv
-import ./junction { Junction, Stage, Stages }
-import ./marks { extras_of, follow_marks }
+import ./junction { Junction, Stage, Stages, differ_only_in_holds }
+import ./marks { extras_of, follow_marks, untimed }
 import ./movement { Movement }
 import ./timing {
   Extra, Place, Step, Timing, all_last, clear_in, gap, green_before, is_membership, lasts, next_of,

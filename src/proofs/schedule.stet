@@ -362,3 +362,50 @@ proof fn extras_only_add_green(
     light_is_due(after, extras, marked, steps, at, second)
   }
 }
+
+// Holding stages, or letting them go, changes no light.
+pub proof fn holds_change_no_light(junction: Junction, stages: Stages, held: Stages) {
+  require junction.keeps_apart(stages) and junction.keeps_apart(held)
+  require differ_only_in_holds(held, stages)
+  claim if Timing(junction, stages) returns now and Timing(junction, held) returns then {
+    if extras_of(junction, stages, now) returns _
+        and extras_of(junction, held, then) returns _
+        and Schedule(junction, stages) returns before
+        and Schedule(junction, held) returns after {
+      after.timing == before.timing
+        and every at, signal in after.signals { signal.lights == before.signals[at].lights }
+    }
+  }
+
+  if Timing(junction, stages) returns now and Timing(junction, held) returns then {
+    prove identical(lineups(held), lineups(stages)) and seconds_of(held) == seconds_of(stages)
+    prove then == now
+    if extras_of(junction, stages, now) returns extras
+        and extras_of(junction, held, then) returns held_extras
+        and Schedule(junction, stages) returns before
+        and Schedule(junction, held) returns after {
+      prove identical(untimed(held), untimed(stages))
+      prove held_extras == extras
+      prove every at, signal in after.signals { signal.lights == before.signals[at].lights } by {
+        same_greens_same_lights(signal, before.signals[at], extras[at], held, stages, now.steps)
+      }
+    }
+  }
+}
+
+proof fn same_greens_same_lights(
+  a: Signal,
+  b: Signal,
+  extras: [Extra],
+  held: [Stage],
+  stages: [Stage],
+  steps: [Step],
+) {
+  require a.movement == b.movement and differ_only_in_holds(held, stages)
+  require follows_stages(a, extras, held, steps) and follows_stages(b, extras, stages, steps)
+  claim a.lights == b.lights
+
+  prove every second in 0..a.lights.size { a.lights[second] == b.lights[second] } by {
+    prove 0 <= stage_of(steps, second) < steps.size
+  }
+}
