@@ -229,6 +229,7 @@ pub proof fn lights_last(
     prove start + early == start_of(steps, if is_in_stage[at] { at } else { at + 1 })
     prove every later in 0..seconds { is_green(lights, start + later) } by {
       if later < early {
+        // These seconds are the early start, in the change before the stage.
         light_is_due(signal, extras, stages, steps, at, start + later)
       } else {
         prove (start + later).floor_mod(lights.size)
@@ -384,6 +385,7 @@ pub proof fn holds_change_no_light(junction: Junction, stages: Stages, held: Sta
         and extras_of(junction, held, then) returns held_extras
         and Schedule(junction, stages) returns before
         and Schedule(junction, held) returns after {
+      // The marks' seconds are worked out from the stages without their holds.
       prove identical(untimed(held), untimed(stages))
       prove held_extras == extras
       prove every at, signal in after.signals { signal.lights == before.signals[at].lights } by {
