@@ -115,6 +115,19 @@ fn use_every_screen(large: Junction, cycle: Int) {
   if Clock.monotonic() - start > 60s { panic("edits are slow once the plan has a file") }
 }
 
+// Every stage of a large junction is held but the last, and then that one too.
+fn propose_with_holds(large: Junction) {
+  cycle = Timing(large, large.plans[0].stages).cycle
+  io.save("junction.json", storage.to_json(large))
+  play([
+    ("3{"h\x1b[C".repeat(11)}c{cycle + 1}\r", "found is {cycle} s."),
+    ("\x15{cycle - 1}\r", "3600 s (held)"),
+    ("\rh", "[3599]"),
+    ("c0\r", "found is {cycle - 1} s."),
+    ("\x15\rp", "No better division"),
+  ])
+}
+
 fn main() {
   design_from_nothing()
 
@@ -133,4 +146,5 @@ fn main() {
 
   marked = with_marks(large_junction(extreme, 3600))
   use_every_screen(marked, Timing(marked, marked.plans[0].stages).cycle)
+  propose_with_holds(marked)
 }
