@@ -35,7 +35,7 @@ recovery file, so if the terminal is closed while it says that, the unsaved work
 |-|-|
 | `1` Movements | `v` adds vehicles, `c` adds a crossing, Enter edits a number, `n` renames, `d` deletes |
 | `2` Conflicts | Space says that two movements cross, or that they don't |
-| `3` Stages | Space gives or takes green. Enter, `+` and `-` set the seconds. `a` adds a stage, `d` deletes it, `<` and `>` move it. `p` proposes a division of this cycle, and `c` of one that you type. `o` lets a green run on, `e` lets it start early, and `O` and `E` do that for every green |
+| `3` Stages | Space gives or takes green. Enter, `+` and `-` set the seconds. `a` adds a stage, `d` deletes it, `<` and `>` move it. `p` proposes a division of this cycle, and `c` of one that you type. `h` holds a stage's seconds in those proposals. `o` lets a green run on, `e` lets it start early, and `O` and `E` do that for every green |
 | A proposal | Enter takes it, `a` keeps it as a new plan, Esc leaves it |
 | `4` Lights | Shows every second of the cycle. `<` and `>` move by ten |
 | `5` Plans | Compares the plans' queues. `a` adds a copy, `n` renames, `d` deletes, Enter opens |
@@ -70,6 +70,23 @@ and the simulator's `stage` column stay the same. The lights, the queues and the
 seconds, and so do a crossing's walking time and a proposal. Marks belong to one plan, and go when
 their green goes. In the junction's file they're a stage's `runs_on` and `starts_early`.
 
+## Holding a stage
+
+If a stage's length is already settled, select it and press `h`. Its seconds are then in brackets, and
+`h` again lets it go. Any number of stages may be held.
+
+    Green            20    [20]    20    =  60 s
+
+A proposal leaves each held stage at exactly the seconds it has, and divides the rest of the cycle
+among the others. At the crossroads, `p` now offers 25, 20 and 15 s in place of 30, 9 and 21 s. If it
+finds no division, it says which stages are held, and names the nearest cycle that it found with them
+held. A crossing still has to get its walking time, so if a hold leaves one too short, there may be no
+cycle to name. Lengthen that stage, or let it go.
+
+A hold only binds proposals. Enter, `+` and `-` still set the stage's seconds, and it stays held at the
+new length. Holds belong to one plan, move with their stage, and stay when a proposal is taken or
+kept. In the junction's file they're a stage's `is_held`.
+
 ## The simulator's file
 
 `s` writes JUNCTION-PLAN.csv in the `--out` folder, or else in ./plans. It has a row for each second
@@ -101,7 +118,7 @@ plan or open the junction. A renamed or deleted plan's old file stays, and isn't
 or a search that never ends.
 - No edit can put two movements that cross in one stage. A file that does so is refused.
 - Marking or unmarking a conflict changes no other. Deleting a movement leaves the others' conflicts,
-  greens and marks as they were.
+  greens and marks as they were, and the stages' holds.
 - A movement's travel time is the fewest whole seconds that cover its distance. Its amber follows the
   rule in NOTES.md, and its clearance leaves the travel time after that.
 - The stages, amber and all-red add up exactly to the cycle, and each stage keeps the seconds it was
@@ -121,6 +138,9 @@ or a search that never ends.
 - A proposal changes nothing but the stages' seconds, and fills exactly the cycle that was asked for.
   Each of a crossing's greens lasts for at least its walking time, and no stage is shortened to less
   than 5 s.
+- A proposal never changes a held stage's seconds, or which stages are held. With none held, a refusal
+  always names a cycle.
+- Holding a stage, or letting it go, changes no light, and no stage's or change's length.
 - A plan whose crossings have their walking time is never refused a proposal for its own cycle.
 - Taking a proposal gives the selected plan exactly its stages, and keeping it adds a plan with them.
   The movements, the conflicts and the other plans stay as they were.
@@ -135,7 +155,7 @@ The lights are still checked for their clearance, and a proposal's for their wal
 they're used. Both checks are proved never to fail.
 
 **Checked at run time**
-- A proposal is only put in a plan that still has the same movements and marks in each stage.
+- A proposal is only put in a plan that still has the same movements, marks and hold in each stage.
 - A junction's file that has a mark without its green is refused as it's opened.
 
 **Only tested.** The generated junctions have up to twelve stages, and any numbers that can be entered.
@@ -149,9 +169,12 @@ They're tried both with marks and without.
 - That marks don't make the queues grow more under a proposal, or have a cycle refused that's found
   without them.
 - That the shortest cycle which a refusal names can be had, and so can one a little longer.
-- That a cycle which has a division isn't refused, with up to eight stages and crossings that overlap.
-  Where an all-red or a mark's seconds depend on how long a stage is, the search may still miss one.
-- That the keys give and take just the marks that they should, and that marks move with their stage.
+- That a cycle which is named with stages held can be had without letting them go.
+- That a cycle which has a division isn't refused, with up to eight stages, any holds and crossings that
+  overlap. Where an all-red or a mark's seconds depend on how long a stage is, the search may still
+  miss one.
+- That the keys give and take just the marks that they should, that `h` holds just the selected stage,
+  and that marks and holds move with their stage.
 - The screens and keys: that they show these results and warnings, and that the plan can't change
   while a proposal is on offer or `s` is asking.
 - That just the plans which are out of date are named. Generated sessions of edits, saves and other
