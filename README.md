@@ -114,49 +114,60 @@ plan or open the junction. A renamed or deleted plan's old file stays, and isn't
 
 ## How sure it is
 
-**Proved,** for any junction. The proofs are about calls that return, so they don't rule out a crash
-or a search that never ends.
+**Proved,** for any junction. The proofs don't rule out a crash or a search that never ends.
+
+*Edits*
 - No edit can put two movements that cross in one stage. A file that does so is refused.
-- Marking or unmarking a conflict changes no other. Deleting a movement leaves the others' conflicts,
-  greens and marks as they were, and the stages' holds.
-- A movement's travel time is the fewest whole seconds that cover its distance. Its amber follows the
-  rule in NOTES.md, and its clearance leaves the travel time after that.
+- Saying that two movements cross, or that they don't, changes no other pair. Deleting a movement
+  leaves the others' conflicts, greens and marks as they were, and the stages' holds.
+- Holding a stage, or letting it go, changes no light, and no stage's or change's length.
+
+*Lights and queues*
+- Nothing has green together with a movement that it crosses, or until that movement has had its
+  clearance, with any marks, and also across the end of the cycle.
+- A movement's clearance leaves time for its amber, by the rule in NOTES.md, and then for its travel
+  time. That's the fewest whole seconds that cover its distance.
 - The stages, amber and all-red add up exactly to the cycle, and each stage keeps the seconds it was
   given.
-- Each mark gives exactly the seconds of the three rules above, and a green with no mark gets none.
+- A movement has green in its stages, in the change from one of them straight to another, and in the
+  seconds that its marks give, and at no other time. Each green that ends is followed by the movement's
+  whole amber, and then by red.
+- Each mark gives exactly the seconds of the three rules under "Running on and starting early", and a
+  green with no mark gets none.
 - Marks never change how long a stage, a change or the cycle lasts, and never take a second of green
   from any movement.
-- In each second, a movement has green exactly if that's in one of its stages, in the change between
-  two of them, or among the seconds that its marks give. Each green that ends is followed by the
-  movement's whole amber, and then by red.
-- Nothing has green together with a movement that it crosses, or until that movement's clearance is
-  over, with any marks, and also across the end of the cycle.
-- What's saved for the simulator is the selected plan. It reads back as CSV with a numbered row for
-  each second, and with those lights under the movements' names. No two columns have the same name.
-- A queue is found to grow exactly when more arrives in a cycle than the green in those lights can let
-  through. A crossing with a green that's shorter than its walking time is always found too.
-- A proposal changes nothing but the stages' seconds, and fills exactly the cycle that was asked for.
-  Each of a crossing's greens lasts for at least its walking time, and no stage is shortened to less
+- A queue is found to grow exactly when more arrives in a cycle than its green can let through. A
+  crossing whose green is shorter than its walking time is always found.
+
+*Proposals*
+- A proposal changes nothing but the seconds of stages that aren't held, and shortens no stage to less
   than 5 s.
-- A proposal never changes a held stage's seconds, or which stages are held. With none held, a refusal
-  always names a cycle.
-- Holding a stage, or letting it go, changes no light, and no stage's or change's length.
-- A plan whose crossings have their walking time is never refused a proposal for its own cycle.
+- It fills exactly the cycle that was asked for, and each of a crossing's greens lasts for at least its
+  walking time. Both are checked on every call, and a division that misses either is refused.
+- A plan whose crossings have their walking time is never refused for its own cycle, though the answer
+  may be that nothing better was found.
+- With no stage held, a refusal always names a cycle.
 - Taking a proposal gives the selected plan exactly its stages, and keeping it adds a plan with them.
   The movements, the conflicts and the other plans stay as they were.
-- The junction's file is replaced only if, on a look just before, it's missing or holds what this
-  program last read or tried to write.
-- Unless the question was just answered with a yes, a simulator's file is replaced only if, on a look
-  just before, it's missing or holds one of the three things above. That only Enter is a yes, that
-  the junction as it was opened is the one remembered, and that `s` doesn't ask when it needn't, are
-  only tested.
 
-The lights are still checked for their clearance, and a proposal's for their walking times, before
-they're used. Both checks are proved never to fail.
+It isn't proved that a proposal is any better than your plan, that another cycle is found whenever it
+has a division, or that the cycle which a refusal names is the nearest or can be had.
+
+*Files.* The program looks at a file just before it replaces it, and may miss a change made after that.
+- What's saved for the simulator is the selected plan. It reads back as CSV, with a numbered row for
+  each second and each movement's light under its name. No two columns have the same name.
+- Without your yes, `s` replaces a file only if it holds what `s` is about to write, what this run last
+  wrote there, or what `s` would have written when the junction was opened. That only Enter is a yes,
+  that the junction is remembered as it was opened, and that `s` doesn't ask when it needn't, are only
+  tested.
+- The junction's file is replaced only if it holds what the program remembers reading or trying to
+  write there. That it remembers this correctly, and that your work reaches the file, are only tested.
 
 **Checked at run time**
 - A proposal is only put in a plan that still has the same movements, marks and hold in each stage.
 - A junction's file that has a mark without its green is refused as it's opened.
+- The finished lights are checked once more for their clearance, and a proposal's for their walking
+  times. These last two checks are proved never to fail.
 
 **Only tested.** The generated junctions have up to twelve stages, and any numbers that can be entered.
 They're tried both with marks and without.
@@ -165,7 +176,7 @@ They're tried both with marks and without.
 - The flow of a lane, the loads, how fast a queue grows, and the lengths and waits. Lengths and waits
   are compared with the lights played second by second, however many greens a movement has.
 - That a proposal for the same cycle makes the queues grow no more in all, unless it has to lengthen a
-  crossing.
+  crossing. The wait can get longer with nothing gained, as REVIEWS.md shows.
 - That marks don't make the queues grow more under a proposal, or have a cycle refused that's found
   without them.
 - That the shortest cycle which a refusal names can be had, and so can one a little longer.
