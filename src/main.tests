@@ -668,3 +668,63 @@ test "a hold puts nothing out of date, and is still there the next time" with sc
     quit(second)
   })
 }
+
+// The seconds of the first stage in a junction's JSON.
+fn first_stage_in(text: Str) -> Int { json.decode<Junction>(text).plans[0].stages[0].seconds }
+
+const lost_file =
+  "signals: can't save the junction, so it's printed above: another program has changed the file"
+
+// The JSON that's printed before the message of a failed save.
+fn printed_junction(program: HostProcess) -> Text {
+  words = last_words(program)
+  expect words.ends_with(lost_file)
+  words.trim_suffix(lost_file)
+}
+
+// Runs the scene with the crossroads open, and 25 s in its first stage just saved.
+fn with_edit_saved(scene: fn(HostProcess)) {
+  scenarios.run(main, autostart: false, () => {
+    write_file("j.json", crossroads_json)
+    program = open()
+    program.type_text("3\r25\r")
+    expect becomes_true(1s, () => first_stage_in(read_file("j.json") else "") == 25)
+    wait(1s)
+    scene(program)
+  })
+}
+
+test "work that another program has replaced is printed at the end" with scenarios {
+  with_edit_saved(program => {
+    write_file("j.json", crossroads_json)
+    if each(true, false) {
+      press(program, "+", "Not saved")
+      program.type_text("u")
+    }
+
+    program.type_text("q")
+    expect program.wait_for_exit(1s) == 1
+    expect first_stage_in(printed_junction(program)) == 25
+    expect read_file("j.json") == crossroads_json.utf8_lossy()
+  })
+}
+
+test "work that another program has deleted is written again at the end" with scenarios {
+  with_edit_saved(program => {
+    remove_file("j.json")
+    quit(program)
+    expect read_file("j.json").map(text => first_stage_in(text)) == 25
+  })
+}
+
+test "with nothing edited, the end neither writes nor prints the junction" with scenarios {
+  scenarios.run(main, autostart: false, () => {
+    write_file("j.json", crossroads_json)
+    program = open()
+    press(program, "2{down}3p{escape}45", "Load under")
+    left: Text? = each(some("mine"), none)
+    if left is some(text) { write_file("j.json", text) } else { remove_file("j.json") }
+    quit(program)
+    expect read_file("j.json") == left
+  })
+}
