@@ -728,3 +728,96 @@ test "with nothing edited, the end neither writes nor prints the junction" with 
     expect read_file("j.json") == left
   })
 }
+
+// What the designer or another program does while the junction is open.
+type Event = lengthen | undo | redo | pause | put_back_example | add_line_break | delete
+
+type End = quit | ctrl_c | term | hup | int
+
+// Ends the program, and returns the exit code that it has when nothing fails.
+fn End.apply(self, program: HostProcess) -> Int {
+  match self {
+    :quit => {
+      program.type_text("q")
+      0
+    }
+    :ctrl_c => {
+      program.type_text("\x03")
+      130
+    }
+    :term => {
+      program.signal(:term)
+      143
+    }
+    :hup => {
+      program.signal(:hup)
+      129
+    }
+    :int => {
+      program.signal(:int)
+      130
+    }
+  }
+}
+
+test "whatever happens to the file, edits end up saved or printed, and no change is overwritten" (
+  events: [Event; 6],
+  end: End,
+) with scenarios {
+  set_time_limit(120s)
+  scenarios.run(main, autostart: false, () => {
+    write_file("j.json", crossroads_json)
+    program = open()
+
+    // `own` is what the program last read or wrote, and `left` is what another program left there.
+    var keys = "3", own = read_file("j.json"), left = read_file("j.json")
+    type_keys(program, "3")
+    for event in events {
+      key = match event {
+        :lengthen => "+"
+        :undo => "u"
+        :redo => "r"
+        else => ""
+      }
+
+      keys.add(key)
+      type_keys(program, key)
+      if event is :pause { wait(1s) }
+      if event is not :put_back_example | :add_line_break | :delete { continue }
+
+      // A save that's under way may miss a change, so this one comes between saves.
+      wait(1s)
+      held = read_file("j.json")
+      if held != left {
+        expect left is none or left == own
+        own = held
+      }
+
+      left = match event {
+        :put_back_example => some(crossroads_json.utf8_lossy())
+        :add_line_break => some((held else "") + "\n")
+        else => none
+      }
+
+      if left is some(text) {
+        write_file("j.json", text)
+      } else if held is not none {
+        remove_file("j.json")
+      }
+    }
+
+    usual_code = end.apply(program)
+    code = program.wait_for_exit(1s)
+    junction = after_keys(crossroads(), keys).app.junction
+    if not keys.contains("+") {
+      expect code == usual_code and last_words(program) == "" and read_file("j.json") == left
+    } else if left is none or left == own {
+      expect code == usual_code and last_words(program) == ""
+      expect read_file("j.json").map(text => json.decode<Junction>(text)) == junction
+    } else {
+      expect code == if end is :quit | :ctrl_c { 1 } else { usual_code }
+      expect json.decode<Junction>(printed_junction(program)) == junction
+      expect read_file("j.json") == left
+    }
+  })
+}
