@@ -12,7 +12,8 @@ None.
 4. A proposal never gives a crossing less green than it takes to walk across, in the lights that the
    simulator gets.
 5. I'm told that a queue grows exactly when more arrives in a cycle than its green can let through.
-6. My work isn't lost, and a junction's file that the program can't read, or that someone else has
+6. My work isn't lost. After any edit, the program ends with my junction saved, or else printed unless
+   the terminal was closed. A junction's file that the program can't read, or that someone else has
    changed, is never overwritten.
 7. A simulator's file is never replaced until I've said yes, unless it holds exactly what `s` is about
    to write, what this run last wrote there, or what `s` would have written there when the junction
@@ -78,5 +79,6 @@ None.
   whole line is also printed after Ctrl-C or a signal.
 - If the junction can't be saved, the screen says so and it's tried again. If another program changed
   the file, saving resumes once that's moved away. If it still fails at the end, the junction is
-  printed and the exit code is 1. No recovery file is left.
+  printed and the exit code is 1, or the signal's if one ended it. No recovery file is left.
+- An edit that was undone still counts as an edit at the end, but a key that changed nothing doesn't.
 - Undo goes back to the start of the session, and returns to the screen where the change was made.

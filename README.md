@@ -31,6 +31,10 @@ To start a new junction, name a file that isn't there. Each change is saved in i
 If that fails, the screen says "Not saved", and the junction is printed when you quit. There's no
 recovery file, so if the terminal is closed while it says that, the unsaved work is lost.
 
+If you've edited anything, the program looks at the file once more as it ends. If it's gone, it's
+written again. If another program has changed it, it's left alone, and the junction is printed. If
+you've edited nothing, the junction is neither written nor printed.
+
 | Screen | Keys, beside the arrows |
 |-|-|
 | `1` Movements | `v` adds vehicles, `c` adds a crossing, Enter edits a number, `n` renames, `d` deletes |

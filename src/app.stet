@@ -48,9 +48,13 @@ pub fn App.plan(self) -> read Plan { @junction.plans[@selection.plan] }
 pub fn App.stage(self) -> read Stage { @junction.plans[@selection.plan].stages[@selection.stage] }
 pub fn App.timing(self) -> Timing { Timing(@junction, @plan().stages) }
 
+// Whether anything has been edited in this run, even if that was undone.
+pub fn App.is_edited(self) -> Bool { not @undos.is_empty() or not @redos.is_empty() }
+
 // Every edit goes through here, so that it can be undone, and changes nothing if it fails.
 pub fn App.change<E>(edit self, apply: fn(edit Junction, edit Selection) fails E) fails E {
   claim if fails { @junction == old @junction }
+  claim if @junction != old @junction or (old self).is_edited() { @is_edited() }
 
   var junction = copy @junction, selection = @selection
   apply(edit junction, edit selection)

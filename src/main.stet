@@ -17,6 +17,7 @@ import ./view
 
 // Each of these has claims on what it reads or writes.
 claim never uses files except [
+  JunctionFile.holds,
   JunctionFile.open,
   JunctionFile.save,
   PlanFolder.may_share_file,
@@ -129,7 +130,15 @@ fn run_on_screen(edit state: State) -> ui.Ending {
 
 // Saves what's left of the designer's work, and returns the exit code.
 fn finish(edit state: State, ending: ui.Ending) -> u8 {
-  if state.file.is_behind(state.app.junction) {
+  claim if (old state).app.is_edited() {
+    JunctionFile.holds(junction: old state.app.junction) returned true
+      or JunctionFile.save(junction: old state.app.junction) returned _
+      or (Console.print(storage.to_json(old state.app.junction)) called and result == 1)
+  } else {
+    JunctionFile.save never called and Console.print never called
+  }
+
+  if state.app.is_edited() and not state.file.holds(state.app.junction) {
     state.file.save(state.app.junction) catch e {
       Console.print(storage.to_json(state.app.junction))
       return io.report(1, "signals: can't save the junction, so it's printed above: {e}")
@@ -143,6 +152,8 @@ fn finish(edit state: State, ending: ui.Ending) -> u8 {
 }
 
 fn main() -> u8 {
+  claim run_on_screen never called or finish called
+
   options = cli.read<Options>("signals") catch e { return cli.report(e) }
   file = JunctionFile.open(options.file.path()) catch e {
     return io.report(1, "signals: can't read a junction from {options.file}: {e}")
@@ -151,6 +162,7 @@ fn main() -> u8 {
   plans = plan_folder(options, file.saved)
   var state = State { app: App(file.saved), out_of_date: OutOfDate(plans, file.saved), file, plans }
   ending = run_on_screen(edit state) catch e {
+    _ = finish(edit state, :interrupted)
     return io.report(1, "signals: can't use the terminal: {e}")
   }
 

@@ -50,6 +50,15 @@ pub fn JunctionFile.is_behind(self, junction: Junction) -> Bool {
   junction != @saved or @attempted is not none
 }
 
+// Looks at the file, since another program may have changed or deleted it after the last save.
+pub fn JunctionFile.holds(self, junction: Junction) -> Bool {
+  claim never uses files except [file_changes.snapshot]
+
+  if @is_behind(junction) { return false }
+  current = file_changes.snapshot(@path) catch _ { return false }
+  current.bytes is not none and current.bytes == @known
+}
+
 pub fn JunctionFile.save(edit self, junction: Junction) {
   // It replaces only what this program read or wrote, and a save that fails is still owed.
   claim before Snapshot.replace_if_unchanged(seen, _, _, _) {
