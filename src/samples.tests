@@ -65,6 +65,18 @@ pub fn roads_in_stages(roads: Size, stages: Size) -> Junction {
   junction_of(List.filled(roads, Kind.vehicle), [], dealt)
 }
 
+// Identical roads that all cross one another, each with a stage of these seconds to itself.
+pub fn equal_roads(arrivals_per_hour: PerHour, seconds: [Int]) -> Junction {
+  stages: List<(Int, List<Int>)> = List.filled_by(seconds.size, at => (seconds[at], [at + 1]))
+  var made = junction_of(List.filled(seconds.size, Kind.vehicle), [], stages)
+  for at in 0..seconds.size {
+    made.replace_movement(at, Movement { ..made.movements[at], arrivals_per_hour })
+    for other in 0..at { made.toggle_conflict(at + 1, other + 1) }
+  }
+
+  made
+}
+
 // Two junctions to generate, one of each sort, and the marks to deal out over their greens.
 pub data Sketch { crowded: Crowded, wide: Wide, marks: [(Bool, Bool); 23] }
 

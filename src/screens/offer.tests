@@ -1,5 +1,5 @@
 import ../driver { Outcome, after_keys, down, escape, right }
-import ../samples { Sketch, crossroads, holding, roads_in_stages }
+import ../samples { Sketch, crossroads, equal_roads, holding, roads_in_stages }
 import ../schedule { Schedule }
 
 test "a proposal is shown beside the plan, and changes nothing until it's taken" {
@@ -199,4 +199,17 @@ test "a held stage's marks still give their seconds" {
   taken = after_keys(crossroads(), "3O{right}\r10\rhc80\r\r")
   expect taken.seconds() == [22, 10, 16] or taken.seconds() == [23, 10, 15]
   expect not taken.shows("grows") and taken.shows("North ahead green+0 green+3 ·")
+}
+
+test "two equal roads that are overloaded get equal stages" {
+  expect after_keys(equal_roads(1000, [33, 33]), "3p").shows("No better division of these 76 s")
+  expect after_keys(equal_roads(1000, each([25, 41], [20, 46])), "3p\r").seconds() == [33, 33]
+}
+
+test "where the queues grow equally, the shorter wait wins, though the figures add up to more" {
+  taken = after_keys(crossroads(), "3c81\r\r")
+  expect taken.seconds() == [26, 7, 16]
+  expect taken.shows("grows 25/h East ahead") and taken.shows("grows 65/h West ahead")
+  expect after_keys(taken.app.junction, "5").shows("Average wait 108 s")
+  expect after_keys(crossroads(), "3c110\r\r").seconds() == [38, 12, 28]
 }
