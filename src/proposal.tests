@@ -1,14 +1,36 @@
 import ./junction { Mark }
 import ./movement { Kind, KmPerHour, Metres, PerHour, Tenths }
-import ./samples { Holds, Sketch, crossroads, holding, junction_of, marked, unmarked }
+import ./samples { Holds, Sketch, crossroads, equal_roads, holding, junction_of, marked, unmarked }
 import ./timing { Timing }
 
 fn proposed_seconds(junction: Junction, cycle: Size) -> List<Int> {
   propose(junction, junction.plans[0].stages, cycle).map(stage => stage.seconds)
 }
 
+// How many more are left waiting after each cycle, in 3600ths. It counts the simulator's lights.
 fn growth(junction: Junction, stages: Stages) -> Int {
-  queue.queues(junction, stages, Timing(junction, stages)).sum(each => each.growth_per_hour)
+  Schedule(junction, stages).signals.sum(signal => {
+    arriving = signal.movement.arrivals_per_hour * signal.lights.size
+    leaving = signal.movement.flow_per_hour() * signal.lights.count(light => light is :green)
+    max(arriving - leaving, 0)
+  })
+}
+
+fn total_wait(junction: Junction, stages: Stages) -> F64 {
+  var total = 0.0
+  for at, each in queue.queues(junction, stages, Timing(junction, stages)) {
+    total += F64(junction.movements[at].arrivals_per_hour) * (each.service?.wait_seconds else 0)
+  }
+
+  total
+}
+
+// Of two divisions of one cycle, whether the first is better by more than waits that count as
+// equal.
+fn beats(junction: Junction, first: Stages, second: Stages) -> Bool {
+  saved = growth(junction, second) - growth(junction, first)
+  saved > 0
+    or (saved == 0 and total_wait(junction, first) < 0.999_999 * total_wait(junction, second))
 }
 
 fn NoFit.named(self) -> Int { @nearest else panic("the refusal names a cycle") }
@@ -413,4 +435,39 @@ test "a cycle is found even where the one free stage has to outlast an all-red f
 
   more = each(1..=40)
   expect proposed_seconds(junction, 81 + more) == [28, 28 + more, 20]
+}
+
+type RoadCount = Int where 2 <= it <= 6
+type RoadDemand = Int where 1 <= it <= 20
+
+// Roads that are all alike, so that many divisions tie. `hundreds` arrive at each in an hour.
+data EqualRoads { count: RoadCount, hundreds: RoadDemand, seconds: [RingSeconds; 6] }
+
+fn EqualRoads.junction(self) -> Junction {
+  equal_roads(100 * @hundreds, @seconds[..@count].map(seconds => Int(seconds)))
+}
+
+// It's for junctions in which no all-red depends on how long a stage is.
+fn expect_no_move_helps(junction: Junction, cycle: Size) {
+  proposed = propose(junction, junction.plans[0].stages, cycle)
+  for from in 0..proposed.size {
+    for to in 0..proposed.size {
+      if from == to or proposed[from].seconds == 5 { continue }
+      var moved = copy proposed
+      moved[from].seconds -= 1
+      moved[to].seconds += 1
+      estimates = queue.queues(junction, moved, Timing(junction, moved))
+      expect estimates.any(each => each.too_short_to_cross is not none)
+        or not beats(junction, moved, proposed)
+    }
+  }
+}
+
+test "moving a second between two equal roads makes no proposal better" (roads: EqualRoads) {
+  junction = roads.junction()
+  expect_no_move_helps(junction, Timing(junction, junction.plans[0].stages).cycle + each(0, 7))
+}
+
+test "moving a second makes no proposal for the crossroads better" {
+  expect_no_move_helps(crossroads(), each(61..=130))
 }
