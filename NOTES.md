@@ -58,6 +58,9 @@ None.
 - A proposal first gives crossings their walking time, then has the queues grow as little as it can in
   all, and then cuts the total wait. A vehicle and a pedestrian count the same. If the junction is
   overloaded, a queue that didn't grow may start to.
+- Of two divisions, the better is the one whose queues grow less in all, exactly. If they grow equally,
+  it's the one with less total wait. The screens round each queue's growth up, so a better division's
+  figures may add up to slightly more.
 - A proposal's queues are the best that moving seconds between two stages at a time finds, which
   needn't be the best of all. It shortens no stage to less than 5 s. If it finds nothing that fits, it
   says what limits it keeps and which stages are held, and names the nearest cycle that it found.

@@ -180,7 +180,7 @@ They're tried both with marks and without.
 - The flow of a lane, the loads, how fast a queue grows, and the lengths and waits. Lengths and waits
   are compared with the lights played second by second, however many greens a movement has.
 - That a proposal for the same cycle makes the queues grow no more in all, unless it has to lengthen a
-  crossing. The wait can get longer with nothing gained, as REVIEWS.md shows.
+  crossing. At the crossroads and with equal roads, no second can be moved to make a proposal better.
 - That marks don't make the queues grow more under a proposal, or have a cycle refused that's found
   without them.
 - That the shortest cycle which a refusal names can be had, and so can one a little longer.

@@ -137,13 +137,14 @@ data Cost {
   // While the cycle is too long, this draws time to the stages that serve the most crossings, so
   // that others can be shortened.
   crossings_red: Int = 0,
-  growth_per_hour: Int = 0,
+  // How much the queues grow in all. Two divisions that fit have one cycle, so it's for a cycle.
+  excess: Int = 0,
   waiting_per_hour: F64 = 0,
 }
 
 fn Cost.is_below(self, other: Cost) -> Bool {
-  mine = (@walking_shortfall, @cycle_error, @crossings_red, @growth_per_hour)
-  theirs = (other.walking_shortfall, other.cycle_error, other.crossings_red, other.growth_per_hour)
+  mine = (@walking_shortfall, @cycle_error, @crossings_red, @excess)
+  theirs = (other.walking_shortfall, other.cycle_error, other.crossings_red, other.excess)
   if mine == theirs { @waiting_per_hour < other.waiting_per_hour } else { mine < theirs }
 }
 
@@ -231,7 +232,7 @@ fn Search.cost(self, seconds: [StageSeconds]) -> Cost {
 
     if not @weighs_queues { continue }
     estimate = queue.estimate(movement, greens, timing.cycle)
-    cost.growth_per_hour += estimate.growth_per_hour
+    cost.excess += estimate.excess
     if estimate.service is some(service) {
       cost.waiting_per_hour += F64(movement.arrivals_per_hour) * service.wait_seconds
     }

@@ -17,7 +17,9 @@ pub data Service {
 }
 
 pub data Queue {
-  // How many more are left waiting after each hour, rounded up.
+  // How many more are left waiting after each cycle. It counts in 3600ths, so that it's exact.
+  excess: Int,
+  // The same for each hour, rounded up. It's for showing, so add up and compare `excess` instead.
   growth_per_hour: Int,
   // This is none for a movement that never has green.
   service: Service?,
@@ -108,10 +110,12 @@ pub fn estimate(movement: Movement, greens: [Green], cycle: Int) -> Queue {
   // Both are for one cycle, and count in 3600ths, so that they're exact.
   arriving = movement.arrivals_per_hour * cycle
   capacity = movement.flow_per_hour() * greens.sum(green => green.seconds)
+  excess = max(arriving - capacity, 0)
   short_greens = greens.filter(green => walking_shortfall(movement, green) > 0)
 
   Queue {
-    growth_per_hour: max(arriving - capacity, 0).ceil_div(cycle),
+    excess,
+    growth_per_hour: excess.ceil_div(cycle),
     service: if capacity > 0 { service(movement, greens, cycle, capacity) } else { none },
     too_short_to_cross: short_greens.map(green => green.seconds).min(),
   }
