@@ -213,3 +213,9 @@ test "where the queues grow equally, the shorter wait wins, though the figures a
   expect after_keys(taken.app.junction, "5").shows("Average wait 108 s")
   expect after_keys(crossroads(), "3c110\r\r").seconds() == [38, 12, 28]
 }
+
+test "equal roads aren't offered a swap of their seconds" {
+  tied = equal_roads(300, each([8, 8, 9], [8, 9, 8], [9, 8, 8]))
+  expect after_keys(tied, "3p").shows("No better division of these 40 s")
+  expect after_keys(equal_roads(300, [7, 8, 10]), "3p\r").seconds().sorted() == [8, 8, 9]
+}
