@@ -471,3 +471,31 @@ test "moving a second between two equal roads makes no proposal better" (roads: 
 test "moving a second makes no proposal for the crossroads better" {
   expect_no_move_helps(crossroads(), each(61..=130))
 }
+
+// Proposes for the plan's own cycle, and returns the junction with that proposal taken.
+fn expect_better_or_kept(take junction: Junction) -> Junction {
+  stages = copy junction.plans[0].stages
+  timing = Timing(junction, stages)
+  proposed = propose(junction, stages, timing.cycle) catch _ { return junction }
+  if queue.queues(junction, stages, timing).all(each => each.too_short_to_cross is none) {
+    expect proposed == stages or beats(junction, proposed, stages)
+  } else {
+    expect proposed != stages
+  }
+
+  junction.retime(0, proposed)
+  junction
+}
+
+test "a proposal for a plan's own cycle is better than the plan, or is the plan" (sketch: Sketch) {
+  set_time_limit(120s)
+  _ = expect_better_or_kept(expect_better_or_kept(sketch.junction()))
+}
+
+test "however equal roads share out the best seconds, that's kept" (roads: EqualRoads) {
+  best = expect_better_or_kept(roads.junction()).plans[0].stages.map(stage => Int(stage.seconds))
+  for at in 0..best.size {
+    dealt = equal_roads(100 * roads.hundreds, best[at..] + best[..at])
+    expect expect_better_or_kept(dealt) == dealt
+  }
+}
