@@ -24,6 +24,7 @@ None.
    has without marks.
 10. A proposal never changes a held stage's seconds.
 11. Holding a stage, or letting it go, changes no light in the simulator's file.
+12. If my crossings have their walking time, a proposal for my own cycle is always better than my plan.
 
 ## Other rules
 - The cycle's length is a result: the stages and the clearance between them. A proposal keeps that
@@ -61,6 +62,9 @@ None.
 - Of two divisions, the better is the one whose queues grow less in all, exactly. If they grow equally,
   it's the one with less total wait. The screens round each queue's growth up, so a better division's
   figures may add up to slightly more.
+- A tie keeps the plan, and says that no better division was found. So does a total wait that's shorter
+  by no more than a millionth. A division that gives a crossing the walking time that it lacks is
+  offered even if the queues get worse.
 - A proposal's queues are the best that moving seconds between two stages at a time finds, which
   needn't be the best of all. It shortens no stage to less than 5 s. If it finds nothing that fits, it
   says what limits it keeps and which stages are held, and names the nearest cycle that it found.

@@ -48,6 +48,10 @@ you've edited nothing, the junction is neither written nor printed.
 **Load** is the arrivals as a share of what the green can let through. **Queue** is how many are
 waiting at the worst moment of the cycle, and **Wait** is for how long, both averaged over an hour.
 
+Of two divisions, the better is the one whose queues grow less in all, or else has less total wait.
+For the plan's own cycle, you're only offered one that's better, or that gives a crossing the walking
+time that it lacks.
+
 ## Running on and starting early
 
 A change lasts for as long as its slowest movement needs. Above, East ahead clears in 6 s, but sits
@@ -149,12 +153,13 @@ plan or open the junction. A renamed or deleted plan's old file stays, and isn't
 - It fills exactly the cycle that was asked for, and each of a crossing's greens lasts for at least its
   walking time. Both are checked on every call, and a division that misses either is refused.
 - A plan whose crossings have their walking time is never refused for its own cycle, though the answer
-  may be that nothing better was found.
+  may be that nothing better was found. Whatever it's offered for that cycle is better than the plan,
+  which is checked on every call. Adding up the growth and the wait for that check is only tested.
 - With no stage held, a refusal always names a cycle.
 - Taking a proposal gives the selected plan exactly its stages, and keeping it adds a plan with them.
   The movements, the conflicts and the other plans stay as they were.
 
-It isn't proved that a proposal is any better than your plan, that another cycle is found whenever it
+It isn't proved that a better division is found whenever there is one, that another cycle is found whenever it
 has a division, or that the cycle which a refusal names is the nearest or can be had.
 
 *Files.* The program looks at a file just before it replaces it, and may miss a change made after that.
@@ -179,8 +184,8 @@ They're tried both with marks and without.
   from their CSV with someone entering at every second, and nobody meets.
 - The flow of a lane, the loads, how fast a queue grows, and the lengths and waits. Lengths and waits
   are compared with the lights played second by second, however many greens a movement has.
-- That a proposal for the same cycle makes the queues grow no more in all, unless it has to lengthen a
-  crossing. At the crossroads and with equal roads, no second can be moved to make a proposal better.
+- That a proposal is judged by the exact growth in the simulator's lights. At the crossroads and with
+  equal roads, no second can be moved to make a proposal better.
 - That marks don't make the queues grow more under a proposal, or have a cycle refused that's found
   without them.
 - That the shortest cycle which a refusal names can be had, and so can one a little longer.

@@ -4,7 +4,7 @@ part proofs/proposal
 import ./junction { Junction, Stage, StageSeconds, Stages }
 import ./marks { Marks, extras_of, untimed }
 import ./movement { Movement }
-import ./queue
+import ./queue { Queue, queues }
 import ./schedule { Light, Schedule, greens_last, is_green, lights_last }
 import ./spans { Span, meet_spans, span_around, spans_of_greens }
 import ./timing {
@@ -18,6 +18,9 @@ pub const longest_stage: StageSeconds = 3600
 
 // Seconds are moved in large amounts first, and then in smaller ones.
 const amounts = [2048, 1024, 512, 256, 128, 64, 32, 16, 8, 4, 2, 1]
+
+// Total waits that differ by no more than this share count as equal, since floats aren't exact.
+const wait_tolerance = 0.000_001
 
 // No division was found for that cycle. `nearest` is the closest one that has a division. Held
 // stages can leave a crossing too short in every cycle, and then it's none.
@@ -59,20 +62,24 @@ pub fn propose(junction: Junction, stages: Stages, cycle: Size) -> Stages {
     any stage in stages { stage.is_held }
   }
 
-  // A plan whose crossings have their walking time always gets a proposal for its own cycle.
+  // A plan whose crossings have their walking time always gets a proposal for its own cycle. That's
+  // the plan itself, or a better one.
   claim if Timing(junction, stages) returns now and extras_of(junction, stages, now) returns given {
     if now.cycle == cycle and every at, movement in junction.movements {
       can_walk(movement, membership(stages, movement.id), given[at], now.steps)
     } {
-      succeeds
+      succeeds and (result == stages or is_better(junction, result, stages))
     }
   }
 
   search = Search(junction, stages, cycle)
-  seconds = search.best_of_both(junction, stages, seconds_of(stages))
-  if search.cost(seconds).walking_shortfall > 0 { fail NoFit { nearest: none } }
+  own = seconds_of(stages)
+  found = search.best_of_both(junction, stages, own)
+  if search.cost(found).walking_shortfall > 0 { fail NoFit { nearest: none } }
 
-  proposed: Stages = List.filled_by(stages.size, at => Stage { ..stages[at], seconds: seconds[at] })
+  divided: Stages = List.filled_by(stages.size, at => Stage { ..stages[at], seconds: found[at] })
+  is_tie = search.cost(own).fits() and not is_better(junction, divided, stages)
+  (proposed, seconds) = if is_tie { (stages, own) } else { (divided, found) }
 
   // The search works on whole stages. This checks the lights that they would really show.
   schedule = Schedule(junction, proposed)
@@ -110,6 +117,27 @@ pub fn propose(junction: Junction, stages: Stages, cycle: Size) -> Stages {
   }
 
   proposed
+}
+
+// Compares two divisions of one cycle, by the queues that the screens would show for them.
+fn is_better(junction: Junction, proposed: Stages, stages: Stages) -> Bool {
+  before = queues(junction, stages, Timing(junction, stages))
+  after = queues(junction, proposed, Timing(junction, proposed))
+  saved = before.sum(each => each.excess) - after.sum(each => each.excess)
+  if saved != 0 { return saved > 0 }
+  total_waiting(junction, after) < total_waiting(junction, before) * (1 - wait_tolerance)
+}
+
+fn total_waiting(junction: Junction, estimates: [Queue]) -> F64 {
+  var total = 0.0
+  for at, movement in junction.movements { total += waiting_per_hour(movement, estimates[at]) }
+  total
+}
+
+// A movement that never has green waits alike in every division, so it's left out.
+fn waiting_per_hour(movement: Movement, estimate: Queue) -> F64 {
+  service = estimate.service else return 0
+  F64(movement.arrivals_per_hour) * service.wait_seconds
 }
 
 fn has_lasting_greens(lights: [Light], seconds: Size) -> Bool {
@@ -233,9 +261,7 @@ fn Search.cost(self, seconds: [StageSeconds]) -> Cost {
     if not @weighs_queues { continue }
     estimate = queue.estimate(movement, greens, timing.cycle)
     cost.excess += estimate.excess
-    if estimate.service is some(service) {
-      cost.waiting_per_hour += F64(movement.arrivals_per_hour) * service.wait_seconds
-    }
+    cost.waiting_per_hour += waiting_per_hour(movement, estimate)
   }
 
   cost
