@@ -1,17 +1,20 @@
 // Types into the built program, PROGRAM, on a terminal of its own, and checks the files it saves.
 import exec
 import io
+import json
 import net
 import settings
 import tasks
+import unix
 import extra/tui
 import /src/junction { Junction, Mark, StageSeconds }
 import /src/movement { Kind, Movement, Tenths }
 import /src/storage
 import /src/timing { Timing }
 
-// Types each group of keys, waits for the text that goes with it, and then quits.
-fn play(steps: [(Str, Str)]) {
+type Running { child: exec.Child, terminal: net.ConnId, screen: tui.Pane }
+
+fn start() -> Running {
   program = settings.program("PROGRAM") else panic("PROGRAM isn't set")
   options = exec.Start {
     input: :terminal,
@@ -23,25 +26,35 @@ fn play(steps: [(Str, Str)]) {
 
   :started(child) = exec.start("{program} junction.json", options) else panic("it didn't start")
   terminal = Exec.stream(child, :input) else panic("it has no terminal")
-  var screen = tui.Pane.new(80, 24, 0)
-  wait_for(terminal, edit screen, "1 Movements")
-  for (keys, text) in steps {
-    terminal.add(keys.bytes)
-    wait_for(terminal, edit screen, text)
-  }
-
-  // Read to the end, since it can't end while the terminal's buffer is full.
-  terminal.add("q".bytes)
-  while tasks.limit_waits(10s, () => terminal.next()) is not none {}
-  if not exec.wait_for_end(child) is :exited(0) { panic("it didn't end cleanly") }
+  var running = Running { child, terminal, screen: tui.Pane.new(80, 24, 0) }
+  running.press("", "1 Movements")
+  running
 }
 
-// Plays the program's output on `screen`, which is a terminal emulator, until that shows `text`.
-fn wait_for(terminal: net.Conn, edit screen: tui.Pane, text: Str) {
-  while not screen.frame(0).text().contains(text) {
-    output = tasks.limit_waits(60s, () => terminal.next()) catch _ { none }
-    _ = screen.push(output else panic("it didn't show {text}, but {screen.frame(0).text()}"))
+// Types the keys, and plays the output on a terminal emulator until that shows `text`.
+fn Running.press(edit self, keys: Str, text: Str) {
+  @terminal.add(keys.bytes)
+  while not @screen.frame(0).text().contains(text) {
+    output = tasks.limit_waits(60s, () => @terminal.next()) catch _ { none }
+    _ = @screen.push(output else panic("it didn't show {text}, but {@screen.frame(0).text()}"))
   }
+}
+
+// Reads to the end, since it can't end while the terminal's buffer is full. Returns what it printed
+// after it left its own screen.
+fn Running.last_words(self) -> Text {
+  var output = List<u8>()
+  while tasks.limit_waits(10s, () => @terminal.next()) is some(more) { output.extend(more) }
+  output.utf8_lossy().split_text("\x1b[?1049l").last().map(text => Text(text.trim())) else ""
+}
+
+// Types each group of keys, waits for the text that goes with it, and then quits.
+fn play(steps: [(Str, Str)]) {
+  var running = start()
+  for (keys, text) in steps { running.press(keys, text) }
+  running.terminal.add("q".bytes)
+  _ = running.last_words()
+  if not exec.wait_for_end(running.child) is :exited(0) { panic("it didn't end cleanly") }
 }
 
 fn check_seconds(cycle: Int) {
@@ -106,13 +119,13 @@ fn use_every_screen(large: Junction, cycle: Int) {
   check_seconds(cycle - 1)
 
   // Writing the longest plan's CSV for each of these keys would take minutes.
-  start = Clock.monotonic()
+  began = Clock.monotonic()
   play([
     ("3-", "Out of date for the simulator: Main"),
     ("{"ur".repeat(400)}s", "Saved {cycle - 2} s"),
   ])
   check_seconds(cycle - 2)
-  if Clock.monotonic() - start > 60s { panic("edits are slow once the plan has a file") }
+  if Clock.monotonic() - began > 60s { panic("edits are slow once the plan has a file") }
 }
 
 // Every stage of a large junction is held but the last, and then that one too.
@@ -128,7 +141,54 @@ fn propose_with_holds(large: Junction) {
   ])
 }
 
+// Sixty roads that all cross, each with 20 s to itself and both marks. A search for a cycle of 60 s
+// takes far longer than the program has after a signal.
+fn sixty_roads() -> Junction {
+  var made = Junction()
+  for id in 1..=60 {
+    made.add_movement("M{id}", :vehicle)
+    if id > 1 { made.insert_stage(0, id - 1) }
+    made.toggle_green(0, id - 1, id)
+    for other in 1..id { made.toggle_conflict(id, other) }
+  }
+
+  for mark in Mark.all { made.toggle_all_marks(0, mark) }
+  made
+}
+
+// Sends the signal a moment after the keys, and returns what the program prints as it ends.
+fn signal_after(running: Running, keys: Str, signal: unix.SignalKind) -> Text {
+  running.terminal.add(keys.bytes)
+  _ = tasks.sleep(2s)
+  sent = Clock.monotonic()
+  _ = Exec.signal(running.child, signal, false)
+  printed = running.last_words()
+  if exec.wait_for_end(running.child) != :killed(signal.number) { panic("it ignored the signal") }
+  if Clock.monotonic() - sent >= 5s { panic("it took too long to end") }
+  printed
+}
+
+fn check_first_stage(text: Str, seconds: Int) {
+  found = json.decode<Junction>(text).plans[0].stages[0].seconds
+  if found != seconds { panic("stage 1 has {found} s, and not {seconds}") }
+}
+
+fn signal_during_search() {
+  original = storage.to_json(sixty_roads())
+  io.save("junction.json", original)
+  if signal_after(start(), "3+c60\r", :hup) != "" { panic("it printed a junction that it saved") }
+  check_first_stage(io.read_text("junction.json"), 21)
+
+  io.save("junction.json", original)
+  var running = start()
+  io.save("junction.json", original + "\n")
+  running.press("3+++++", "Not saved")
+  check_first_stage(signal_after(running, "c60\r", :term), 25)
+  if io.read_text("junction.json") != original + "\n" { panic("it overwrote a change") }
+}
+
 fn main() {
+  signal_during_search()
   design_from_nothing()
 
   usual = Movement(0, "Usual", :vehicle)
