@@ -14,7 +14,7 @@ import /src/timing { Timing }
 
 type Running { child: exec.Child, terminal: net.ConnId, screen: tui.Pane }
 
-fn start() -> Running {
+fn start(ignores_hangup: Bool = false) -> Running {
   program = settings.program("PROGRAM") else panic("PROGRAM isn't set")
   options = exec.Start {
     input: :terminal,
@@ -24,7 +24,13 @@ fn start() -> Running {
     input_permit: exec.any_input(),
   }
 
-  :started(child) = exec.start("{program} junction.json", options) else panic("it didn't start")
+  command: exec.Command = if ignores_hangup {
+    "env --ignore-signal=HUP {exec.any_argument(program.words())} junction.json"
+  } else {
+    "{program} junction.json"
+  }
+
+  :started(child) = exec.start(command, options) else panic("it didn't start")
   terminal = Exec.stream(child, :input) else panic("it has no terminal")
   var running = Running { child, terminal, screen: tui.Pane.new(80, 24, 0) }
   running.press("", "1 Movements")
@@ -48,13 +54,17 @@ fn Running.last_words(self) -> Text {
   output.utf8_lossy().split_text("\x1b[?1049l").last().map(text => Text(text.trim())) else ""
 }
 
+fn Running.quit(self) {
+  @terminal.add("q".bytes)
+  _ = @last_words()
+  if not exec.wait_for_end(@child) is :exited(0) { panic("it didn't end cleanly") }
+}
+
 // Types each group of keys, waits for the text that goes with it, and then quits.
 fn play(steps: [(Str, Str)]) {
   var running = start()
   for (keys, text) in steps { running.press(keys, text) }
-  running.terminal.add("q".bytes)
-  _ = running.last_words()
-  if not exec.wait_for_end(running.child) is :exited(0) { panic("it didn't end cleanly") }
+  running.quit()
 }
 
 fn check_seconds(cycle: Int) {
@@ -141,11 +151,11 @@ fn propose_with_holds(large: Junction) {
   ])
 }
 
-// Sixty roads that all cross, each with 20 s to itself and both marks. A search for a cycle of 60 s
-// takes far longer than the program has after a signal.
-fn sixty_roads() -> Junction {
+// Roads that all cross, each with 20 s to itself and both marks. With sixty, a search for a cycle
+// of 60 s takes far longer than the program has after a signal.
+fn equal_roads(count: Size) -> Junction {
   var made = Junction()
-  for id in 1..=60 {
+  for id in 1..=count {
     made.add_movement("M{id}", :vehicle)
     if id > 1 { made.insert_stage(0, id - 1) }
     made.toggle_green(0, id - 1, id)
@@ -156,39 +166,79 @@ fn sixty_roads() -> Junction {
   made
 }
 
-// Sends the signal a moment after the keys, and returns what the program prints as it ends.
-fn signal_after(running: Running, keys: Str, signal: unix.SignalKind) -> Text {
-  running.terminal.add(keys.bytes)
+type End = signal(unix.SignalKind) | close | close_with_no_signal
+
+// Asks for a long search after these keys, and ends the program during it. Returns what it printed.
+fn end_during_search(running: Running, keys: Str, end: End) -> Text {
+  // The keys after Enter would delete a stage, if they ever took effect.
+  running.terminal.add("{keys}c60\r\x1b\x1bd".bytes)
   _ = tasks.sleep(2s)
-  sent = Clock.monotonic()
-  _ = Exec.signal(running.child, signal, false)
-  printed = running.last_words()
-  if exec.wait_for_end(running.child) != :killed(signal.number) { panic("it ignored the signal") }
-  if Clock.monotonic() - sent >= 5s { panic("it took too long to end") }
+  began = Clock.monotonic()
+  var printed = ""
+  if end is :signal(signal) {
+    _ = Exec.signal(running.child, signal, false)
+    printed = running.last_words()
+  } else {
+    _ = Net.close(running.terminal)
+  }
+
+  ended = exec.wait_for_end(running.child)
+  if Clock.monotonic() - began >= 5s { panic("it took too long to end after {end}") }
+  as_usual: exec.StopResult = match end {
+    :signal(signal) => :killed(signal.number)
+    :close => :killed(unix.SignalKind.hup.number)
+    :close_with_no_signal => :exited(130)
+  }
+
+  if ended != as_usual {
+    panic("after {end}, it didn't end as it does with no search")
+  }
+
   printed
 }
 
-fn check_first_stage(text: Str, seconds: Int) {
-  found = json.decode<Junction>(text).plans[0].stages[0].seconds
-  if found != seconds { panic("stage 1 has {found} s, and not {seconds}") }
+// The text is the junction, with these seconds in its first stage.
+fn check_edited(text: Str, junction: Junction, seconds: StageSeconds) {
+  var edited = copy junction
+  edited.set_seconds(0, 0, seconds)
+  if json.decode<Junction>(text) != edited { panic("it isn't the junction with {seconds} s") }
 }
 
-fn signal_during_search() {
-  original = storage.to_json(sixty_roads())
-  io.save("junction.json", original)
-  if signal_after(start(), "3+c60\r", :hup) != "" { panic("it printed a junction that it saved") }
-  check_first_stage(io.read_text("junction.json"), 21)
+fn end_during_searches() {
+  junction = equal_roads(60)
+  original = storage.to_json(junction)
+  ends: List<End> = [:signal(:hup), :signal(:term), :signal(:int), :close, :close_with_no_signal]
+  for end in ends {
+    io.save("junction.json", original)
+    running = start(ignores_hangup: end is :close_with_no_signal)
+    if end_during_search(running, "3+", end) != "" { panic("it printed a junction that it saved") }
+    check_edited(io.read_text("junction.json"), junction, 21)
+    if end is not :signal(_) { continue }
 
-  io.save("junction.json", original)
+    io.save("junction.json", original)
+    var unsaved = start()
+    io.save("junction.json", original + "\n")
+    unsaved.press("3+++++", "Not saved")
+    check_edited(end_during_search(unsaved, "", end), junction, 25)
+    if io.read_text("junction.json") != original + "\n" { panic("it overwrote a change") }
+  }
+}
+
+fn type_during_search() {
+  junction = equal_roads(35)
+  io.save("junction.json", storage.to_json(junction))
   var running = start()
-  io.save("junction.json", original + "\n")
-  running.press("3+++++", "Not saved")
-  check_first_stage(signal_after(running, "c60\r", :term), 25)
-  if io.read_text("junction.json") != original + "\n" { panic("it overwrote a change") }
+  running.press("3c60", "Enter accepts it")
+  running.terminal.add("\r".bytes)
+  _ = tasks.sleep(100ms)
+  running.press("\x15\r+", "Plan Main, {35 * 25 + 1} s")
+  running.quit()
+  check_edited(io.read_text("junction.json"), junction, 21)
 }
 
 fn main() {
-  signal_during_search()
+  end_during_searches()
+  type_during_search()
   design_from_nothing()
 
   usual = Movement(0, "Usual", :vehicle)
