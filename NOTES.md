@@ -87,5 +87,7 @@ None.
 - If the junction can't be saved, the screen says so and it's tried again. If another program changed
   the file, saving resumes once that's moved away. If it still fails at the end, the junction is
   printed and the exit code is 1, or the signal's if one ended it. No recovery file is left.
+- However long a search would take, a signal or a closed terminal ends the program within 5 s. Keys that
+  are typed during a search, even Ctrl-C, take effect after it. If it's cut short, they're dropped.
 - An edit that was undone still counts as an edit at the end, but a key that changed nothing doesn't.
 - Undo goes back to the start of the session, and returns to the screen where the change was made.

@@ -5,12 +5,15 @@ import cli
 import io
 import printf
 import screen_io { ScreenIo }
+import tasks
 import terminal
 import extra/term_ui as ui
 import ./app { App }
 import ./junction { Junction }
 import ./out_of_date { OutOfDate, lead }
+import ./proposal { propose }
 import ./queue { queues }
+import ./screens/offer
 import ./screens/replace_file
 import ./storage { JunctionFile, OtherLights, PlanFolder }
 import ./view
@@ -28,6 +31,9 @@ claim never uses files except [
 // Only `s` and the answer to its question write a plan's file.
 claim never uses PlanFolder.save except [handle_saving]
 
+// A search can take any time, so it's only started where a signal can cut it short.
+claim never uses propose except [offer.open]
+
 // Times the traffic lights of the junction in FILE, and saves each change there. If there's no such
 // file, it starts a new junction.
 data Options {
@@ -41,6 +47,7 @@ Options is cli.Cli { file as "FILE", out as "--out FOLDER" }
 const time_to_stop = 5s
 
 const save_interval = 250ms
+const terminal_check_interval = 1s
 
 type State { app: App, file: JunctionFile, plans: PlanFolder, out_of_date: OutOfDate }
 
@@ -110,17 +117,30 @@ fn autosave(edit state: State) {
   }
 }
 
-// Takes over the terminal, runs the view until it ends, and then puts the terminal back.
-fn run_on_screen(edit state: State) -> ui.Ending {
+fn run_view(edit state: State) -> ui.Ending {
   // Without Alt, Esc and a quick second key are two keys.
   options = ui.Options { uses_mouse: false, uses_alt: false }
+  ending = ui.run(edit state, options, (edit draft, edit provider) => with ui.View = edit provider {
+    view.show(edit draft.app, draft.out_of_date.names)
+    draft.out_of_date.follow(draft.plans, draft.app.junction)
+    handle_saving(edit draft)
+    autosave(edit draft)
+  })
+
+  // A search that's cut short quits the view, but the designer didn't ask for that.
+  if tasks.is_canceled() { :interrupted } else { ending }
+}
+
+// A terminal can close with no signal, as under nohup. The view would notice that as it next reads
+// a key, but it reads none during a search.
+fn wait_for_closed_terminal() {
+  while tasks.sleep(terminal_check_interval) is :woke and Terminal.is_terminal(:output) {}
+}
+
+// Takes over the terminal, runs the view until it ends, and then puts the terminal back.
+fn run_on_screen(edit state: State) -> ui.Ending {
   (ending, received) = terminal.full_screen(time_to_stop, screen => with ScreenIo = screen.io() {
-    ui.run(edit state, options, (edit draft, edit provider) => with ui.View = edit provider {
-      view.show(edit draft.app, draft.out_of_date.names)
-      draft.out_of_date.follow(draft.plans, draft.app.junction)
-      handle_saving(edit draft)
-      autosave(edit draft)
-    })
+    tasks.cancel_when(() => run_view(edit state), wait_for_closed_terminal)
   })
 
   // If a signal stopped the program, it exits by that signal once main has returned.

@@ -237,9 +237,9 @@ fn type_during_search() {
 }
 
 fn main() {
+  design_from_nothing()
   end_during_searches()
   type_during_search()
-  design_from_nothing()
 
   usual = Movement(0, "Usual", :vehicle)
   use_every_screen(large_junction(usual, 20), 12 * (20 + 5))

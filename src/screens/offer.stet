@@ -1,4 +1,5 @@
 // Sets a proposal beside the plan, for the designer to take or leave.
+import cores
 import extra/term_ui as ui
 import extra/tui { Run }
 import ../app { App }
@@ -17,7 +18,10 @@ pub fn open(edit app: App, cycle: Size) {
       and offered == propose(app.junction, app.plan().stages, cycle)
   }
 
-  proposed = propose(app.junction, app.plan().stages, cycle)
+  // It runs on another thread, so that a signal can end the program meanwhile. Keys that were typed
+  // ahead were meant for its answer, so then quitting drops them.
+  proposed =
+    cores.compute(() => propose(app.junction, app.plan().stages, cycle)) else return ui.quit()
   if proposed == app.plan().stages {
     app.notice = :done("No better division of these {cycle} s was found.")
   } else {
