@@ -212,3 +212,11 @@ test "a hold is only in its own plan, and in a copy of that" {
       .map(plan => plan.stages[0].is_held)
     == [true, false, true]
 }
+
+test "a crossing with a long name and huge figures shows both of its warnings whole" {
+  crowded = "1{down.repeat(5)}n by the old station road\r{right.repeat(2)}\r1\r{right}\r100000\r"
+  starved = "{cell(6, 1)}\r3600\r{cell(6, 3)}\r1\r"
+  outcome = after_keys(crossroads(), "{crowded}{starved}{each("", "OE")}{cell(6, each(1..=3))}")
+  row = outcome.screen.lines()[8]
+  expect row.starts_with(" North cro") and row.trim_end().ends_with("  grows 100000/h, too short")
+}
