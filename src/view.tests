@@ -1,5 +1,6 @@
 import json
 import ./junction { Junction, Stages }
+import ./movement { Movement }
 import ./queue { queues }
 import ./schedule { Schedule }
 import ./storage
@@ -71,6 +72,63 @@ test "wherever queues are shown, each warning is there in full" (sketch: Sketch)
   offered = after_keys(junction, "3p", tall)
   if offered.app.dialog is some(:offer(proposed)) {
     expect warnings_shown(offered.in_dialog()) == (due + warnings_due(junction, proposed)).sorted()
+  }
+}
+
+type Columns = Int where 80 <= it <= 130
+type StageTally = Int where 0 <= it <= 200
+
+// A swamped movement has the most arrivals in a single lane, and long stages in which nothing has
+// green make its figures larger still.
+data Crowding { is_swamped: [Bool; 8], is_wide_script: Bool, empty_stages: StageTally }
+
+// The test that calls this runs with short names and with long ones.
+fn Crowding.put_on(self, take junction: Junction) -> Junction {
+  filler = (if @is_wide_script { "道" } else { "x" }).repeat(each(0, 40))
+  for at, movement in copy junction.movements {
+    var changed = Movement { ..movement, name: "{movement.name}{filler}" }
+    if @is_swamped[at] { (changed.lanes, changed.arrivals_per_hour) = (1, 100_000) }
+    junction.replace_movement(at, changed)
+  }
+
+  for _ in 0..@empty_stages {
+    junction.insert_stage(0, 1)
+    junction.set_seconds(0, 1, 3600)
+  }
+
+  junction
+}
+
+// The three words after the last cell of a row that has figures.
+fn figures_in(row: Str) -> List<Text> {
+  words = row.words().map(word => Text(word))
+  last_cell = words.find_last_where(word => word == "·" or word.contains("green"))
+  copy words[(last_cell else panic("a row shows a cell")) + 1..][..3]
+}
+
+test "from 80 columns, each row has its whole warnings, and each figure is exact or left out" (
+  sketch: Sketch,
+  crowding: Crowding,
+  columns: Columns,
+) {
+  set_time_limit(120s)
+  junction = crowding.put_on(sketch.junction())
+  stages = junction.plans[0].stages
+  size = (each(80, columns), 100)
+  expect warnings_shown(after_keys(junction, "5", size)) == warnings_due(junction, stages)
+
+  outcome = after_keys(junction, each("3", "3\x1b[F"), size)
+  expect warnings_shown(outcome) == warnings_due(junction, stages)
+  for at, queue in queues(junction, stages, Timing(junction, stages)) {
+    service = queue.service else continue
+    exact = [
+      "{service.load_percent}%",
+      service.length.to_fixed(0),
+      service.wait_seconds.to_fixed(0),
+    ]
+    for which, word in figures_in(outcome.screen.lines()[3 + at]) {
+      expect word == exact[which] or word == "…"
+    }
   }
 }
 
