@@ -82,6 +82,8 @@ None.
 - `s` is refused while a movement is named exactly `second` or `stage`, like the file's own columns.
 - While `s` is refused, it would write nothing, so every plan that has a file is out of date. So is
   every plan whose file can't be looked for, as in a folder that may not be entered.
+- From 80 columns, every row that's shown has its whole warnings. To make room on the Stages screen, a
+  row shows `…` for its wait, then for its load and then for its queue. No figure is cut in two.
 - The screen names as many plans that are out of date as fit on one row, and always the first. The
   whole line is also printed after Ctrl-C or a signal.
 - If the junction can't be saved, the screen says so and it's tried again. If another program changed

@@ -4,7 +4,12 @@ import unicode
 import extra/term_ui as ui
 import extra/tui { Frame, Run, Style }
 
-pub data Line { label: Run, remarks: List<Run> = [] }
+pub data Line {
+  label: Run,
+  remarks: List<Run> = [],
+  // If the remarks would be cut off, the first of these that fits takes their place.
+  shorter: List<Run> = [],
+}
 
 pub data Sheet {
   head: List<Line>,
@@ -49,9 +54,8 @@ fn Window.around(cursor: Size, count: Size, room: Int) -> Window {
 }
 
 fn draw(edit frame: Frame, sheet: Sheet, row: Size, column: Size, cell: fn(Row, Size) -> Run) {
-  lines = sheet.head + sheet.body + sheet.foot
-  longest_label = lines.map(line => width_of(line.label)).max() else 0
-  remarks_width = lines.map(line => line.remarks.sum(width_of)).max() else 0
+  longest_label = sheet.widest(line => width_of(line.label))
+  remarks_width = sheet.widest(line => line.remarks.sum(width_of))
 
   // There's a column on each side of the cells, for the arrows that say that there are more.
   shared = frame.columns - remarks_width - 2
@@ -79,7 +83,7 @@ fn draw(edit frame: Frame, sheet: Sheet, row: Size, column: Size, cell: fn(Row, 
       frame.put(x, y, unicode.center(run.text, sheet.cell_width), style)
     }
 
-    frame.put_row(right_edge + 1, y, line.remarks)
+    frame.put_row(right_edge + 1, y, line.remarks_within(frame.columns - right_edge - 1))
   }
 
   arrow = Style { bold: true }
@@ -89,6 +93,16 @@ fn draw(edit frame: Frame, sheet: Sheet, row: Size, column: Size, cell: fn(Row, 
   if down.end < sheet.body.size {
     frame.put(label_width, sheet.head.size + down.end - down.first - 1, "↓", arrow)
   }
+}
+
+fn Sheet.widest(self, width: fn(Line) -> Int) -> Int {
+  (@head.map(width) + @body.map(width) + @foot.map(width)).max() else 0
+}
+
+fn Line.remarks_within(self, columns: Int) -> List<Run> {
+  if @remarks.sum(width_of) <= columns { return @remarks }
+  fitting = @shorter.first_where(run => width_of(run) <= columns) else return @remarks
+  [fitting]
 }
 
 fn width_of(run: Run) -> Int { unicode.display_width(run.text) }

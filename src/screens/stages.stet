@@ -53,9 +53,7 @@ pub fn show(edit app: App) {
 
   table = Sheet {
     head: [Line { label: heading("Stage"), remarks: [heading(columns("Load", "Queue", "Wait"))] }],
-    body: List.filled_by(movements.size, at => {
-      Line { label: movement_label(movements[at]), remarks: figures(estimates[at]) }
-    }),
+    body: List.filled_by(movements.size, at => movement_line(movements[at], estimates[at])),
     foot: [
       total("Green", timing.steps.sum(step => step.seconds)),
       total("then amber", timing.steps.sum(step => step.amber)),
@@ -104,18 +102,25 @@ fn columns(load: Str, length: Str, wait: Str) -> Text {
   "{load.pad_start(5)} {length.pad_start(5)} {wait.pad_start(6)}  "
 }
 
-fn figures(queue: Queue) -> List<Run> {
-  numbers = if queue.service is some(service) {
-    columns(
-      "{service.load_percent}%",
-      service.length.to_fixed(0),
-      "{service.wait_seconds.to_fixed(0)} s",
-    )
-  } else {
-    columns("", "", "")
+// Where a row has no room for both, whole figures give way to its warnings. With none of them left,
+// the longest warnings fit in 80 columns.
+fn movement_line(movement: Movement, queue: Queue) -> Line {
+  label = movement_label(movement)
+  service = queue.service else return Line { label, remarks: [remark(queue, "", "", "")] }
+  (load, length) = ("{service.load_percent}%", service.length.to_fixed(0))
+  Line {
+    label,
+    remarks: [remark(queue, load, length, "{service.wait_seconds.to_fixed(0)} s")],
+    shorter: [
+      remark(queue, load, length, "…"),
+      remark(queue, "…", length, "…"),
+      remark(queue, "…", "…", "…"),
+    ],
   }
+}
 
-  [colored(numbers + verdict(queue), queue_color(queue))]
+fn remark(queue: Queue, load: Str, length: Str, wait: Str) -> Run {
+  colored(columns(load, length, wait) + verdict(queue), queue_color(queue))
 }
 
 fn describe(movement: Movement, queue: Queue) -> Text {

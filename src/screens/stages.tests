@@ -219,4 +219,5 @@ test "a crossing with a long name and huge figures shows both of its warnings wh
   outcome = after_keys(crossroads(), "{crowded}{starved}{each("", "OE")}{cell(6, each(1..=3))}")
   row = outcome.screen.lines()[8]
   expect row.starts_with(" North cro") and row.trim_end().ends_with("  grows 100000/h, too short")
+  expect outcome.shows("10147223% 50001 … grows")
 }
