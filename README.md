@@ -120,6 +120,13 @@ write now. Every screen then names it, and the same line goes to standard error 
 If another program changes a plan's file, that may not be noticed until you next press `s` on that
 plan or open the junction. A renamed or deleted plan's old file stays, and isn't reported.
 
+## Limits
+
+- A copy of a junction, with the same name and folder for its plans, replaces the original's plan
+  without asking. Give the copy another name, or another `--out` folder.
+- `s` doesn't write through a plan's file that's a symbolic link.
+- With very short stages, the all-red may not be the least possible in all.
+
 ## How sure it is
 
 **Proved,** for any junction. The proofs don't rule out a crash or a search that never ends.
