@@ -46,11 +46,13 @@ you've edited nothing, the junction is neither written nor printed.
 | All | Tab changes screen, `[` and `]` change plan, `s` saves it for the simulator, `u` undoes, `r` redoes, `q` quits |
 
 **Load** is the arrivals as a share of what the green can let through. **Queue** is how many are
-waiting at the worst moment of the cycle, and **Wait** is for how long, both averaged over an hour.
+waiting at the worst moment of the cycle, and **Wait** is for how long, both averaged over an hour. A
+figure shows as `…` if the row needs its room for a warning.
 
 Of two divisions, the better is the one whose queues grow less in all, or else has less total wait.
 For the plan's own cycle, you're only offered one that's better, or that gives a crossing the walking
-time that it lacks.
+time that it lacks. With dozens of stages, the search can take many seconds. Keys wait until it's
+over, but a signal or a closed terminal ends the program as usual.
 
 ## Running on and starting early
 
@@ -178,6 +180,9 @@ has a division, or that the cycle which a refusal names is the nearest or can be
   tested.
 - The junction's file is replaced only if it holds what the program remembers reading or trying to
   write there. That it remembers this correctly, and that your work reaches the file, are only tested.
+- However the screen is left, if the program knows of an edit, it then finds the junction in its file,
+  saves it or prints it. Otherwise it neither saves nor prints it then. That it still knows of an edit
+  after an undo, and that it judges the file correctly, are only tested.
 
 **Checked at run time**
 - A proposal is only put in a plan that still has the same movements, marks and hold in each stage.
@@ -206,7 +211,11 @@ They're tried both with marks and without.
   while a proposal is on offer or `s` is asking.
 - That just the plans which are out of date are named. Generated sessions of edits, saves and other
   programs' changes are compared with the files, byte for byte, after each step.
-- Undo, and saving through signals, power cuts, a full disk and a second copy.
+- That from 80 columns each row has its whole warnings, and each figure on the Stages screen is exact
+  or left out.
+- Undo, and saving through signals, power cuts, a full disk and a second copy. Generated sessions of
+  edits and other programs' changes end with the junction saved or printed, and no change overwritten.
+- That a signal or a closed terminal ends a search within 5 s, with the built program and 60 stages.
 
 ## The code
 

@@ -1,5 +1,7 @@
 # Reviews
 
+The four bugs below have since been fixed, and the owner has answered the questions.
+
 ## 2027-01-09, at 0fda66b
 
 Two bugs, both seen in the built program on a terminal.
