@@ -168,8 +168,8 @@ plan or open the junction. A renamed or deleted plan's old file stays, and isn't
 - Taking a proposal gives the selected plan exactly its stages, and keeping it adds a plan with them.
   The movements, the conflicts and the other plans stay as they were.
 
-It isn't proved that a better division is found whenever there is one, that another cycle is found whenever it
-has a division, or that the cycle which a refusal names is the nearest or can be had.
+It isn't proved that a better division is found whenever there is one, that another cycle is found
+whenever it has a division, or that the cycle which a refusal names is the nearest or can be had.
 
 *Files.* The program looks at a file just before it replaces it, and may miss a change made after that.
 - What's saved for the simulator is the selected plan. It reads back as CSV, with a numbered row for
