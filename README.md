@@ -51,8 +51,10 @@ figure shows as `…` if the row needs its room for a warning.
 
 Of two divisions, the better is the one whose queues grow less in all, or else has less total wait.
 For the plan's own cycle, you're only offered one that's better, or that gives a crossing the walking
-time that it lacks. With dozens of stages, the search can take many seconds. Keys wait until it's
-over, but a signal or a closed terminal ends the program as usual.
+time that it lacks, even if the queues then get worse. If no division fits, the program says what
+limits a proposal keeps, and names the nearest cycle that it found. With dozens of stages, the search
+can take many seconds. Keys wait until it's over, but a signal or a closed terminal ends the program
+as usual.
 
 ## Running on and starting early
 
@@ -77,8 +79,11 @@ The seconds are worked out again after every edit, and may be 0.
 
 The stages, the changes and the cycle last as long as without marks, so the four rows under the table
 and the simulator's `stage` column stay the same. The lights, the queues and the waits count the extra
-seconds, and so do a crossing's walking time and a proposal. Marks belong to one plan, and go when
-their green goes. In the junction's file they're a stage's `runs_on` and `starts_early`.
+seconds, and so does a crossing's walking time. A proposal keeps the marks, and judges each division
+with the seconds that they'd give in it.
+
+A mark belongs to one plan, moves with its stage, is copied with its plan, and goes when its green
+goes. In the junction's file, marks are a stage's `runs_on` and `starts_early`.
 
 ## Holding a stage
 
@@ -94,8 +99,8 @@ held. A crossing still has to get its walking time, so if a hold leaves one too 
 cycle to name. Lengthen that stage, or let it go.
 
 A hold only binds proposals. Enter, `+` and `-` still set the stage's seconds, and it stays held at the
-new length. Holds belong to one plan, move with their stage, and stay when a proposal is taken or
-kept. In the junction's file they're a stage's `is_held`.
+new length. A hold belongs to one plan, moves with its stage, is copied with its plan, and stays through
+every other edit. A new stage isn't held. In the junction's file, a hold is a stage's `is_held`.
 
 ## The simulator's file
 
