@@ -9,7 +9,7 @@ import server/scenarios {
 import ./app { App }
 import ./driver { after_keys, clear_line, down, escape, right, up }
 import ./junction { Junction }
-import ./samples { crossroads, crossroads_json, junction_of }
+import ./samples { crossroads, crossroads_json, junction_of, unused_road }
 import ./schedule { Schedule }
 
 fn screen(program: HostProcess) -> Text {
@@ -726,6 +726,36 @@ test "with nothing edited, the end neither writes nor prints the junction" with 
     if left is some(text) { write_file("j.json", text) } else { remove_file("j.json") }
     quit(program)
     expect read_file("j.json") == left
+  })
+}
+
+test "a key that changes nothing isn't an edit, so a deleted file stays deleted" with scenarios {
+  scenarios.run(main, autostart: false, () => {
+    write_file("j.json", storage.to_json(unused_road()))
+    program = open()
+    press(program, "3OEu", "There's nothing to undo.")
+    press(program, "5", "No queue grows")
+    remove_file("j.json")
+    quit(program)
+    expect read_file("j.json") is none
+  })
+}
+
+test "a folder in place of the file is left empty, and the work is printed" with scenarios {
+  scenarios.run(main, autostart: false, () => {
+    write_file("j.json", crossroads_json)
+    program = open()
+    program.type_text("3+")
+    expect becomes_true(1s, () => first_stage_in(read_file("j.json") else "") == 21)
+    wait(1s)
+    remove_file("j.json")
+    main_host().edit_disk(disk => { disk.folders["j.json"] = true })
+
+    program.type_text("q")
+    expect program.wait_for_exit(1s) == 1
+    (printed, _) = last_words(program).cut_text("signals: can't save the junction")
+    expect first_stage_in(printed) == 21
+    expect main_host().edit_disk(disk => disk.folders.has("j.json") and disk.files.size == 0)
   })
 }
 

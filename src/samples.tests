@@ -77,6 +77,13 @@ pub fn equal_roads(arrivals_per_hour: PerHour, seconds: [Int]) -> Junction {
   made
 }
 
+// One road that has no arrivals and no green.
+pub fn unused_road() -> Junction {
+  var made = equal_roads(0, [20])
+  made.toggle_green(0, 0, 1)
+  made
+}
+
 // Two junctions to generate, one of each sort, and the marks to deal out over their greens.
 pub data Sketch { crowded: Crowded, wide: Wide, marks: [(Bool, Bool); 23] }
 

@@ -22,6 +22,19 @@ test "Tab goes round the screens, and each lists its keys on one line, or two wi
   expect lines[23].contains("q quit")
 }
 
+test "undo and redo return to the screen and the plan where the change was made" {
+  changed = "3]{right}+"
+  expect after_keys(crossroads(), changed).shows("Green 18 7 15 =")
+
+  undone = after_keys(crossroads(), "{changed}[1u")
+  expect undone.app.selection.screen is :stages
+  expect undone.shows("Plan Short, 71 s") and undone.shows("Green 18 6 15 =")
+
+  redone = after_keys(crossroads(), "{changed}[1u[4r")
+  expect redone.app.selection.screen is :stages
+  expect redone.shows("Plan Short, 72 s") and redone.shows("Green 18 7 15 =")
+}
+
 type RoadCount = Int where 2 <= it <= 40
 type StageCount = Int where 2 <= it <= 12
 

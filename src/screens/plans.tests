@@ -1,5 +1,5 @@
 import ../driver { after_keys, clear_line, down, right }
-import ../samples { crossroads }
+import ../samples { crossroads, unused_road }
 
 fn names_after(keys: Str) -> List<Text> {
   after_keys(crossroads(), keys).app.junction.plans.map(plan => copy plan.name)
@@ -30,6 +30,17 @@ test "a proposal is kept as a new plan, beside the one that it came from" {
   outcome = after_keys(crossroads(), "3c110\raPeak\r5")
   expect outcome.shows("Cycle 92 s 71 s 110 s") and outcome.shows("No queue grows under Peak.")
   expect outcome.app.junction.plans[..2] == crossroads().plans
+}
+
+test "Enter opens the selected plan's stages" {
+  outcome = after_keys(crossroads(), "5{right}\r")
+  expect outcome.app.selection.screen is :stages
+  expect outcome.shows("Plan Short, 71 s") and outcome.shows("Green 18 6 15 =")
+}
+
+test "a road with no arrivals and no green has no average wait, and no queue that grows" {
+  outcome = after_keys(unused_road(), "5")
+  expect outcome.shows("M1 no green Cycle 20 s Average wait No queue grows under Main.")
 }
 
 test "plans are copied, renamed and deleted, apart from the last" {

@@ -1,7 +1,7 @@
 import ../driver { Outcome, after_keys, down, left, right, up }
 import ../junction { Junction, Mark }
 import ../movement { KmPerHour, Metres, Movement, Name }
-import ../samples { crossroads, junction_of, marked }
+import ../samples { crossroads, equal_roads, junction_of, marked }
 import ../schedule { Light, Schedule }
 
 fn seconds_after(keys: Str) -> List<Int> {
@@ -32,6 +32,25 @@ test "a stage's seconds are typed or stepped, within their range" {
   expect seconds_after("++{right}-") == [22, 19, 20]
   expect seconds_after("\r1\r-{right}\r3600\r+") == [1, 3600, 20]
   expect seconds_after("\r{each("0", "3601", "2.5")}\r") == [20, 20, 20]
+}
+
+test "= lengthens a stage as + does, up to the same limit" {
+  expect seconds_after("=") == [21, 20, 20]
+  refused = after_keys(crossroads(), "3=\r3600\r=")
+  expect refused.shows("A stage lasts from 1 to 3600 seconds.")
+  expect refused.shows("Green 3600 20 20 =")
+}
+
+test "a load above 90% is busy, until the queue grows" {
+  (arrivals, load, warning) = each(
+    (1620, "90%", ""),
+    (1621, "91%", "busy"),
+    (1800, "100%", "busy"),
+    (1801, "101%", "grows 1/h"),
+  )
+  row = after_keys(equal_roads(arrivals, [20]), "3").screen.lines()[3]
+  (figures, some(rest)) = row.cut_text(" s") else panic("the row has a wait")
+  expect figures.contains(" {load} ") and rest.trim() == warning
 }
 
 test "stages are moved and deleted, apart from the last" {
