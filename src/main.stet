@@ -15,6 +15,7 @@ import ./proposal { propose }
 import ./queue { queues }
 import ./screens/offer
 import ./screens/replace_file
+import ./search { divide }
 import ./storage { JunctionFile, OtherLights, PlanFolder }
 import ./view
 
@@ -33,6 +34,7 @@ claim never uses PlanFolder.save except [handle_saving]
 
 // A search can take any time, so it's only started where a signal can cut it short.
 claim never uses propose except [offer.open]
+claim never uses divide except [propose]
 
 // Times the traffic lights of the junction in FILE, and saves each change there. If there's no such
 // file, it starts a new junction.

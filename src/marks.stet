@@ -175,6 +175,20 @@ pub fn Marks.new(junction: Junction, stages: [Stage]) -> Marks {
   Marks { members, stage_count: stages.size }
 }
 
+// Whether any mark could give a green a second.
+pub fn Marks.has_any(self) -> Bool {
+  @members.any(member => member.runs_on.has(true) or member.starts_early.has(true))
+}
+
+// What the same plan would ask for with no marks.
+pub fn Marks.cleared(self) -> Marks {
+  claim result.stage_count == @stage_count and result.member_count() == @member_count()
+
+  unmarked = List.filled(@stage_count, false)
+  members = @members.map(member => Member { ..member, runs_on: unmarked, starts_early: unmarked })
+  Marks { members, stage_count: @stage_count }
+}
+
 fn Member.new(junction: Junction, stages: [Stage], movement: Movement) -> Member {
   claim result.describes(movement, junction, stages)
 

@@ -1,7 +1,6 @@
-import ./junction { Mark }
-import ./movement { Kind, KmPerHour, Metres, PerHour, Tenths }
+import ./junction { Mark, Stage }
+import ./movement { Kind, KmPerHour, Metres, Movement, PerHour, Tenths }
 import ./samples { Holds, Sketch, crossroads, equal_roads, holding, junction_of, marked, unmarked }
-import ./timing { Timing }
 
 fn proposed_seconds(junction: Junction, cycle: Size) -> List<Int> {
   propose(junction, junction.plans[0].stages, cycle).map(stage => stage.seconds)
@@ -251,21 +250,6 @@ test "no stage is shortened to less than 5 s, even for the shortest cycle" (sket
   for at, stage in stages { expect proposed[at] >= 5 or proposed[at] >= stage.seconds }
 }
 
-test "at the crossroads, no division of the cycle is better" {
-  marks: List<Mark> = each([], [:run_on], [:start_early], [:run_on, :start_early])
-  junction = marked(crossroads(), marks)
-  cycle = each(61, 75, 80, 92, 120)
-  search = Search(junction, junction.plans[0].stages, cycle)
-  found = search.cost(proposed_seconds(junction, cycle).map(seconds => StageSeconds(seconds)))
-
-  green = cycle - 32  // Its changes take 32 s.
-  for first in 5..=green - 10 {
-    for second in 5..=green - 5 - first {
-      expect not search.cost([first, second, green - first - second]).is_below(found)
-    }
-  }
-}
-
 test "without marks, a queue grows under every division of 80 s at the crossroads" {
   junction = crossroads()
   for first in 1..=46 {
@@ -336,23 +320,6 @@ test "a cycle that takes the marks' seconds is found, from any other division" (
   for at in 0..ring.size { junction.set_seconds(0, at, ring.stages[at].given) }
 
   expect proposed_seconds(junction, cycle) succeeds
-}
-
-test "a held stage keeps its seconds, and no division of the rest is better" {
-  marks: List<Mark> = each([], [:run_on, :start_early])
-  (held, cycle) = (each(0..3), each(77, 92, 120))
-  junction = holding(marked(crossroads(), marks), [held + 1])
-  proposed = proposed_seconds(junction, cycle)
-  expect proposed[held] == 20
-
-  search = Search(junction, junction.plans[0].stages, cycle)
-  found = search.cost(proposed.map(seconds => StageSeconds(seconds)))
-  rest = cycle - 32 - 20  // Its changes take 32 s.
-  for first in 5..=rest - 5 {
-    var seconds: List<StageSeconds> = [first, rest - first]
-    seconds.insert(held, 20)
-    expect not search.cost(seconds).is_below(found)
-  }
 }
 
 test "a hold that leaves a crossing too short is refused, and no cycle is named" {

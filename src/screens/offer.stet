@@ -4,8 +4,9 @@ import extra/term_ui as ui
 import extra/tui { Run }
 import ../app { App }
 import ../junction { Junction, Plan, PlanName, Stage, Stages }
-import ../proposal { NoFit, least_stage, longest_stage, propose }
+import ../proposal { NoFit, propose }
 import ../queue { Queue, queues }
+import ../search { least_stage, longest_stage }
 import ../styles { colored, heading, movement_label, plain, queue_color, verdict }
 import ../timing { Timing }
 
