@@ -228,5 +228,5 @@ In src/, movement and junction hold what the designer enters. timing inserts the
 out what each mark gives, schedule checks and writes the seconds, queue estimates, and proposal
 searches, with the help of spans.
 out_of_date compares the plans with their files, with the help of outline. None of those knows about
-the screen, which is in app, view, prompt, sheet, styles and screens/. Only storage uses files. The
+the screen, which is in app, view, prompt, sheet, styles and screens/. Only junction_file and plan_folder use files. The
 lemmas are in src/proofs/.

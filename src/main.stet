@@ -10,13 +10,14 @@ import terminal
 import extra/term_ui as ui
 import ./app { App }
 import ./junction { Junction }
+import ./junction_file { JunctionFile }
 import ./out_of_date { OutOfDate, lead }
+import ./plan_folder { OtherLights, PlanFolder }
 import ./proposal { propose }
 import ./queue { queues }
 import ./screens/offer
 import ./screens/replace_file
 import ./search { divide }
-import ./storage { JunctionFile, OtherLights, PlanFolder }
 import ./view
 
 // Each of these has claims on what it reads or writes.
@@ -53,7 +54,7 @@ const terminal_check_interval = 1s
 
 type State { app: App, file: JunctionFile, plans: PlanFolder, out_of_date: OutOfDate }
 
-fn plan_folder(options: Options, opened: Junction) -> PlanFolder {
+fn folder_for_plans(options: Options, opened: Junction) -> PlanFolder {
   (whole, last_part) = options.file.text().cut_last('/')
   path: Path = if options.out is some(folder) { folder.path() } else { "plans" }
   PlanFolder(path, (last_part else whole).trim_suffix(".json"), opened)
@@ -155,14 +156,14 @@ fn finish(edit state: State, ending: ui.Ending) -> u8 {
   claim if (old state).app.is_edited() {
     JunctionFile.holds(junction: old state.app.junction) returned true
       or JunctionFile.save(junction: old state.app.junction) returned _
-      or (Console.print(storage.to_json(old state.app.junction)) called and result == 1)
+      or (Console.print(junction_file.to_json(old state.app.junction)) called and result == 1)
   } else {
     JunctionFile.save never called and Console.print never called
   }
 
   if state.app.is_edited() and not state.file.holds(state.app.junction) {
     state.file.save(state.app.junction) catch e {
-      Console.print(storage.to_json(state.app.junction))
+      Console.print(junction_file.to_json(state.app.junction))
       return io.report(1, "signals: can't save the junction, so it's printed above: {e}")
     }
   }
@@ -181,7 +182,7 @@ fn main() -> u8 {
     return io.report(1, "signals: can't read a junction from {options.file}: {e}")
   }
 
-  plans = plan_folder(options, file.saved)
+  plans = folder_for_plans(options, file.saved)
   var state = State { app: App(file.saved), out_of_date: OutOfDate(plans, file.saved), file, plans }
   ending = run_on_screen(edit state) catch e {
     _ = finish(edit state, :interrupted)

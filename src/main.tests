@@ -337,7 +337,7 @@ test "a new conflict puts a plan out of date if it needs more all-red" with scen
   scenarios.run(main, autostart: false, () => {
     write_file(
       "j.json",
-      storage.to_json(junction_of([:vehicle, :vehicle], [], [(9, [1]), (9, [2])])),
+      junction_file.to_json(junction_of([:vehicle, :vehicle], [], [(9, [1]), (9, [2])])),
     )
     program = open()
     press(program, "s", "Saved 24 s")
@@ -731,7 +731,7 @@ test "with nothing edited, the end neither writes nor prints the junction" with 
 
 test "a key that changes nothing isn't an edit, so a deleted file stays deleted" with scenarios {
   scenarios.run(main, autostart: false, () => {
-    write_file("j.json", storage.to_json(unused_road()))
+    write_file("j.json", junction_file.to_json(unused_road()))
     program = open()
     press(program, "3OEu", "There's nothing to undo.")
     press(program, "5", "No queue grows")

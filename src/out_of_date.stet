@@ -1,7 +1,7 @@
 // Which plans' files don't hold what `s` would write now.
 import ./junction { Junction, Plan }
 import ./outline { Outline }
-import ./storage { PlanFolder, can_be_saved }
+import ./plan_folder { PlanFolder, can_be_saved }
 
 pub const lead = "Out of date for the simulator:"
 

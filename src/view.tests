@@ -1,9 +1,9 @@
 import json
 import ./junction { Junction, Stages }
+import ./junction_file
 import ./movement { Movement }
 import ./queue { queues }
 import ./schedule { Schedule }
-import ./storage
 import ./timing { Timing }
 import ./driver { Outcome, after_keys, down, escape, left, right, up }
 import ./samples { Sketch, crossroads, roads_in_stages }
@@ -203,7 +203,7 @@ test "whatever is typed, at any size, can be saved, read back and undone" (
   start = if starts_empty { Junction() } else { crossroads() }
   var app = copy after_keys(start, chosen.map(at => strokes[at]).join(""), (columns, rows)).app
 
-  expect json.decode_saved<Junction>(storage.to_json(app.junction)) == app.junction
+  expect json.decode_saved<Junction>(junction_file.to_json(app.junction)) == app.junction
   expect app.junction.marks_only_greens()
   for plan in app.junction.plans { expect Schedule(app.junction, plan.stages) succeeds }
 

@@ -2,8 +2,8 @@
 import io
 import ./running { start }
 import /src/junction { Junction, Mark, StageSeconds }
+import /src/junction_file
 import /src/movement { Kind, Movement, Tenths }
-import /src/storage
 import /src/timing { Timing }
 
 // Types each group of keys, waits for the text that goes with it, and then quits.
@@ -62,7 +62,7 @@ fn with_marks(take large: Junction) -> Junction {
 }
 
 fn use_every_screen(large: Junction, cycle: Int) {
-  io.save("junction.json", storage.to_json(large))
+  io.save("junction.json", junction_file.to_json(large))
   play([
     ("2", "Clears before"),
     ("4\x1b[F", "Second {cycle - 1} of"),
@@ -87,7 +87,7 @@ fn use_every_screen(large: Junction, cycle: Int) {
 // Every stage of a large junction is held but the last, and then that one too.
 fn propose_with_holds(large: Junction) {
   cycle = Timing(large, large.plans[0].stages).cycle
-  io.save("junction.json", storage.to_json(large))
+  io.save("junction.json", junction_file.to_json(large))
   play([
     ("3{"h\x1b[C".repeat(11)}c{cycle + 1}\r", "found is {cycle} s."),
     ("\x15{cycle - 1}\r", "3600 s (held)"),

@@ -7,7 +7,7 @@ import tasks
 import unix
 import ./running { Running, start }
 import /src/junction { Junction, Mark, StageSeconds }
-import /src/storage
+import /src/junction_file
 
 // Roads that all cross, each with 20 s to itself and both marks. With sixty, a search for a cycle
 // of 60 s takes far longer than the program has after a signal.
@@ -64,7 +64,7 @@ fn check_edited(text: Str, junction: Junction, seconds: StageSeconds) {
 
 fn end_during_searches() {
   junction = equal_roads(60)
-  original = storage.to_json(junction)
+  original = junction_file.to_json(junction)
   ends: List<End> = [:signal(:hup), :signal(:term), :signal(:int), :close, :close_with_no_signal]
   for end in ends {
     io.save("junction.json", original)
@@ -84,7 +84,7 @@ fn end_during_searches() {
 
 fn type_during_search() {
   junction = equal_roads(35)
-  io.save("junction.json", storage.to_json(junction))
+  io.save("junction.json", junction_file.to_json(junction))
   var running = start()
   running.press("3c60", "Enter accepts it")
   running.terminal.add("\r".bytes)
