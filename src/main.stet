@@ -12,7 +12,7 @@ import ./app { App }
 import ./junction { Junction }
 import ./junction_file { JunctionFile }
 import ./out_of_date { OutOfDate, lead }
-import ./plan_folder { OtherLights, PlanFolder }
+import ./plan_folder { OtherLights, PlanFolder, Unsavable }
 import ./proposal { propose }
 import ./queue { queues }
 import ./screens/offer
@@ -88,12 +88,11 @@ fn save_for_simulator(edit state: State, is_confirmed: Bool) {
   }
 
   edit app = state.app
-  if app.junction.movements.is_empty() { return app.refuse("There are no lights to save yet.") }
-
   state.plans.save(app.junction, app.plan(), is_confirmed) catch e {
     match e {
       OtherLights(_) => app.dialog = :replace_file
-      else => app.refuse("The plan wasn't saved: {e}")
+      Unsavable(reason) => app.refuse(explain_unsavable(reason))
+      io.Error(reason) => app.refuse("The plan wasn't saved: {reason}")
     }
 
     return
@@ -109,6 +108,13 @@ fn save_for_simulator(edit state: State, is_confirmed: Bool) {
   }
 
   app.notice = :done(message)
+}
+
+fn explain_unsavable(reason: Unsavable) -> Text {
+  match reason {
+    :no_movements => "There are no lights to save yet."
+    :repeated_column(name) => "The plan wasn't saved: rename the movement {name}, since the simulator's file has another column of that name"
+  }
 }
 
 // The designer can carry on after a failure, and the save is tried again.

@@ -1,7 +1,7 @@
 // Which plans' files don't hold what `s` would write now.
 import ./junction { Junction, Plan }
 import ./outline { Outline }
-import ./plan_folder { PlanFolder, can_be_saved }
+import ./plan_folder { PlanFolder, why_unsavable }
 
 pub const lead = "Out of date for the simulator:"
 
@@ -63,7 +63,7 @@ fn is_out_of_date(junction: Junction, plan: Plan, held: Held) -> Bool {
   match held {
     :no_file => false
     :lights(outline) =>
-      not can_be_saved(junction) or outline.value != Outline.of_plan(junction, plan.stages)
+      why_unsavable(junction) is not none or outline.value != Outline.of_plan(junction, plan.stages)
     :other => true
   }
 }

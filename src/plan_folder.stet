@@ -23,12 +23,12 @@ pub fn PlanFolder.file_name(self, plan_name: Str) -> Text { "{@junction_name}-{p
 
 pub fn PlanFolder.path_of(self, plan_name: Str) -> Path { "{@path}/{@file_name(plan_name)}" }
 
-pub data RepeatedColumn { name: Text }
+pub type Unsavable = no_movements | repeated_column(name: Text)
 
-RepeatedColumn is Shown {
-  fn text(self) -> LogLine {
-    "rename the movement {@name}, since the simulator's file has another column of that name"
-  }
+// Why `s` is refused for each of the junction's plans. There's then nothing that it would write.
+pub fn why_unsavable(junction: Junction) -> Unsavable? {
+  if junction.movements.is_empty() { return :no_movements }
+  :repeated_column(name: try repeated_column(junction.movements))
 }
 
 // The plan's file was left alone, since it takes the designer's yes to replace what it holds.
@@ -52,7 +52,7 @@ pub fn PlanFolder.save(edit self, junction: Junction, plan: Plan, is_confirmed: 
 
   claim if succeeds { PlanFolder.write returned _ }
 
-  if repeated_column(junction.movements) is some(name) { fail RepeatedColumn { name } }
+  if why_unsavable(junction) is some(reason) { fail reason }
 
   @write(plan.name, Schedule(junction, plan.stages).to_csv().into_bytes(), is_confirmed)
 }
@@ -151,10 +151,5 @@ fn would_write(junction: Junction, plan_name: Str, held: [u8]) -> Bool {
   }
 
   plan = junction.plans.first_where(each => each.name == plan_name) else return false
-  can_be_saved(junction) and held == Schedule(junction, plan.stages).to_csv().bytes
-}
-
-// Otherwise `s` is refused, and there's nothing that it would write.
-pub fn can_be_saved(junction: Junction) -> Bool {
-  not junction.movements.is_empty() and repeated_column(junction.movements) is none
+  why_unsavable(junction) is none and held == Schedule(junction, plan.stages).to_csv().bytes
 }
