@@ -9,6 +9,7 @@ import server/scenarios {
 import ./app { App }
 import ./driver { after_keys, clear_line, down, escape, right, up }
 import ./junction { Junction }
+import ./plan_csv { to_csv }
 import ./samples { crossroads, crossroads_json, junction_of, unused_road }
 import ./schedule { Schedule }
 
@@ -164,7 +165,7 @@ test "s saves the plan as it is now, for the simulator" with scenarios {
 
     var junction = crossroads()
     junction.set_seconds(0, 0, 21)
-    expect read_file(saved) == Schedule(junction, junction.plans[0].stages).to_csv()
+    expect read_file(saved) == to_csv(Schedule(junction, junction.plans[0].stages))
   })
 }
 
@@ -394,7 +395,7 @@ fn file_of(plan: Str) -> Text { "plans/main-{plan}.csv" }
 fn csv_of(junction: Junction, name: Str) -> Text? {
   plan = try junction.plans.first_where(plan => plan.name == name)
   if junction.movements.any(movement => movement.name == "stage") { return none }
-  Schedule(junction, plan.stages).to_csv()
+  to_csv(Schedule(junction, plan.stages))
 }
 
 // The plans whose file exists and doesn't hold what `s` would write now.

@@ -3,7 +3,8 @@
 // than a key may take, but its outline doesn't grow with the seconds.
 import ./junction { Junction, Stages }
 import ./marks { extras_of }
-import ./schedule { column_names, csv_writer, light_at, stage_label }
+import ./plan_csv { column_names, csv_writer }
+import ./schedule { light_at, stage_label }
 import ./timing { Place, Timing }
 
 // Consecutive rows that differ only in the second's number. `rest` is all that follows its comma.

@@ -1,9 +1,10 @@
 import ./movement { Movement, Name, Tenths }
+import ./plan_csv { to_csv }
 import ./samples { Sketch, crossroads, junction_of }
 import ./schedule { Schedule }
 
 fn csv_of(junction: Junction) -> List<u8> {
-  Schedule(junction, junction.plans[0].stages).to_csv().into_bytes()
+  to_csv(Schedule(junction, junction.plans[0].stages)).into_bytes()
 }
 
 fn is_found_in(junction: Junction, contents: [u8]) -> Bool {

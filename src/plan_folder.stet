@@ -3,7 +3,8 @@ import csv
 import file_changes { Snapshot }
 import io
 import ./junction { Junction, Plan }
-import ./schedule { Schedule, has_distinct_columns, repeated_column }
+import ./plan_csv { has_distinct_columns, repeated_column, to_csv }
+import ./schedule { Schedule }
 
 // Each plan's file is named after its junction and its plan.
 pub type PlanFolder {
@@ -40,12 +41,12 @@ pub fn PlanFolder.save(edit self, junction: Junction, plan: Plan, is_confirmed: 
   claim before PlanFolder.write(folder, name, bytes, may_replace_any) {
     identical(folder, old self)
       and name == plan.name
-      and bytes == Schedule(junction, plan.stages).to_csv()
+      and bytes == to_csv(Schedule(junction, plan.stages))
       and may_replace_any == is_confirmed
   }
 
   claim before PlanFolder.write(_, _, _, _) {
-    if csv.rows(Schedule(junction, plan.stages).to_csv(), ',') returns rows {
+    if csv.rows(to_csv(Schedule(junction, plan.stages)), ',') returns rows {
       has_distinct_columns(rows)
     }
   }
@@ -54,7 +55,7 @@ pub fn PlanFolder.save(edit self, junction: Junction, plan: Plan, is_confirmed: 
 
   if why_unsavable(junction) is some(reason) { fail reason }
 
-  @write(plan.name, Schedule(junction, plan.stages).to_csv().into_bytes(), is_confirmed)
+  @write(plan.name, to_csv(Schedule(junction, plan.stages)).into_bytes(), is_confirmed)
 }
 
 fn PlanFolder.write(edit self, plan_name: Str, take contents: List<u8>, is_confirmed: Bool) {
@@ -146,10 +147,10 @@ fn PlanFolder.knows(self, plan_name: Str, held: [u8]) -> Bool {
 fn would_write(junction: Junction, plan_name: Str, held: [u8]) -> Bool {
   claim if result {
     any each in junction.plans {
-      each.name == plan_name and held == Schedule(junction, each.stages).to_csv().bytes
+      each.name == plan_name and held == to_csv(Schedule(junction, each.stages)).bytes
     }
   }
 
   plan = junction.plans.first_where(each => each.name == plan_name) else return false
-  why_unsavable(junction) is none and held == Schedule(junction, plan.stages).to_csv().bytes
+  why_unsavable(junction) is none and held == to_csv(Schedule(junction, plan.stages)).bytes
 }

@@ -1,7 +1,6 @@
 // A plan second by second, and the check that it has to pass before the simulator gets it.
 part proofs/schedule
 
-import csv
 import ./junction { Junction, Stage, Stages, differ_only_in_holds }
 import ./marks { extras_of, follow_marks, untimed }
 import ./movement { Movement }
@@ -274,104 +273,4 @@ pub fn stage_label(timing: Timing, place: Place) -> Text {
   number = place.stage + 1
   if place.offset < timing.steps[place.stage].seconds { return "{number}" }
   "{number}>{number % timing.steps.size + 1}"
-}
-
-// The first row names the movements, from its third cell on. Each second then has a row, with its
-// number first and each movement's light under its name.
-pub spec fn Schedule.is_written_in(self, rows: [List<Text>]) -> Bool {
-  rows.size == @timing.cycle + 1
-    and @is_heading(rows[0])
-    and every second in 0..@timing.cycle { @is_row_of(second, rows[second + 1]) }
-}
-
-spec fn Schedule.is_heading(self, row: [Text]) -> Bool {
-  row.size == @signals.size + 2
-    and every at, signal in @signals { row[at + 2] == signal.movement.name }
-}
-
-spec fn Schedule.is_row_of(self, second: Int, row: [Text]) -> Bool {
-  row.size == @signals.size + 2
-    and row[0] == signed_decimal(second)
-    and every at, signal in @signals {
-      0 <= second < signal.lights.size and row[at + 2] == signal.lights[second].name
-    }
-}
-
-// A reader can find each column by its name.
-pub spec fn has_distinct_columns(rows: [List<Text>]) -> Bool {
-  rows.size > 0 and are_distinct(rows[0])
-}
-
-spec fn are_distinct(names: [Text]) -> Bool {
-  every at, name in names {
-    every earlier in 0..at { names[earlier] != name }
-  }
-}
-
-pub fn column_names(movements: [Movement]) -> List<Text> {
-  claim result.size == movements.size + 2
-  claim every at, movement in movements { result[at + 2] == movement.name }
-
-  var row: List<Text> = ["second", "stage"]
-  for movement in movements { row.push(movement.name) }
-  row
-}
-
-// A name that two of the file's columns would have.
-pub fn repeated_column(movements: [Movement]) -> Text? {
-  claim (result is none) == are_distinct(column_names(movements))
-
-  names = column_names(movements)
-  for at, name in names {
-    if names[..at].has(name) { return name }
-  }
-
-  none
-}
-
-fn Schedule.movements(self) -> List<Movement> { @signals.map(signal => signal.movement) }
-
-pub fn csv_writer() -> csv.Writer { csv.Writer.for_programs(',', line_ending: :lf) }
-
-pub fn Schedule.to_csv(self) -> Text {
-  claim @is_written_in(csv.rows(result, ','))
-  claim if repeated_column(@movements()) is none { has_distinct_columns(csv.rows(result, ',')) }
-
-  var out = csv_writer()
-  row = column_names(@movements())
-  spec var written: [List<Text>] = [row]
-  spec blank = out
-  out.write_row(row)
-  proof csv.written_table_grows(out.pending_text(), "", written, 0, blank)
-
-  for second in 0..@timing.cycle {
-    invariant out.separator_byte() == ',' and not out.escapes_formulas()
-    invariant written.size == second + 1 and written[0] == row
-    invariant every done in 0..second { @is_row_of(done, written[done + 1]) }
-    invariant csv.has_valid_row_sizes(written)
-    invariant csv.is_written_table(out.pending_text(), written, ',', false)
-
-    cells = @row_of(second)
-    spec before = out
-    spec written += [cells]
-    out.write_row(cells)
-    proof csv.written_table_grows(
-      out.pending_text(),
-      before.pending_text(),
-      written,
-      second + 1,
-      out,
-    )
-  }
-
-  proof csv.written_table_reads_back(out.pending_text(), written, ',', false)
-  out.take_text()
-}
-
-fn Schedule.row_of(self, second: Int) -> List<Text> {
-  claim @is_row_of(second, result)
-
-  var row: List<Text> = ["{second}", stage_label(@timing, @timing.place(second))]
-  for signal in @signals { row.push(signal.lights[second].name) }
-  row
 }

@@ -1,4 +1,6 @@
-import ./samples { Holds, Sketch, junction_of, unmarked }
+import csv
+import ./plan_csv { to_csv }
+import ./samples { Holds, Sketch, unmarked }
 
 fn lights(letters: Str) -> List<Light> {
   letters.char_list().map(letter => match letter {
@@ -17,28 +19,6 @@ test "the check refuses a shared green, and a green that comes too soon" {
 test "the check looks past the end of the cycle" {
   expect is_clear(lights("....GGA."), lights("GG......"), 2)
   expect not is_clear(lights("....GGA."), lights("GG......"), 3)
-}
-
-test "the simulator gets a row for each second" {
-  var junction = junction_of([:vehicle, :vehicle], [(1, 2)], [(2, [1]), (1, [2])])
-  junction.replace_movement(1, Movement { ..junction.movements[1], name: "Left, then on" })
-  expect Schedule(junction, junction.plans[0].stages).to_csv() == """
-    second,stage,M1,"Left, then on"
-    0,1,green,red
-    1,1,green,red
-    2,1>2,amber,red
-    3,1>2,amber,red
-    4,1>2,amber,red
-    5,1>2,red,red
-    6,1>2,red,red
-    7,2,red,green
-    8,2>1,red,amber
-    9,2>1,red,amber
-    10,2>1,red,amber
-    11,2>1,red,red
-    12,2>1,red,red
-
-    """
 }
 
 // Plays three cycles of the rows, with someone entering at every second of green or amber. Returns
@@ -68,7 +48,7 @@ fn has_collision(junction: Junction, rows: [List<Text>]) -> Bool {
 }
 
 fn saved_rows(junction: Junction) -> List<List<Text>> {
-  copy csv.rows(Schedule(junction, junction.plans[0].stages).to_csv(), ',')[1..]
+  copy csv.rows(to_csv(Schedule(junction, junction.plans[0].stages)), ',')[1..]
 }
 
 test "nobody meets crossing traffic in a saved plan" (sketch: Sketch) {
@@ -140,6 +120,6 @@ test "marks add just their own seconds of green, and leave the stage column alon
 test "holds change nothing in the simulator's file" (sketch: Sketch, holds: Holds) {
   junction = sketch.junction()
   held = holds.put_on(junction)
-  expect Schedule(held, held.plans[0].stages).to_csv()
-    == Schedule(junction, junction.plans[0].stages).to_csv()
+  expect to_csv(Schedule(held, held.plans[0].stages))
+    == to_csv(Schedule(junction, junction.plans[0].stages))
 }
