@@ -2,7 +2,8 @@
 import ./junction { Junction, Stage, Stages }
 import ./marks { extras_of }
 import ./queue { Queue, queues }
-import ./schedule { Light, Schedule, greens_last, is_green, lights_last }
+import ./safety { has_lasting_greens }
+import ./schedule { Schedule, greens_last, lights_last }
 import ./search { can_walk, divide, fills, gives_walking_times }
 import ./timing { Timing, membership }
 
@@ -120,22 +121,4 @@ fn total_waiting(junction: Junction, estimates: [Queue]) -> F64 {
   }
 
   total
-}
-
-fn has_lasting_greens(lights: [Light], seconds: Size) -> Bool {
-  claim result == greens_last(lights, seconds)
-
-  for start, light in lights {
-    if light is not :green or lights[(start - 1).floor_mod(lights.size)] is :green { continue }
-    for later in 0..seconds {
-      if lights[(start + later) % lights.size] is not :green {
-        prove is_green(lights, start)
-          and not is_green(lights, start - 1)
-          and not is_green(lights, start + later)
-        return false
-      }
-    }
-  }
-
-  true
 }

@@ -150,11 +150,6 @@ test "a junction with no movements is left as it is" {
   expect proposed_seconds(Junction(), 20) == [20]
 }
 
-test "the check refuses a short green, also over the end of the cycle" {
-  lights: List<Light> = [:green, :red, :green, :green, :green, :red, :green]
-  expect has_lasting_greens(lights, 2) and not has_lasting_greens(lights, 3)
-}
-
 test "a proposal fits the cycle, and makes a sound plan no worse" (sketch: Sketch) {
   junction = sketch.junction()
   stages = junction.plans[0].stages

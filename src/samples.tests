@@ -2,10 +2,20 @@
 import json
 import ./junction { Junction, Mark, StageSeconds }
 import ./movement { Id, Kind, KmPerHour, Lanes, Metres, Movement, PerHour, Tenths }
+import ./schedule { Light }
 
 pub const crossroads_json: [u8] = embed "../examples/crossroads.json"
 
 pub fn crossroads() -> Junction { json.decode<Junction>(crossroads_json) }
+
+// G is green, A is amber and any other letter is red.
+pub fn lights(letters: Str) -> List<Light> {
+  letters.char_list().map(letter => match letter {
+    'G' => :green
+    'A' => :amber
+    else => :red
+  })
+}
 
 // Makes a junction whose movements' ids count from 1. A stage is its seconds and its ids.
 pub fn junction_of(kinds: [Kind], conflicts: [(Int, Int)], stages: [(Int, List<Int>)]) -> Junction {

@@ -1,9 +1,10 @@
-// A plan second by second, and the check that it has to pass before the simulator gets it.
+// A plan's lights, second by second.
 part proofs/schedule
 
 import ./junction { Junction, Stage, Stages, differ_only_in_holds }
 import ./marks { extras_of, follow_marks, untimed }
 import ./movement { Movement }
+import ./safety { is_clear }
 import ./timing {
   Extra, Place, Step, Timing, all_last, clear_in, gap, green_before, is_membership, lasts, next_of,
   stage_of, stages_are_in_order, start_of, starts_in, stay_in_changes, lineups, seconds_of,
@@ -210,61 +211,6 @@ fn signal_of(
   Signal {
     movement,
     lights: places.map(place => light_at(movement, extras, stages, timing, place)),
-  }
-}
-
-// This looks ahead only from the last second of each green.
-fn is_clear(leaving: [Light], entering: [Light], clearance: Size) -> Bool {
-  require leaving.size == entering.size
-  claim result == stays_clear(leaving, entering, clearance)
-
-  cycle = leaving.size
-  for second, light in leaving {
-    invariant every done in 0..second { is_clear_at(leaving, entering, clearance, done) }
-
-    if light is not :green { continue }
-    reach = if leaving[(second + 1) % cycle] is :green { 0 } else { clearance }
-    for later in 0..=reach {
-      if entering[(second + later) % cycle] is :green {
-        prove is_green(leaving, second) and is_green(entering, second + later)
-        return false
-      }
-    }
-  }
-
-  prove every second in 0..cycle {
-    every later in 0..=clearance {
-      not (is_green(leaving, second) and is_green(entering, second + later))
-    }
-  } by {
-    ends_are_enough(leaving, entering, clearance, second, later)
-  }
-
-  true
-}
-
-spec fn is_clear_at(leaving: [Light], entering: [Light], clearance: Int, second: Int) -> Bool {
-  reach = if is_green(leaving, second + 1) { 0 } else { clearance }
-  not is_green(leaving, second)
-    or every later in 0..=reach { not is_green(entering, second + later) }
-}
-
-// A green that goes on is covered by the check of its next second, and in the end of its last.
-proof fn ends_are_enough(
-  leaving: [Light],
-  entering: [Light],
-  clearance: Int,
-  second: Int,
-  later: Int,
-) {
-  require leaving.size == entering.size, 0 <= second < leaving.size, 0 <= later <= clearance
-  require every each in 0..leaving.size { is_clear_at(leaving, entering, clearance, each) }
-  claim not (is_green(leaving, second) and is_green(entering, second + later))
-  decreases later
-
-  if later > 0 and is_green(leaving, second + 1) {
-    next = if second + 1 == leaving.size { 0 } else { second + 1 }
-    ends_are_enough(leaving, entering, clearance, next, later - 1)
   }
 }
 

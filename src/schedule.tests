@@ -1,25 +1,6 @@
 import csv
 import ./plan_csv { to_csv }
-import ./samples { Holds, Sketch, unmarked }
-
-fn lights(letters: Str) -> List<Light> {
-  letters.char_list().map(letter => match letter {
-    'G' => :green
-    'A' => :amber
-    else => :red
-  })
-}
-
-test "the check refuses a shared green, and a green that comes too soon" {
-  expect is_clear(lights("GG......"), lights("....GG.."), 2)
-  expect not is_clear(lights("GG......"), lights("....GG.."), 3)
-  expect not is_clear(lights("GGG....."), lights(".G......"), 0)
-}
-
-test "the check looks past the end of the cycle" {
-  expect is_clear(lights("....GGA."), lights("GG......"), 2)
-  expect not is_clear(lights("....GGA."), lights("GG......"), 3)
-}
+import ./samples { Holds, Sketch, lights, unmarked }
 
 // Plays three cycles of the rows, with someone entering at every second of green or amber. Returns
 // whether a green ever shows while a movement that it crosses is still in the junction.
