@@ -203,7 +203,7 @@ pub fn Junction.remove_movement(edit self, at: Size) {
   _ = @movements.remove(at)
 }
 
-// Marks two movements as crossing, or takes the mark away.
+// Says that two movements cross, or that they don't.
 pub fn Junction.toggle_conflict(edit self, a: Id, b: Id) {
   require has_id(@movements, a) and has_id(@movements, b)
   claim if succeeds { @crosses(a, b) != (old self).crosses(a, b) } else { self == old self }

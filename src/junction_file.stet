@@ -5,7 +5,7 @@ import ./junction { Junction }
 
 pub type JunctionFile {
   path: Path,
-  // What the file holds, or none while there isn't one.
+  // What the file contains, or none while there isn't one.
   known: List<u8>?,
   // A save that fails may still have replaced the file, and that isn't someone else's change.
   attempted: List<u8>? = none,
@@ -48,7 +48,7 @@ pub fn JunctionFile.is_behind(self, junction: Junction) -> Bool {
 }
 
 // Looks at the file, since another program may have changed or deleted it after the last save.
-pub fn JunctionFile.holds(self, junction: Junction) -> Bool {
+pub fn JunctionFile.contains(self, junction: Junction) -> Bool {
   claim never uses files except [file_changes.snapshot]
 
   if @is_behind(junction) { return false }

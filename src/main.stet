@@ -22,7 +22,7 @@ import ./view
 
 // Each of these has claims on what it reads or writes.
 claim never uses files except [
-  JunctionFile.holds,
+  JunctionFile.contains,
   JunctionFile.open,
   JunctionFile.save,
   PlanFolder.may_share_file,
@@ -160,14 +160,14 @@ fn run_on_screen(edit state: State) -> ui.Ending {
 // Saves what's left of the designer's work, and returns the exit code.
 fn finish(edit state: State, ending: ui.Ending) -> u8 {
   claim if (old state).app.is_edited() {
-    JunctionFile.holds(junction: old state.app.junction) returned true
+    JunctionFile.contains(junction: old state.app.junction) returned true
       or JunctionFile.save(junction: old state.app.junction) returned _
       or (Console.print(junction_file.to_json(old state.app.junction)) called and result == 1)
   } else {
     JunctionFile.save never called and Console.print never called
   }
 
-  if state.app.is_edited() and not state.file.holds(state.app.junction) {
+  if state.app.is_edited() and not state.file.contains(state.app.junction) {
     state.file.save(state.app.junction) catch e {
       Console.print(junction_file.to_json(state.app.junction))
       return io.report(1, "signals: can't save the junction, so it's printed above: {e}")

@@ -398,12 +398,14 @@ fn csv_of(junction: Junction, name: Str) -> Text? {
   to_csv(Schedule(junction, plan.stages))
 }
 
-// The plans whose file exists and doesn't hold what `s` would write now.
+// The plans whose file exists and doesn't contain what `s` would write now.
 fn Sitting.names_due(self) -> Text {
   junction = @app().junction
   junction.plans
     .map(plan => copy plan.name[..])
-    .filter(name => read_file(file_of(name)) is some(held) and csv_of(junction, name) != held)
+    .filter(
+      name => read_file(file_of(name)) is some(existing) and csv_of(junction, name) != existing
+    )
     .join(", ")
 }
 
@@ -431,21 +433,21 @@ fn Sitting.meddle(self, meddling: Meddling) {
 fn Sitting.save(edit self, says_yes: Bool) {
   app = @app()
   file = file_of(app.plan().name)
-  held = read_file(file)
+  existing = read_file(file)
   type_keys(@program, "s")
   due = csv_of(app.junction, app.plan().name) else {
-    expect screen(@program).contains("wasn't saved: rename") and read_file(file) == held
+    expect screen(@program).contains("wasn't saved: rename") and read_file(file) == existing
     return
   }
 
   harmless = [none, some(due), copy @written.get(file), csv_of(@opened, app.plan().name)]
-  if not harmless.has(held) {
+  if not harmless.has(existing) {
     type_keys(@program, "sy 3+u5]q")
-    expect read_file(file) == held
+    expect read_file(file) == existing
     expect screen(@program).contains(question)
     if not says_yes {
       press(@program, escape, "The plan wasn't saved")
-      expect read_file(file) == held
+      expect read_file(file) == existing
       return
     }
 
@@ -614,7 +616,7 @@ test "the plans that are out of date are printed however the program ends" with 
   })
 }
 
-// The seconds in which a column of Even's file holds this.
+// The seconds in which a column of Even's file contains this.
 fn seconds_with(column: Int, cell: Str) -> List<Int> {
   rows = (read_file("plans/j-Even.csv") else "").lines()
     .map(row => row.split(',').map(each => Text(each)))
@@ -818,21 +820,21 @@ test "whatever happens to the file, edits end up saved or printed, and no change
 
       // A save that's under way may miss a change, so this one comes between saves.
       wait(1s)
-      held = read_file("j.json")
-      if held != left {
+      existing = read_file("j.json")
+      if existing != left {
         expect left is none or left == own
-        own = held
+        own = existing
       }
 
       left = match event {
         :put_back_example => some(crossroads_json.utf8_lossy())
-        :add_line_break => some((held else "") + "\n")
+        :add_line_break => some((existing else "") + "\n")
         else => none
       }
 
       if left is some(text) {
         write_file("j.json", text)
-      } else if held is not none {
+      } else if existing is not none {
         remove_file("j.json")
       }
     }

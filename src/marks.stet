@@ -5,7 +5,8 @@ part proofs/marks
 import ./junction { Junction, Stage }
 import ./movement { Id, Movement }
 import ./timing {
-  Extra, Step, Timing, gap, membership, next_of, previous_of, start_of, stay_in_changes,
+  Extra, Step, Timing, gap, lineups, membership, next_of, previous_of, stages_with, start_of,
+  stay_in_changes,
 }
 
 // After running on for this long, its amber ends within the change, and it clears before any stage
@@ -141,7 +142,7 @@ pub fn extras_of(junction: Junction, stages: [Stage], timing: Timing) -> List<Li
 
   marks = Marks(junction, untimed(stages))
   extras = marks.extras(timing)
-  proof members_follow_marks(marks, junction, stages, timing.steps, extras)
+  proof roles_follow_marks(marks, junction, stages, timing.steps, extras)
   extras
 }
 
@@ -151,9 +152,9 @@ pub fn untimed(stages: [Stage]) -> List<Stage> {
   stages.map(stage => Stage { ..stage, seconds: 1, is_held: false })
 }
 
-// A movement's part in a plan. `stages` are those in which it has green, and `rivals` are the
+// A movement's role in a plan. `stages` are those in which it has green, and `rivals` are the
 // positions of the movements that it crosses. Those are only looked for if it has a mark.
-data Member {
+data Role {
   amber: Size,
   clearance: Size,
   stages: List<Size>,
@@ -163,33 +164,36 @@ data Member {
 }
 
 // What a plan's marks ask for, however long each of its stages is.
-pub type Marks { members: List<Member>, pub readonly stage_count: Size }
-  claim every member in @members { member.is_among(@members.size, @stage_count) }
+pub type Marks { roles: List<Role>, pub readonly stage_count: Size }
+  claim every role in @roles { role.is_among(@roles.size, @stage_count) }
 
-pub spec fn Marks.member_count(self) -> Int { @members.size }
+pub spec fn Marks.movement_count(self) -> Int { @roles.size }
 
 pub fn Marks.new(junction: Junction, stages: [Stage]) -> Marks {
   claim result.describe(junction, stages)
 
-  members = junction.movements.map(movement => Member(junction, stages, movement))
-  Marks { members, stage_count: stages.size }
+  greens = lineups(stages)
+  var roles = List<Role>()
+  for movement in junction.movements { roles.push(Role(junction, stages, greens, movement)) }
+  Marks { roles, stage_count: stages.size }
 }
 
 // Whether any mark could give a green a second.
 pub fn Marks.has_any(self) -> Bool {
-  @members.any(member => member.runs_on.has(true) or member.starts_early.has(true))
+  @roles.any(role => role.runs_on.has(true) or role.starts_early.has(true))
 }
 
 // What the same plan would ask for with no marks.
 pub fn Marks.cleared(self) -> Marks {
-  claim result.stage_count == @stage_count and result.member_count() == @member_count()
+  claim result.stage_count == @stage_count and result.movement_count() == @movement_count()
 
   unmarked = List.filled(@stage_count, false)
-  members = @members.map(member => Member { ..member, runs_on: unmarked, starts_early: unmarked })
-  Marks { members, stage_count: @stage_count }
+  roles = @roles.map(role => Role { ..role, runs_on: unmarked, starts_early: unmarked })
+  Marks { roles, stage_count: @stage_count }
 }
 
-fn Member.new(junction: Junction, stages: [Stage], movement: Movement) -> Member {
+fn Role.new(junction: Junction, stages: [Stage], greens: [List<Id>], movement: Movement) -> Role {
+  proved require greens == lineups(stages)
   claim result.describes(movement, junction, stages)
 
   (id, count) = (movement.id, stages.size)
@@ -204,10 +208,10 @@ fn Member.new(junction: Junction, stages: [Stage], movement: Movement) -> Member
       and stages[at].starts_early.has(id)
   })
 
-  Member {
+  Role {
     amber: movement.amber_seconds(),
     clearance: movement.clearance_seconds(),
-    stages: positions_where(is_in_stage),
+    stages: stages_with(greens, id),
     rivals: if runs_on.has(true) or starts_early.has(true) { rivals_of(junction, id) } else { [] },
     runs_on,
     starts_early,
@@ -219,94 +223,81 @@ fn rivals_of(junction: Junction, id: Id) -> List<Size> {
   claim every at, other in junction.movements { result.has(at) == junction.crosses(id, other.id) }
 
   own = junction.conflicts.filter(pair => pair.0 == id or pair.1 == id)
-  positions_where(
-    junction.movements.map(other => own.has((id, other.id)) or own.has((other.id, id)))
-  )
-}
-
-fn positions_where(holds: [Bool]) -> List<Size> {
-  claim every at in result { at < holds.size and holds[at] }
-  claim every at, is_so in holds { result.has(at) == is_so }
-
-  var found = List<Size>()
-  for at, is_so in holds {
-    if is_so { found.push(at) }
+  var rivals = List<Size>()
+  for at, other in junction.movements {
+    if own.has((id, other.id)) or own.has((other.id, id)) { rivals.push(at) }
   }
 
-  found
+  rivals
 }
 
 pub fn Marks.extras(self, timing: Timing) -> List<List<Extra>> {
   require timing.steps.size == @stage_count
   claim @give(result, timing.steps)
-  claim result.size == @member_count()
+  claim result.size == @movement_count()
     and every own in result { stay_in_changes(own, timing.steps) }
 
   gaps = Gaps(timing.steps)
 
   // Running on is settled first, and starting early takes what's left.
-  runs = @members.map(member => @runs_of(member, gaps))
-  extras = List.filled_by(@members.size, which => @with_starts(which, gaps, runs))
-  prove every which, member in @members {
-    @are_starts(member, timing.steps, extras, extras[which])
-  } by {
-    only_running_on_matters(self, member, timing.steps, runs, extras, extras[which])
+  runs = @roles.map(role => @runs_of(role, gaps))
+  extras = List.filled_by(@roles.size, which => @with_starts(which, gaps, runs))
+  prove every which, role in @roles { @are_starts(role, timing.steps, extras, extras[which]) } by {
+    only_running_on_matters(self, role, timing.steps, runs, extras, extras[which])
   }
 
   extras
 }
 
-fn Marks.runs_of(self, member: Member, gaps: Gaps) -> List<Extra> {
-  proved require gaps.steps.size == @stage_count and member.is_among(@members.size, @stage_count)
-  claim @are_runs(member, gaps.steps, result)
+fn Marks.runs_of(self, role: Role, gaps: Gaps) -> List<Extra> {
+  proved require gaps.steps.size == @stage_count and role.is_among(@roles.size, @stage_count)
+  claim @are_runs(role, gaps.steps, result)
 
   List.filled_by(@stage_count, at => Extra {
-    late: if member.runs_on[at] { @longest_run(member, at, gaps) } else { 0 },
+    late: if role.runs_on[at] { @longest_run(role, at, gaps) } else { 0 },
   })
 }
 
 fn Marks.with_starts(self, which: Size, gaps: Gaps, runs: [List<Extra>]) -> List<Extra> {
   proved require gaps.steps.size == @stage_count
-    and which < @members.size
-    and is_table(runs, @members.size, @stage_count)
-  claim @are_starts(@members[which], gaps.steps, runs, result)
+    and which < @roles.size
+    and is_table(runs, @roles.size, @stage_count)
+  claim @are_starts(@roles[which], gaps.steps, runs, result)
   claim every at, extra in result { extra.late == runs[which][at].late }
 
-  member = @members[which]
+  role = @roles[which]
   List.filled_by(@stage_count, at => Extra {
-    early: if member.starts_early[at] { @earliest_start(member, at, gaps, runs) } else { 0 },
+    early: if role.starts_early[at] { @earliest_start(role, at, gaps, runs) } else { 0 },
     late: runs[which][at].late,
   })
 }
 
-fn Marks.longest_run(self, member: Member, from: Size, gaps: Gaps) -> Size {
-  proved require from < gaps.steps.size == @stage_count
-    and member.is_among(@members.size, @stage_count)
-  claim @let_run(member, gaps.steps, from, result)
-  claim not @let_run(member, gaps.steps, from, result + 1)
+fn Marks.longest_run(self, role: Role, from: Size, gaps: Gaps) -> Size {
+  proved require from < gaps.steps.size == @stage_count and role.is_among(@roles.size, @stage_count)
+  claim @let_run(role, gaps.steps, from, result)
+  claim not @let_run(role, gaps.steps, from, result + 1)
 
-  var seconds = gaps.steps[from].change() - member.amber
-  for rival in member.rivals {
-    for to in @members[rival].stages {
-      seconds = min(seconds, gaps.between(from, to) - member.clearance)
+  var seconds = gaps.steps[from].change() - role.amber
+  for rival in role.rivals {
+    for to in @roles[rival].stages {
+      seconds = min(seconds, gaps.between(from, to) - role.clearance)
     }
   }
 
   seconds
 }
 
-fn Marks.earliest_start(self, member: Member, to: Size, gaps: Gaps, runs: [List<Extra>]) -> Size {
-  proved require to < gaps.steps.size == @stage_count
-    and member.is_among(@members.size, @stage_count)
-  proved require is_table(runs, @members.size, @stage_count)
-  claim @let_start(member, gaps.steps, runs, to, result)
-  claim not @let_start(member, gaps.steps, runs, to, result + 1)
+fn Marks.earliest_start(self, role: Role, to: Size, gaps: Gaps, runs: [List<Extra>]) -> Size {
+  proved require to < gaps.steps.size == @stage_count and role.is_among(@roles.size, @stage_count)
+  proved require is_table(runs, @roles.size, @stage_count)
+  claim @let_start(role, gaps.steps, runs, to, result)
+  claim not @let_start(role, gaps.steps, runs, to, result + 1)
 
   var seconds = gaps.steps[(to + @stage_count - 1) % @stage_count].change()
-  for rival in member.rivals {
-    for from in @members[rival].stages {
+  for rival in role.rivals {
+    for from in @roles[rival].stages {
       seconds =
-        min(seconds, gaps.between(from, to) - runs[rival][from].late - @members[rival].clearance)
+        min(seconds, gaps.between(from, to) - runs[rival][from].late - @roles[rival].clearance)
     }
   }
 

@@ -1,4 +1,4 @@
-// Which plans' files don't hold what `s` would write now.
+// Which plans' files don't contain what `s` would write now.
 import ./junction { Junction, Plan }
 import ./outline { Outline }
 import ./plan_folder { PlanFolder, why_unsavable }
@@ -6,13 +6,13 @@ import ./plan_folder { PlanFolder, why_unsavable }
 pub const lead = "Out of date for the simulator:"
 
 // `other` is a file that can't be read, or that no plan could have written.
-type Held = no_file | lights(Frozen<Outline>) | other
+type Contents = no_file | lights(Frozen<Outline>) | other
 
 pub type OutOfDate {
   // The junction that `names` is about.
   junction: Frozen<Junction>,
-  // What each file held when it was last read, by its plan's name.
-  files: Map<Text, Held> = Map(),
+  // What each file contained when it was last read, by its plan's name.
+  files: Map<Text, Contents> = Map(),
   // In the plans' order.
   pub readonly names: List<Text> = [],
 }
@@ -43,8 +43,8 @@ fn OutOfDate.judge(edit self, folder: PlanFolder, take junction: Frozen<Junction
     is_named = if has_same_movements and @junction.plans.has(plan) and @files.has(plan.name) {
       @names.has(plan.name)
     } else {
-      held = @files.get_or_insert_by(plan.name, () => look(folder, plan.name))
-      is_out_of_date(junction.value, plan, held)
+      contents = @files.get_or_insert_by(plan.name, () => look(folder, plan.name))
+      is_out_of_date(junction.value, plan, contents)
     }
 
     if is_named { names.push(plan.name) }
@@ -53,14 +53,14 @@ fn OutOfDate.judge(edit self, folder: PlanFolder, take junction: Frozen<Junction
   (@junction, @names) = (junction, names)
 }
 
-fn look(folder: PlanFolder, plan_name: Str) -> Held {
+fn look(folder: PlanFolder, plan_name: Str) -> Contents {
   found = folder.read(plan_name) catch _ { return :other }
-  contents = found else return :no_file
-  if Outline.of_file(contents) is some(outline) { :lights(Frozen.of(outline)) } else { :other }
+  bytes = found else return :no_file
+  if Outline.of_file(bytes) is some(outline) { :lights(Frozen.of(outline)) } else { :other }
 }
 
-fn is_out_of_date(junction: Junction, plan: Plan, held: Held) -> Bool {
-  match held {
+fn is_out_of_date(junction: Junction, plan: Plan, contents: Contents) -> Bool {
+  match contents {
     :no_file => false
     :lights(outline) =>
       why_unsavable(junction) is not none or outline.value != Outline.of_plan(junction, plan.stages)

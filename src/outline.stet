@@ -1,6 +1,6 @@
 // A simulator's file in short, with its repeated rows counted. A plan and a file have the same
-// outline exactly when the file holds that plan's CSV. A long cycle's CSV takes far longer to write
-// than a key may take, but its outline doesn't grow with the seconds.
+// outline exactly when the file contains that plan's CSV. A long cycle's CSV takes far longer to
+// write than a key may take, but its outline doesn't grow with the seconds.
 import ./junction { Junction, Stages }
 import ./marks { extras_of }
 import ./plan_csv { column_names, csv_writer }

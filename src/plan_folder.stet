@@ -32,7 +32,7 @@ pub fn why_unsavable(junction: Junction) -> Unsavable? {
   :repeated_column(name: try repeated_column(junction.movements))
 }
 
-// The plan's file was left alone, since it takes the designer's yes to replace what it holds.
+// The plan's file was left alone, since it takes the designer's yes to replace what it contains.
 pub data OtherLights {}
 
 pub fn PlanFolder.save(edit self, junction: Junction, plan: Plan, is_confirmed: Bool) {
@@ -74,10 +74,10 @@ fn PlanFolder.write(edit self, plan_name: Str, take contents: List<u8>, is_confi
   claim before Snapshot.replace_if_unchanged(seen, path, bytes, _) {
     path == (old self).path_of(plan_name)
       and bytes == old contents
-      and if seen.bytes is some(held) {
-        held == bytes
-          or ((old @written).get(plan_name) is some(last) and held == last.value)
-          or would_write(old @opened.value, plan_name, held)
+      and if seen.bytes is some(existing) {
+        existing == bytes
+          or ((old @written).get(plan_name) is some(last) and existing == last.value)
+          or would_write(old @opened.value, plan_name, existing)
       }
   }
 
@@ -102,7 +102,7 @@ fn PlanFolder.write(edit self, plan_name: Str, take contents: List<u8>, is_confi
       fail OtherLights {}
     }
 
-    if seen.bytes is some(held) and held != contents and not @knows(plan_name, held) {
+    if seen.bytes is some(existing) and existing != contents and not @knows(plan_name, existing) {
       fail OtherLights {}
     }
 
@@ -138,19 +138,19 @@ pub fn PlanFolder.may_share_file(self, plan_name: Str, other_name: Str) -> Bool 
 fn means_no_file(failure: io.Error) -> Bool { failure.reason is :invalid | :not_folder }
 
 // Whether this run last wrote this in the plan's file, or would have when the junction was opened.
-fn PlanFolder.knows(self, plan_name: Str, held: [u8]) -> Bool {
-  (@written.get(plan_name) is some(last) and held == last.value)
-    or would_write(@opened.value, plan_name, held)
+fn PlanFolder.knows(self, plan_name: Str, existing: [u8]) -> Bool {
+  (@written.get(plan_name) is some(last) and existing == last.value)
+    or would_write(@opened.value, plan_name, existing)
 }
 
 // Whether `s` would write exactly this for the junction's plan of this name.
-fn would_write(junction: Junction, plan_name: Str, held: [u8]) -> Bool {
+fn would_write(junction: Junction, plan_name: Str, existing: [u8]) -> Bool {
   claim if result {
     any each in junction.plans {
-      each.name == plan_name and held == to_csv(Schedule(junction, each.stages)).bytes
+      each.name == plan_name and existing == to_csv(Schedule(junction, each.stages)).bytes
     }
   }
 
   plan = junction.plans.first_where(each => each.name == plan_name) else return false
-  why_unsavable(junction) is none and held == to_csv(Schedule(junction, plan.stages)).bytes
+  why_unsavable(junction) is none and existing == to_csv(Schedule(junction, plan.stages)).bytes
 }

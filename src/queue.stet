@@ -141,9 +141,9 @@ fn service(movement: Movement, greens: [Green], cycle: Int, capacity: Int) -> Se
   even = even_queue(greens, served_per_second, F64(movement.flow_per_hour()) / 3600)
 
   load = arrivals_per_hour / capacity_per_hour
-  excess = load - 1
+  overload = load - 1
   left_over =
-    capacity_per_hour / 4 * (excess + (excess * excess + 4 * load / capacity_per_hour).sqrt())
+    capacity_per_hour / 4 * (overload + (overload * overload + 4 * load / capacity_per_hour).sqrt())
 
   Service {
     load_percent: (100 * movement.arrivals_per_hour * cycle).ceil_div(capacity),

@@ -96,6 +96,7 @@ fn Cost.is_below(self, other: Cost) -> Bool {
 
 fn Cost.fits(self) -> Bool { @walking_shortfall == 0 and @cycle_error == 0 }
 
+// A movement, and whether it has green in each stage.
 data Member { movement: Movement, is_in_stage: List<Bool> }
 
 type Search {
@@ -113,7 +114,7 @@ type Search {
   claim @least.size > 0 and @least.size == @clearances.stage_count()
   claim @most.size == @least.size and @own.size == @least.size and @is_held.size == @least.size
   claim every at, least in @least { least <= @own[at] <= @most[at] }
-  claim @marks.stage_count == @least.size and @marks.member_count() == @members.size
+  claim @marks.stage_count == @least.size and @marks.movement_count() == @members.size
 
 fn Search.new(junction: Junction, stages: Stages, cycle: Size) -> Search {
   claim if Timing(junction, stages) returns now and extras_of(junction, stages, now) returns given {

@@ -380,9 +380,7 @@ pub fn membership(stages: [Stage], id: Id) -> List<Bool> {
 // The positions of the stages in which a movement has green.
 pub fn stages_with(stages: [List<Id>], id: Id) -> List<Size> {
   claim every at in result { at < stages.size }
-  claim every at, stage in stages {
-    if stage.has(id) { result.has(at) }
-  }
+  claim every at, stage in stages { result.has(at) == stage.has(id) }
 
   var found = List<Size>()
   for at, stage in stages {
@@ -407,7 +405,7 @@ pub fn Clearances.timing(self, seconds: [StageSeconds]) -> Timing {
 
   spec bare = steps
   unmet = @waits.filter(wait => wait.spare(steps) < 0)
-  hold_back(edit steps, unmet)
+  delay_stages(edit steps, unmet)
   take_back(edit steps, unmet)
   prove every wait in @waits {
     gap(steps, wait.from, wait.to) >= gap(bare, wait.from, wait.to)
@@ -418,8 +416,8 @@ pub fn Clearances.timing(self, seconds: [StageSeconds]) -> Timing {
   Timing { steps, cycle: steps.sum(step => step.seconds + step.amber + step.all_red) }
 }
 
-// Holds each stage back for as long as it has to wait.
-fn hold_back(edit steps: List<Step>, waits: [Wait]) {
+// Delays each stage for as long as it has to wait.
+fn delay_stages(edit steps: List<Step>, waits: [Wait]) {
   proved require every wait in waits { wait.is_between(steps.size) }
   claim differ_only_in_all_red(steps, old steps)
   claim every wait in waits { wait.is_met(steps) }

@@ -1,14 +1,14 @@
-// The rules for marks in terms of a plan's members, and why those are the junction's rules.
+// The rules for marks in terms of the movements' roles, and why those are the junction's rules.
 part of marks
 
-spec fn Member.is_among(self, members: Int, stages: Int) -> Bool {
+spec fn Role.is_among(self, movements: Int, stages: Int) -> Bool {
   @runs_on.size == stages
     and @starts_early.size == stages
     and every at in @stages { at < stages }
-    and every rival in @rivals { rival < members }
+    and every rival in @rivals { rival < movements }
 }
 
-spec fn Member.describes(self, movement: Movement, junction: Junction, stages: [Stage]) -> Bool {
+spec fn Role.describes(self, movement: Movement, junction: Junction, stages: [Stage]) -> Bool {
   id = movement.id
   @is_among(junction.movements.size, stages.size)
     and @amber == movement.amber_seconds()
@@ -26,44 +26,43 @@ spec fn Member.describes(self, movement: Movement, junction: Junction, stages: [
 
 pub spec fn Marks.describe(self, junction: Junction, stages: [Stage]) -> Bool {
   @stage_count == stages.size
-    and @members.size == junction.movements.size
-    and every at, member in @members { member.describes(junction.movements[at], junction, stages) }
+    and @roles.size == junction.movements.size
+    and every at, role in @roles { role.describes(junction.movements[at], junction, stages) }
 }
 
-spec fn Marks.let_run(self, member: Member, steps: [Step], from: Int, seconds: Int) -> Bool {
-  require 0 <= from < steps.size == @stage_count, member.is_among(@members.size, @stage_count)
+spec fn Marks.let_run(self, role: Role, steps: [Step], from: Int, seconds: Int) -> Bool {
+  require 0 <= from < steps.size == @stage_count, role.is_among(@roles.size, @stage_count)
 
-  seconds + member.amber <= steps[from].amber + steps[from].all_red
-    and every rival in member.rivals {
-      every to in @members[rival].stages { seconds + member.clearance <= gap(steps, from, to) }
-    }
+  seconds + role.amber <= steps[from].amber + steps[from].all_red and every rival in role.rivals {
+    every to in @roles[rival].stages { seconds + role.clearance <= gap(steps, from, to) }
+  }
 }
 
 spec fn Marks.let_start(
   self,
-  member: Member,
+  role: Role,
   steps: [Step],
   runs: [List<Extra>],
   to: Int,
   seconds: Int,
 ) -> Bool {
-  require 0 <= to < steps.size == @stage_count, member.is_among(@members.size, @stage_count)
-  require is_table(runs, @members.size, @stage_count)
+  require 0 <= to < steps.size == @stage_count, role.is_among(@roles.size, @stage_count)
+  require is_table(runs, @roles.size, @stage_count)
 
   before = steps[previous_of(to, steps.size)]
-  seconds <= before.amber + before.all_red and every rival in member.rivals {
-    every from in @members[rival].stages {
-      runs[rival][from].late + @members[rival].clearance + seconds <= gap(steps, from, to)
+  seconds <= before.amber + before.all_red and every rival in role.rivals {
+    every from in @roles[rival].stages {
+      runs[rival][from].late + @roles[rival].clearance + seconds <= gap(steps, from, to)
     }
   }
 }
 
-spec fn Marks.are_runs(self, member: Member, steps: [Step], extras: [Extra]) -> Bool {
-  require steps.size == @stage_count, member.is_among(@members.size, @stage_count)
+spec fn Marks.are_runs(self, role: Role, steps: [Step], extras: [Extra]) -> Bool {
+  require steps.size == @stage_count, role.is_among(@roles.size, @stage_count)
 
   extras.size == @stage_count and every at, extra in extras {
-    if member.runs_on[at] {
-      @let_run(member, steps, at, extra.late) and not @let_run(member, steps, at, extra.late + 1)
+    if role.runs_on[at] {
+      @let_run(role, steps, at, extra.late) and not @let_run(role, steps, at, extra.late + 1)
     } else {
       extra.late == 0
     }
@@ -72,19 +71,19 @@ spec fn Marks.are_runs(self, member: Member, steps: [Step], extras: [Extra]) -> 
 
 spec fn Marks.are_starts(
   self,
-  member: Member,
+  role: Role,
   steps: [Step],
   runs: [List<Extra>],
   extras: [Extra],
 ) -> Bool {
   require steps.size == @stage_count,
-    member.is_among(@members.size, @stage_count),
-    is_table(runs, @members.size, @stage_count)
+    role.is_among(@roles.size, @stage_count),
+    is_table(runs, @roles.size, @stage_count)
 
   extras.size == @stage_count and every at, extra in extras {
-    if member.starts_early[at] {
-      @let_start(member, steps, runs, at, extra.early)
-        and not @let_start(member, steps, runs, at, extra.early + 1)
+    if role.starts_early[at] {
+      @let_start(role, steps, runs, at, extra.early)
+        and not @let_start(role, steps, runs, at, extra.early + 1)
     } else {
       extra.early == 0
     }
@@ -93,31 +92,31 @@ spec fn Marks.are_starts(
 
 pub spec fn Marks.give(self, extras: [List<Extra>], steps: [Step]) -> Bool {
   steps.size == @stage_count
-    and is_table(extras, @members.size, @stage_count)
-    and every which, member in @members {
-      @are_runs(member, steps, extras[which]) and @are_starts(member, steps, extras, extras[which])
+    and is_table(extras, @roles.size, @stage_count)
+    and every which, role in @roles {
+      @are_runs(role, steps, extras[which]) and @are_starts(role, steps, extras, extras[which])
     }
 }
 
 proof fn only_running_on_matters(
   marks: Marks,
-  member: Member,
+  role: Role,
   steps: [Step],
   runs: [List<Extra>],
   extras: [List<Extra>],
   own: [Extra],
 ) {
-  require steps.size == marks.stage_count, member.is_among(marks.members.size, marks.stage_count)
-  require is_table(runs, marks.members.size, steps.size), is_table(extras, runs.size, steps.size)
+  require steps.size == marks.stage_count, role.is_among(marks.roles.size, marks.stage_count)
+  require is_table(runs, marks.roles.size, steps.size), is_table(extras, runs.size, steps.size)
   require every which in 0..runs.size {
     every at in 0..steps.size { extras[which][at].late == runs[which][at].late }
   }
 
-  require marks.are_starts(member, steps, runs, own)
-  claim marks.are_starts(member, steps, extras, own)
+  require marks.are_starts(role, steps, runs, own)
+  claim marks.are_starts(role, steps, extras, own)
 }
 
-proof fn members_follow_marks(
+proof fn roles_follow_marks(
   marks: Marks,
   junction: Junction,
   stages: [Stage],
@@ -132,7 +131,7 @@ proof fn members_follow_marks(
       runs_as_marked(extras[which][at].late, junction, stages, steps, movement, at)
     }
   } by {
-    if marks.members[which].runs_on[at] {
+    if marks.roles[which].runs_on[at] {
       runs_agree(marks, junction, stages, steps, which, at, extras[which][at].late)
       runs_agree(marks, junction, stages, steps, which, at, extras[which][at].late + 1)
     }
@@ -143,7 +142,7 @@ proof fn members_follow_marks(
       starts_as_marked(extras[which][at].early, junction, stages, steps, extras, movement, at)
     }
   } by {
-    if marks.members[which].starts_early[at] {
+    if marks.roles[which].starts_early[at] {
       starts_agree(marks, junction, stages, steps, extras, which, at, extras[which][at].early)
       starts_agree(marks, junction, stages, steps, extras, which, at, extras[which][at].early + 1)
     }
@@ -160,8 +159,8 @@ proof fn runs_agree(
   seconds: Int,
 ) {
   require marks.describe(junction, stages), 0 <= at < steps.size == stages.size
-  require 0 <= which < marks.members.size, marks.members[which].runs_on[at]
-  claim marks.let_run(marks.members[which], steps, at, seconds)
+  require 0 <= which < marks.roles.size, marks.roles[which].runs_on[at]
+  claim marks.let_run(marks.roles[which], steps, at, seconds)
     == may_run_on(junction, stages, steps, junction.movements[which], at, seconds)
 }
 
@@ -176,8 +175,8 @@ proof fn starts_agree(
   seconds: Int,
 ) {
   require marks.describe(junction, stages), 0 <= at < steps.size == stages.size
-  require is_table(extras, marks.members.size, stages.size)
-  require 0 <= which < marks.members.size, marks.members[which].starts_early[at]
-  claim marks.let_start(marks.members[which], steps, extras, at, seconds)
+  require is_table(extras, marks.roles.size, stages.size)
+  require 0 <= which < marks.roles.size, marks.roles[which].starts_early[at]
+  claim marks.let_start(marks.roles[which], steps, extras, at, seconds)
     == may_start_early(junction, stages, steps, extras, junction.movements[which], at, seconds)
 }

@@ -2,7 +2,7 @@ import ../driver { after_keys, down, right }
 import ../junction { Junction, Mark }
 import ../samples { crossroads, marked }
 
-test "Space marks two movements as crossing, both ways round" {
+test "Space says that two movements cross, both ways round" {
   keys = "vRoad\rcZebra\r2 "
   outcome = after_keys(Junction(), keys)
   expect outcome.shows("1 Road - 5 s 2 Zebra 9 s -")

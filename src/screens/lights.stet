@@ -8,8 +8,8 @@ import ../sheet { Line, Sheet, stepped }
 import ../styles { colored, heading, movement_label, muted, plain }
 import ../timing { Timing }
 
-// The ruler has a mark this often.
-const mark_seconds = 10
+// The ruler has a tick this often.
+const tick_seconds = 10
 
 table glyph(light: Light) -> Run {
   :green => colored("█", :green)
@@ -50,8 +50,8 @@ pub fn show(edit app: App) {
   sheet.show(table, edit app.selection.movement, edit app.selection.second, (row, second) => {
     match row {
       :body(at) => glyph(light_at(movements[at], extras[at], stages, timing, timing.place(second)))
-      :head(0) => muted(letter_at("|{second - second % mark_seconds}", second % mark_seconds))
-      else => stage_mark(timing, second)
+      :head(0) => muted(letter_at("|{second - second % tick_seconds}", second % tick_seconds))
+      else => stage_bar(timing, second)
     }
   })
 
@@ -59,16 +59,16 @@ pub fn show(edit app: App) {
     "Second {app.selection.second} of a cycle of {timing.cycle}, in stage {stage_label(timing, now)}."
   )
   if ui.is_pressed(:char('<')) {
-    app.selection.second = stepped(app.selection.second, -mark_seconds, timing.cycle)
+    app.selection.second = stepped(app.selection.second, -tick_seconds, timing.cycle)
   }
 
   if ui.is_pressed(:char('>')) {
-    app.selection.second = stepped(app.selection.second, mark_seconds, timing.cycle)
+    app.selection.second = stepped(app.selection.second, tick_seconds, timing.cycle)
   }
 }
 
 // A stage's number, and then a line for as long as its green lasts.
-fn stage_mark(timing: Timing, second: Size) -> Run {
+fn stage_bar(timing: Timing, second: Size) -> Run {
   place = timing.place(second)
   if place.offset >= timing.steps[place.stage].seconds { return plain(" ") }
   plain(letter_at("{place.stage + 1}", place.offset, past_end: "━"))

@@ -1,4 +1,4 @@
-// Asks before a simulator's file that holds other lights is replaced.
+// Asks before a simulator's file that contains other lights is replaced.
 import extra/term_ui as ui
 import ../app { App }
 
