@@ -65,8 +65,7 @@ pub fn show(edit app: App, out_of_date: [Text]) {
     if ui.is_pressed(:char('u')) { app.undo() }
     if ui.is_pressed(:char('r')) { app.redo() }
     if ui.is_pressed(:char('q')) { ui.quit() }
-    hints(app, keys_of(app.selection.screen))
-    if app.selection.screen is :stages { hints(app, stages.more_keys) }
+    for keys in key_lines_of(app.selection.screen) { hints(app, keys) }
     hints(app, common_keys)
   })
 
@@ -114,12 +113,13 @@ fn plan_switch(edit app: App) {
   if ui.is_pressed(:char(']')) { app.choose_plan((plan + 1) % count) }
 }
 
-table keys_of(screen: Screen) -> [(Str, Str)] {
-  :movements => movements.keys
-  :conflicts => conflicts.keys
-  :stages    => stages.keys
-  :lights    => lights.keys
-  :plans     => plans.keys
+// Each key and its meaning, in the lines that they take.
+table key_lines_of(screen: Screen) -> [[(Str, Str)]] {
+  :movements => movements.key_lines
+  :conflicts => conflicts.key_lines
+  :stages    => stages.key_lines
+  :lights    => lights.key_lines
+  :plans     => plans.key_lines
 }
 
 // A dialog has keys of its own, and these don't work while it's open.

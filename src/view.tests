@@ -16,7 +16,7 @@ test "Tab goes round the screens, and each lists its keys on one line, or two wi
 
   lines = outcome.screen.lines()
   first = if screen is :stages { 21 } else { 22 }
-  expect lines[first - 1].contains("───") and lines[first].contains(keys_of(screen)[0].1)
+  expect lines[first - 1].contains("───") and lines[first].contains(key_lines_of(screen)[0][0].1)
   expect lines[22].contains("o run on  e start early  O E the same") == (screen is :stages)
   expect lines[22].contains("h hold") == (screen is :stages)
   expect lines[23].contains("q quit")
@@ -47,7 +47,7 @@ test "with any number of rows, the keys stay in sight and the arrows reach the l
   to_the_end = down.repeat(roads + stages)
   for at, screen in Screen.all {
     outcome = after_keys(junction, "{at + 1}{to_the_end}")
-    expect outcome.shows(keys_of(screen)[0].1) and outcome.shows("q quit")
+    expect outcome.shows(key_lines_of(screen)[0][0].1) and outcome.shows("q quit")
     expect outcome.shows("M{roads} ")
   }
 

@@ -7,9 +7,8 @@ import ../sheet { Line, Sheet }
 import ../styles { colored, heading, movement_label, muted }
 import ../timing { lineups, stages_with, time_between }
 
-pub const keys: [(Str, Str)] = [
-  ("arrows", "choose two movements"),
-  ("space", "they cross, or don't"),
+pub const key_lines: [[(Str, Str)]] = [
+  [("arrows", "choose two movements"), ("space", "they cross, or don't")],
 ]
 
 pub fn show(edit app: App) {

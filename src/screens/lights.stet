@@ -17,10 +17,8 @@ table glyph(light: Light) -> Run {
   :red   => colored("─", :red)
 }
 
-pub const keys: [(Str, Str)] = [
-  ("← →", "one second"),
-  ("< >", "ten seconds"),
-  ("home end", "first and last"),
+pub const key_lines: [[(Str, Str)]] = [
+  [("← →", "one second"), ("< >", "ten seconds"), ("home end", "first and last")],
 ]
 
 pub fn show(edit app: App) {

@@ -7,12 +7,14 @@ import ../prompt { Field }
 import ../sheet { Line, Sheet }
 import ../styles { heading, movement_label, plain }
 
-pub const keys: [(Str, Str)] = [
-  ("v", "add vehicles"),
-  ("c", "add crossing"),
-  ("enter", "edit"),
-  ("n", "rename"),
-  ("d", "delete"),
+pub const key_lines: [[(Str, Str)]] = [
+  [
+    ("v", "add vehicles"),
+    ("c", "add crossing"),
+    ("enter", "edit"),
+    ("n", "rename"),
+    ("d", "delete"),
+  ],
 ]
 
 pub fn show(edit app: App) {

@@ -14,12 +14,8 @@ const least_cell_width = 19
 
 data Column { cycle: Int, queues: List<Queue> }
 
-pub const keys: [(Str, Str)] = [
-  ("← →", "choose"),
-  ("enter", "open"),
-  ("a", "add a copy"),
-  ("n", "rename"),
-  ("d", "delete"),
+pub const key_lines: [[(Str, Str)]] = [
+  [("← →", "choose"), ("enter", "open"), ("a", "add a copy"), ("n", "rename"), ("d", "delete")],
 ]
 
 pub fn show(edit app: App) {

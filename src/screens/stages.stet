@@ -1,32 +1,27 @@
 // The table of movements against stages, with the clearance and the queues that result.
 import extra/term_ui as ui
-import extra/tui { Run }
+import extra/tui { Color, Run }
 import ./offer
 import ../app { App }
 import ../junction { Mark, Stage, StageSeconds }
 import ../marks { extras_of }
 import ../movement { Id, Movement }
 import ../queue { Queue, queues }
-import ../sheet { Line, Row, Sheet }
+import ../sheet { Line, Sheet }
 import ../styles { colored, heading, movement_label, muted, plain, queue_color, verdict }
-import ../timing { Extra, Timing }
+import ../timing { Extra, Step, Timing }
 
-pub const keys: [(Str, Str)] = [
-  ("space", "green"),
-  ("enter + -", "seconds"),
-  ("a", "add"),
-  ("d", "delete"),
-  ("< >", "move"),
-  ("p", "propose"),
-  ("c", "cycle"),
-]
-
-// These take a second line.
-pub const more_keys: [(Str, Str)] = [
-  ("o", "run on"),
-  ("e", "start early"),
-  ("O E", "the same for every green"),
-  ("h", "hold"),
+pub const key_lines: [[(Str, Str)]] = [
+  [
+    ("space", "green"),
+    ("enter + -", "seconds"),
+    ("a", "add"),
+    ("d", "delete"),
+    ("< >", "move"),
+    ("p", "propose"),
+    ("c", "cycle"),
+  ],
+  [("o", "run on"), ("e", "start early"), ("O E", "the same for every green"), ("h", "hold")],
 ]
 
 // The columns are wider where that's needed to show a mark's seconds in full.
@@ -54,21 +49,20 @@ pub fn show(edit app: App) {
   table = Sheet {
     head: [Line { label: heading("Stage"), remarks: [heading(columns("Load", "Queue", "Wait"))] }],
     body: List.filled_by(movements.size, at => movement_line(movements[at], estimates[at])),
-    foot: [
-      total("Green", timing.steps.sum(step => step.seconds)),
-      total("then amber", timing.steps.sum(step => step.amber)),
-      total("then all-red", timing.steps.sum(step => step.all_red)),
-      total("Whole cycle", timing.cycle),
-    ],
+    foot: Total.all.map(total => total.line(timing)),
     columns: timing.steps.size,
     cell_width,
     label_slack: cell_width - least_cell_width,
   }
 
   sheet.show(table, edit app.selection.movement, edit app.selection.stage, (row, stage) => {
-    :body(at) = row else return margin_cell(timing, row, stage, stages[stage].is_held)
-    if not stages[stage].green.has(movements[at].id) { return muted("·") }
-    colored(green_cell(stages[stage], movements[at].id, extras[at][stage]), :green)
+    match row {
+      :head(_) => heading("{stage + 1}")
+      :body(at) if stages[stage].green.has(movements[at].id) =>
+        colored(green_cell(stages[stage], movements[at].id, extras[at][stage]), :green)
+      :body(_) => muted("·")
+      :foot(at) => Total.all[at].cell(timing.steps[stage], stages[stage].is_held)
+    }
   })
 
   ui.text(describe(movements[app.selection.movement], estimates[app.selection.movement]))
@@ -82,20 +76,31 @@ fn green_cell(stage: Stage, id: Id, extra: Extra) -> Text {
   "{early}green{late}"
 }
 
-fn margin_cell(timing: Timing, row: Row, stage: Size, is_held: Bool) -> Run {
-  step = timing.steps[stage]
-  match row {
-    :foot(0) if is_held => colored("[{step.seconds}]", :green)
-    :foot(0) => colored("{step.seconds}", :green)
-    :foot(1) => colored("{step.amber}", :yellow)
-    :foot(2) => colored("{step.all_red}", :red)
-    :foot(_) => plain("{step.length()}")
-    else => heading("{stage + 1}")
+// The rows under the table, in order.
+table Total | label: Str     | color: Color {
+  green     | "Green"        | :green
+  amber     | "then amber"   | :yellow
+  all_red   | "then all-red" | :red
+  whole     | "Whole cycle"  | :usual
+}
+
+fn Total.seconds_in(self, step: Step) -> Int {
+  match self {
+    :green => step.seconds
+    :amber => step.amber
+    :all_red => step.all_red
+    :whole => step.length()
   }
 }
 
-fn total(label: Str, seconds: Int) -> Line {
-  Line { label: heading(label), remarks: [plain("= {"{seconds}".pad_start(3)} s")] }
+fn Total.line(self, timing: Timing) -> Line {
+  seconds = timing.steps.sum(step => @seconds_in(step))
+  Line { label: heading(@label), remarks: [plain("= {"{seconds}".pad_start(3)} s")] }
+}
+
+fn Total.cell(self, step: Step, is_held: Bool) -> Run {
+  seconds = @seconds_in(step)
+  colored(if self is :green and is_held { "[{seconds}]" } else { "{seconds}" }, @color)
 }
 
 fn columns(load: Str, length: Str, wait: Str) -> Text {
