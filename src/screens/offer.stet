@@ -3,11 +3,12 @@ import cores
 import extra/term_ui as ui
 import extra/tui { Run }
 import ../app { App }
+import ../figures { load_text, wait_text, with_warnings }
 import ../junction { Junction, Plan, PlanName, Stage, Stages }
 import ../proposal { NoFit, propose }
 import ../queue { Queue, queues }
 import ../search { least_stage, longest_stage }
-import ../styles { colored, heading, movement_label, plain, queue_color, verdict }
+import ../styles { heading, movement_label, plain }
 import ../timing { Timing }
 
 const label_width = 18
@@ -133,8 +134,6 @@ fn change(now: Int, stage: Stage) -> Run {
 }
 
 fn outcome(queue: Queue) -> Run {
-  service = queue.service else return colored(verdict(queue), queue_color(queue))
-  load = "{service.load_percent}%".pad_start(4)
-  wait = "{service.wait_seconds.to_fixed(0)} s".pad_start(6)
-  colored("{load} {wait}  {verdict(queue)}", queue_color(queue))
+  service = queue.service else return with_warnings(queue)
+  with_warnings(queue, "{load_text(service).pad_start(4)} {wait_text(service).pad_start(6)}  ")
 }

@@ -3,10 +3,11 @@ import unicode
 import extra/term_ui as ui
 import extra/tui { Run }
 import ../app { App }
+import ../figures { load_text, with_warnings }
 import ../junction { Junction, Plan }
 import ../queue { Queue, queues }
 import ../sheet { Line, Sheet }
-import ../styles { colored, heading, movement_label, plain, queue_color, verdict }
+import ../styles { heading, movement_label, plain }
 import ../timing { Timing }
 
 // The columns are wider where that's needed to show a warning in full.
@@ -67,8 +68,8 @@ fn column_for(junction: Junction, plan: Plan) -> Column {
 }
 
 fn load(queue: Queue) -> Run {
-  service = queue.service else return colored(verdict(queue), queue_color(queue))
-  colored("{"{service.load_percent}%".pad_start(5)} {verdict(queue)}", queue_color(queue))
+  service = queue.service else return with_warnings(queue)
+  with_warnings(queue, "{load_text(service).pad_start(5)} ")
 }
 
 // Over everyone who arrives.

@@ -3,12 +3,13 @@ import extra/term_ui as ui
 import extra/tui { Color, Run }
 import ./offer
 import ../app { App }
+import ../figures { length_text, load_text, wait_text, with_warnings }
 import ../junction { Mark, Stage, StageSeconds }
 import ../marks { extras_of }
 import ../movement { Id, Movement }
 import ../queue { Queue, queues }
 import ../sheet { Line, Sheet }
-import ../styles { colored, heading, movement_label, muted, plain, queue_color, verdict }
+import ../styles { colored, heading, movement_label, muted, plain }
 import ../timing { Extra, Step, Timing }
 
 pub const key_lines: [[(Str, Str)]] = [
@@ -112,10 +113,10 @@ fn columns(load: Str, length: Str, wait: Str) -> Text {
 fn movement_line(movement: Movement, queue: Queue) -> Line {
   label = movement_label(movement)
   service = queue.service else return Line { label, remarks: [remark(queue, "", "", "")] }
-  (load, length) = ("{service.load_percent}%", service.length.to_fixed(0))
+  (load, length) = (load_text(service), length_text(service))
   Line {
     label,
-    remarks: [remark(queue, load, length, "{service.wait_seconds.to_fixed(0)} s")],
+    remarks: [remark(queue, load, length, wait_text(service))],
     shorter: [
       remark(queue, load, length, "…"),
       remark(queue, "…", length, "…"),
@@ -125,7 +126,7 @@ fn movement_line(movement: Movement, queue: Queue) -> Line {
 }
 
 fn remark(queue: Queue, load: Str, length: Str, wait: Str) -> Run {
-  colored(columns(load, length, wait) + verdict(queue), queue_color(queue))
+  with_warnings(queue, columns(load, length, wait))
 }
 
 fn describe(movement: Movement, queue: Queue) -> Text {
