@@ -4,13 +4,6 @@ import ./app { App }
 import ./junction { Junction }
 import ./view
 
-pub const up = "\x1b[A"
-pub const down = "\x1b[B"
-pub const right = "\x1b[C"
-pub const left = "\x1b[D"
-pub const escape = "\x1b"
-pub const clear_line = "\x15"
-
 pub data Outcome { app: App, screen: Text }
 
 pub fn after_keys(

@@ -7,11 +7,12 @@ import server/scenarios {
   set_disk_fault, start_command, wait, write_file,
 }
 import ./app { App }
-import ./driver { after_keys, clear_line, down, escape, right, up }
+import ./driver { after_keys }
 import ./junction { Junction }
 import ./plan_csv { to_csv }
 import ./samples { crossroads, crossroads_json, junction_of, unused_road }
 import ./schedule { Schedule }
+import /test/keys { clear_line, ctrl_c, down, end_key, escape, right, up }
 
 fn screen(program: HostProcess) -> Text {
   var pane = tui.Pane.new(80, 24, 0)
@@ -46,7 +47,7 @@ test "the work is saved however the program ends, and is there the next time" wi
         expect program.wait_for_exit(1s) == 0
       }
       1 => {
-        program.type_text("\x03")
+        program.type_text(ctrl_c)
         expect program.wait_for_exit(1s) == 130
       }
       else => {
@@ -268,7 +269,7 @@ test "names that join up alike are asked about, and Ctrl-C isn't a yes" with sce
     second = open("a.json")
     press(second, "]s", question)
     expect screen(second).contains("a-b-c.csv")
-    second.type_text("\x03")
+    second.type_text(ctrl_c)
     expect second.wait_for_exit(1s) == 130
     expect seconds_in("plans/a-b-c.csv") == 92
   })
@@ -465,9 +466,9 @@ table Edit        | keys: Str {
   undo            | "u"
   redo            | "r"
   next_plan       | "5]"
-  rename_to_day   | "5n\x15Day\r\x1b"
-  rename_to_even  | "5n\x15Even\r\x1b"
-  add_short       | "5aShort\r\x1b"
+  rename_to_day   | "5n{clear_line}Day\r{escape}"
+  rename_to_even  | "5n{clear_line}Even\r{escape}"
+  add_short       | "5aShort\r{escape}"
   delete_plan     | "5d"
   move_stage      | "3>"
   run_on          | "3O"
@@ -475,7 +476,7 @@ table Edit        | keys: Str {
   hold            | "3h"
   longer_distance | "1\r60\r"
   same_seconds    | "1\r25\r"
-  repeat_a_column | "1n\x15stage\r"
+  repeat_a_column | "1n{clear_line}stage\r"
 }
 
 type Act =
@@ -561,7 +562,7 @@ test "a file that can't be read is asked about, but a refusal comes first" with 
     press(program, "s", question)
     press(program, "\r", "The plan wasn't saved")
     expect named(program) == "Even"
-    press(program, "n\x15stage\rs", "rename the movement stage")
+    press(program, "n{clear_line}stage\rs", "rename the movement stage")
     press(program, "ddddddds", "no lights to save")
     expect not screen(program).contains(question)
   })
@@ -606,7 +607,7 @@ test "the plans that are out of date are printed however the program ends" with 
     if code == 1 { write_file("j.json", "mine") }
     press(program, "3+", "Plan Even, 93 s")
     match code {
-      130 => program.type_text("\x03")
+      130 => program.type_text(ctrl_c)
       143 => program.signal(:term)
       else => program.type_text("q")
     }
@@ -643,7 +644,7 @@ test "a green that runs on reaches the simulator, and is still marked the next t
     expect seconds_with(west, "green") == seconds_from(57, 76)
     expect seconds_with(west, "amber") == seconds_from(77, 79)
     expect seconds_with(stage, "3>1") == seconds_from(77, 91)
-    press(first, "2\x1b[F", "waits 6 s.")
+    press(first, "2{end_key}", "waits 6 s.")
     quit(first)
 
     second = open()
@@ -775,7 +776,7 @@ fn End.apply(self, program: HostProcess) -> Int {
       0
     }
     :ctrl_c => {
-      program.type_text("\x03")
+      program.type_text(ctrl_c)
       130
     }
     :term => {

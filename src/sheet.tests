@@ -1,3 +1,5 @@
+import /test/keys { down, end_key, left, page_down, right, up }
+
 // Draws a sheet of 20 by 20 after these keys, and returns its lines and the cell under the cursor.
 fn after_keys(keys: Str, size: (Int, Int) = (32, 5)) -> (List<Text>, Text) {
   sheet = Sheet {
@@ -23,7 +25,7 @@ fn after_keys(keys: Str, size: (Int, Int) = (32, 5)) -> (List<Text>, Text) {
 }
 
 test "the labels, remarks, head and foot stay while the cells scroll" {
-  (lines, selected) = after_keys("\x1b[6~" + "\x1b[C".repeat(5))
+  (lines, selected) = after_keys("{page_down}{right.repeat(5)}")
   expect selected == "10,5"
   expect lines.join("\n") == """
     Head‹  c3    c4    c5    c6  ›
@@ -35,10 +37,10 @@ test "the labels, remarks, head and foot stay while the cells scroll" {
 }
 
 test "the cursor stops at the edges" {
-  expect after_keys("\x1b[A\x1b[D").1 == "0,0"
-  expect after_keys("\x1b[6~\x1b[6~\x1b[B\x1b[F\x1b[C").1 == "19,19"
+  expect after_keys("{up}{left}").1 == "0,0"
+  expect after_keys("{page_down}{page_down}{down}{end_key}{right}").1 == "19,19"
 }
 
 test "it can be drawn at any size" (columns: u8, rows: u8) {
-  expect after_keys("\x1b[F", (Int(columns), Int(rows))).0.size <= rows
+  expect after_keys(end_key, (Int(columns), Int(rows))).0.size <= rows
 }

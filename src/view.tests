@@ -5,8 +5,9 @@ import ./movement { Movement }
 import ./queue { queues }
 import ./schedule { Schedule }
 import ./timing { Timing }
-import ./driver { Outcome, after_keys, down, escape, left, right, up }
+import ./driver { Outcome, after_keys }
 import ./samples { Sketch, crossroads, roads_in_stages }
+import /test/keys { down, end_key, escape, left, page_down, right, up }
 
 test "Tab goes round the screens, and each lists its keys on one line, or two with the marks" {
   presses = each(0..=5)
@@ -130,7 +131,7 @@ test "from 80 columns, each row has its whole warnings, and each figure is exact
   size = (each(80, columns), 100)
   expect warnings_shown(after_keys(junction, "5", size)) == warnings_due(junction, stages)
 
-  outcome = after_keys(junction, each("3", "3\x1b[F"), size)
+  outcome = after_keys(junction, each("3", "3{end_key}"), size)
   expect warnings_shown(outcome) == warnings_due(junction, stages)
   for at, queue in queues(junction, stages, Timing(junction, stages)) {
     service = queue.service else continue
@@ -150,8 +151,8 @@ const strokes: List<Text> = [
   down,
   left,
   right,
-  "\x1b[F",
-  "\x1b[6~",
+  end_key,
+  page_down,
   escape,
   "\r",
   "\t",

@@ -1,5 +1,6 @@
 // Types into the built program, PROGRAM, on a terminal of its own, and checks the files it saves.
 import io
+import ./keys { clear_line, end_key, home_key, right, up }
 import ./running { start }
 import /src/junction { Junction, Mark, StageSeconds }
 import /src/junction_file
@@ -21,7 +22,7 @@ fn check_seconds(cycle: Int) {
 fn design_from_nothing() {
   play([
     ("vRoad\rcZebra\r2 ", "Road has to wait 9 s"),
-    ("3a \x1b[A\x1b[H ", "Plan Main, 54 s"),
+    ("3a {up}{home_key} ", "Plan Main, 54 s"),
     ("p", "Proposal for Main"),
     ("\r", "Whole cycle"),
     ("OE", "0+green+0"),
@@ -65,7 +66,7 @@ fn use_every_screen(large: Junction, cycle: Int) {
   io.save("junction.json", junction_file.to_json(large))
   play([
     ("2", "Clears before"),
-    ("4\x1b[F", "Second {cycle - 1} of"),
+    ("4{end_key}", "Second {cycle - 1} of"),
     ("5", "Load under"),
     ("3c{cycle - 1}\r", "Proposal for Main"),
     // The file still has the last junction's lights.
@@ -89,11 +90,11 @@ fn propose_with_holds(large: Junction) {
   cycle = Timing(large, large.plans[0].stages).cycle
   io.save("junction.json", junction_file.to_json(large))
   play([
-    ("3{"h\x1b[C".repeat(11)}c{cycle + 1}\r", "found is {cycle} s."),
-    ("\x15{cycle - 1}\r", "3600 s (held)"),
+    ("3{("h" + right).repeat(11)}c{cycle + 1}\r", "found is {cycle} s."),
+    ("{clear_line}{cycle - 1}\r", "3600 s (held)"),
     ("\rh", "[3599]"),
     ("c0\r", "found is {cycle - 1} s."),
-    ("\x15\rp", "No better division"),
+    ("{clear_line}\rp", "No better division"),
   ])
 }
 

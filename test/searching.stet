@@ -5,6 +5,7 @@ import io
 import json
 import tasks
 import unix
+import ./keys { clear_line, escape }
 import ./running { Running, start }
 import /src/junction { Junction, Mark, StageSeconds }
 import /src/junction_file
@@ -29,7 +30,7 @@ type End = signal(unix.SignalKind) | close | close_with_no_signal
 // Asks for a long search after these keys, and ends the program during it. Returns what it printed.
 fn end_during_search(running: Running, keys: Str, end: End) -> Text {
   // The keys after Enter would delete a stage, if they ever took effect.
-  running.terminal.add("{keys}c60\r\x1b\x1bd".bytes)
+  running.terminal.add("{keys}c60\r{escape}{escape}d".bytes)
   _ = tasks.sleep(2s)
   began = Clock.monotonic()
   var printed = ""
@@ -89,7 +90,7 @@ fn type_during_search() {
   running.press("3c60", "Enter accepts it")
   running.terminal.add("\r".bytes)
   _ = tasks.sleep(100ms)
-  running.press("\x15\r+", "Plan Main, {35 * 25 + 1} s")
+  running.press("{clear_line}\r+", "Plan Main, {35 * 25 + 1} s")
   running.quit()
   check_edited(io.read_text("junction.json"), junction, 21)
 }

@@ -1,6 +1,7 @@
-import ../driver { after_keys, right }
+import ../driver { after_keys }
 import ../junction { Mark }
 import ../samples { crossroads, junction_of, marked }
+import /test/keys { end_key, right }
 
 test "each second of the cycle has a column" {
   junction = junction_of([:vehicle, :pedestrian], [(1, 2)], [(4, [1]), (3, [2])])
@@ -19,5 +20,5 @@ test "a marked green is shown as the simulator gets it" {
 
 test "the cursor stays in the cycle when that gets shorter" {
   expect after_keys(crossroads(), "4>><").shows("Second 10 of")
-  expect after_keys(crossroads(), "4\x1b[F3-4").shows("Second 90 of a cycle of 91")
+  expect after_keys(crossroads(), "4{end_key}3-4").shows("Second 90 of a cycle of 91")
 }

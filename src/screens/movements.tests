@@ -1,6 +1,7 @@
-import ../driver { after_keys, clear_line, down, escape, right }
+import ../driver { after_keys }
 import ../junction { Junction }
 import ../samples { crossroads }
+import /test/keys { clear_line, down, escape, right }
 
 test "an empty junction says how to start" {
   expect after_keys(Junction(), "\rnd").shows("Press v to add")

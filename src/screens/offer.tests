@@ -1,6 +1,7 @@
-import ../driver { Outcome, after_keys, down, escape, right }
+import ../driver { Outcome, after_keys }
 import ../samples { Sketch, crossroads, equal_roads, holding, roads_in_stages }
 import ../schedule { Schedule }
+import /test/keys { down, end_key, escape, right }
 
 test "a proposal is shown beside the plan, and changes nothing until it's taken" {
   shown = after_keys(crossroads(), "3p")
@@ -40,7 +41,7 @@ test "the stages are fitted to a cycle that's typed" {
 }
 
 test "a cycle that has no room for a crossing gets no proposal" {
-  expect after_keys(crossroads(), "3\r1\r\x1b[F\r1\rp")
+  expect after_keys(crossroads(), "3\r1\r{end_key}\r1\rp")
     .shows("No division was found for that cycle")
 }
 

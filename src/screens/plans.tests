@@ -1,5 +1,6 @@
-import ../driver { after_keys, clear_line, down, right }
+import ../driver { after_keys }
 import ../samples { crossroads, unused_road }
+import /test/keys { clear_line, down, end_key, right }
 
 fn names_after(keys: Str) -> List<Text> {
   after_keys(crossroads(), keys).app.junction.plans.map(plan => copy plan.name)
@@ -56,7 +57,7 @@ test "a plan's name has to be its own, and fit in a file's name" {
 }
 
 test "the brackets change plan on any screen, and the selection fits the new plan" {
-  outcome = after_keys(crossroads(), "3\x1b[Fa]+")
+  outcome = after_keys(crossroads(), "3{end_key}a]+")
   expect outcome.shows("Plan Short, 72 s") and outcome.shows("Green 18 6 16")
   expect after_keys(crossroads(), "1][").shows("Plan Even, 92 s")
 }

@@ -1,8 +1,9 @@
-import ../driver { Outcome, after_keys, down, left, right, up }
+import ../driver { Outcome, after_keys }
 import ../junction { Junction, Mark }
 import ../movement { KmPerHour, Metres, Movement, Name }
 import ../samples { crossroads, equal_roads, junction_of, marked }
 import ../schedule { Light, Schedule }
+import /test/keys { down, home_key, left, page_up, right, up }
 
 fn seconds_after(keys: Str) -> List<Int> {
   after_keys(crossroads(), "3{keys}").app.plan().stages.map(stage => stage.seconds)
@@ -17,7 +18,7 @@ test "the table shows the clearance, the cycle and whose queue grows" {
 }
 
 test "a plan is built from nothing" {
-  outcome = after_keys(Junction(), "vRoad\rcZebra\r2 3a {up}\x1b[H ")
+  outcome = after_keys(Junction(), "vRoad\rcZebra\r2 3a {up}{home_key} ")
   expect outcome.app.plan().stages.map(stage => stage.green) == [[1], [2]]
   expect outcome.shows("Whole cycle 25 29 = 54 s")
 }
@@ -67,7 +68,7 @@ test "it warns of a crossing that's too short, and of a movement with no green" 
 
 // The keys that select a cell of the crossroads' table, from any other. Both count from 1.
 fn cell(movement: Int, stage: Int) -> Text {
-  "3\x1b[5~\x1b[H{down.repeat(movement - 1)}{right.repeat(stage - 1)}"
+  "3{page_up}{home_key}{down.repeat(movement - 1)}{right.repeat(stage - 1)}"
 }
 
 // The seconds in which a movement has this light in the simulator's file, as in "0-19 83-91".
