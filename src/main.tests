@@ -10,9 +10,9 @@ import ./app { App }
 import ./driver { after_keys }
 import ./junction { Junction }
 import ./plan_csv { to_csv }
-import ./samples { crossroads, crossroads_json, junction_of, unused_road }
 import ./schedule { Schedule }
 import /test/keys { clear_line, ctrl_c, down, end_key, escape, right, up }
+import /test/samples { crossroads, crossroads_json, junction_of, unused_road }
 
 fn screen(program: HostProcess) -> Text {
   var pane = tui.Pane.new(80, 24, 0)

@@ -1,6 +1,7 @@
 import ./junction { Mark }
-import ./samples { Sketch, crossroads, junction_of, marked, unmarked }
 import ./schedule { Light, Schedule }
+import ./sketches { Sketch }
+import /test/samples { crossroads, junction_of, marked, unmarked }
 
 fn first_extras(junction: Junction) -> List<List<Extra>> {
   stages = junction.plans[0].stages

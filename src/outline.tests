@@ -1,7 +1,8 @@
 import ./movement { Movement, Name, Tenths }
 import ./plan_csv { to_csv }
-import ./samples { Sketch, crossroads, junction_of }
 import ./schedule { Schedule }
+import ./sketches { Sketch }
+import /test/samples { crossroads, junction_of }
 
 fn csv_of(junction: Junction) -> List<u8> {
   to_csv(Schedule(junction, junction.plans[0].stages)).into_bytes()

@@ -1,4 +1,4 @@
-import ./samples { junction_of }
+import /test/samples { junction_of }
 
 test "the simulator gets a row for each second" {
   var junction = junction_of([:vehicle, :vehicle], [(1, 2)], [(2, [1]), (1, [2])])

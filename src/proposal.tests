@@ -1,6 +1,7 @@
 import ./junction { Mark, Stage }
 import ./movement { Kind, KmPerHour, Metres, Movement, PerHour, Tenths }
-import ./samples { Holds, Sketch, crossroads, equal_roads, holding, junction_of, marked, unmarked }
+import ./sketches { Holds, Sketch }
+import /test/samples { crossroads, equal_roads, holding, junction_of, unmarked }
 
 fn proposed_seconds(junction: Junction, cycle: Size) -> List<Int> {
   propose(junction, junction.plans[0].stages, cycle).map(stage => stage.seconds)

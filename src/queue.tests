@@ -1,6 +1,6 @@
 import ./movement { PerHour }
-import ./samples { Sketch }
 import ./schedule { Schedule }
+import ./sketches { Sketch }
 
 // One lane, which can take 900 an hour in its 30 s of each minute.
 fn half_green(arrivals_per_hour: PerHour) -> Queue {

@@ -1,4 +1,4 @@
-import ./samples { lights }
+import /test/samples { lights }
 
 test "the check refuses a shared green, and a green that comes too soon" {
   expect is_clear(lights("GG......"), lights("....GG.."), 2)

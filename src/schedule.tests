@@ -1,6 +1,7 @@
 import csv
 import ./plan_csv { to_csv }
-import ./samples { Holds, Sketch, lights, unmarked }
+import ./sketches { Holds, Sketch }
+import /test/samples { lights, unmarked }
 
 // Plays three cycles of the rows, with someone entering at every second of green or amber. Returns
 // whether a green ever shows while a movement that it crosses is still in the junction.

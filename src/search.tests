@@ -1,6 +1,6 @@
 import ./junction { Mark }
 import ./proposal { propose }
-import ./samples { crossroads, holding, marked }
+import /test/samples { crossroads, holding, marked }
 
 fn proposed_seconds(junction: Junction, cycle: Size) -> List<StageSeconds> {
   seconds_of(propose(junction, junction.plans[0].stages, cycle))

@@ -1,4 +1,4 @@
-import ./samples { crossroads, junction_of }
+import /test/samples { crossroads, junction_of }
 
 // A new vehicle has 3 s of amber and 2 s of travel, and a new crossing takes 9 s to walk.
 fn changes(junction: Junction) -> List<(Int, Int)> {

@@ -1,13 +1,14 @@
 import json
+import ./driver { Outcome, after_keys }
 import ./junction { Junction, Stages }
 import ./junction_file
 import ./movement { Movement }
 import ./queue { queues }
 import ./schedule { Schedule }
+import ./sketches { Sketch }
 import ./timing { Timing }
-import ./driver { Outcome, after_keys }
-import ./samples { Sketch, crossroads, roads_in_stages }
 import /test/keys { down, end_key, escape, left, page_down, right, up }
+import /test/samples { crossroads, roads_in_stages }
 
 test "Tab goes round the screens, and each lists its keys on one line, or two with the marks" {
   presses = each(0..=5)

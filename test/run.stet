@@ -2,6 +2,7 @@
 import io
 import ./keys { clear_line, end_key, home_key, right, up }
 import ./running { start }
+import ./samples { marked }
 import /src/junction { Junction, Mark, StageSeconds }
 import /src/junction_file
 import /src/movement { Kind, Movement, Tenths }
@@ -58,8 +59,7 @@ fn with_marks(take large: Junction) -> Junction {
     large.replace_movement(at, Movement { ..movement, metres: Tenths.units(10_000 - 150 * at) })
   }
 
-  for mark in Mark.all { large.toggle_all_marks(0, mark) }
-  large
+  marked(large, Mark.all)
 }
 
 fn use_every_screen(large: Junction, cycle: Int) {
@@ -114,7 +114,7 @@ fn main() {
 
   use_every_screen(large_junction(extreme, 3600), 12 * (3600 + 3603))
 
-  marked = with_marks(large_junction(extreme, 3600))
-  use_every_screen(marked, Timing(marked, marked.plans[0].stages).cycle)
-  propose_with_holds(marked)
+  largest = with_marks(large_junction(extreme, 3600))
+  use_every_screen(largest, Timing(largest, largest.plans[0].stages).cycle)
+  propose_with_holds(largest)
 }

@@ -7,22 +7,14 @@ import tasks
 import unix
 import ./keys { clear_line, escape }
 import ./running { Running, start }
+import ./samples { equal_roads, marked }
 import /src/junction { Junction, Mark, StageSeconds }
 import /src/junction_file
 
 // Roads that all cross, each with 20 s to itself and both marks. With sixty, a search for a cycle
 // of 60 s takes far longer than the program has after a signal.
-fn equal_roads(count: Size) -> Junction {
-  var made = Junction()
-  for id in 1..=count {
-    made.add_movement("M{id}", :vehicle)
-    if id > 1 { made.insert_stage(0, id - 1) }
-    made.toggle_green(0, id - 1, id)
-    for other in 1..id { made.toggle_conflict(id, other) }
-  }
-
-  for mark in Mark.all { made.toggle_all_marks(0, mark) }
-  made
+fn slow_to_search(roads: Size) -> Junction {
+  marked(equal_roads(300, List.filled(roads, 20)), Mark.all)
 }
 
 type End = signal(unix.SignalKind) | close | close_with_no_signal
@@ -64,7 +56,7 @@ fn check_edited(text: Str, junction: Junction, seconds: StageSeconds) {
 }
 
 fn end_during_searches() {
-  junction = equal_roads(60)
+  junction = slow_to_search(60)
   original = junction_file.to_json(junction)
   ends: List<End> = [:signal(:hup), :signal(:term), :signal(:int), :close, :close_with_no_signal]
   for end in ends {
@@ -84,7 +76,7 @@ fn end_during_searches() {
 }
 
 fn type_during_search() {
-  junction = equal_roads(35)
+  junction = slow_to_search(35)
   io.save("junction.json", junction_file.to_json(junction))
   var running = start()
   running.press("3c60", "Enter accepts it")

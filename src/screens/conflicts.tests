@@ -1,7 +1,7 @@
 import ../driver { after_keys }
 import ../junction { Junction, Mark }
-import ../samples { crossroads, marked }
 import /test/keys { down, right }
+import /test/samples { crossroads, marked }
 
 test "Space says that two movements cross, both ways round" {
   keys = "vRoad\rcZebra\r2 "

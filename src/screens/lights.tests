@@ -1,7 +1,7 @@
 import ../driver { after_keys }
 import ../junction { Mark }
-import ../samples { crossroads, junction_of, marked }
 import /test/keys { end_key, right }
+import /test/samples { crossroads, junction_of, marked }
 
 test "each second of the cycle has a column" {
   junction = junction_of([:vehicle, :pedestrian], [(1, 2)], [(4, [1]), (3, [2])])

@@ -1,7 +1,7 @@
 import ../driver { after_keys }
 import ../junction { Junction }
-import ../samples { crossroads }
 import /test/keys { clear_line, down, escape, right }
+import /test/samples { crossroads }
 
 test "an empty junction says how to start" {
   expect after_keys(Junction(), "\rnd").shows("Press v to add")

@@ -1,7 +1,8 @@
 import ../driver { Outcome, after_keys }
-import ../samples { Sketch, crossroads, equal_roads, holding, roads_in_stages }
 import ../schedule { Schedule }
+import ../sketches { Sketch }
 import /test/keys { down, end_key, escape, right }
+import /test/samples { crossroads, equal_roads, holding, roads_in_stages }
 
 test "a proposal is shown beside the plan, and changes nothing until it's taken" {
   shown = after_keys(crossroads(), "3p")

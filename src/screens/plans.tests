@@ -1,6 +1,6 @@
 import ../driver { after_keys }
-import ../samples { crossroads, unused_road }
 import /test/keys { clear_line, down, end_key, right }
+import /test/samples { crossroads, unused_road }
 
 fn names_after(keys: Str) -> List<Text> {
   after_keys(crossroads(), keys).app.junction.plans.map(plan => copy plan.name)

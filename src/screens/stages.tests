@@ -1,9 +1,9 @@
 import ../driver { Outcome, after_keys }
 import ../junction { Junction, Mark }
 import ../movement { KmPerHour, Metres, Movement, Name }
-import ../samples { crossroads, equal_roads, junction_of, marked }
 import ../schedule { Light, Schedule }
 import /test/keys { down, home_key, left, page_up, right, up }
+import /test/samples { crossroads, equal_roads, junction_of, marked }
 
 fn seconds_after(keys: Str) -> List<Int> {
   after_keys(crossroads(), "3{keys}").app.plan().stages.map(stage => stage.seconds)
