@@ -1,3 +1,5 @@
+import /test/samples { stages_of }
+
 // North (1) crosses East (2), and has green in the first stage. South (3) crosses nothing.
 fn three_roads() -> Junction {
   var junction = Junction()
@@ -11,11 +13,11 @@ test "green is refused only beside a movement that crosses" {
   var junction = three_roads()
   expect junction.toggle_green(0, 0, 2) fails Refusal.crosses_green(other: "North")
   junction.toggle_green(0, 0, 3)
-  expect junction.plans[0].stages[0].green == [1, 3]
+  expect stages_of(junction)[0].green == [1, 3]
 
   junction.toggle_green(0, 0, 1)
   junction.toggle_green(0, 0, 2)
-  expect junction.plans[0].stages[0].green == [3, 2]
+  expect stages_of(junction)[0].green == [3, 2]
 }
 
 test "a conflict is refused while any plan has both movements in one stage" {
@@ -49,7 +51,7 @@ test "a new movement inherits nothing from one that was removed" {
   junction.remove_movement(0)
   junction.add_movement("West", :vehicle)
   expect junction.movement(1).name == "West"
-  expect junction.conflicts.is_empty() and junction.plans[0].stages[0].green.is_empty()
+  expect junction.conflicts.is_empty() and stages_of(junction)[0].green.is_empty()
 }
 
 test "names differ by more than their case" {
@@ -76,10 +78,9 @@ test "a green may have either mark or both, and a cell without green has none" {
   expect junction == three_roads()
 
   for mark in Mark.all { junction.toggle_mark(0, 0, 1, mark) }
-  expect junction.plans[0].stages
-    == [Stage { ..new_stage, green: [1], runs_on: [1], starts_early: [1] }]
+  expect stages_of(junction) == [Stage { ..new_stage, green: [1], runs_on: [1], starts_early: [1] }]
   junction.toggle_mark(0, 0, 1, :run_on)
-  expect junction.plans[0].stages == [Stage { ..new_stage, green: [1], starts_early: [1] }]
+  expect stages_of(junction) == [Stage { ..new_stage, green: [1], starts_early: [1] }]
 }
 
 test "a mark is given to every green of one plan, and taken away only if all have it" {
@@ -93,7 +94,7 @@ test "a mark is given to every green of one plan, and taken away only if all hav
   junction.toggle_mark(0, 0, 1, mark)
   junction.toggle_mark(0, 1, 2, mark)
   junction.toggle_all_marks(0, mark)
-  for stage in junction.plans[0].stages {
+  for stage in stages_of(junction) {
     expect stage.marked(mark) == stage.green and stage.marked(other).is_empty()
   }
 
@@ -114,7 +115,7 @@ test "marks go with their green or their movement, and the others stay" {
   }
 
   junction.toggle_green(0, 0, 1)
-  expect junction.plans[0].stages
+  expect stages_of(junction)
     == [Stage { ..new_stage, green: [3, 1], runs_on: [3], starts_early: [3] }]
 }
 

@@ -12,7 +12,9 @@ import ./junction { Junction }
 import ./plan_csv { to_csv }
 import ./schedule { Schedule }
 import /test/keys { clear_line, ctrl_c, down, end_key, escape, right, up }
-import /test/samples { crossroads, crossroads_json, junction_of, unused_road }
+import /test/samples {
+  crossroads, crossroads_json, junction_of, schedule_of, stages_of, unused_road,
+}
 
 fn screen(program: HostProcess) -> Text {
   var pane = tui.Pane.new(80, 24, 0)
@@ -166,7 +168,7 @@ test "s saves the plan as it is now, for the simulator" with scenarios {
 
     var junction = crossroads()
     junction.set_seconds(0, 0, 21)
-    expect read_file(saved) == to_csv(Schedule(junction, junction.plans[0].stages))
+    expect read_file(saved) == to_csv(schedule_of(junction))
   })
 }
 
@@ -430,7 +432,7 @@ fn Sitting.meddle(self, meddling: Meddling) {
   }
 }
 
-// Presses `s`, and answers if the ticket says that there's a question.
+// Presses `s`, and answers the question that's due if the file has other lights.
 fn Sitting.save(edit self, says_yes: Bool) {
   app = @app()
   file = file_of(app.plan().name)
@@ -674,7 +676,7 @@ test "a hold puts nothing out of date, and is still there the next time" with sc
 }
 
 // The seconds of the first stage in a junction's JSON.
-fn first_stage_in(text: Str) -> Int { json.decode<Junction>(text).plans[0].stages[0].seconds }
+fn first_stage_in(text: Str) -> Int { stages_of(json.decode<Junction>(text))[0].seconds }
 
 const lost_file =
   "signals: can't save the junction, so it's printed above: another program has changed the file"

@@ -1,10 +1,10 @@
 import ./junction { Mark }
 import ./schedule { Light, Schedule }
 import ./sketches { Sketch }
-import /test/samples { crossroads, junction_of, marked, unmarked }
+import /test/samples { crossroads, junction_of, marked, schedule_of, stages_of, unmarked }
 
 fn first_extras(junction: Junction) -> List<List<Extra>> {
-  stages = junction.plans[0].stages
+  stages = stages_of(junction)
   extras_of(junction, stages, Timing(junction, stages))
 }
 
@@ -56,11 +56,12 @@ fn has_green(lights: [Light], second: Int) -> Bool {
   lights[second.floor_mod(lights.size)] is :green
 }
 
-// Works out the seconds in the ticket's words, by looking along the lights that have no marks.
+// Works out the seconds by the three rules in README.md, by looking along the lights that have no
+// marks.
 fn extras_from_lights(junction: Junction) -> List<List<Extra>> {
-  stages = junction.plans[0].stages
+  stages = stages_of(junction)
   bare = unmarked(junction)
-  schedule = Schedule(bare, bare.plans[0].stages)
+  schedule = schedule_of(bare)
   (steps, cycle) = (schedule.timing.steps, schedule.timing.cycle)
   var extras = List.filled(junction.movements.size, List.filled(stages.size, Extra {}))
   var running_on = schedule.signals.map(signal => signal.lights)

@@ -1,15 +1,12 @@
 import ./movement { Movement, Name, Tenths }
 import ./plan_csv { to_csv }
-import ./schedule { Schedule }
 import ./sketches { Sketch }
-import /test/samples { crossroads, junction_of }
+import /test/samples { crossroads, junction_of, schedule_of, stages_of }
 
-fn csv_of(junction: Junction) -> List<u8> {
-  to_csv(Schedule(junction, junction.plans[0].stages)).into_bytes()
-}
+fn csv_of(junction: Junction) -> List<u8> { to_csv(schedule_of(junction)).into_bytes() }
 
 fn is_found_in(junction: Junction, contents: [u8]) -> Bool {
-  Outline.of_file(contents) == Outline.of_plan(junction, junction.plans[0].stages)
+  Outline.of_file(contents) == Outline.of_plan(junction, stages_of(junction))
 }
 
 test "a plan has the outline of its own file" (sketch: Sketch) {
@@ -68,7 +65,7 @@ test "after an edit, the old file is found exactly when the CSV is the same" (
     2 => junction.toggle_conflict(1, 2) catch :green_together(_, _) {}
     3 => junction.toggle_all_marks(0, :run_on)
     4 => junction.toggle_all_marks(0, :start_early)
-    else => junction.swap_stages(0, 0, junction.plans[0].stages.size - 1)
+    else => junction.swap_stages(0, 0, stages_of(junction).size - 1)
   }
 
   expect is_found_in(junction, before) == (csv_of(junction) == before)

@@ -1,9 +1,9 @@
-import /test/samples { junction_of }
+import /test/samples { junction_of, schedule_of }
 
 test "the simulator gets a row for each second" {
   var junction = junction_of([:vehicle, :vehicle], [(1, 2)], [(2, [1]), (1, [2])])
   junction.replace_movement(1, Movement { ..junction.movements[1], name: "Left, then on" })
-  expect to_csv(Schedule(junction, junction.plans[0].stages)) == """
+  expect to_csv(schedule_of(junction)) == """
     second,stage,M1,"Left, then on"
     0,1,green,red
     1,1,green,red

@@ -1,10 +1,12 @@
 import ./junction { Mark, Stage }
 import ./movement { Kind, KmPerHour, Metres, Movement, PerHour, Tenths }
 import ./sketches { Holds, Sketch }
-import /test/samples { crossroads, equal_roads, holding, junction_of, unmarked }
+import /test/samples {
+  crossroads, equal_roads, holding, junction_of, schedule_of, stages_of, timing_of, unmarked,
+}
 
 fn proposed_seconds(junction: Junction, cycle: Size) -> List<Int> {
-  propose(junction, junction.plans[0].stages, cycle).map(stage => stage.seconds)
+  propose(junction, stages_of(junction), cycle).map(stage => stage.seconds)
 }
 
 // How many more are left waiting after each cycle, in 3600ths. It counts the simulator's lights.
@@ -44,8 +46,8 @@ fn road_and_crossing(arrivals_per_hour: PerHour, crossing_seconds: Int) -> Junct
 
 test "at the crossroads, no queue grows any more" {
   junction = crossroads()
-  expect growth(junction, junction.plans[0].stages) > 0
-  expect growth(junction, propose(junction, junction.plans[0].stages, 120)) == 0
+  expect growth(junction, stages_of(junction)) > 0
+  expect growth(junction, propose(junction, stages_of(junction), 120)) == 0
 }
 
 test "however busy the road is, the crossing keeps its walking time" {
@@ -80,7 +82,7 @@ test "a crossing is lengthened even where that takes all-red out of the green of
     junction.replace_movement(at, Movement { ..junction.movements[at], metres: 20 })
   }
 
-  expect Timing(junction, junction.plans[0].stages).cycle == 42
+  expect timing_of(junction).cycle == 42
   expect proposed_seconds(junction, 42) fails NoFit { nearest: 50 }
   expect proposed_seconds(junction, 50)[..2] == [18, 9]
 }
@@ -153,7 +155,7 @@ test "a junction with no movements is left as it is" {
 
 test "a proposal fits the cycle, and makes a sound plan no worse" (sketch: Sketch) {
   junction = sketch.junction()
-  stages = junction.plans[0].stages
+  stages = stages_of(junction)
   timing = Timing(junction, stages)
   is_sound = queue.queues(junction, stages, timing).all(each => each.too_short_to_cross is none)
   proposed = propose(junction, stages, timing.cycle) catch refusal {
@@ -169,7 +171,7 @@ test "a proposal fits the cycle, and makes a sound plan no worse" (sketch: Sketc
 
 test "the nearest cycle that a refusal names can be had" (sketch: Sketch) {
   junction = sketch.junction()
-  longest: Stages = junction.plans[0].stages.map(stage => Stage { ..stage, seconds: 3600 })
+  longest: Stages = stages_of(junction).map(stage => Stage { ..stage, seconds: 3600 })
   _ = proposed_seconds(junction, 0) catch refusal {
     _ = proposed_seconds(junction, refusal.named())
     _ = proposed_seconds(
@@ -207,13 +209,13 @@ fn Ring.fitting_junction(self, marks: [Mark] = []) -> Junction {
       made.toggle_green(0, (crossing.first + further) % @size, id)
     }
 
-    for at, stage in copy made.plans[0].stages {
+    for at, stage in copy stages_of(made) {
       if not stage.green.has(id) { continue }
       for mark in marks { made.toggle_mark(0, at, id, mark) }
     }
 
     // It's walked at a metre a second.
-    signal = Schedule(made, made.plans[0].stages).signals[id - 1]
+    signal = schedule_of(made).signals[id - 1]
     metres = Tenths.units(10 * signal.lights.count(light => light is :green))
     made.replace_movement(id - 1, Movement { ..signal.movement, metres, km_per_hour: 3.6 })
   }
@@ -223,7 +225,7 @@ fn Ring.fitting_junction(self, marks: [Mark] = []) -> Junction {
 
 test "a cycle that's known to have a division is found, from any other division" (ring: Ring) {
   var junction = ring.fitting_junction()
-  cycle = Timing(junction, junction.plans[0].stages).cycle
+  cycle = timing_of(junction).cycle
   for at in 0..ring.size { junction.set_seconds(0, at, ring.stages[at].given) }
 
   expect proposed_seconds(junction, cycle) succeeds
@@ -237,7 +239,7 @@ test "a cycle that's known to have a division is found, from any other division"
 
 test "no stage is shortened to less than 5 s, even for the shortest cycle" (sketch: Sketch) {
   junction = sketch.junction()
-  stages = junction.plans[0].stages
+  stages = stages_of(junction)
   cycle = each(0, Timing(junction, stages).cycle)
   proposed = proposed_seconds(junction, cycle) catch refusal {
     proposed_seconds(junction, refusal.named())
@@ -252,7 +254,7 @@ test "without marks, a queue grows under every division of 80 s at the crossroad
     for second in 1..=47 - first {
       seconds = [first, second, 48 - first - second]
       stages: Stages =
-        List.filled_by(3, at => Stage { ..junction.plans[0].stages[at], seconds: seconds[at] })
+        List.filled_by(3, at => Stage { ..stages_of(junction)[at], seconds: seconds[at] })
       expect Timing(junction, stages).cycle == 80 and growth(junction, stages) > 0
     }
   }
@@ -260,7 +262,7 @@ test "without marks, a queue grows under every division of 80 s at the crossroad
 
 test "a proposal gives crossings their walking time in the marked lights" (sketch: Sketch) {
   junction = sketch.marked_junction()
-  stages = junction.plans[0].stages
+  stages = stages_of(junction)
   shortest = propose(junction, stages, 0) catch refusal {
     propose(junction, stages, refusal.named())
   }
@@ -290,10 +292,9 @@ test "a cycle that's found without marks is found with them" (sketch: Sketch) {
 test "marks don't make the queues grow more under a proposal" (sketch: Sketch) {
   junction = sketch.marked_junction()
   bare = unmarked(junction)
-  cycle = Timing(bare, bare.plans[0].stages).cycle
-  without = propose(bare, bare.plans[0].stages, cycle) catch _ { return }
-  expect growth(junction, propose(junction, junction.plans[0].stages, cycle))
-    <= growth(bare, without)
+  cycle = timing_of(bare).cycle
+  without = propose(bare, stages_of(bare), cycle) catch _ { return }
+  expect growth(junction, propose(junction, stages_of(junction), cycle)) <= growth(bare, without)
 }
 
 test "no queue is left growing because a mark's seconds shrink as a stage grows" {
@@ -307,12 +308,12 @@ test "no queue is left growing because a mark's seconds shrink as a stage grows"
   junction.toggle_mark(0, 0, 1, :run_on)
   junction.toggle_mark(0, 1, 2, :start_early)
   junction.toggle_mark(0, 2, 3, :run_on)
-  expect growth(junction, propose(junction, junction.plans[0].stages, 47)) == 0
+  expect growth(junction, propose(junction, stages_of(junction), 47)) == 0
 }
 
 test "a cycle that takes the marks' seconds is found, from any other division" (ring: Ring) {
   var junction = ring.fitting_junction(Mark.all)
-  cycle = Timing(junction, junction.plans[0].stages).cycle
+  cycle = timing_of(junction).cycle
   for at in 0..ring.size { junction.set_seconds(0, at, ring.stages[at].given) }
 
   expect proposed_seconds(junction, cycle) succeeds
@@ -356,7 +357,7 @@ test "with any holds, those stages keep their seconds, and a cycle that's named 
 ) {
   set_time_limit(120s)
   junction = holds.put_on(sketch.junction())
-  stages = junction.plans[0].stages
+  stages = stages_of(junction)
   timing = Timing(junction, stages)
   is_sound = queue.queues(junction, stages, timing).all(each => each.too_short_to_cross is none)
   cycle = each(0, timing.cycle, 1_000_000)
@@ -381,7 +382,7 @@ test "a cycle that has a division with its holds is found, from any other divisi
 ) {
   marks: List<Mark> = each([], [:run_on, :start_early])
   var junction = holds.put_on(ring.fitting_junction(marks))
-  cycle = Timing(junction, junction.plans[0].stages).cycle
+  cycle = timing_of(junction).cycle
   for at in 0..ring.size {
     if not holds.is_held[at] { junction.set_seconds(0, at, ring.stages[at].given) }
   }
@@ -412,7 +413,7 @@ fn EqualRoads.junction(self) -> Junction {
 
 // It's for junctions in which no all-red depends on how long a stage is.
 fn expect_no_move_helps(junction: Junction, cycle: Size) {
-  proposed = propose(junction, junction.plans[0].stages, cycle)
+  proposed = propose(junction, stages_of(junction), cycle)
   for from in 0..proposed.size {
     for to in 0..proposed.size {
       if from == to or proposed[from].seconds == 5 { continue }
@@ -428,7 +429,7 @@ fn expect_no_move_helps(junction: Junction, cycle: Size) {
 
 test "moving a second between two equal roads makes no proposal better" (roads: EqualRoads) {
   junction = roads.junction()
-  expect_no_move_helps(junction, Timing(junction, junction.plans[0].stages).cycle + each(0, 7))
+  expect_no_move_helps(junction, timing_of(junction).cycle + each(0, 7))
 }
 
 test "moving a second makes no proposal for the crossroads better" {
@@ -437,7 +438,7 @@ test "moving a second makes no proposal for the crossroads better" {
 
 // Proposes for the plan's own cycle, and returns the junction with that proposal taken.
 fn expect_better_or_kept(take junction: Junction) -> Junction {
-  stages = copy junction.plans[0].stages
+  stages = copy stages_of(junction)
   timing = Timing(junction, stages)
   proposed = propose(junction, stages, timing.cycle) catch _ { return junction }
   if queue.queues(junction, stages, timing).all(each => each.too_short_to_cross is none) {
@@ -456,7 +457,7 @@ test "a proposal for a plan's own cycle is better than the plan, or is the plan"
 }
 
 test "however equal roads share out the best seconds, that's kept" (roads: EqualRoads) {
-  best = expect_better_or_kept(roads.junction()).plans[0].stages.map(stage => Int(stage.seconds))
+  best = stages_of(expect_better_or_kept(roads.junction())).map(stage => Int(stage.seconds))
   for at in 0..best.size {
     dealt = equal_roads(100 * roads.hundreds, best[at..] + best[..at])
     expect expect_better_or_kept(dealt) == dealt

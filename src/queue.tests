@@ -1,6 +1,7 @@
 import ./movement { PerHour }
 import ./schedule { Schedule }
 import ./sketches { Sketch }
+import /test/samples { schedule_of, stages_of }
 
 // One lane, which can take 900 an hour in its 30 s of each minute.
 fn half_green(arrivals_per_hour: PerHour) -> Queue {
@@ -61,9 +62,9 @@ test "each of a crossing's greens has to last for its walking time" {
 
 test "the estimates match a queue that's played second by second" (sketch: Sketch) {
   junction = sketch.junction()
-  schedule = Schedule(junction, junction.plans[0].stages)
+  schedule = schedule_of(junction)
   cycle = schedule.timing.cycle
-  for at, queue in queues(junction, junction.plans[0].stages, schedule.timing) {
+  for at, queue in queues(junction, stages_of(junction), schedule.timing) {
     signal = schedule.signals[at]
 
     // These count in 3600ths of a vehicle or a person.
@@ -79,7 +80,7 @@ test "the estimates match a queue that's played second by second" (sketch: Sketc
 
     expect queue.growth_per_hour == (waiting - before).ceil_div(cycle)
     if not queue.grows() {
-      stages = junction.plans[0].stages
+      stages = stages_of(junction)
       extras = extras_of(junction, stages, schedule.timing)[at]
       greens = schedule.timing.greens(membership(stages, signal.movement.id), extras)
       arriving = F64(signal.movement.arrivals_per_hour)
@@ -120,8 +121,8 @@ fn is_close(a: F64, b: F64) -> Bool { (a - b).abs() <= 1e-6 * max(b, 1) }
 
 test "the wait and the length match the played lights, with any number of greens" (sketch: Sketch) {
   junction = sketch.junction()
-  schedule = Schedule(junction, junction.plans[0].stages)
-  for at, queue in queues(junction, junction.plans[0].stages, schedule.timing) {
+  schedule = schedule_of(junction)
+  for at, queue in queues(junction, stages_of(junction), schedule.timing) {
     signal = schedule.signals[at]
     expect (queue.service is not none) == signal.lights.has(:green)
     found = queue.service else continue

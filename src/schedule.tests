@@ -1,7 +1,7 @@
 import csv
 import ./plan_csv { to_csv }
 import ./sketches { Holds, Sketch }
-import /test/samples { lights, unmarked }
+import /test/samples { lights, schedule_of, stages_of, timing_of, unmarked }
 
 // Plays three cycles of the rows, with someone entering at every second of green or amber. Returns
 // whether a green ever shows while a movement that it crosses is still in the junction.
@@ -30,7 +30,7 @@ fn has_collision(junction: Junction, rows: [List<Text>]) -> Bool {
 }
 
 fn saved_rows(junction: Junction) -> List<List<Text>> {
-  copy csv.rows(to_csv(Schedule(junction, junction.plans[0].stages)), ',')[1..]
+  copy csv.rows(to_csv(schedule_of(junction)), ',')[1..]
 }
 
 test "nobody meets crossing traffic in a saved plan" (sketch: Sketch) {
@@ -52,8 +52,8 @@ test "no second of all-red could be left out" (sketch: Sketch) {
 test "each stage is saved with its own seconds and its own greens" (sketch: Sketch) {
   junction = sketch.junction()
   rows = saved_rows(junction)
-  expect rows.size == Timing(junction, junction.plans[0].stages).cycle
-  for at, stage in junction.plans[0].stages {
+  expect rows.size == timing_of(junction).cycle
+  for at, stage in stages_of(junction) {
     own = rows.filter(row => row[1] == "{at + 1}")
     expect own.size == stage.seconds
     for column, movement in junction.movements {
@@ -65,7 +65,7 @@ test "each stage is saved with its own seconds and its own greens" (sketch: Sket
 
 test "every green ends with the movement's whole amber, and then red" (sketch: Sketch) {
   junction = sketch.junction()
-  for signal in Schedule(junction, junction.plans[0].stages).signals {
+  for signal in schedule_of(junction).signals {
     twice = signal.lights + signal.lights
     amber = signal.movement.amber_seconds()
     var ends = 0
@@ -86,7 +86,7 @@ test "marks add just their own seconds of green, and leave the stage column alon
   (rows, bare_rows) = (saved_rows(junction), saved_rows(unmarked(junction)))
   expect rows.map(row => row[1]) == bare_rows.map(row => row[1])
 
-  stages = junction.plans[0].stages
+  stages = stages_of(junction)
   for which, extras in extras_of(junction, stages, Timing(junction, stages)) {
     var is_due = bare_rows.map(row => row[which + 2] == "green")
     for at, extra in extras {
@@ -102,6 +102,5 @@ test "marks add just their own seconds of green, and leave the stage column alon
 test "holds change nothing in the simulator's file" (sketch: Sketch, holds: Holds) {
   junction = sketch.junction()
   held = holds.put_on(junction)
-  expect to_csv(Schedule(held, held.plans[0].stages))
-    == to_csv(Schedule(junction, junction.plans[0].stages))
+  expect to_csv(schedule_of(held)) == to_csv(schedule_of(junction))
 }

@@ -2,12 +2,13 @@
 import arrays
 import ./junction { Junction, StageSeconds }
 import ./movement { Kind, KmPerHour, Lanes, Metres, Movement, PerHour, Tenths }
+import /test/samples { stages_of }
 
 // Whether to hold each stage of a generated junction.
 pub data Holds { is_held: [Bool; 12] }
 
 pub fn Holds.put_on(self, take junction: Junction) -> Junction {
-  for at in 0..junction.plans[0].stages.size {
+  for at in 0..stages_of(junction).size {
     if @is_held[at] { junction.toggle_hold(0, at) }
   }
 
@@ -28,7 +29,7 @@ pub fn Sketch.bare_junction(self) -> Junction {
 
 pub fn Sketch.marked_junction(self) -> Junction {
   var made = @bare_junction(), dealt = 0
-  for at, stage in copy made.plans[0].stages {
+  for at, stage in copy stages_of(made) {
     for id in stage.green {
       (runs_on, starts_early) = @marks[dealt % @marks.size]
       if runs_on { made.toggle_mark(0, at, id, :run_on) }

@@ -1,14 +1,14 @@
-import /test/samples { crossroads, junction_of }
+import /test/samples { crossroads, junction_of, timing_of }
 
 // A new vehicle has 3 s of amber and 2 s of travel, and a new crossing takes 9 s to walk.
 fn changes(junction: Junction) -> List<(Int, Int)> {
-  Timing(junction, junction.plans[0].stages).steps.map(step => (step.amber, step.all_red))
+  timing_of(junction).steps.map(step => (step.amber, step.all_red))
 }
 
 test "the crossroads" {
   junction = crossroads()
   expect changes(junction) == [(3, 6), (3, 5), (3, 12)]
-  expect Timing(junction, junction.plans[0].stages).cycle == 92
+  expect timing_of(junction).cycle == 92
 }
 
 test "clearance is inserted after the last stage too" {
@@ -44,7 +44,7 @@ test "all-red that a later wait makes unnecessary is taken back" {
 
 test "a green carries on through a change, and over the end of the cycle" {
   junction = junction_of([:vehicle, :vehicle], [], [(10, [1]), (20, [2]), (30, [1, 2]), (7, [1])])
-  timing = Timing(junction, junction.plans[0].stages)
+  timing = timing_of(junction)
   expect timing.cycle == 73
   no_marks = [Extra {}; 4]
   expect timing.greens([true, false, true, true], no_marks)
@@ -56,7 +56,7 @@ test "a green carries on through a change, and over the end of the cycle" {
 
 test "a green that starts early and runs on is that much longer, and its red that much shorter" {
   junction = junction_of([:vehicle, :pedestrian], [(1, 2)], [(20, [1]), (20, [2])])
-  timing = Timing(junction, junction.plans[0].stages)
+  timing = timing_of(junction)
   expect timing.greens([true, false], [Extra { early: 4, late: 1 }, Extra {}])
     == [Green { after: 5 + 20 + 9 - 5, seconds: 25 }]
 }

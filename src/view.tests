@@ -8,7 +8,7 @@ import ./schedule { Schedule }
 import ./sketches { Sketch }
 import ./timing { Timing }
 import /test/keys { down, end_key, escape, left, page_down, right, up }
-import /test/samples { crossroads, roads_in_stages }
+import /test/samples { crossroads, roads_in_stages, stages_of }
 
 test "Tab goes round the screens, and each lists its keys on one line, or two with the marks" {
   presses = each(0..=5)
@@ -77,7 +77,7 @@ fn warnings_shown(outcome: Outcome) -> List<Text> {
 
 test "wherever queues are shown, each warning is there in full" (sketch: Sketch) {
   junction = sketch.junction()
-  stages = junction.plans[0].stages
+  stages = stages_of(junction)
   tall = (80, 100)
   due = warnings_due(junction, stages)
   for keys in ["3", "5"] {
@@ -128,7 +128,7 @@ test "from 80 columns, each row has its whole warnings, and each figure is exact
 ) {
   set_time_limit(120s)
   junction = crowding.put_on(sketch.junction())
-  stages = junction.plans[0].stages
+  stages = stages_of(junction)
   size = (each(80, columns), 100)
   expect warnings_shown(after_keys(junction, "5", size)) == warnings_due(junction, stages)
 

@@ -2,11 +2,10 @@
 import io
 import ./keys { clear_line, end_key, home_key, right, up }
 import ./running { start }
-import ./samples { marked }
+import ./samples { marked, timing_of }
 import /src/junction { Junction, Mark, StageSeconds }
 import /src/junction_file
 import /src/movement { Kind, Movement, Tenths }
-import /src/timing { Timing }
 
 // Types each group of keys, waits for the text that goes with it, and then quits.
 fn play(steps: [(Str, Str)]) {
@@ -87,7 +86,7 @@ fn use_every_screen(large: Junction, cycle: Int) {
 
 // Every stage of a large junction is held but the last, and then that one too.
 fn propose_with_holds(large: Junction) {
-  cycle = Timing(large, large.plans[0].stages).cycle
+  cycle = timing_of(large).cycle
   io.save("junction.json", junction_file.to_json(large))
   play([
     ("3{("h" + right).repeat(11)}c{cycle + 1}\r", "found is {cycle} s."),
@@ -115,6 +114,6 @@ fn main() {
   use_every_screen(large_junction(extreme, 3600), 12 * (3600 + 3603))
 
   largest = with_marks(large_junction(extreme, 3600))
-  use_every_screen(largest, Timing(largest, largest.plans[0].stages).cycle)
+  use_every_screen(largest, timing_of(largest).cycle)
   propose_with_holds(largest)
 }

@@ -1,12 +1,18 @@
 // Junctions that are made by hand, for the tests in src/ and the scripts in this folder.
 import json
-import /src/junction { Junction, Mark }
+import /src/junction { Junction, Mark, Stages }
 import /src/movement { Kind, Movement, PerHour }
-import /src/schedule { Light }
+import /src/schedule { Light, Schedule }
+import /src/timing { Timing }
 
 pub const crossroads_json: [u8] = embed "../examples/crossroads.json"
 
 pub fn crossroads() -> Junction { json.decode<Junction>(crossroads_json) }
+
+// Most tests only have one plan, so these are about the first.
+pub fn stages_of(junction: Junction) -> read Stages { junction.plans[0].stages }
+pub fn timing_of(junction: Junction) -> Timing { Timing(junction, junction.plans[0].stages) }
+pub fn schedule_of(junction: Junction) -> Schedule { Schedule(junction, junction.plans[0].stages) }
 
 // G is green, A is amber and any other letter is red.
 pub fn lights(letters: Str) -> List<Light> {
@@ -40,7 +46,7 @@ pub fn marked(take junction: Junction, marks: [Mark]) -> Junction {
 // Takes every mark from the first plan.
 pub fn unmarked(junction: Junction) -> Junction {
   var bare = copy junction
-  for at, stage in junction.plans[0].stages {
+  for at, stage in stages_of(junction) {
     for mark in Mark.all {
       for id in stage.marked(mark) { bare.toggle_mark(0, at, id, mark) }
     }
