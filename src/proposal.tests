@@ -20,7 +20,7 @@ fn growth(junction: Junction, stages: Stages) -> Int {
 
 fn total_wait(junction: Junction, stages: Stages) -> F64 {
   var total = 0.0
-  for at, each in queue.queues(junction, stages, Timing(junction, stages)) {
+  for at, each in queues(junction, stages, Timing(junction, stages)) {
     total += F64(junction.movements[at].arrivals_per_hour) * (each.service?.wait_seconds else 0)
   }
 
@@ -35,7 +35,28 @@ fn beats(junction: Junction, first: Stages, second: Stages) -> Bool {
     or (saved == 0 and total_wait(junction, first) < 0.999_999 * total_wait(junction, second))
 }
 
+fn has_walking_times(junction: Junction, stages: Stages) -> Bool {
+  queues(junction, stages, Timing(junction, stages)).all(each => each.too_short_to_cross is none)
+}
+
+// What must be true of a proposal for the plan's own cycle.
+fn expect_better_or_kept(junction: Junction, proposed: Stages) {
+  stages = stages_of(junction)
+  expect Timing(junction, proposed).cycle == timing_of(junction).cycle
+  if has_walking_times(junction, stages) {
+    expect proposed == stages or beats(junction, proposed, stages)
+  } else {
+    expect proposed != stages
+  }
+}
+
 fn NoFit.named(self) -> Int { @nearest else panic("the refusal names a cycle") }
+
+// A cycle of 0 is always refused, and the nearest that's named is then the shortest.
+fn shortest_cycle(junction: Junction) -> Int {
+  _ = proposed_seconds(junction, 0) catch refusal { return refusal.named() }
+  panic("no cycle takes no time")
+}
 
 // The changes take 5 s and 9 s, and the crossing needs 9 s.
 fn road_and_crossing(arrivals_per_hour: PerHour, crossing_seconds: Int) -> Junction {
@@ -103,7 +124,7 @@ test "the shortest cycle is found again when it's asked for by name" {
     })
   }
 
-  expect proposed_seconds(junction, 0) fails NoFit { nearest: 7191 }
+  expect shortest_cycle(junction) == 7191
   expect proposed_seconds(junction, 7191) succeeds
 }
 
@@ -129,7 +150,7 @@ test "a cycle is found even where the moves that help the queues lead away from 
     })
   }
 
-  expect proposed_seconds(junction, 0) fails NoFit { nearest: 1235 }
+  expect shortest_cycle(junction) == 1235
   expect proposed_seconds(junction, each(1235..1240)) succeeds
 }
 
@@ -153,35 +174,15 @@ test "a junction with no movements is left as it is" {
   expect proposed_seconds(Junction(), 20) == [20]
 }
 
-test "a proposal fits the cycle, and makes a sound plan no worse" (sketch: Sketch) {
-  junction = sketch.junction()
-  stages = stages_of(junction)
-  timing = Timing(junction, stages)
-  is_sound = queue.queues(junction, stages, timing).all(each => each.too_short_to_cross is none)
-  proposed = propose(junction, stages, timing.cycle) catch refusal {
-    expect not is_sound and refusal.named() > timing.cycle
-    return
-  }
-
-  expect Timing(junction, proposed).cycle == timing.cycle
-  if is_sound {
-    expect growth(junction, proposed) <= growth(junction, stages)
-  }
-}
-
 test "the nearest cycle that a refusal names can be had" (sketch: Sketch) {
   junction = sketch.junction()
   longest: Stages = stages_of(junction).map(stage => Stage { ..stage, seconds: 3600 })
-  _ = proposed_seconds(junction, 0) catch refusal {
-    _ = proposed_seconds(junction, refusal.named())
-    _ = proposed_seconds(
-      junction,
-      min(refusal.named() + each(1, 30), Timing(junction, longest).cycle),
-    )
-    return
-  }
-
-  panic("no cycle takes no time")
+  shortest = shortest_cycle(junction)
+  expect proposed_seconds(junction, shortest) succeeds
+  expect proposed_seconds(
+    junction,
+    min(shortest + each(1, 30), Timing(junction, longest).cycle),
+  ) succeeds
 }
 
 type RingSize = Int where 3 <= it <= 8
@@ -223,18 +224,20 @@ fn Ring.fitting_junction(self, marks: [Mark] = []) -> Junction {
   made
 }
 
-test "a cycle that's known to have a division is found, from any other division" (ring: Ring) {
-  var junction = ring.fitting_junction()
-  cycle = timing_of(junction).cycle
-  for at in 0..ring.size { junction.set_seconds(0, at, ring.stages[at].given) }
-
-  expect proposed_seconds(junction, cycle) succeeds
-  _ = proposed_seconds(junction, 0) catch refusal {
-    expect refusal.named() <= cycle
-    return
+// Gives the stages that aren't held other seconds than those that fit.
+fn Ring.redivided(self, take junction: Junction) -> Junction {
+  for at in 0..@size {
+    if not stages_of(junction)[at].is_held { junction.set_seconds(0, at, @stages[at].given) }
   }
 
-  panic("no cycle takes no time")
+  junction
+}
+
+test "a cycle that's known to have a division is found, from any other division" (ring: Ring) {
+  fitting = ring.fitting_junction()
+  (junction, cycle) = (ring.redivided(fitting), timing_of(fitting).cycle)
+  expect proposed_seconds(junction, cycle) succeeds
+  expect shortest_cycle(junction) <= cycle
 }
 
 test "no stage is shortened to less than 5 s, even for the shortest cycle" (sketch: Sketch) {
@@ -262,11 +265,7 @@ test "without marks, a queue grows under every division of 80 s at the crossroad
 
 test "a proposal gives crossings their walking time in the marked lights" (sketch: Sketch) {
   junction = sketch.marked_junction()
-  stages = stages_of(junction)
-  shortest = propose(junction, stages, 0) catch refusal {
-    propose(junction, stages, refusal.named())
-  }
-
+  shortest = propose(junction, stages_of(junction), shortest_cycle(junction))
   for signal in Schedule(junction, shortest).signals {
     if signal.movement.kind is not :pedestrian { continue }
 
@@ -280,13 +279,7 @@ test "a proposal gives crossings their walking time in the marked lights" (sketc
 
 test "a cycle that's found without marks is found with them" (sketch: Sketch) {
   junction = sketch.marked_junction()
-  bare = unmarked(junction)
-  _ = proposed_seconds(bare, 0) catch refusal {
-    expect proposed_seconds(junction, refusal.named()) succeeds
-    return
-  }
-
-  panic("no cycle takes no time")
+  expect proposed_seconds(junction, shortest_cycle(unmarked(junction))) succeeds
 }
 
 test "marks don't make the queues grow more under a proposal" (sketch: Sketch) {
@@ -312,11 +305,8 @@ test "no queue is left growing because a mark's seconds shrink as a stage grows"
 }
 
 test "a cycle that takes the marks' seconds is found, from any other division" (ring: Ring) {
-  var junction = ring.fitting_junction(Mark.all)
-  cycle = timing_of(junction).cycle
-  for at in 0..ring.size { junction.set_seconds(0, at, ring.stages[at].given) }
-
-  expect proposed_seconds(junction, cycle) succeeds
+  fitting = ring.fitting_junction(Mark.all)
+  expect proposed_seconds(ring.redivided(fitting), timing_of(fitting).cycle) succeeds
 }
 
 test "a hold that leaves a crossing too short is refused, and no cycle is named" {
@@ -327,7 +317,7 @@ test "a hold that leaves a crossing too short is refused, and no cycle is named"
 
 test "a held crossing gets its walking time from a stage that it shares, or from a mark" {
   sharing = junction_of([:pedestrian, :vehicle], [(1, 2)], [(2, [1]), (2, [1]), (20, [2])])
-  expect proposed_seconds(holding(sharing, [1]), 0) fails NoFit { nearest: 28 }
+  expect shortest_cycle(holding(sharing, [1])) == 28
   expect proposed_seconds(holding(sharing, [1]), 28) == [2, 7, 5]
 
   var early = holding(crossroads(), [1])
@@ -357,23 +347,17 @@ test "with any holds, those stages keep their seconds, and a cycle that's named 
 ) {
   set_time_limit(120s)
   junction = holds.put_on(sketch.junction())
-  stages = stages_of(junction)
-  timing = Timing(junction, stages)
-  is_sound = queue.queues(junction, stages, timing).all(each => each.too_short_to_cross is none)
-  cycle = each(0, timing.cycle, 1_000_000)
+  (stages, own_cycle) = (stages_of(junction), timing_of(junction).cycle)
+  is_sound = has_walking_times(junction, stages)
+  cycle = each(0, own_cycle, 1_000_000)
   proposed = propose(junction, stages, cycle) catch refusal {
-    expect not is_sound or (refusal.nearest is not none and cycle != timing.cycle)
+    expect not is_sound or (refusal.nearest is not none and cycle != own_cycle)
     propose(junction, stages, refusal.nearest else return)
   }
 
   for at, stage in stages { expect not stage.is_held or proposed[at] == stage }
-  for each_queue in queue.queues(junction, proposed, Timing(junction, proposed)) {
-    expect each_queue.too_short_to_cross is none
-  }
-
-  if is_sound and cycle == timing.cycle {
-    expect growth(junction, proposed) <= growth(junction, stages)
-  }
+  expect has_walking_times(junction, proposed)
+  if is_sound and cycle == own_cycle { expect_better_or_kept(junction, proposed) }
 }
 
 test "a cycle that has a division with its holds is found, from any other division" (
@@ -381,13 +365,8 @@ test "a cycle that has a division with its holds is found, from any other divisi
   holds: Holds,
 ) {
   marks: List<Mark> = each([], [:run_on, :start_early])
-  var junction = holds.put_on(ring.fitting_junction(marks))
-  cycle = timing_of(junction).cycle
-  for at in 0..ring.size {
-    if not holds.is_held[at] { junction.set_seconds(0, at, ring.stages[at].given) }
-  }
-
-  expect proposed_seconds(junction, cycle) succeeds
+  fitting = holds.put_on(ring.fitting_junction(marks))
+  expect proposed_seconds(ring.redivided(fitting), timing_of(fitting).cycle) succeeds
 }
 
 test "a cycle is found even where the one free stage has to outlast an all-red first" {
@@ -395,7 +374,7 @@ test "a cycle is found even where the one free stage has to outlast an all-red f
   var junction = junction_of([:pedestrian, :vehicle], [(1, 2)], [(28, [1]), (10, []), (20, [2])])
   junction.replace_movement(0, Movement { ..junction.movements[0], metres: 28, km_per_hour: 3.6 })
   junction = holding(junction, [1, 3])
-  expect proposed_seconds(junction, 0) fails NoFit { nearest: 81 }
+  expect shortest_cycle(junction) == 81
 
   more = each(1..=40)
   expect proposed_seconds(junction, 81 + more) == [28, 28 + more, 20]
@@ -420,9 +399,7 @@ fn expect_no_move_helps(junction: Junction, cycle: Size) {
       var moved = copy proposed
       moved[from].seconds -= 1
       moved[to].seconds += 1
-      estimates = queue.queues(junction, moved, Timing(junction, moved))
-      expect estimates.any(each => each.too_short_to_cross is not none)
-        or not beats(junction, moved, proposed)
+      expect not has_walking_times(junction, moved) or not beats(junction, moved, proposed)
     }
   }
 }
@@ -436,30 +413,30 @@ test "moving a second makes no proposal for the crossroads better" {
   expect_no_move_helps(crossroads(), each(61..=130))
 }
 
-// Proposes for the plan's own cycle, and returns the junction with that proposal taken.
-fn expect_better_or_kept(take junction: Junction) -> Junction {
-  stages = copy stages_of(junction)
-  timing = Timing(junction, stages)
-  proposed = propose(junction, stages, timing.cycle) catch _ { return junction }
-  if queue.queues(junction, stages, timing).all(each => each.too_short_to_cross is none) {
-    expect proposed == stages or beats(junction, proposed, stages)
-  } else {
-    expect proposed != stages
+// Checks the proposal for the own cycle of a plan with no holds, and takes it if there is one.
+fn with_own_cycle_divided(take junction: Junction) -> Junction {
+  cycle = timing_of(junction).cycle
+  proposed = propose(junction, stages_of(junction), cycle) catch refusal {
+    expect not has_walking_times(junction, stages_of(junction)) and refusal.named() > cycle
+    return junction
   }
 
+  expect_better_or_kept(junction, proposed)
   junction.retime(0, proposed)
   junction
 }
 
-test "a proposal for a plan's own cycle is better than the plan, or is the plan" (sketch: Sketch) {
+test "a proposal for a plan's own cycle fits it, and is better than the plan or is the plan" (
+  sketch: Sketch,
+) {
   set_time_limit(120s)
-  _ = expect_better_or_kept(expect_better_or_kept(sketch.junction()))
+  _ = with_own_cycle_divided(with_own_cycle_divided(sketch.junction()))
 }
 
 test "however equal roads share out the best seconds, that's kept" (roads: EqualRoads) {
-  best = stages_of(expect_better_or_kept(roads.junction())).map(stage => Int(stage.seconds))
+  best = stages_of(with_own_cycle_divided(roads.junction())).map(stage => Int(stage.seconds))
   for at in 0..best.size {
     dealt = equal_roads(100 * roads.hundreds, best[at..] + best[..at])
-    expect expect_better_or_kept(dealt) == dealt
+    expect with_own_cycle_divided(dealt) == dealt
   }
 }
