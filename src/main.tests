@@ -1,70 +1,36 @@
 // These tests run the real main on a simulated machine.
 import json
 import sim
-import extra/tui
 import server/scenarios {
   HostProcess, becomes_true, main_host, power_loss, read_file, remove_file, run_command,
-  set_disk_fault, start_command, wait, write_file,
+  set_disk_fault, wait, write_file,
 }
 import ./app { App }
 import ./driver { after_keys }
 import ./junction { Junction }
+import ./machine {
+  End, crossroads_with, last_words, named, on_machine, open, press, question, quit, saved_names,
+  screen, seconds_in, type_keys, warning, with_crossroads, with_even_saved, write_north_and_south,
+}
 import ./plan_csv { to_csv }
 import ./schedule { Schedule }
-import /test/keys { clear_line, ctrl_c, down, end_key, escape, right, up }
+import /test/keys { clear_line, down, end_key, escape, right, up }
 import /test/samples {
   crossroads, crossroads_json, junction_of, schedule_of, stages_of, unused_road,
 }
 
-fn screen(program: HostProcess) -> Text {
-  var pane = tui.Pane.new(80, 24, 0)
-  _ = pane.push(program.terminal_output().bytes)
-  pane.frame(0).text()
-}
-
-// Types the keys, and waits for the screen to show the text.
-fn press(program: HostProcess, keys: Str, expected: Str) {
-  program.type_text(keys)
-  expect becomes_true(2s, () => screen(program).contains(expected))
-}
-
-fn open(arguments: Str = "j.json") -> HostProcess {
-  program = start_command(arguments, has_terminal: true)
-  press(program, "", "1 Movements")
-  program
-}
-
-fn saved_names() -> List<Text> {
-  saved = read_file("j.json") else return []
-  json.decode<Junction>(saved).movements.map(movement => movement.name)
-}
-
 test "the work is saved however the program ends, and is there the next time" with scenarios {
-  scenarios.run(main, autostart: false, () => {
-    program = open()
+  on_machine(() => {
+    (program, end) = (open(), each(End.all))
     press(program, "vQuay\r", "Metres")
-    match each(0..3) {
-      0 => {
-        program.type_text("q")
-        expect program.wait_for_exit(1s) == 0
-      }
-      1 => {
-        program.type_text(ctrl_c)
-        expect program.wait_for_exit(1s) == 130
-      }
-      else => {
-        program.signal(:term)
-        expect program.wait_for_exit(1s) == 143
-      }
-    }
-
+    expect end.apply(program) == end.code
     expect saved_names() == ["Quay"]
     press(open(), "1", "Quay")
   })
 }
 
 test "a change survives a power cut a second later" with scenarios {
-  scenarios.run(main, autostart: false, () => {
+  on_machine(() => {
     press(open(), "vQuay\r", "Metres")
     wait(1s)
     power_loss()
@@ -73,9 +39,7 @@ test "a change survives a power cut a second later" with scenarios {
 }
 
 test "a power cut during a save leaves the old junction or the new one" with scenarios {
-  scenarios.run(main, autostart: false, () => {
-    write_file("j.json", crossroads_json)
-    program = open()
+  with_crossroads(program => {
     simulate(() => {
       program.type_text("1vQuay\r")
       wait(1s)
@@ -88,7 +52,7 @@ test "a power cut during a save leaves the old junction or the new one" with sce
 }
 
 test "two copies don't overwrite each other" with scenarios {
-  scenarios.run(main, autostart: false, () => {
+  on_machine(() => {
     (first, second) = (open(), open())
     first.type_text("vQuay\rq")
     second.type_text("vMill\rq")
@@ -106,7 +70,7 @@ test "two copies don't overwrite each other" with scenarios {
 }
 
 test "a file that was changed elsewhere is left alone until it's moved away" with scenarios {
-  scenarios.run(main, autostart: false, () => {
+  on_machine(() => {
     program = open()
     write_file("j.json", "mine")
     press(program, "vQuay\r", "Not saved: another program has changed the file")
@@ -118,7 +82,7 @@ test "a file that was changed elsewhere is left alone until it's moved away" wit
 }
 
 test "a full disk is reported, and the save is tried again" with scenarios {
-  scenarios.run(main, autostart: false, () => {
+  on_machine(() => {
     program = open()
     set_disk_fault(:full)
     press(program, "vQuay\r", "Not saved")
@@ -143,7 +107,7 @@ test "a file that isn't a sound junction is refused and left alone" with scenari
     ("West ahead", "East ahead", "is used twice"),
     (`"lanes"`, `"lines"`, "movements[0]"),
   )
-  scenarios.run(main, autostart: false, () => {
+  on_machine(() => {
     contents = crossroads_json.utf8_lossy().replace(sound, damaged)
     write_file("j.json", contents)
     outcome = run_command("j.json")
@@ -153,7 +117,7 @@ test "a file that isn't a sound junction is refused and left alone" with scenari
 }
 
 test "it says so if there's no terminal" with scenarios {
-  scenarios.run(main, autostart: false, () => {
+  on_machine(() => {
     outcome = run_command("j.json")
     expect outcome.exit_code == 1 and outcome.stderr.contains("can't use the terminal")
   })
@@ -162,7 +126,7 @@ test "it says so if there's no terminal" with scenarios {
 test "s saves the plan as it is now, for the simulator" with scenarios {
   (arguments, saved) =
     each(("j.json", "plans/j-Even.csv"), ("./j.json --out a/b", "a/b/j-Even.csv"))
-  scenarios.run(main, autostart: false, () => {
+  on_machine(() => {
     write_file("j.json", crossroads_json)
     press(open(arguments), "3+s", "Saved 93 s in {saved}.")
 
@@ -173,7 +137,7 @@ test "s saves the plan as it is now, for the simulator" with scenarios {
 }
 
 test "an s that's typed in a dialog saves nothing, and nor does an empty junction" with scenarios {
-  scenarios.run(main, autostart: false, () => {
+  on_machine(() => {
     program = open()
     press(program, "s", "no lights to save")
     press(program, "vQuay\rvStairs\r", "Stairs")
@@ -183,9 +147,7 @@ test "an s that's typed in a dialog saves nothing, and nor does an empty junctio
 }
 
 test "a plan that can't be saved is reported" with scenarios {
-  scenarios.run(main, autostart: false, () => {
-    write_file("j.json", crossroads_json)
-    program = open()
+  with_crossroads(program => {
     set_disk_fault(:full)
     press(program, "s", "The plan wasn't saved")
     expect read_file("plans/j-Even.csv") is none
@@ -193,48 +155,12 @@ test "a plan that can't be saved is reported" with scenarios {
 }
 
 test "a movement that's named like the column of seconds has to be renamed first" with scenarios {
-  scenarios.run(main, autostart: false, () => {
+  on_machine(() => {
     program = open()
     press(program, "vsecond\rs", "The plan wasn't saved: rename the movement second")
     expect read_file("plans/j-Main.csv") is none
     press(program, "n street\rs", "Saved 20 s")
   })
-}
-
-const question = "holds other lights, perhaps another junction's"
-
-// The seconds in a simulator's file.
-fn seconds_in(path: Str) -> Int? { (try read_file(path)).lines().size - 1 }
-
-fn crossroads_with(before: Str, after: Str) -> Text {
-  crossroads_json.utf8_lossy().replace(before, after)
-}
-
-// Types the keys, and gives the program time to act on them.
-fn type_keys(program: HostProcess, keys: Str) {
-  program.type_text(keys)
-  wait(100ms)
-}
-
-const warning = "Out of date for the simulator: "
-
-// The names that the screen gives as out of date, or nothing.
-fn named(program: HostProcess) -> Text {
-  shown = screen(program)
-  line = shown.lines().first_where(line => line.contains(warning)) else return ""
-  line.trim().trim_prefix(warning)
-}
-
-// What's printed once the program has left its own screen.
-fn last_words(program: HostProcess) -> Text {
-  program.terminal_output().split_text("\x1b[?1049l").last().map(text => Text(text.trim())) else ""
-}
-
-// Expects these names, or none, to be printed as out of date.
-fn quit(program: HostProcess, names: Str = "") {
-  program.type_text("q")
-  expect program.wait_for_exit(1s) == 0
-  expect last_words(program) == if names.is_empty() { "" } else { "{warning}{names}" }
 }
 
 fn save_and_quit(arguments: Str) {
@@ -244,9 +170,8 @@ fn save_and_quit(arguments: Str) {
 }
 
 test "the plan of a junction with the same name is only replaced after Enter" with scenarios {
-  scenarios.run(main, autostart: false, () => {
-    write_file("north/main.json", crossroads_json)
-    write_file("south/main.json", crossroads_with(`20, "green": [1, 2`, `30, "green": [1, 2`))
+  on_machine(() => {
+    write_north_and_south()
     save_and_quit("north/main.json")
 
     south = open("south/main.json")
@@ -263,7 +188,7 @@ test "the plan of a junction with the same name is only replaced after Enter" wi
 }
 
 test "names that join up alike are asked about, and Ctrl-C isn't a yes" with scenarios {
-  scenarios.run(main, autostart: false, () => {
+  on_machine(() => {
     write_file("a-b.json", crossroads_with("Even", "c"))
     write_file("a.json", crossroads_with("Short", "b-c"))
     save_and_quit("a-b.json")
@@ -271,19 +196,8 @@ test "names that join up alike are asked about, and Ctrl-C isn't a yes" with sce
     second = open("a.json")
     press(second, "]s", question)
     expect screen(second).contains("a-b-c.csv")
-    second.type_text(ctrl_c)
-    expect second.wait_for_exit(1s) == 130
+    expect End.ctrl_c.apply(second) == 130
     expect seconds_in("plans/a-b-c.csv") == 92
-  })
-}
-
-// Runs the scene with the crossroads open, and its plan Even just saved.
-fn with_even_saved(scene: fn(HostProcess)) {
-  scenarios.run(main, autostart: false, () => {
-    write_file("j.json", crossroads_json)
-    program = open()
-    press(program, "s", "Saved 92 s")
-    scene(program)
   })
 }
 
@@ -338,7 +252,7 @@ test "only an edit that changes what's in a file puts its plan out of date" with
 }
 
 test "a new conflict puts a plan out of date if it needs more all-red" with scenarios {
-  scenarios.run(main, autostart: false, () => {
+  on_machine(() => {
     write_file(
       "j.json",
       junction_file.to_json(junction_of([:vehicle, :vehicle], [], [(9, [1]), (9, [2])])),
@@ -493,9 +407,8 @@ test "whatever is done, other lights need a yes, and just the plans out of date 
   acts: [Act; 12],
 ) with scenarios {
   set_time_limit(120s)
-  scenarios.run(main, autostart: false, () => {
-    write_file("north/main.json", crossroads_json)
-    write_file("south/main.json", crossroads_with(`20, "green": [1, 2`, `30, "green": [1, 2`))
+  on_machine(() => {
+    write_north_and_south()
     var sitting = Sitting("north/main.json")
     for act in [Act.save(says_yes: false)] + acts[..] {
       may_change = if act is :save(_) | :meddle_and_save(_, _) {
@@ -529,9 +442,8 @@ test "whatever is done, other lights need a yes, and just the plans out of date 
 }
 
 test "two copies that save different lights at once don't both say Saved" with scenarios {
-  scenarios.run(main, autostart: false, () => {
-    write_file("north/main.json", crossroads_json)
-    write_file("south/main.json", crossroads_with(`20, "green": [1, 2`, `30, "green": [1, 2`))
+  on_machine(() => {
+    write_north_and_south()
     (north, south) = (open("north/main.json"), open("south/main.json"))
     operation = each(1..=40)
     (_, meanwhile) = sim.pause_at_file_operation(
@@ -554,9 +466,8 @@ test "two copies that save different lights at once don't both say Saved" with s
 }
 
 test "a file that can't be read is asked about, but a refusal comes first" with scenarios {
-  scenarios.run(main, autostart: false, () => {
-    write_file("j.json", crossroads_json)
-    save_and_quit("j.json")
+  with_even_saved(first => {
+    quit(first)
     main_host().edit_disk(disk => disk.denied.push("plans/j-Even.csv"))
 
     program = open()
@@ -572,7 +483,7 @@ test "a file that can't be read is asked about, but a refusal comes first" with 
 
 test "a plan that can't have a file isn't out of date, and fails with no question" with scenarios {
   (name, arguments) = each(("E".repeat(300), "j.json"), (Text("Even"), "j.json --out j.json"))
-  scenarios.run(main, autostart: false, () => {
+  on_machine(() => {
     write_file("j.json", crossroads_with("Even", name))
     program = open(arguments)
     press(program, "s", "The plan wasn't saved")
@@ -605,16 +516,10 @@ test "a save that fails leaves the plan out of date, and can be tried again" wit
 
 test "the plans that are out of date are printed however the program ends" with scenarios {
   with_even_saved(program => {
-    code = each(130, 143, 1)
-    if code == 1 { write_file("j.json", "mine") }
+    (end, can_save) = (each(End.all), each(true, false))
+    if not can_save { write_file("j.json", "mine") }
     press(program, "3+", "Plan Even, 93 s")
-    match code {
-      130 => program.type_text(ctrl_c)
-      143 => program.signal(:term)
-      else => program.type_text("q")
-    }
-
-    expect program.wait_for_exit(1s) == code
+    expect end.apply(program) == if can_save { end.code } else { end.code_if_unsaved }
     expect last_words(program).lines().last() == "{warning}Even"
   })
 }
@@ -688,35 +593,33 @@ fn printed_junction(program: HostProcess) -> Text {
   words.trim_suffix(lost_file)
 }
 
-// Runs the scene with the crossroads open, and 25 s in its first stage just saved.
-fn with_edit_saved(scene: fn(HostProcess)) {
-  scenarios.run(main, autostart: false, () => {
-    write_file("j.json", crossroads_json)
-    program = open()
-    program.type_text("3\r25\r")
-    expect becomes_true(1s, () => first_stage_in(read_file("j.json") else "") == 25)
+// Runs the scene with the crossroads open, once these keys have given its first stage these seconds
+// and that's been saved.
+fn with_edit_saved(keys: Str, seconds: Int, scene: fn(HostProcess)) {
+  with_crossroads(program => {
+    program.type_text(keys)
+    expect becomes_true(1s, () => first_stage_in(read_file("j.json") else "") == seconds)
     wait(1s)
     scene(program)
   })
 }
 
 test "work that another program has replaced is printed at the end" with scenarios {
-  with_edit_saved(program => {
+  with_edit_saved("3\r25\r", 25, program => {
     write_file("j.json", crossroads_json)
     if each(true, false) {
       press(program, "+", "Not saved")
       program.type_text("u")
     }
 
-    program.type_text("q")
-    expect program.wait_for_exit(1s) == 1
+    expect End.quit.apply(program) == 1
     expect first_stage_in(printed_junction(program)) == 25
     expect read_file("j.json") == crossroads_json.utf8_lossy()
   })
 }
 
 test "work that another program has deleted is written again at the end" with scenarios {
-  with_edit_saved(program => {
+  with_edit_saved("3\r25\r", 25, program => {
     remove_file("j.json")
     quit(program)
     expect read_file("j.json").map(text => first_stage_in(text)) == 25
@@ -724,9 +627,7 @@ test "work that another program has deleted is written again at the end" with sc
 }
 
 test "with nothing edited, the end neither writes nor prints the junction" with scenarios {
-  scenarios.run(main, autostart: false, () => {
-    write_file("j.json", crossroads_json)
-    program = open()
+  with_crossroads(program => {
     press(program, "2{down}3p{escape}45", "Load under")
     left: Text? = each(some("mine"), none)
     if left is some(text) { write_file("j.json", text) } else { remove_file("j.json") }
@@ -736,7 +637,7 @@ test "with nothing edited, the end neither writes nor prints the junction" with 
 }
 
 test "a key that changes nothing isn't an edit, so a deleted file stays deleted" with scenarios {
-  scenarios.run(main, autostart: false, () => {
+  on_machine(() => {
     write_file("j.json", junction_file.to_json(unused_road()))
     program = open()
     press(program, "3OEu", "There's nothing to undo.")
@@ -748,17 +649,11 @@ test "a key that changes nothing isn't an edit, so a deleted file stays deleted"
 }
 
 test "a folder in place of the file is left empty, and the work is printed" with scenarios {
-  scenarios.run(main, autostart: false, () => {
-    write_file("j.json", crossroads_json)
-    program = open()
-    program.type_text("3+")
-    expect becomes_true(1s, () => first_stage_in(read_file("j.json") else "") == 21)
-    wait(1s)
+  with_edit_saved("3+", 21, program => {
     remove_file("j.json")
     main_host().edit_disk(disk => { disk.folders["j.json"] = true })
 
-    program.type_text("q")
-    expect program.wait_for_exit(1s) == 1
+    expect End.quit.apply(program) == 1
     (printed, _) = last_words(program).cut_text("signals: can't save the junction")
     expect first_stage_in(printed) == 21
     expect main_host().edit_disk(disk => disk.folders.has("j.json") and disk.files.size == 0)
@@ -768,45 +663,14 @@ test "a folder in place of the file is left empty, and the work is printed" with
 // What the designer or another program does while the junction is open.
 type Event = lengthen | undo | redo | pause | put_back_example | add_line_break | delete
 
-type End = quit | ctrl_c | term | hup | int
-
-// Ends the program, and returns the exit code that it has when nothing fails.
-fn End.apply(self, program: HostProcess) -> Int {
-  match self {
-    :quit => {
-      program.type_text("q")
-      0
-    }
-    :ctrl_c => {
-      program.type_text(ctrl_c)
-      130
-    }
-    :term => {
-      program.signal(:term)
-      143
-    }
-    :hup => {
-      program.signal(:hup)
-      129
-    }
-    :int => {
-      program.signal(:int)
-      130
-    }
-  }
-}
-
 test "whatever happens to the file, edits end up saved or printed, and no change is overwritten" (
   events: [Event; 6],
   end: End,
 ) with scenarios {
   set_time_limit(120s)
-  scenarios.run(main, autostart: false, () => {
-    write_file("j.json", crossroads_json)
-    program = open()
-
+  with_crossroads(program => {
     // `own` is what the program last read or wrote, and `left` is what another program left there.
-    var keys = "3", own = read_file("j.json"), left = read_file("j.json")
+    var typed = "3", own = read_file("j.json"), left = read_file("j.json")
     type_keys(program, "3")
     for event in events {
       key = match event {
@@ -816,7 +680,7 @@ test "whatever happens to the file, edits end up saved or printed, and no change
         else => ""
       }
 
-      keys.add(key)
+      typed.add(key)
       type_keys(program, key)
       if event is :pause { wait(1s) }
       if event is not :put_back_example | :add_line_break | :delete { continue }
@@ -842,16 +706,15 @@ test "whatever happens to the file, edits end up saved or printed, and no change
       }
     }
 
-    usual_code = end.apply(program)
-    code = program.wait_for_exit(1s)
-    junction = after_keys(crossroads(), keys).app.junction
-    if not keys.contains("+") {
-      expect code == usual_code and last_words(program) == "" and read_file("j.json") == left
+    code = end.apply(program)
+    junction = after_keys(crossroads(), typed).app.junction
+    if not typed.contains("+") {
+      expect code == end.code and last_words(program) == "" and read_file("j.json") == left
     } else if left is none or left == own {
-      expect code == usual_code and last_words(program) == ""
+      expect code == end.code and last_words(program) == ""
       expect read_file("j.json").map(text => json.decode<Junction>(text)) == junction
     } else {
-      expect code == if end is :quit | :ctrl_c { 1 } else { usual_code }
+      expect code == end.code_if_unsaved
       expect json.decode<Junction>(printed_junction(program)) == junction
       expect read_file("j.json") == left
     }
