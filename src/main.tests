@@ -1,131 +1,16 @@
-// These tests run the real main on a simulated machine.
+// How the real main starts and ends, and what becomes of the designer's work then.
 import json
 import server/scenarios {
-  HostProcess, becomes_true, main_host, power_loss, read_file, remove_file, run_command,
-  set_disk_fault, wait, write_file,
+  HostProcess, becomes_true, main_host, read_file, remove_file, run_command, wait, write_file,
 }
 import ./driver { after_keys }
 import ./junction { Junction }
 import ./machine {
-  End, last_words, on_machine, open, press, quit, saved_names, screen, type_keys, warning,
-  with_crossroads, with_even_saved,
+  End, last_words, on_machine, open, press, quit, saved_names, type_keys, warning, with_crossroads,
+  with_even_saved,
 }
 import /test/keys { down, escape }
 import /test/samples { crossroads, crossroads_json, stages_of, unused_road }
-
-test "the work is saved however the program ends, and is there the next time" with scenarios {
-  on_machine(() => {
-    (program, end) = (open(), each(End.all))
-    press(program, "vQuay\r", "Metres")
-    expect end.apply(program) == end.code
-    expect saved_names() == ["Quay"]
-    press(open(), "1", "Quay")
-  })
-}
-
-test "a change survives a power cut a second later" with scenarios {
-  on_machine(() => {
-    press(open(), "vQuay\r", "Metres")
-    wait(1s)
-    power_loss()
-    expect saved_names() == ["Quay"]
-  })
-}
-
-test "a power cut during a save leaves the old junction or the new one" with scenarios {
-  with_crossroads(program => {
-    simulate(() => {
-      program.type_text("1vQuay\r")
-      wait(1s)
-    })
-
-    power_loss()
-    before = crossroads().movements.map(movement => movement.name)
-    expect saved_names() == before or saved_names() == before + ["Quay"]
-  })
-}
-
-test "two copies don't overwrite each other" with scenarios {
-  on_machine(() => {
-    (first, second) = (open(), open())
-    first.type_text("vQuay\rq")
-    second.type_text("vMill\rq")
-    codes = (first.wait_for_exit(5s), second.wait_for_exit(5s))
-
-    (kept, loser, printed) = if codes.0 == 0 {
-      ("Quay", second, "Mill")
-    } else {
-      ("Mill", first, "Quay")
-    }
-
-    expect saved_names() == [kept] and loser.exit_code() == 1
-    expect loser.terminal_output().contains(`"name": "` + printed)
-  })
-}
-
-test "a file that was changed elsewhere is left alone until it's moved away" with scenarios {
-  on_machine(() => {
-    program = open()
-    write_file("j.json", "mine")
-    press(program, "vQuay\r", "Not saved: another program has changed the file")
-    expect read_file("j.json") == "mine"
-
-    remove_file("j.json")
-    expect becomes_true(1s, () => saved_names() == ["Quay"])
-  })
-}
-
-test "a full disk is reported, and the save is tried again" with scenarios {
-  on_machine(() => {
-    program = open()
-    set_disk_fault(:full)
-    press(program, "vQuay\r", "Not saved")
-    set_disk_fault(:ok)
-    expect becomes_true(1s, () => not screen(program).contains("Not saved"))
-    expect saved_names() == ["Quay"]
-  })
-}
-
-test "a file that isn't a sound junction is refused and left alone" with scenarios {
-  (sound, damaged, reason) = each(
-    (`"plans"`, "shopping list", "can't read a junction"),
-    ("[1, 3]}", "[1, 4]}", "two movements that cross have green"),
-    ("[1, 3]}", "[1, 9]}", "an id that no movement has"),
-    ("[1, 3]}", `[1, 3], "runs_on": [2]}`, "a mark without its green"),
-    ("[1, 3]}", `[1, 3], "starts_early": [1, 9]}`, "a mark without its green"),
-    ("[5, 7]", "[5, 5]", "two different movements"),
-    (`"id": 7`, `"id": 6`, "the same id"),
-    (`"metres": 9`, `"metres": 0`, "metres"),
-    (`"Short"`, `"../Short"`, "can't have a /"),
-    (`"Short"`, `"even"`, "even is used twice"),
-    ("West ahead", "East ahead", "is used twice"),
-    (`"lanes"`, `"lines"`, "movements[0]"),
-  )
-  on_machine(() => {
-    contents = crossroads_json.utf8_lossy().replace(sound, damaged)
-    write_file("j.json", contents)
-    outcome = run_command("j.json")
-    expect outcome.exit_code == 1 and outcome.stderr.contains(reason)
-    expect read_file("j.json") == contents
-  })
-}
-
-test "it says so if there's no terminal" with scenarios {
-  on_machine(() => {
-    outcome = run_command("j.json")
-    expect outcome.exit_code == 1 and outcome.stderr.contains("can't use the terminal")
-  })
-}
-
-test "the plans that are out of date are printed however the program ends" with scenarios {
-  with_even_saved(program => {
-    (end, can_save) = (each(End.all), each(true, false))
-    if not can_save { write_file("j.json", "mine") }
-    press(program, "3+", "Plan Even, 93 s")
-    expect end.apply(program) == if can_save { end.code } else { end.code_if_unsaved }
-    expect last_words(program).lines().last() == "{warning}Even"
-  })
-}
 
 // The seconds of the first stage in a junction's JSON.
 fn first_stage_in(text: Str) -> Int { stages_of(json.decode<Junction>(text))[0].seconds }
@@ -151,6 +36,33 @@ fn with_edit_saved(keys: Str, seconds: Int, scene: fn(HostProcess)) {
   })
 }
 
+test "it says so if there's no terminal" with scenarios {
+  on_machine(() => {
+    outcome = run_command("j.json")
+    expect outcome.exit_code == 1 and outcome.stderr.contains("can't use the terminal")
+  })
+}
+
+test "the work is saved however the program ends, and is there the next time" with scenarios {
+  on_machine(() => {
+    (program, end) = (open(), each(End.all))
+    press(program, "vQuay\r", "Metres")
+    expect end.apply(program) == end.code
+    expect saved_names() == ["Quay"]
+    press(open(), "1", "Quay")
+  })
+}
+
+test "the plans that are out of date are printed however the program ends" with scenarios {
+  with_even_saved(program => {
+    (end, can_save) = (each(End.all), each(true, false))
+    if not can_save { write_file("j.json", "mine") }
+    press(program, "3+", "Plan Even, 93 s")
+    expect end.apply(program) == if can_save { end.code } else { end.code_if_unsaved }
+    expect last_words(program).lines().last() == "{warning}Even"
+  })
+}
+
 test "work that another program has replaced is printed at the end" with scenarios {
   with_edit_saved("3\r25\r", 25, program => {
     write_file("j.json", crossroads_json)
@@ -173,6 +85,18 @@ test "work that another program has deleted is written again at the end" with sc
   })
 }
 
+test "a folder in place of the file is left empty, and the work is printed" with scenarios {
+  with_edit_saved("3+", 21, program => {
+    remove_file("j.json")
+    main_host().edit_disk(disk => { disk.folders["j.json"] = true })
+
+    expect End.quit.apply(program) == 1
+    (printed, _) = last_words(program).cut_text("signals: can't save the junction")
+    expect first_stage_in(printed) == 21
+    expect main_host().edit_disk(disk => disk.folders.has("j.json") and disk.files.size == 0)
+  })
+}
+
 test "with nothing edited, the end neither writes nor prints the junction" with scenarios {
   with_crossroads(program => {
     press(program, "2{down}3p{escape}45", "Load under")
@@ -192,18 +116,6 @@ test "a key that changes nothing isn't an edit, so a deleted file stays deleted"
     remove_file("j.json")
     quit(program)
     expect read_file("j.json") is none
-  })
-}
-
-test "a folder in place of the file is left empty, and the work is printed" with scenarios {
-  with_edit_saved("3+", 21, program => {
-    remove_file("j.json")
-    main_host().edit_disk(disk => { disk.folders["j.json"] = true })
-
-    expect End.quit.apply(program) == 1
-    (printed, _) = last_words(program).cut_text("signals: can't save the junction")
-    expect first_stage_in(printed) == 21
-    expect main_host().edit_disk(disk => disk.folders.has("j.json") and disk.files.size == 0)
   })
 }
 
