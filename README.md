@@ -1,9 +1,10 @@
 # Green, Amber and Red
 
-A timing table for one simulated road junction, in a full-screen terminal program. You say which
-movements cross, how far each travels to clear and how much traffic arrives, and then give them green
-in stages. The program inserts the amber and all-red, shows whose queue grows, proposes a better
-division of green, and saves a second-by-second plan for the simulator.
+This is a full-screen terminal program for timing the traffic lights of one invented road junction in a
+driving simulator. You say which movements of vehicles and pedestrians cross, how far each travels to
+clear and how much traffic arrives, and then you give them green in stages. The program inserts the
+amber and all-red, shows whose queue grows, proposes a better division of green, and saves a
+second-by-second plan for the simulator.
 
     Stage             1      2      3     Load Queue   Wait
     North ahead     green  green    ·      47%    11   14 s
@@ -20,41 +21,41 @@ division of green, and saves a second-by-second plan for the simulator.
 
 ## Running it
 
+These commands build the program, and open a copy of the example crossroads.
+
     stet build
     cp examples/crossroads.json tmp/crossroads.json
     tmp/main tmp/crossroads.json --out tmp/plans
 
-Press `3` for the table above. Press `c`, type `110` and press Enter for a proposal with a longer
-cycle, and Enter again to take it. No queue grows now. `s` saves the plan, and `q` quits.
+1. Press `3` for the table above, in which two queues grow.
+2. Press `c`, type `110` and press Enter. The program proposes stages for that longer cycle.
+3. Press Enter to take them. The stages last 38, 12 and 28 s, and no queue grows.
+4. Press `s` to save the plan as tmp/plans/crossroads-Even.csv, and `q` to quit.
 
-To start a new junction, name a file that isn't there. Each change is saved in it as you work.
-If that fails, the screen says "Not saved", and the junction is printed when you quit. There's no
-recovery file, so if the terminal is closed while it says that, the unsaved work is lost.
-
-If you've edited anything, the program looks at the file once more as it ends. If it's gone, it's
-written again. If another program has changed it, it's left alone, and the junction is printed. If
-you've edited nothing, the junction is neither written nor printed.
+To start a new junction, name a file that isn't there, and work through the screens in order.
 
 | Screen | Keys, beside the arrows |
 |-|-|
 | `1` Movements | `v` adds vehicles, `c` adds a crossing, Enter edits a number, `n` renames, `d` deletes |
 | `2` Conflicts | Space says that two movements cross, or that they don't |
-| `3` Stages | Space gives or takes green. Enter, `+` and `-` set the seconds. `a` adds a stage, `d` deletes it, `<` and `>` move it. `p` proposes a division of this cycle, and `c` of one that you type. `h` holds a stage's seconds in those proposals. `o` lets a green run on, `e` lets it start early, and `O` and `E` do that for every green |
+| `3` Stages | Space gives or takes green. Enter, `+` and `-` set the seconds, and `=` works as `+`. `a` adds a stage, `d` deletes it, `<` and `>` move it. `p` proposes a division of this cycle, and `c` of one that you type. `h` holds a stage's seconds in those proposals. `o` lets a green run on, `e` lets it start early, and `O` and `E` do that for every green |
 | A proposal | Enter takes it, `a` keeps it as a new plan, Esc leaves it |
-| `4` Lights | Shows every second of the cycle. `<` and `>` move by ten |
-| `5` Plans | Compares the plans' queues. `a` adds a copy, `n` renames, `d` deletes, Enter opens |
+| `4` Lights | It shows every second of the cycle. `<` and `>` move by ten |
+| `5` Plans | It compares the plans' queues. `a` adds a copy, `n` renames, `d` deletes, Enter opens |
 | All | Tab changes screen, `[` and `]` change plan, `s` saves it for the simulator, `u` undoes, `r` redoes, `q` quits |
 
 **Load** is the arrivals as a share of what the green can let through. **Queue** is how many are
 waiting at the worst moment of the cycle, and **Wait** is for how long, both averaged over an hour. A
 figure shows as `…` if the row needs its room for a warning.
 
-Of two divisions, the better is the one whose queues grow less in all, or else has less total wait.
-For the plan's own cycle, you're only offered one that's better, or that gives a crossing the walking
-time that it lacks, even if the queues then get worse. If no division fits, the program says what
-limits a proposal keeps, and names the nearest cycle that it found. With dozens of stages, the search
-can take many seconds. Keys wait until it's over, but a signal or a closed terminal ends the program
-as usual.
+## Proposals
+
+A proposal divides a cycle among the plan's stages. Of two divisions, the better is the one whose
+queues grow less in all, or else has less total wait. For the plan's own cycle, you're only offered one
+that's better, or that gives a crossing the walking time that it lacks, even if the queues then get
+worse. If no division fits, the program says what limits a proposal keeps, and names the nearest cycle
+that it found. With dozens of stages, the search can take many seconds. Keys wait until it's over, but
+a signal or a closed terminal ends the program as usual.
 
 ## Running on and starting early
 
@@ -102,6 +103,16 @@ A hold only binds proposals. Enter, `+` and `-` still set the stage's seconds, a
 new length. A hold belongs to one plan, moves with its stage, is copied with its plan, and stays through
 every other edit. A new stage isn't held. In the junction's file, a hold is a stage's `is_held`.
 
+## The junction's file
+
+Each change is saved in the junction's file as you work. If that fails, the screen says "Not saved",
+and the junction is printed when you quit. There's no recovery file, so if the terminal is closed while
+it says that, the unsaved work is lost.
+
+If you've edited anything, the program looks at the file once more as it ends. If it's gone, it's
+written again. If another program has changed it, it's left alone, and the junction is printed. If
+you've edited nothing, the junction is neither written nor printed.
+
 ## The simulator's file
 
 `s` writes JUNCTION-PLAN.csv in the `--out` folder, or else in ./plans. It has a row for each second
@@ -113,13 +124,13 @@ of one cycle, and after the last row comes the first. `1>2` is the change from s
     38,1>2,green,amber,red,red,red,red,red
 
 Two junctions can have the same file, such as north/main.json and south/main.json. So `s` saves at
-once only if there's no such file, or it holds exactly what `s` is about to write, what this run last
+once only if there's no such file, or it contains exactly what `s` is about to write, what this run last
 wrote there, or what `s` would have written there when the junction was opened. Otherwise, or if it
 can't be read, `s` asks. Enter replaces it, and Esc leaves it. The program doesn't know whose file it
 is, so it also asks about your own if you left that out of date in an earlier run.
 
 Only `s` writes a plan's file, and only the selected plan's, so an edit can leave a file behind. A
-plan is out of date when its file exists and can't be read, or doesn't hold exactly what `s` would
+plan is out of date when its file exists and can't be read, or doesn't contain exactly what `s` would
 write now. Every screen then names it, and the same line goes to standard error when you quit.
 
     Out of date for the simulator: Even, Short
@@ -132,101 +143,103 @@ plan or open the junction. A renamed or deleted plan's old file stays, and isn't
 - A copy of a junction, with the same name and folder for its plans, replaces the original's plan
   without asking. Give the copy another name, or another `--out` folder.
 - `s` doesn't write through a plan's file that's a symbolic link.
+- If another program puts a named pipe in place of the junction's file, saving and quitting wait on it.
+- The program looks at a file just before it replaces it, and may miss a change that's made after that.
 - With very short stages, the all-red may not be the least possible in all.
+- The search may miss a better division, and the cycle that a refusal names may not be the nearest.
+  Where an all-red or a mark's seconds depend on how long a stage is, it may refuse a cycle that has a
+  division.
 
-## How sure it is
+## What's proved
 
-**Proved,** for any junction. The proofs don't rule out a crash or a search that never ends.
+These hold for any junction, unless the program crashes or a search never ends.
 
-*Edits*
-- No edit can put two movements that cross in one stage. A file that does so is refused.
-- Saying that two movements cross, or that they don't, changes no other pair. Deleting a movement
-  leaves the others' conflicts, greens and marks as they were, and the stages' holds.
-- Holding a stage, or letting it go, changes no light, and no stage's or change's length.
+**Edits**
+- No edit puts two movements that cross in one stage, and a file that does so is refused.
+- Changing one conflict changes no other. Deleting a movement leaves the stages' holds, and the other
+  movements' conflicts, greens and marks.
+- Holding a stage, or letting it go, changes no light and no length.
 
-*Lights and queues*
-- Nothing has green together with a movement that it crosses, or until that movement has had its
-  clearance, with any marks, and also across the end of the cycle.
-- A movement's clearance leaves time for its amber, by the rule in NOTES.md, and then for its travel
-  time. That's the fewest whole seconds that cover its distance.
-- The stages, amber and all-red add up exactly to the cycle, and each stage keeps the seconds it was
-  given.
-- A movement has green in its stages, in the change from one of them straight to another, and in the
-  seconds that its marks give, and at no other time. Each green that ends is followed by the movement's
-  whole amber, and then by red.
-- Each mark gives exactly the seconds of the three rules under "Running on and starting early", and a
-  green with no mark gets none.
-- Marks never change how long a stage, a change or the cycle lasts, and never take a second of green
-  from any movement.
+**Lights and queues**
+- Nothing has green together with a movement that it crosses, or until that movement has had its amber
+  and the time to cover its distance. That's so with any marks, and across the end of the cycle.
+- The stages keep the seconds they're given, and with the amber and all-red add up exactly to the cycle.
+- A movement has green just in its stages, in a change between two of them, and in the seconds that its
+  marks give. Each green that ends is followed by its whole amber, by the rule in NOTES.md, and then red.
+- Each mark gives exactly the seconds of the three rules above, and a green with no mark gets none. Marks
+  change the length of no stage, change or cycle, and take no green from any movement.
 - A queue is found to grow exactly when more arrives in a cycle than its green can let through. A
   crossing whose green is shorter than its walking time is always found.
 
-*Proposals*
-- A proposal changes nothing but the seconds of stages that aren't held, and shortens no stage to less
-  than 5 s.
-- It fills exactly the cycle that was asked for, and each of a crossing's greens lasts for at least its
-  walking time. Both are checked on every call, and a division that misses either is refused.
-- A plan whose crossings have their walking time is never refused for its own cycle, though the answer
-  may be that nothing better was found. Whatever it's offered for that cycle is better than the plan,
-  which is checked on every call. Adding up the growth and the wait for that check is only tested.
-- With no stage held, a refusal always names a cycle.
+**Proposals**
+- A proposal changes only the seconds of stages that aren't held, and shortens none to less than 5 s.
+- A plan whose crossings have their walking time is never refused for its own cycle. With no stage held,
+  a refusal always names a cycle.
 - Taking a proposal gives the selected plan exactly its stages, and keeping it adds a plan with them.
   The movements, the conflicts and the other plans stay as they were.
 
-It isn't proved that a better division is found whenever there is one, that another cycle is found
-whenever it has a division, or that the cycle which a refusal names is the nearest or can be had.
+**Files**
+- `s` saves the selected plan. It reads back as CSV, with a numbered row for each second, each
+  movement's light under its name, and no two columns of one name.
+- Unless its question is answered yes, `s` replaces only a file in which it finds what it's about to
+  write, what it last wrote there, or the plan of the junction that it remembers opening.
+- The junction's file is replaced only if the program finds in it what it remembers reading or trying to
+  write there.
+- If the program knows of an edit when the screen is left, it then judges the junction to be in its
+  file, saves it or prints it. Otherwise it neither saves nor prints it then.
 
-*Files.* The program looks at a file just before it replaces it, and may miss a change made after that.
-- What's saved for the simulator is the selected plan. It reads back as CSV, with a numbered row for
-  each second and each movement's light under its name. No two columns have the same name.
-- Without your yes, `s` replaces a file only if it holds what `s` is about to write, what this run last
-  wrote there, or what `s` would have written when the junction was opened. That only Enter is a yes,
-  that the junction is remembered as it was opened, and that `s` doesn't ask when it needn't, are only
-  tested.
-- The junction's file is replaced only if it holds what the program remembers reading or trying to
-  write there. That it remembers this correctly, and that your work reaches the file, are only tested.
-- However the screen is left, if the program knows of an edit, it then finds the junction in its file,
-  saves it or prints it. Otherwise it neither saves nor prints it then. That it still knows of an edit
-  after an undo, and that it judges the file correctly, are only tested.
-
-**Checked at run time**
-- A proposal is only put in a plan that still has the same movements, marks and hold in each stage.
-- A junction's file that has a mark without its green is refused as it's opened.
+### Checked on every call
+- A proposal fills exactly the cycle that was asked for, and each of a crossing's greens lasts for its
+  walking time. A division that misses either is refused.
+- If a plan's crossings have their walking time, what's offered for its own cycle is better than the plan.
+- A proposal is only put in a plan that still has the same greens, marks and holds.
+- A junction's file that has a mark without its green is refused.
 - The finished lights are checked once more for their clearance, and a proposal's for their walking
-  times. These last two checks are proved never to fail.
+  times. These two checks are proved never to fail.
 
-**Only tested.** The generated junctions have up to twelve stages, and any numbers that can be entered.
-They're tried both with marks and without.
-- The CSV's `stage` column, and that no second of all-red could be left out. Junctions are also played
-  from their CSV with someone entering at every second, and nobody meets.
-- The flow of a lane, the loads, how fast a queue grows, and the lengths and waits. Lengths and waits
-  are compared with the lights played second by second, however many greens a movement has.
-- That a proposal is judged by the exact growth in the simulator's lights. At the crossroads and with
-  equal roads, no second can be moved to make a proposal better.
-- That marks don't make the queues grow more under a proposal, or have a cycle refused that's found
-  without them.
-- That the shortest cycle which a refusal names can be had, and so can one a little longer.
-- That a cycle which is named with stages held can be had without letting them go.
-- That a cycle which has a division isn't refused, with up to eight stages, any holds and crossings that
-  overlap. Where an all-red or a mark's seconds depend on how long a stage is, the search may still
-  miss one.
-- That the keys give and take just the marks that they should, that `h` holds just the selected stage,
-  and that marks and holds move with their stage.
-- The screens and keys: that they show these results and warnings, and that the plan can't change
-  while a proposal is on offer or `s` is asking.
-- That just the plans which are out of date are named. Generated sessions of edits, saves and other
-  programs' changes are compared with the files, byte for byte, after each step.
-- That from 80 columns each row has its whole warnings, and each figure on the Stages screen is exact
-  or left out.
-- Undo, and saving through signals, power cuts, a full disk and a second copy. Generated sessions of
-  edits and other programs' changes end with the junction saved or printed, and no change overwritten.
-- That a signal or a closed terminal ends a search within 5 s, with the built program and 60 stages.
+## What's only tested
+
+The generated junctions have up to twelve stages and any numbers that can be entered, with marks and
+without.
+
+- **Lights.** The CSV's `stage` column is right, and no single second of all-red could be left out.
+- **Queues.** The flows, loads and growth are right, and the lengths and waits match the lights played
+  second by second.
+- **Judging a proposal.** The growth and the wait that decide which division is better are added up
+  correctly. At the crossroads and with equal roads, no second can be moved to make a proposal better.
+  Marks don't make the queues grow more under a proposal, or have a cycle refused that's found without
+  them.
+- **Finding a cycle.** A cycle that a refusal names can be had, with the same stages held. A cycle that has
+  a division is found, with up to eight stages whose all-red is fixed, any holds and crossings that
+  overlap.
+- **Keys and screens.** The keys make just the edits that they should, undo takes them back, and marks
+  and holds move with their stage. The screens show the results and their whole warnings from 80
+  columns. The plan can't change while a proposal is on offer or `s` is asking.
+- **The simulator's files.** Only Enter is a yes, the junction is remembered as it was opened, `s` doesn't
+  ask when it needn't, and just the plans that are out of date are named.
+- **The junction's file.** The program remembers and judges the file correctly, and still knows of an
+  edit after an undo. Your work is saved or printed through signals, a full disk, a second copy and other
+  programs' changes, and a power cut leaves a whole junction.
+- **Ending a search.** A signal or a closed terminal ends a search of 60 stages within 5 s.
 
 ## The code
 
-In src/, movement and junction hold what the designer enters. timing inserts the clearance, marks works
-out what each mark gives, schedule checks and writes the seconds, queue estimates, and proposal
-searches, with the help of spans.
-out_of_date compares the plans with their files, with the help of outline. None of those knows about
-the screen, which is in app, view, prompt, sheet, styles and screens/. Only junction_file and plan_folder use files. The
-lemmas are in src/proofs/.
+| In src/ | What it does |
+|-|-|
+| movement, junction | These keep what the designer enters. |
+| timing, marks | These insert the clearance, and work out what each mark gives. |
+| schedule, safety, plan_csv | These work out the lights second by second, check them, and put them in CSV. |
+| queue | It estimates the queues. |
+| search, spans, proposal | The first two look for a division, and proposal checks it and settles ties. |
+| junction_file, plan_folder | These read and write the files, which no other module of the program may do. |
+| out_of_date, outline | These compare the plans with their files. |
+| main, app, view, prompt, sheet, styles, figures, screens/ | Only these know about the screen. |
+| proofs/ | It has the lemmas, and the terms that they use. |
+
+A module's tests are beside it, in a .tests file. src/driver.tests types into the view, src/machine.tests
+runs the whole program on a simulated machine, and src/sketches.tests generates junctions. test/ has the
+scripts that run the built program, and the keys and sample junctions that they share with the tests.
+These commands run all of the proofs and tests.
+
+    stet prove --thorough
+    stet test --thorough --scripts
