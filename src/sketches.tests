@@ -1,5 +1,4 @@
 // Junctions that are generated, for the tests of several modules.
-import arrays
 import ./junction { Junction, StageSeconds }
 import ./movement { Kind, KmPerHour, Lanes, Metres, Movement, PerHour, Tenths }
 import /test/samples { stages_of }
@@ -68,9 +67,9 @@ fn Crowded.junction(self) -> Junction {
       arrivals: drawn.arrivals,
     }),
     @conflicts.map(((a, b)) => (WideSlot(a), WideSlot(b))),
-    @stages.map(drawn => WideStage {
+    @stages.map(drawn => WideStage<3> {
       seconds: drawn.seconds,
-      green: arrays.map(drawn.green, slot => WideSlot(slot)),
+      green: [drawn.green[0], drawn.green[1], drawn.green[2]],
       is_used: drawn.is_used,
     }),
   )
