@@ -188,7 +188,10 @@ These hold for any junction, unless the program crashes or a search never ends.
 - If the program knows of an edit when the screen is left, it then judges the junction to be in its
   file, saves it or prints it. Otherwise it neither saves nor prints it then.
 
-### Checked on every call
+## What's checked as it runs
+
+The program checks each of these on every call.
+
 - A proposal fills exactly the cycle that was asked for, and each of a crossing's greens lasts for its
   walking time. A division that misses either is refused.
 - If a plan's crossings have their walking time, what's offered for its own cycle is better than the plan.
@@ -203,6 +206,7 @@ The generated junctions have up to twelve stages and any numbers that can be ent
 without.
 
 - **Lights.** The CSV's `stage` column is right, and no single second of all-red could be left out.
+  Nobody meets when a junction is played from its CSV, with someone entering at every second.
 - **Queues.** The flows, loads and growth are right, and the lengths and waits match the lights played
   second by second.
 - **Judging a proposal.** The growth and the wait that decide which division is better are added up
