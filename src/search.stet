@@ -116,6 +116,14 @@ type Search {
   claim every at, least in @least { least <= @own[at] <= @most[at] }
   claim @marks.stage_count == @least.size and @marks.movement_count() == @members.size
 
+fn least_seconds(stage: Stage) -> StageSeconds {
+  if stage.is_held { stage.seconds } else { min(stage.seconds, least_stage) }
+}
+
+fn most_seconds(stage: Stage) -> StageSeconds {
+  if stage.is_held { stage.seconds } else { longest_stage }
+}
+
 fn Search.new(junction: Junction, stages: Stages, cycle: Size) -> Search {
   claim if Timing(junction, stages) returns now and extras_of(junction, stages, now) returns given {
     if now.cycle == cycle and every at, movement in junction.movements {
@@ -132,12 +140,8 @@ fn Search.new(junction: Junction, stages: Stages, cycle: Size) -> Search {
     clearances: Clearances(junction, lineups(stages)),
     marks: Marks(junction, untimed(stages)),
     own: seconds_of(stages),
-    least: stages.map(stage => if stage.is_held {
-      stage.seconds
-    } else {
-      min(stage.seconds, least_stage)
-    }),
-    most: stages.map(stage => if stage.is_held { stage.seconds } else { longest_stage }),
+    least: stages.map(least_seconds),
+    most: stages.map(most_seconds),
     is_held: stages.map(stage => stage.is_held),
     cycle,
   }
