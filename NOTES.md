@@ -12,9 +12,9 @@
 6. My work isn't lost. After any edit, the program ends with my junction saved, or else printed unless
    the terminal was closed. A junction's file that the program can't read, or that someone else has
    changed, is never overwritten.
-7. A simulator's file is never replaced until I've said yes, unless it holds exactly what `s` is about
-   to write, what this run last wrote there, or what `s` would have written there when the junction
-   was opened.
+7. A simulator's file is never replaced until I've said yes, unless it contains exactly what `s` is
+   about to write, what this run last wrote there, or what `s` would have written there when the
+   junction was opened.
 8. Apart from what other programs do meanwhile, I'm told that a plan is out of date exactly when it
    has a file, and that isn't what `s` would write.
 9. Marks never change the cycle's length, and never take from any movement a second of green that it

@@ -165,9 +165,10 @@ These hold for any junction, unless the program crashes or a search never ends.
   and the time to cover its distance. That's so with any marks, and across the end of the cycle.
 - The stages keep the seconds they're given, and with the amber and all-red add up exactly to the cycle.
 - A movement has green just in its stages, in a change between two of them, and in the seconds that its
-  marks give. Each green that ends is followed by its whole amber, by the rule in NOTES.md, and then red.
-- Each mark gives exactly the seconds of the three rules above, and a green with no mark gets none. Marks
-  change the length of no stage, change or cycle, and take no green from any movement.
+  marks give. Each green that ends is followed by its whole amber, by the rule in NOTES.md, and then
+  red.
+- Each mark gives exactly the seconds of the three rules above, and a green with no mark gets none.
+  Marks change the length of no stage, change or cycle, and take no green from any movement.
 - A queue is found to grow exactly when more arrives in a cycle than its green can let through. A
   crossing whose green is shorter than its walking time is always found.
 
@@ -194,7 +195,8 @@ The program checks each of these on every call.
 
 - A proposal fills exactly the cycle that was asked for, and each of a crossing's greens lasts for its
   walking time. A division that misses either is refused.
-- If a plan's crossings have their walking time, what's offered for its own cycle is better than the plan.
+- If a plan's crossings have their walking time, what's offered for its own cycle is better than the
+  plan.
 - A proposal is only put in a plan that still has the same greens, marks and holds.
 - A junction's file that has a mark without its green is refused.
 - The finished lights are checked once more for their clearance, and a proposal's for their walking
@@ -213,17 +215,17 @@ without.
   correctly. At the crossroads and with equal roads, no second can be moved to make a proposal better.
   Marks don't make the queues grow more under a proposal, or have a cycle refused that's found without
   them.
-- **Finding a cycle.** A cycle that a refusal names can be had, with the same stages held. A cycle that has
-  a division is found, with up to eight stages whose all-red is fixed, any holds and crossings that
+- **Finding a cycle.** A cycle that a refusal names can be had, with the same stages held. A cycle that
+  has a division is found, with up to eight stages whose all-red is fixed, any holds and crossings that
   overlap.
 - **Keys and screens.** The keys make just the edits that they should, undo takes them back, and marks
   and holds move with their stage. The screens show the results and their whole warnings from 80
   columns. The plan can't change while a proposal is on offer or `s` is asking.
-- **The simulator's files.** Only Enter is a yes, the junction is remembered as it was opened, `s` doesn't
-  ask when it needn't, and just the plans that are out of date are named.
+- **The simulator's files.** Only Enter is a yes, the junction is remembered as it was opened, `s`
+  doesn't ask when it needn't, and just the plans that are out of date are named.
 - **The junction's file.** The program remembers and judges the file correctly, and still knows of an
-  edit after an undo. Your work is saved or printed through signals, a full disk, a second copy and other
-  programs' changes, and a power cut leaves a whole junction.
+  edit after an undo. Your work is saved or printed through signals, a full disk, a second copy and
+  other programs' changes, and a power cut leaves a whole junction.
 - **Ending a search.** A signal or a closed terminal ends a search of 60 stages within 5 s.
 
 ## The code
@@ -240,10 +242,10 @@ without.
 | main, app, view, prompt, sheet, styles, figures, screens/ | Only these know about the screen. |
 | proofs/ | It has the lemmas, and the terms that they use. |
 
-A module's tests are beside it, in a .tests file. src/driver.tests types into the view, src/machine.tests
-runs the whole program on a simulated machine, and src/sketches.tests generates junctions. test/ has the
-scripts that run the built program, and the keys and sample junctions that they share with the tests.
-These commands run all of the proofs and tests.
+A module's tests are beside it, in a .tests file. src/driver.tests types into the view,
+src/machine.tests runs the whole program on a simulated machine, and src/sketches.tests generates
+junctions. test/ has the scripts that run the built program, and the keys and sample junctions that
+they share with the tests. These commands run all of the proofs and tests.
 
     stet prove --thorough
     stet test --thorough --scripts
