@@ -164,9 +164,9 @@ These hold for any junction, unless the program crashes or a search never ends.
 - Nothing has green together with a movement that it crosses, or until that movement has had its amber
   and the time to cover its distance. That's so with any marks, and across the end of the cycle.
 - The stages keep the seconds they're given, and with the amber and all-red add up exactly to the cycle.
-- A movement has green just in its stages, in a change between two of them, and in the seconds that its
-  marks give. Each green that ends is followed by its whole amber, by the rule in NOTES.md, and then
-  red.
+- A movement has green just in its stages, in the change from one of them straight to another, and in
+  the seconds that its marks give. Each green that ends is followed by its whole amber, by the rule in
+  NOTES.md, and then red.
 - Each mark gives exactly the seconds of the three rules above, and a green with no mark gets none.
   Marks change the length of no stage, change or cycle, and take no green from any movement.
 - A queue is found to grow exactly when more arrives in a cycle than its green can let through. A
